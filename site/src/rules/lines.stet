@@ -1,0 +1,63 @@
+// A settings file, as a list of lines:
+//
+//     use schedule      # This turns a feature on.
+//     keep_days = 30    # This gives a setting a value.
+
+// A line is kept in three pieces, so that its name can be changed while its value, its spacing and
+// its comment stay as the reader wrote them. A line that names nothing has an empty name.
+pub data Line { lead: Text, name: Text, rest: Text }
+
+pub type Meaning = nothing | feature | setting(value: Text) | unreadable
+
+const spaces = ascii_set(" \t")
+const name_letters = ascii_set_where(c => c is 'a'..='z' | 'A'..='Z' | '0'..='9' | '_' | '-' | '.')
+
+pub fn Line.feature(name: Str) -> Line { Line { lead: "use ", name, rest: "" } }
+
+pub fn Line.setting(name: Str, value: Str) -> Line { Line { lead: "", name, rest: " = {value}" } }
+
+pub fn Line.text(self) -> Text { "{@lead}{@name}{@rest}" }
+
+pub fn Line.meaning(self) -> Meaning {
+  code = @rest[..comment_start(@rest)].trim()
+  if @name.is_empty() {
+    return if @lead.is_blank() and code.is_empty() { :nothing } else { :unreadable }
+  }
+
+  if not @lead.is_blank() {
+    return if code.is_empty() { :feature } else { :unreadable }
+  }
+
+  value = code.strip_prefix("=") else return :unreadable
+  if value.is_blank() { :unreadable } else { :setting(value.trim()) }
+}
+
+// The same setting with another value. It keeps its comment.
+pub fn Line.with_value(self, value: Str) -> Line {
+  comment = @rest[comment_start(@rest)..]
+  Line { ..self, rest: if comment.is_empty() { " = {value}" } else { " = {value}  {comment}" } }
+}
+
+pub fn parse(text: Str) -> List<Line> { text.lines().map(line => parse_line(line)) }
+
+pub fn print(lines: [Line]) -> Text { lines.map(line => "{line.text()}\n").join("") }
+
+fn parse_line(text: Str) -> Line {
+  var start = text.bytes.skip(0, spaces)
+  if is_use_line(text[start..]) { start = text.bytes.skip(start + "use".size, spaces) }
+  end = text.bytes.skip(start, name_letters)
+  Line { lead: text[..start], name: text[start..end], rest: text[end..] }
+}
+
+fn is_use_line(text: Str) -> Bool { text.starts_with("use ") or text.starts_with("use\t") }
+
+// A # doesn't begin a comment in the middle of a word, or as the first letter of a value. So an
+// address can have a fragment, and alerts can go to #backups.
+fn comment_start(rest: Str) -> Size {
+  for at, byte in rest.bytes {
+    if byte != '#' { continue }
+    if at == 0 or (spaces.has(rest[at - 1]) and rest[..at].trim() != "=") { return at }
+  }
+
+  rest.size
+}

@@ -1,0 +1,39 @@
+fn read(text: Str) -> (Text, Meaning) {
+  line = parse_line(text)
+  (line.name, line.meaning())
+}
+
+test "a line turns a feature on, sets a setting or says nothing" {
+  expect read("use tape") == ("tape", :feature)
+  expect read("  use\ttape  # old") == ("tape", :feature)
+  expect read("keep_days=30") == ("keep_days", :setting("30"))
+  expect read("user = Zoë Ng  # me") == ("user", :setting("Zoë Ng"))
+  expect read("  ") == ("", :nothing)
+  expect read(" # use tape") == ("", :nothing)
+}
+
+test "a value may have a # in it" {
+  expect read("alert_to = #backups # chat") == ("alert_to", :setting("#backups"))
+  expect read("url = a/b#c") == ("url", :setting("a/b#c"))
+}
+
+test "anything else is unreadable" {
+  text =
+    each("use", "use ", "use a b", "use a = 1", "threads", "threads =", "= 3", "a b = 1", "é = 1")
+  expect parse_line(text).meaning() == :unreadable
+}
+
+test "a line is printed as it was written" (text: Text) {
+  line = "{each("", "use ", " key = ")}{text}"
+  expect parse_line(line).text() == line
+  _ = parse_line(line).meaning()
+}
+
+test "a file keeps its blank lines and comments, with either kind of line ending" {
+  expect print(parse("# mine\r\n\r\nuse tape\nlog=debug")) == "# mine\n\nuse tape\nlog=debug\n"
+  expect print(parse("")) == ""
+}
+
+test "a new value keeps the line's comment" {
+  expect parse_line("threads=2 # slow disk").with_value("8").text() == "threads = 8  # slow disk"
+}
