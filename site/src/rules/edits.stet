@@ -1,0 +1,58 @@
+// An edit says what becomes of some names in a settings file. A release's renames, splits and
+// removals are edits, and so are the steps of a guide, which lets the two be compared.
+import ./lines { Line }
+
+// The line called `from` is replaced by a copy for each name in `to`. So one name is a rename,
+// several are a split, and none is a removal.
+pub data Move { from: Text, to: List<Text> }
+
+// An edit's moves are all made at once, so it can swap two names.
+pub data Edit { moves: List<Move> }
+
+// These four say what edits mean. The claims are written in their terms.
+
+pub spec fn heirs(moves: [Move], name: Text) -> [Text] {
+  if moves.first_where(move => move.from == name) is some(move) { move.to } else { [name] }
+}
+
+pub spec fn heirs_in_turn(edits: [Edit], name: Text) -> [Text] {
+  last = edits.last() else return [name]
+  heirs_in_turn(edits[..edits.size - 1], name).flat_map(heir => heirs(last.moves, heir))
+}
+
+pub spec fn edited(file: [Line], moves: [Move]) -> [Line] {
+  file.flat_map(line => heirs(moves, line.name).map(name => Line { ..line, name }))
+}
+
+pub spec fn edited_in_turn(file: [Line], edits: [Edit]) -> [Line] {
+  last = edits.last() else return file
+  edited(edited_in_turn(file, edits[..edits.size - 1]), last.moves)
+}
+
+// The names that `name` goes by after this edit.
+pub fn Edit.follow(self, name: Text) -> List<Text> {
+  claim result == heirs(@moves, name)
+
+  if @moves.first_where(move => move.from == name) is some(move) { move.to } else { [name] }
+}
+
+// The names that `name` goes by after each of the edits in turn.
+pub fn follow(edits: [Edit], name: Text) -> List<Text> {
+  claim result == heirs_in_turn(edits, name)
+
+  var names: List<Text> = [name]
+  for next in edits { names = names.flat_map(heir => next.follow(heir)) }
+
+  names
+}
+
+pub fn apply(file: [Line], edits: [Edit]) -> List<Line> {
+  claim result == edited_in_turn(file, edits)
+
+  var current: List<Line> = file
+  for next in edits {
+    current = current.flat_map(line => next.follow(line.name).map(name => Line { ..line, name }))
+  }
+
+  current
+}
