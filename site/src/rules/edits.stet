@@ -9,6 +9,8 @@ pub data Move { from: Text, to: List<Text> }
 // An edit's moves are all made at once, so it can swap two names.
 pub data Edit { moves: List<Move> }
 
+pub fn moving(from: Str, to: List<Text>) -> Edit { Edit { moves: [Move { from, to }] } }
+
 // These four say what edits mean. The claims are written in their terms.
 
 pub spec fn heirs(moves: [Move], name: Text) -> [Text] {

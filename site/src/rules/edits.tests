@@ -1,7 +1,5 @@
 import ./lines
 
-pub fn moving(from: Str, to: List<Text>) -> Edit { Edit { moves: [Move { from, to }] } }
-
 test "a line keeps its value and comment through renames and splits" {
   file = lines.parse("use a\nb = 1  # why\nc = 2")
   edits = [moving("a", ["x"]), moving("b", ["y", "z"]), moving("c", []), moving("z", ["c"])]

@@ -1,0 +1,58 @@
+// Turns a long run of edits into the few that one file needs.
+import ./edits { Edit, Move, edited, edited_in_turn, heirs, heirs_in_turn }
+import ./lines { Line }
+
+part condense_proofs
+
+// Whether `move` takes a name that's in the file straight to where `history` leaves it, and that's
+// somewhere new.
+pub spec fn is_needed(move: Move, file: [Line], history: [Edit]) -> Bool {
+  file.any(line => line.name == move.from)
+    and move.to == heirs_in_turn(history, move.from)
+    and move.to != [move.from]
+}
+
+pub fn condense(file: [Line], history: [Edit]) -> List<Edit> {
+  // The steps, made one after another, give exactly the file that the whole history does.
+  claim edited_in_turn(file, result) == edited_in_turn(file, history)
+
+  // A name that ends up where it began has no step.
+  claim every step in result {
+    every move in step.moves { is_needed(move, file, history) }
+  }
+
+  var steps = List<Edit>(), waiting = net_moves(file, history)
+  proof same_names_same_file(file, history, waiting)
+
+  while waiting.first_where(move => is_free(move, waiting)) is some(next) {
+    invariant edited(edited_in_turn(file, steps), waiting) == edited_in_turn(file, history)
+    invariant every move in waiting { is_needed(move, file, history) }
+
+    later = waiting.filter(move => move.from != next.from)
+    proof free_move_can_go_first(edited_in_turn(file, steps), waiting, next, later)
+    steps.push(Edit { moves: [next] })
+    waiting = later
+  }
+
+  // Any that are left wait for each other, as in a swap, so they're made together.
+  if not waiting.is_empty() { steps.push(Edit { moves: waiting }) }
+  steps
+}
+
+// A move for each name in the file that the history leaves changed.
+fn net_moves(file: [Line], history: [Edit]) -> List<Move> {
+  claim every line in file {
+    heirs(result, line.name) == heirs_in_turn(history, line.name)
+  }
+
+  claim every move in result { is_needed(move, file, history) }
+
+  file
+    .map(line => Move { from: line.name, to: edits.follow(history, line.name) })
+    .filter(move => move.to != [move.from])
+}
+
+// A reader makes one change at a time, so a name has to be free before another line takes it.
+fn is_free(move: Move, waiting: [Move]) -> Bool {
+  waiting.all(other => other.from == move.from or not move.to.has(other.from))
+}

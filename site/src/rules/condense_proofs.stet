@@ -1,0 +1,86 @@
+part of condense
+
+// One edit does the work of a whole history if it gives each line the same names.
+proof fn same_names_same_file(file: [Line], history: [Edit], moves: [Move]) {
+  require every line in file { heirs(moves, line.name) == heirs_in_turn(history, line.name) }
+
+  claim edited(file, moves) == edited_in_turn(file, history)
+
+  if file.last() is some(last) {
+    earlier = file[..file.size - 1]
+    same_names_same_file(earlier, history, moves)
+    lines_are_independent(earlier, [last], history)
+    line_follows_its_name(last, history)
+    prove file == earlier + [last]
+  }
+}
+
+proof fn lines_are_independent(top: [Line], bottom: [Line], history: [Edit]) {
+  claim edited_in_turn(top + bottom, history)
+    == edited_in_turn(top, history) + edited_in_turn(bottom, history)
+
+  if history.size > 0 {
+    lines_are_independent(top, bottom, history[..history.size - 1])
+  }
+}
+
+spec fn copies(line: Line, names: [Text]) -> [Line] { names.map(name => Line { ..line, name }) }
+
+proof fn line_follows_its_name(line: Line, history: [Edit]) {
+  claim edited_in_turn([line], history) == copies(line, heirs_in_turn(history, line.name))
+
+  if history.last() is some(last) {
+    earlier = history[..history.size - 1]
+    line_follows_its_name(line, earlier)
+    copies_follow_their_names(line, heirs_in_turn(earlier, line.name), last.moves)
+  }
+}
+
+proof fn copies_follow_their_names(line: Line, names: [Text], moves: [Move]) {
+  claim edited(copies(line, names), moves)
+    == copies(line, names.flat_map(name => heirs(moves, name)))
+
+  if names.last() is some(last) {
+    earlier = names[..names.size - 1]
+    copies_follow_their_names(line, earlier, moves)
+    prove copies(line, names) == copies(line, earlier) + [Line { ..line, name: last }]
+    prove names == earlier + [last]
+    prove edited([Line { ..line, name: last }], moves) == copies(line, heirs(moves, last))
+  }
+}
+
+// Making a free move and then the others is the same as making them all at once.
+proof fn free_move_can_go_first(file: [Line], waiting: [Move], next: Move, later: List<Move>) {
+  require waiting.has(next) and is_free(next, waiting)
+  require every move in waiting { move.from != next.from or move.to == next.to }
+  require later == waiting.filter(move => move.from != next.from)
+
+  claim edited(edited(file, [next]), later) == edited(file, waiting)
+
+  if file.last() is some(last) {
+    earlier = file[..file.size - 1]
+    free_move_can_go_first(earlier, waiting, next, later)
+    copies_follow_their_names(last, heirs([next], last.name), later)
+    unmoved_names_stay(next.to, later)
+    others_keep_their_heirs(waiting, next.from, last.name)
+    prove heirs([next], last.name).flat_map(name => heirs(later, name)) == heirs(waiting, last.name)
+    prove file == earlier + [last]
+    prove edited(file, [next]) == edited(earlier, [next]) + copies(last, heirs([next], last.name))
+    prove edited(file, waiting)
+      == edited(earlier, waiting) + copies(last, heirs(waiting, last.name))
+  }
+}
+
+proof fn unmoved_names_stay(names: [Text], moves: [Move]) {
+  require every move in moves { not names.has(move.from) }
+
+  claim names.flat_map(name => heirs(moves, name)) == names
+
+  if names.size > 0 { unmoved_names_stay(names[..names.size - 1], moves) }
+}
+
+proof fn others_keep_their_heirs(moves: [Move], done: Text, name: Text) {
+  claim name == done or heirs(moves.filter(move => move.from != done), name) == heirs(moves, name)
+
+  if moves.size > 0 { others_keep_their_heirs(moves[..moves.size - 1], done, name) }
+}
