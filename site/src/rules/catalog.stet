@@ -1,0 +1,76 @@
+// The features and settings that one release has.
+import ./history { Change, Feature, Fork, Part, Release, Setting }
+
+pub data Catalog { features: List<Feature> = [], settings: List<Setting> = [] }
+
+// The catalog of the last of `releases`, which begin with the product's first.
+pub fn Catalog.after(releases: [Release]) -> Catalog {
+  var catalog = Catalog {}
+  for release in releases {
+    for note in release.notes { catalog.apply(note.change) }
+  }
+
+  catalog
+}
+
+pub fn Catalog.has_feature(self, name: Str) -> Bool { @features.any(it => it.name == name) }
+
+pub fn Catalog.setting(self, name: Str) -> Setting? { @settings.first_where(it => it.name == name) }
+
+pub fn Catalog.has(self, name: Str) -> Bool { @has_feature(name) or @setting(name) is not none }
+
+pub fn Catalog.settings_of(self, feature: Text?) -> List<Setting> {
+  @settings.filter(it => it.feature == feature)
+}
+
+pub fn Catalog.apply(edit self, change: Change) {
+  match change {
+    :new_feature(feature) => @features.push(feature)
+    :new_setting(setting) => @settings.push(setting)
+    :rename(from, to) => @rename(from, to)
+    :split(from, parts) => @split(from, parts)
+    :fork(fork) => @fork(fork)
+    :remove(names) => @remove(names)
+    :new_default(name, value) => @settings[@position_of(name)].default = value
+  }
+}
+
+fn Catalog.position_of(self, name: Str) -> Size {
+  @settings.find_where(it => it.name == name) else panic("a note names an unknown setting")
+}
+
+fn Catalog.rename(edit self, from: Text, to: Text) {
+  for edit feature in @features {
+    if feature.name == from { feature.name = to }
+  }
+
+  for edit setting in @settings {
+    if setting.name == from { setting.name = to }
+    if setting.feature == from { setting.feature = to }
+  }
+}
+
+fn Catalog.split(edit self, from: Str, parts: [Part]) {
+  at = @position_of(from)
+  whole = @settings.remove(at)
+  for i, piece in parts {
+    @settings.insert(at + i, Setting { ..whole, name: piece.name, about: piece.about })
+  }
+}
+
+fn Catalog.fork(edit self, fork: Fork) {
+  for branch in fork.branches {
+    @features.push(Feature { name: branch.name, about: branch.about })
+    for (from, name) in branch.takes {
+      @settings.push(Setting { ..@settings[@position_of(from)], name, feature: branch.name })
+    }
+  }
+
+  @features.retain(it => it.name != fork.feature)
+  @settings.retain(it => it.feature != fork.feature)
+}
+
+fn Catalog.remove(edit self, names: [Text]) {
+  @features.retain(it => not names.has(it.name))
+  @settings.retain(it => not names.has(it.name))
+}
