@@ -38,6 +38,8 @@ pub fn Line.with_value(self, value: Str) -> Line {
   Line { ..self, rest: if comment.is_empty() { " = {value}" } else { " = {value}  {comment}" } }
 }
 
+pub fn mentions(file: [Line], name: Str) -> Bool { file.any(line => line.name == name) }
+
 pub fn parse(text: Str) -> List<Line> { text.lines().map(line => parse_line(line)) }
 
 pub fn print(lines: [Line]) -> Text { lines.map(line => "{line.text()}\n").join("") }
