@@ -1,0 +1,125 @@
+// Plans an upgrade. The stopovers cut it into legs, and each leg is condensed by itself, since the
+// reader's file has to work in every release that she runs.
+import ./condense { condense, is_needed }
+import ./defaults { ChangedDefault, raises_exactly }
+import ./edits { Edit, edited_in_turn }
+import ./lines { Line }
+import ./stations { Station, edits_between, history_between, is_required, replayed, replays_join }
+
+// One jump, from a release that the reader runs to the next. `from` and `to` are their positions.
+// `before` is her file at the start. She makes the `steps` and then adds the `kept` lines.
+pub data Leg {
+  key from: Size,
+  to: Size,
+  before: List<Line>,
+  steps: List<Edit>,
+  raised: List<ChangedDefault>,
+  kept: List<Line>,
+  after: List<Line>,
+}
+
+// The page's three rules, for one leg.
+pub spec fn keeps_the_rules(leg: Leg, stations: [Station]) -> Bool {
+  if not (leg.from < leg.to < stations.size) { return false }
+  history = history_between(stations, leg.from, leg.to)
+  stepped = edited_in_turn(leg.before, leg.steps)
+
+  stepped == replayed(leg.before, stations, leg.from, leg.to)
+    and leg.after == stepped + leg.kept
+    and (every step in leg.steps {
+      every move in step.moves { is_needed(move, leg.before, history) }
+    })
+    and raises_exactly(
+      leg.raised,
+      leg.before,
+      stations[leg.from].settings,
+      history,
+      stations[leg.to].settings,
+    )
+}
+
+// A leg skips no release that the reader has to stop at, and ends early for no other.
+pub spec fn stops_rightly(leg: Leg, stations: [Station], want: Int) -> Bool {
+  if not (leg.from < leg.to <= want < stations.size) { return false }
+  skips_none = every at in leg.from + 1..leg.to {
+    not is_required(stations[at], replayed(leg.before, stations, leg.from, at))
+  }
+
+  skips_none
+    and (leg.to == want
+      or is_required(stations[leg.to], replayed(leg.before, stations, leg.from, leg.to)))
+}
+
+pub fn plan(file: [Line], stations: [Station], have: Size, want: Size) -> List<Leg> {
+  require have < want < stations.size
+
+  claim every leg in result {
+    keeps_the_rules(leg, stations) and stops_rightly(leg, stations, want)
+  }
+
+  // The legs join up, from the release and the file that she has to the release that she wants.
+  claim result.first() is some(first) and first.from == have and first.before == file
+  claim every i in 1..result.size {
+    result[i].from == result[i - 1].to and result[i].before == result[i - 1].after
+  }
+
+  claim result.last() is some(last) and last.to == want
+
+  // Unless she adds lines to keep old defaults, the whole guide ends where the long way does.
+  claim if result.all(leg => leg.kept.is_empty()) {
+    result.last() is some(last) and last.after == replayed(file, stations, have, want)
+  }
+
+  var legs = List<Leg>(), at = have, current: List<Line> = copy file
+  while at < want {
+    invariant have <= at <= want
+    invariant if legs.all(leg => leg.kept.is_empty()) {
+      current == replayed(file, stations, have, at)
+    }
+
+    invariant if legs.last() is some(last) {
+      last.to == at and last.after == current
+    } else {
+      at == have and current == file
+    }
+
+    leg = next_leg(current, stations, at, want)
+    proof replays_join(file, stations, have, at, leg.to)
+    (at, current) = (leg.to, leg.after)
+    legs.push(leg)
+  }
+
+  legs
+}
+
+fn next_leg(before: [Line], stations: [Station], from: Size, want: Size) -> Leg {
+  require from < want < stations.size
+
+  claim result.from == from and result.before == before
+  claim keeps_the_rules(result, stations)
+  claim stops_rightly(result, stations, want)
+
+  to = next_stop(before, stations, from, want)
+  history = edits_between(stations, from, to)
+  steps = condense(before, history)
+  raised = defaults.changed(before, stations[from].settings, history, stations[to].settings)
+  kept = raised.filter(it => stations[to].kept.has(it.now.name)).map(it => it.keeping_line())
+  Leg { from, to, before, steps, raised, kept, after: edits.apply(before, steps) + kept }
+}
+
+fn next_stop(file: [Line], stations: [Station], from: Size, want: Size) -> Size {
+  require from < want < stations.size
+
+  claim from < result <= want
+  claim every at in from + 1..result {
+    not is_required(stations[at], replayed(file, stations, from, at))
+  }
+
+  claim result == want or is_required(stations[result], replayed(file, stations, from, result))
+
+  for at in from + 1..want {
+    if stations[at].must_stop(edits.apply(file, edits_between(stations, from, at))) { return at }
+  }
+
+  want
+}

@@ -1,0 +1,80 @@
+// The releases as one reader meets them, and what it means to apply each of them in turn.
+import ./catalog { Catalog }
+import ./edits { Edit, edited_in_turn }
+import ./history { Release, Setting, Stopover }
+import ./lines { Line }
+
+// `kept` names the settings whose old default she wants to keep, should the guide raise them here.
+pub data Station {
+  edits: List<Edit>,
+  settings: List<Setting>,
+  stopover: Stopover?,
+  kept: List<Text>,
+}
+
+// `chosen` names the branches that she needs, and `kept` has a release's position with each name.
+pub fn stations_of(releases: [Release], chosen: [Text], kept: [(Size, Text)]) -> List<Station> {
+  List.filled_by(releases.size, at => Station {
+    edits: releases[at].notes.map(note => note.change.as_edit(chosen)),
+    settings: Catalog.after(releases[..at + 1]).settings,
+    stopover: releases[at].stopover,
+    kept: kept.filter(it => it.0 == at).map(it => it.1),
+  })
+}
+
+// Whether someone who arrives with this file has to run the station's command.
+pub spec fn is_required(station: Station, file: [Line]) -> Bool {
+  station.stopover is some(stopover)
+    and (stopover.feature is none or any line in file { stopover.feature == line.name })
+}
+
+pub fn Station.must_stop(self, file: [Line]) -> Bool {
+  claim result == is_required(self, file)
+
+  stopover = @stopover else return false
+  feature = stopover.feature else return true
+  lines.mentions(file, feature)
+}
+
+pub spec fn history_between(stations: [Station], from: Int, to: Int) -> [Edit] {
+  require 0 <= from <= to < stations.size
+
+  stations[from + 1..to + 1].flat_map(station => station.edits)
+}
+
+// The long way: the file after each release in turn.
+pub spec fn replayed(file: [Line], stations: [Station], from: Int, to: Int) -> [Line] {
+  require 0 <= from <= to < stations.size
+
+  edited_in_turn(file, history_between(stations, from, to))
+}
+
+pub fn edits_between(stations: [Station], from: Size, to: Size) -> List<Edit> {
+  require from <= to < stations.size
+
+  claim result == history_between(stations, from, to)
+
+  stations[from + 1..to + 1].flat_map(station => station.edits)
+}
+
+// Pausing at a release on the way makes no difference.
+pub proof fn replays_join(file: [Line], stations: [Station], from: Int, stop: Int, to: Int) {
+  require 0 <= from <= stop <= to < stations.size
+
+  claim replayed(replayed(file, stations, from, stop), stations, stop, to)
+    == replayed(file, stations, from, to)
+
+  (first, second) = (history_between(stations, from, stop), history_between(stations, stop, to))
+  prove stations[from + 1..to + 1] == stations[from + 1..stop + 1] + stations[stop + 1..to + 1]
+  prove history_between(stations, from, to) == first + second
+  histories_join(file, first, second)
+}
+
+proof fn histories_join(file: [Line], first: [Edit], second: [Edit]) {
+  claim edited_in_turn(edited_in_turn(file, first), second) == edited_in_turn(file, first + second)
+
+  if second.size > 0 {
+    histories_join(file, first, second[..second.size - 1])
+    prove (first + second)[..first.size + second.size - 1] == first + second[..second.size - 1]
+  }
+}
