@@ -1,0 +1,125 @@
+// Compares whole guides with a slow model that installs every release. The model reads the notes
+// for itself, so it also checks the unproved code that turns them into edits and catalogs.
+import sim
+import ./edits
+import ./godwit { releases }
+import ./guide
+import ./history { Change }
+import ./lines { Line }
+import ./stations { stations_of }
+
+// Something that's in force. A default remembers the value that it had in the last release she ran.
+type Held = feature | set(Text) | default(now: Text, last_run: Text?)
+
+type Machine { held: Map<Text, Held> = Map() }
+
+fn Machine.pass_on(edit self, pairs: [(Text, Text)], gone: [Text]) {
+  before = copy @held
+  @held.retain((name, _) => not gone.has(name))
+  for (from, to) in pairs {
+    if before.get(from) is some(held) { @held[to] = held }
+  }
+}
+
+fn Machine.install(edit self, change: Change, chosen: [Text]) {
+  match change {
+    :new_feature(_) => {}
+    :new_setting(added) => if added.feature.map(name => @held.has(name)) else true {
+      @held[added.name] = :default(added.default, none)
+    }
+    :rename(from, to) => @pass_on([(from, to)], [from])
+    :split(from, parts) => @pass_on(parts.map(it => (from, it.name)), [from])
+    :remove(names) => @pass_on([], names)
+    :new_default(name, value) => if @held.get(name) is some(:default(_, last_run)) {
+      @held[name] = :default(value, last_run)
+    }
+    :fork(fork) => {
+      taken = fork.branches.filter(it => chosen.has(it.name))
+      gone = fork.branches.flat_map(branch => branch.takes.map(it => it.0)) + [fork.feature]
+      @pass_on(taken.flat_map(it => it.takes + [(fork.feature, it.name)]), gone)
+    }
+  }
+}
+
+fn Machine.file(self) -> List<Line> {
+  var file = List<Line>()
+  for name, held in @held {
+    if held is :feature { file.push(Line.feature(name)) }
+    if held is :set(value) { file.push(Line.setting(name, value)) }
+  }
+
+  file.sorted_by(line => line.name[..])
+}
+
+// Runs the release that's installed, and lists the defaults that she'd notice had changed.
+fn Machine.run(edit self) -> List<Text> {
+  var surprises = List<Text>()
+  for name in @held.keys() {
+    :default(now, last_run) = copy @held[name] else continue
+    if last_run is some(was) and was != now { surprises.push("{name} {was}>{now}") }
+    @held[name] = :default(now, now)
+  }
+
+  surprises.sorted()
+}
+
+// A machine that has release `have`, with random features on and random settings set.
+fn random_machine(have: Size) -> Machine {
+  var machine = Machine {}
+  for note in releases[..have + 1].flat_map(it => it.notes) {
+    machine.install(note.change, random_answers())
+    if note.change is :new_feature(added) and Sim.below(2) == 0 {
+      machine.held[added.name] = :feature
+    }
+  }
+
+  for name in machine.held.keys() {
+    if machine.held[name] != :feature and Sim.below(2) == 0 {
+      machine.held[name] = :set("my {name}")
+    }
+  }
+
+  _ = machine.run()
+  machine
+}
+
+fn random_answers() -> List<Text> {
+  pairs: List<List<Text>> = [["bucket", "ssh"], ["email", "chat"], ["cloud", "archive"]]
+  var chosen = List<Text>()
+  for pair in pairs {
+    left_out = Sim.below(3)
+    for i, name in pair {
+      if i != left_out { chosen.push(name) }
+    }
+  }
+
+  chosen
+}
+
+test "a guide agrees with installing every release" (start: u8, distance: u8) {
+  have = Int(start) % (releases.size - 1)
+  want = releases.size - 1 - Int(distance) % (releases.size - 1 - have)
+  chosen = random_answers()
+  var machine = random_machine(have), file = machine.file()
+  var legs = guide.plan(file, stations_of(releases, chosen, []), have, want)
+
+  for at in have + 1..=want {
+    for note in releases[at].notes { machine.install(note.change, chosen) }
+    is_stopover = releases[at].stopover is some(stopover)
+      and (stopover.feature.map(name => machine.held.has(name)) else true)
+    if at < want and not is_stopover { continue }
+
+    leg = legs.remove(0)
+    expect leg.to == at
+    for step in leg.steps {
+      file = edits.apply(file, [step])
+      expect Set.of(file.map(line => line.name)).size == file.size
+    }
+
+    expect file.sorted_by(line => line.name[..]) == machine.file()
+    expect leg.raised.map(it => "{it.now.name} {it.was.default}>{it.now.default}").sorted()
+      == machine.run()
+  }
+
+  expect legs.is_empty()
+}
