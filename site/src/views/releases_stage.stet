@@ -1,0 +1,72 @@
+// The first question: which release she has, and which she wants.
+import icons { Icon }
+import ../rules/godwit { releases }
+import ../rules/history { Release }
+import ../session
+
+pub view ReleasesStage() {
+  live note_count = session.ahead.sum(it => it.notes.size)
+
+  <div class="opening">
+    <div class="pitch">
+      <h1 id="title" tabindex="-1">"Skip the releases. " <em>"Skip their notes too."</em></h1>
+      <p class="lede">
+        "Godwit is a made-up backup tool that has changed its mind a lot. Tell us what you use, and "
+        "we'll write one short guide, without the changes that miss you or were later undone."
+      </p>
+    </div>
+    <section class="card timetable" aria-label="Releases">
+      <div class="release heading" aria-hidden="true">
+        <span>"I have"</span><span>"I want"</span><span></span><span>"Release"</span>
+      </div>
+      for at, release in releases { <ReleaseRow at={at} release={release}/> }
+      <footer>
+        <p role="status">
+          "That's {session.ahead.size.with_noun("release", "releases")} and {@note_count} change notes."
+        </p>
+      </footer>
+    </section>
+  </div>
+}
+
+view ReleaseRow(at: Size, release: Release) {
+  <div
+    class="release"
+    class.on-route={session.have <= at <= session.want}
+    class.first={at == session.have}
+    class.last={at == session.want}
+  >
+    <label>
+      <input
+        type="radio"
+        name="have"
+        aria-label="I have {release.version}"
+        checked={at == session.have}
+        disabled={at == releases.size - 1}
+        on.change={session.set_have(at)}
+      />
+    </label>
+    <label>
+      <input
+        type="radio"
+        name="want"
+        aria-label="I want {release.version}"
+        checked={at == session.want}
+        disabled={at <= session.have}
+        on.change={session.set_want(at)}
+      />
+    </label>
+    <span class="rail"></span>
+    <span class="about">
+      <b>{release.version}</b>
+      <span>{release.headline}</span>
+      if release.stopover is some(stopover) {
+        <span class="badge warning">
+          <Icon name={icons.map_pin}/>
+          if stopover.feature is some(name) { "Stopover with {name}" } else { "Stopover for all" }
+        </span>
+      }
+    </span>
+    <small class="muted wide-only">{release.date}</small>
+  </div>
+}
