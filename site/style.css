@@ -9,7 +9,7 @@
   --paper: light-dark(#f8f5ee, #151412);
 }
 
-body { background: var(--paper) }
+html, body { background: var(--paper) }
 h1, h2 { font-weight: 600; letter-spacing: -.015em }
 h1 { font-size: clamp(1.8rem, 3.4vw, 2.5rem) }
 h1:focus { outline: none }
@@ -32,3 +32,21 @@ h2 { font-size: 1.5rem }
 .wordmark { display: flex; gap: .5rem; align-items: baseline; font: 600 1.5rem var(--font-heading) }
 .wordmark svg { align-self: center; color: var(--primary-text) }
 .wordmark small { color: var(--muted-foreground); font: .9rem var(--font-sans) }
+
+.stages { display: flex; gap: .25rem }
+.stages button { border-radius: 2rem }
+.stages button[aria-current] { background: var(--primary); color: var(--primary-foreground) }
+.stages .ordinal { font-variant-numeric: tabular-nums; opacity: .75 }
+
+.intro { display: grid; gap: .5rem; margin-bottom: 1.75rem }
+
+/* A main column, and a settings file that stays in view beside it. */
+.with-file { display: grid; grid-template-columns: minmax(0, 3fr) minmax(0, 2fr); gap: 2rem; align-items: start }
+.with-file > aside { position: sticky; top: 1rem }
+
+@media (width < 60rem) {
+  .with-file { grid-template-columns: minmax(0, 1fr) }
+  .with-file > aside { position: static }
+  .stages { flex-wrap: wrap; gap: 0 }
+  .stages button { padding-inline: .6rem }
+}

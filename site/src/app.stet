@@ -1,6 +1,8 @@
 import icons { Icon }
 import site
+import ./navigation { Stage }
 import ./views/releases_stage { ReleasesStage }
+import ./views/setup_stage { SetupStage }
 
 const config = site.Config { base: "./" }
 
@@ -10,7 +12,29 @@ view Page() {
       <span class="wordmark">
         <Icon name={icons.bird}/>"Godwit" <small>"Your own upgrade guide"</small>
       </span>
+      <Stages/>
     </header>
-    <main><ReleasesStage/></main>
+    <main>
+      match navigation.stage {
+        :releases => <ReleasesStage/>
+        :setup => <SetupStage/>
+      }
+    </main>
   </div>
+}
+
+view Stages() {
+  <nav class="stages" aria-label="Interview">
+    for stage in Stage.all {
+      <button
+        class="ghost"
+        aria-label={stage.label}
+        aria-current={if stage == navigation.stage { "step" }}
+        on.click={navigation.go(stage)}
+      >
+        <span class="ordinal wide-only">{Int(stage) + 1}</span>
+        {stage.label}
+      </button>
+    }
+  </nav>
 }

@@ -1,5 +1,8 @@
 // The page's state: the interview, which is saved in the browser, and what follows from it.
 import storage
+import ./rules/catalog { Catalog }
+import ./rules/lines { Line }
+import ./rules/problems { Problem }
 import ./rules/godwit { releases }
 import ./rules/interview { Interview }
 
@@ -11,6 +14,25 @@ pub live want = @saved.value.span.want
 // The releases that she's about to pass, ending with the one that she wants.
 pub live ahead = releases[@have + 1..@want + 1]
 
+pub live text = @saved.value.text
+pub live file = @saved.value.file()
+pub live installed = Catalog.after(releases[..@have + 1])
+pub live file_problems = problems.find(@file, releases, @have)
+
 pub fn set_have(at: Size) { @saved.change(it => it.set_have(at)) }
 
 pub fn set_want(at: Size) { @saved.change(it => it.set_want(at)) }
+
+pub fn set_text(typed: Str) { @saved.change(it => it.text = typed) }
+
+pub fn set_value(name: Str, typed: Str) { @saved.change(it => it.set_value(name, typed)) }
+
+pub fn add_lines(added: [Line]) { @saved.change(it => it.add_lines(added)) }
+
+pub fn remove_lines(names: [Text]) -> List<Line> { @saved.change(it => it.remove_lines(names)) }
+
+pub fn mend(problem: Problem) {
+  var mended = copy @file
+  problem.mend(edit mended)
+  set_text(lines.print(mended))
+}

@@ -227,7 +227,7 @@ const bucket_fork = Fork {
 const v4_0 = Release {
   version: "4.0",
   date: "May 2026",
-  headline: "Logs get their own lifetime",
+  headline: "Shorter logs",
   stopover: Stopover {
     command: "godwit archive relabel",
     why: "Only 4.0 can relabel what's in cold storage. No later release can find it by its old labels.",

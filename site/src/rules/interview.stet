@@ -1,11 +1,16 @@
 // All that the reader has told us. The rest of the page is worked out from this.
 import json { Json }
 import ./godwit { releases }
+import ./lines { Line }
 
 // The positions of the release that she has and the one that she wants.
 pub data Span { have: Size, want: Size } where have < want < releases.size
 
-pub data Interview { span: Span = Span { have: 0, want: releases.size - 1 } }
+pub data Interview {
+  span: Span = Span { have: 0, want: releases.size - 1 },
+  // Her settings file. The checklist reads and edits this too, so the two can't disagree.
+  text: Text = "",
+}
 
 pub Interview is Json
 
@@ -15,3 +20,34 @@ pub fn Interview.set_have(edit self, have: Size) {
 }
 
 pub fn Interview.set_want(edit self, want: Size) { @span = Span { have: @span.have, want } }
+
+pub fn Interview.file(self) -> List<Line> { lines.parse(@text) }
+
+pub fn Interview.set_file(edit self, file: [Line]) { @text = lines.print(file) }
+
+// A blank value takes the setting out of the file, so that it has its default.
+pub fn Interview.set_value(edit self, name: Str, typed: Str) {
+  var file = @file()
+  if typed.is_blank() {
+    file.retain(line => line.name != name)
+  } else if file.find_where(line => line.name == name) is some(at) {
+    file[at] = file[at].with_value(lines.as_value(typed))
+  } else {
+    file.push(Line.setting(name, lines.as_value(typed)))
+  }
+
+  @set_file(file)
+}
+
+// Adds those of the lines whose names aren't in the file already.
+pub fn Interview.add_lines(edit self, added: [Line]) {
+  file = @file()
+  @set_file(file + added.filter(line => not lines.mentions(file, line.name)))
+}
+
+// Returns the lines that it took out.
+pub fn Interview.remove_lines(edit self, names: [Text]) -> List<Line> {
+  file = @file()
+  @set_file(file.filter(line => not names.has(line.name)))
+  file.filter(line => names.has(line.name))
+}

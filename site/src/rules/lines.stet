@@ -38,6 +38,13 @@ pub fn Line.with_value(self, value: Str) -> Line {
   Line { ..self, rest: if comment.is_empty() { " = {value}" } else { " = {value}  {comment}" } }
 }
 
+// Puts a typed value in quotes if part of it would otherwise be read as a comment.
+pub fn as_value(typed: Str) -> Text {
+  value = typed.trim()
+  is_whole = Line.setting("any", value).meaning() == :setting(value)
+  if is_whole { value } else { "\"{value.replace("\"", "'")}\"" }
+}
+
 pub fn mentions(file: [Line], name: Str) -> Bool { file.any(line => line.name == name) }
 
 pub fn parse(text: Str) -> List<Line> { text.lines().map(line => parse_line(line)) }
@@ -53,11 +60,13 @@ fn parse_line(text: Str) -> Line {
 
 fn is_use_line(text: Str) -> Bool { text.starts_with("use ") or text.starts_with("use\t") }
 
-// A # doesn't begin a comment in the middle of a word, or as the first letter of a value. So an
-// address can have a fragment, and alerts can go to #backups.
+// A # doesn't begin a comment in quotes, in the middle of a word, or as a value's first letter. So
+// an address can have a fragment, and alerts can go to #backups.
 fn comment_start(rest: Str) -> Size {
   for at, byte in rest.bytes {
     if byte != '#' { continue }
+    is_quoted = rest[..at].bytes.count(it => it == '"') % 2 == 1 and rest[at..].has('"')
+    if is_quoted { continue }
     if at == 0 or (spaces.has(rest[at - 1]) and rest[..at].trim() != "=") { return at }
   }
 

@@ -32,7 +32,7 @@ h1 em { display: block; color: var(--primary-text) }
 }
 
 .release.on-route { color: var(--foreground) }
-.release label { place-items: center; align-content: center; height: 100%; display: grid; cursor: pointer }
+.release label { display: flex; align-items: center; justify-content: center; height: 100% }
 .release input:disabled { opacity: .2 }
 .heading { font-size: .8rem; font-weight: 600 }
 .heading span:nth-child(-n + 2) { text-align: center }

@@ -3,6 +3,7 @@ import icons { Icon }
 import ../rules/godwit { releases }
 import ../rules/history { Release }
 import ../session
+import ./parts { NextButton }
 
 pub view ReleasesStage() {
   live note_count = session.ahead.sum(it => it.notes.size)
@@ -24,6 +25,7 @@ pub view ReleasesStage() {
         <p role="status">
           "That's {session.ahead.size.with_noun("release", "releases")} and {@note_count} change notes."
         </p>
+        <NextButton to={:setup}>"Next: what you use"</NextButton>
       </footer>
     </section>
   </div>

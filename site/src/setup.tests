@@ -1,0 +1,72 @@
+import test_tabs { css, open_tab }
+
+with test_tabs
+
+const file = "Your settings file"
+
+test "the checklist writes her file, which outlasts a reload" {
+  tab = open_tab("/")
+  tab.click("Next: what you use")
+  expect tab.is_focused(css("h1"))
+  tab.click("Use schedule")
+  tab.type("interval", "6h")
+  tab.type("source", "My ")
+  expect tab.value("source") == "My "
+  tab.type("source", "My box #2")
+  tab.reload()
+  expect tab.value(file) == "use schedule\ninterval = 6h\nsource = \"My box #2\"\n"
+  tab.type("source", " ")
+  expect tab.value(file) == "use schedule\ninterval = 6h\n"
+}
+
+test "a pasted file fills in the checklist" {
+  tab = open_tab("/#setup")
+  tab.type(file, "use tape\nthreads=8 # fast")
+  expect tab.is_checked("Use tape") and not tab.is_checked("Use remote")
+  expect tab.value("threads") == "8"
+  tab.type("threads", "9")
+  expect tab.value(file) == "use tape\nthreads = 9  # fast\n"
+}
+
+test "the checklist has the names and defaults of her release" {
+  tab = open_tab("/")
+  tab.click("I have 2.0")
+  tab.click("Your setup")
+  expect tab.texts(css(".feature code"))
+    == ["schedule", "encryption", "alerts", "tape", "browse", "bucket", "ssh"]
+  expect tab.attribute("workers", "placeholder") == "default: 4"
+  tab.back()
+  expect tab.is_checked("I have 2.0")
+}
+
+test "a feature that's unticked by mistake gets its settings back" {
+  tab = open_tab("/#setup")
+  tab.type(file, "log = debug\nuse remote\nretries = 9\n")
+  tab.click("Use remote")
+  expect tab.value(file) == "log = debug\n"
+  tab.click("Use remote")
+  expect tab.value(file) == "log = debug\nuse remote\nretries = 9\n"
+}
+
+test "each problem has a button that mends it" {
+  tab = open_tab("/#setup")
+  tab.type(file, "jobs = 3\ncipher = x\n???\ncolor = red")
+  expect tab.texts(css(".problem p")) == [
+    "Line 1: In release 1.0, jobs is called threads.",
+    "Line 2: cipher needs the encryption feature.",
+    "Line 3: Write use feature or setting = value.",
+  ]
+  expect tab.is_visible("And 1 more after those.")
+  for fix in ["Remove it", "Turn it on", "Rename it", "Remove it"] { tab.click(fix) }
+  expect tab.value(file) == "threads = 3\nuse encryption\ncipher = x\n"
+  expect tab.count(css(".problem")) == 0
+}
+
+test "two tabs edit the same file" {
+  (first, second) = (open_tab("/#setup"), open_tab("/#setup"))
+  first.type(file, "log = debug")
+  second.click("Use tape")
+  first.type("threads", "3")
+  expect first.value(file) == "log = debug\nuse tape\nthreads = 3\n"
+  expect second.value(file) == first.value(file)
+}

@@ -1,0 +1,23 @@
+// Small pieces that several stages use.
+import icons { Icon }
+import ../navigation { Stage }
+
+// A sentence in which `backticks` mark code.
+pub view Prose(text: Str) {
+  for i, piece in text.split('`').list() key i {
+    if i % 2 == 1 { <code>{piece}</code> } else { {piece} }
+  }
+}
+
+pub view Intro(title: Str, children: view()) {
+  <div class="intro">
+    <h1 id="title" tabindex="-1">{title}</h1>
+    <p class="lede">children()</p>
+  </div>
+}
+
+pub view NextButton(to: Stage, children: view()) {
+  <button class="primary" on.click={navigation.go(to)}>
+    children() <Icon name={icons.arrow_right}/>
+  </button>
+}

@@ -1,0 +1,34 @@
+.stack { --gap: .6rem }
+.group + h2 { margin-top: 1.25rem }
+.group { padding: 0 }
+.group.used { border-color: var(--primary-text) }
+
+.feature { display: flex; gap: .75rem; align-items: center; padding: .8rem 1rem; cursor: pointer }
+.feature code { margin-left: auto }
+
+.setting {
+  grid-template-columns: minmax(0, 1fr) minmax(0, 42%);
+  gap: 1rem;
+  align-items: center;
+  padding: .5rem 1rem;
+}
+
+.setting:not(:first-child) { border-top: 1px solid var(--border) }
+.setting span { display: flex; flex-wrap: wrap; gap: .1rem .6rem; align-items: baseline }
+.setting small { color: var(--muted-foreground); font-weight: normal }
+.setting input { width: 100% }
+
+aside { --code-min-height: 13rem; --code-max-height: 42vh }
+
+.problem {
+  display: flex;
+  gap: .75rem;
+  align-items: center;
+  justify-content: space-between;
+  padding: .5rem .75rem;
+  border-radius: var(--radius);
+  background: color-mix(in srgb, var(--destructive) 10%, var(--card));
+  overflow-wrap: anywhere;
+}
+
+.problem button { flex: none }

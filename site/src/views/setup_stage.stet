@@ -1,0 +1,144 @@
+// The second question: which features and settings she uses. She can tick them, or paste her file.
+import extra/code_view { CodeField, Mark }
+import ../rules/godwit { file_name, releases }
+import ../rules/history { Feature, Setting }
+import ../rules/lines { Line }
+import ../rules/problems { Problem }
+import ../session
+import ./parts { Intro, Prose }
+
+const max_problems_shown = 3
+
+pub view SetupStage() {
+  <Intro title="What do you use in {releases[session.have].version}?">
+    "Tick your features and fill in what you've set, or paste your file. "
+    "A blank setting relies on its default, and we'll tell you if that changes."
+  </Intro>
+  <div class="with-file">
+    <div class="stack">
+      <h2>"Features"</h2>
+      for feature in session.installed.features { <FeatureCard feature={feature}/> }
+      <h2>"General settings"</h2>
+      <div class="card group">
+        for setting in session.installed.settings_of(none) { <SettingField setting={setting}/> }
+      </div>
+    </div>
+    <aside class="stack">
+      <h2>"Your {file_name}"</h2>
+      <FileField/>
+      <Problems/>
+    </aside>
+  </div>
+}
+
+view FeatureCard(feature: Feature) {
+  // Unticking a feature takes its lines out of the file, and ticking it again brings them back.
+  var set_aside: List<Line> = []
+
+  live settings = session.installed.settings_of(feature.name)
+  live is_used = lines.mentions(session.file, feature.name)
+
+  fn turn_on() {
+    session.add_lines(if @set_aside.is_empty() { [Line.feature(feature.name)] } else { @set_aside })
+  }
+
+  fn turn_off() {
+    @set_aside = session.remove_lines(@settings.map(it => it.name) + [feature.name])
+  }
+
+  <div class="card group" class.used={@is_used}>
+    <label class="feature">
+      <input
+        type="checkbox"
+        aria-label="Use {feature.name}"
+        checked={@is_used}
+        on.change={if checked { turn_on() } else { turn_off() }}
+      />
+      <b>{feature.about}</b>
+      <code>{feature.name}</code>
+    </label>
+    if @is_used {
+      for setting in @settings { <SettingField setting={setting}/> }
+    }
+  </div>
+}
+
+view SettingField(setting: Setting) {
+  // The file holds a trimmed value, so the field keeps its own text while she's typing.
+  var typed: Text? = none
+
+  live meaning = session.file.first_where(line => line.name == setting.name)?.meaning()
+  live written = if @meaning is some(:setting(text)) { text } else { "" }
+
+  <label class="setting">
+    <span><code>{setting.name}</code> <small>{setting.about}</small></span>
+    <input
+      aria-label={setting.name}
+      placeholder="default: {setting.default}"
+      autocomplete="off"
+      autocapitalize="off"
+      spellcheck="false"
+      value={@typed else @written}
+      on.input={
+        @typed = value
+        session.set_value(setting.name, value)
+      }
+      on.blur={@typed = none}
+    />
+  </label>
+}
+
+view FileField() {
+  var draft = session.text
+
+  live marks = session.file_problems.map(it => Mark {
+    line: it.at + 1,
+    start: 0,
+    end: session.file[it.at].text().size,
+  })
+
+  // A CodeField edits a var, so these two keep that var and the saved file the same.
+  task save_draft {
+    restart on @draft
+
+    if @draft != session.text { session.set_text(@draft) }
+  }
+
+  task follow_file {
+    restart on session.text
+
+    @draft = session.text
+  }
+
+  <CodeField
+    aria-label="Your settings file"
+    language="ini"
+    placeholder="# Paste your file here, such as:\nuse encryption\nfollow_links = yes"
+    marks={@marks}
+    value={edit @draft}
+  />
+}
+
+view Problems() {
+  live hidden_count = session.file_problems.size - max_problems_shown
+
+  <div class="stack" role="status" tabindex="-1">
+    for i, problem in session.file_problems if i < max_problems_shown {
+      <ProblemRow problem={problem}/>
+    }
+    if @hidden_count > 0 { <p class="muted">"And {@hidden_count} more after those."</p> }
+  </div>
+}
+
+view ProblemRow(problem: Problem) {
+  <div class="problem">
+    <p><b>"Line {problem.at + 1}: "</b><Prose text={problem.message}/></p>
+    <button class="small" on.click={session.mend(problem)}>
+      match problem.fix {
+        :remove_line => "Remove it"
+        :rename(_) => "Rename it"
+        :turn_on(_) => "Turn it on"
+      }
+    </button>
+  </div>
+}
