@@ -1,6 +1,7 @@
 import icons { Icon }
 import site
 import ./navigation { Stage }
+import ./views/questions_stage { QuestionsStage }
 import ./views/releases_stage { ReleasesStage }
 import ./views/setup_stage { SetupStage }
 
@@ -18,6 +19,7 @@ view Page() {
       match navigation.stage {
         :releases => <ReleasesStage/>
         :setup => <SetupStage/>
+        :questions => <QuestionsStage/>
       }
     </main>
   </div>
@@ -30,6 +32,7 @@ view Stages() {
         class="ghost"
         aria-label={stage.label}
         aria-current={if stage == navigation.stage { "step" }}
+        disabled={Int(stage) > Int(navigation.furthest)}
         on.click={navigation.go(stage)}
       >
         <span class="ordinal wide-only">{Int(stage) + 1}</span>

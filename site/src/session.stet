@@ -5,6 +5,7 @@ import ./rules/lines { Line }
 import ./rules/problems { Problem }
 import ./rules/godwit { releases }
 import ./rules/interview { Interview }
+import ./rules/questions
 
 live saved = storage.slot("interview", Interview {})
 
@@ -18,6 +19,10 @@ pub live text = @saved.value.text
 pub live file = @saved.value.file()
 pub live installed = Catalog.after(releases[..@have + 1])
 pub live file_problems = problems.find(@file, releases, @have)
+
+pub live chosen = @saved.value.chosen
+pub live follow_ups = questions.to_ask(@file, @ahead, @chosen)
+pub live is_all_answered = @follow_ups.all(it => it.is_answered(@chosen))
 
 pub fn set_have(at: Size) { @saved.change(it => it.set_have(at)) }
 
@@ -36,3 +41,5 @@ pub fn mend(problem: Problem) {
   problem.mend(edit mended)
   set_text(lines.print(mended))
 }
+
+pub fn choose(branch: Text, is_chosen: Bool) { @saved.change(it => it.choose(branch, is_chosen)) }

@@ -10,6 +10,8 @@ pub data Interview {
   span: Span = Span { have: 0, want: releases.size - 1 },
   // Her settings file. The checklist reads and edits this too, so the two can't disagree.
   text: Text = "",
+  // The branches that she needs, where features forked.
+  chosen: List<Text> = [],
 }
 
 pub Interview is Json
@@ -50,4 +52,13 @@ pub fn Interview.remove_lines(edit self, names: [Text]) -> List<Line> {
   file = @file()
   @set_file(file.filter(line => not names.has(line.name)))
   file.filter(line => names.has(line.name))
+}
+
+pub fn Interview.choose(edit self, branch: Text, is_chosen: Bool) {
+  tick(edit @chosen, branch, is_chosen)
+}
+
+fn tick<T: Equal + Copy + Owned>(edit ticked: List<T>, item: T, is_ticked: Bool) {
+  ticked.retain(other => other != item)
+  if is_ticked { ticked.push(item) }
 }

@@ -17,7 +17,11 @@ pub view Intro(title: Str, children: view()) {
 }
 
 pub view NextButton(to: Stage, children: view()) {
-  <button class="primary" on.click={navigation.go(to)}>
+  <button
+    class="primary"
+    disabled={Int(to) > Int(navigation.furthest)}
+    on.click={navigation.go(to)}
+  >
     children() <Icon name={icons.arrow_right}/>
   </button>
 }

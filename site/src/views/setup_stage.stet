@@ -5,7 +5,7 @@ import ../rules/history { Feature, Setting }
 import ../rules/lines { Line }
 import ../rules/problems { Problem }
 import ../session
-import ./parts { Intro, Prose }
+import ./parts { Intro, NextButton, Prose }
 
 const max_problems_shown = 3
 
@@ -27,6 +27,7 @@ pub view SetupStage() {
       <h2>"Your {file_name}"</h2>
       <FileField/>
       <Problems/>
+      <NextButton to={:questions}>"Next: follow-ups"</NextButton>
     </aside>
   </div>
 }

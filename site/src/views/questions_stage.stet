@@ -1,0 +1,46 @@
+// The follow-ups: which way she goes wherever one of her features forked.
+import icons { Icon }
+import ../rules/questions { Question }
+import ../session
+import ./parts { Intro }
+
+pub view QuestionsStage() {
+  <div class="questions">
+    if session.follow_ups.is_empty() {
+      <Intro title="Nothing more to ask">"None of your features forks on the way."</Intro>
+    } else {
+      <Intro title="Which way at the fork?">
+        "We can follow most changes by ourselves. But where a feature became two, only you know which you need. Tick one or both."
+      </Intro>
+    }
+    for question in session.follow_ups key question.fork.feature {
+      <QuestionCard question={question}/>
+    }
+  </div>
+}
+
+view QuestionCard(question: Question) {
+  <section class="card stack" role="group" aria-label={question.fork.question}>
+    <h2>{question.fork.question}</h2>
+    <p class="muted">
+      <Icon name={icons.split}/>
+      " "
+      <code>{question.fork.feature}</code>
+      " forked in {question.version}. {question.why}"
+    </p>
+    <div class="branches">
+      for branch in question.fork.branches {
+        <label>
+          <input
+            type="checkbox"
+            aria-label={branch.about}
+            checked={session.chosen.has(branch.name)}
+            on.change={session.choose(branch.name, checked)}
+          />
+          <b>{branch.about}</b>
+          <code>{branch.name}</code>
+        </label>
+      }
+    </div>
+  </section>
+}
