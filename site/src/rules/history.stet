@@ -61,3 +61,8 @@ fn Fork.as_edit(self, chosen: [Text]) -> Edit {
 
   Edit { moves: heirs.map((from, to) => Move { from, to }) }
 }
+
+pub fn Change.touches(self, name: Str) -> Bool {
+  if self is :new_default(changed, _) { return changed == name }
+  @as_edit([]).moves.any(move => move.from == name)
+}
