@@ -7,13 +7,17 @@
   --font-heading: "Iowan Old Style", Charter, "Palatino Linotype", Georgia, "Liberation Serif", serif;
   --font-code: ui-monospace, "SF Mono", Menlo, Consolas, "DejaVu Sans Mono", monospace;
   --paper: light-dark(#f8f5ee, #151412);
+  --stopover: light-dark(#96590a, #f0b354);
+  --default: light-dark(#8a3fa8, #d3a1ea);
 }
 
 html, body { background: var(--paper) }
-h1, h2 { font-weight: 600; letter-spacing: -.015em }
+h1, h2, h3, p { margin: 0 }
+h1, h2 { font-family: var(--font-heading); font-weight: 600; letter-spacing: -.015em }
 h1 { font-size: clamp(1.8rem, 3.4vw, 2.5rem) }
 h1:focus { outline: none }
 h2 { font-size: 1.5rem }
+:is(h3, p, label, td) code { background: color-mix(in srgb, currentColor 8%, transparent) }
 
 .page { max-width: 76rem; margin-inline: auto; padding: 0 clamp(1rem, 3vw, 2rem) 4rem }
 .lede { max-width: 46rem; color: var(--muted-foreground); font-size: 1.1rem; line-height: 1.55 }
@@ -44,9 +48,18 @@ h2 { font-size: 1.5rem }
 .with-file { display: grid; grid-template-columns: minmax(0, 3fr) minmax(0, 2fr); gap: 2rem; align-items: start }
 .with-file > aside { position: sticky; top: 1rem }
 
+@media screen {
+  .new-file [role=tabpanel] { max-height: calc(100vh - 12rem); padding: 0; overflow: auto }
+}
+
 @media (width < 60rem) {
   .with-file { grid-template-columns: minmax(0, 1fr) }
   .with-file > aside { position: static }
   .stages { flex-wrap: wrap; gap: 0 }
   .stages button { padding-inline: .6rem }
+}
+
+@media print {
+  html, body { background: none }
+  .no-print { display: none }
 }

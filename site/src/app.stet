@@ -1,6 +1,7 @@
 import icons { Icon }
 import site
 import ./navigation { Stage }
+import ./views/guide_stage { GuideStage }
 import ./views/questions_stage { QuestionsStage }
 import ./views/releases_stage { ReleasesStage }
 import ./views/setup_stage { SetupStage }
@@ -20,6 +21,7 @@ view Page() {
         :releases => <ReleasesStage/>
         :setup => <SetupStage/>
         :questions => <QuestionsStage/>
+        :guide => <GuideStage/>
       }
     </main>
   </div>

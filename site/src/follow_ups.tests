@@ -22,3 +22,14 @@ test "she can't get past a file with a problem, and isn't moved on as she mends 
   expect tab.texts(css("h1")) == ["What do you use in 1.0?"]
   expect not tab.is_disabled("Next: follow-ups")
 }
+
+test "the guide waits for an answer to every question" {
+  tab = open_tab("/#setup")
+  tab.click("Use remote")
+  tab.visit("/#guide")
+  tab.click("Copy backups to a cloud bucket")
+  expect tab.is_disabled("Write my guide") and tab.is_disabled("Your guide")
+  tab.click("Copy backups to slow, cheap storage")
+  tab.click("Write my guide")
+  expect tab.texts(css(".chapter h2")) == ["Stop over at 3.0", "Stop over at 4.0", "Arrive at 4.1"]
+}

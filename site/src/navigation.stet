@@ -6,12 +6,19 @@ pub table Stage | label: Str {
   releases      | "Releases"
   setup         | "Your setup"
   questions     | "Follow-ups"
+  guide         | "Your guide"
 }
 
 live asked_for = Stage.from_name(router.fragment()) else :releases
 
 // She can't go past a stage that isn't finished, even by its address.
-pub live furthest: Stage = if not session.file_problems.is_empty() { :setup } else { :questions }
+pub live furthest: Stage = if not session.file_problems.is_empty() {
+  :setup
+} else if not session.is_all_answered {
+  :questions
+} else {
+  :guide
+}
 
 pub live stage = if Int(@asked_for) <= Int(@furthest) { @asked_for } else { @furthest }
 

@@ -6,6 +6,9 @@ import ./rules/problems { Problem }
 import ./rules/godwit { releases }
 import ./rules/interview { Interview }
 import ./rules/questions
+import ./rules/guide { Leg }
+import ./rules/stations { stations_of }
+import ./rules/wording
 
 live saved = storage.slot("interview", Interview {})
 
@@ -23,6 +26,15 @@ pub live file_problems = problems.find(@file, releases, @have)
 pub live chosen = @saved.value.chosen
 pub live follow_ups = questions.to_ask(@file, @ahead, @chosen)
 pub live is_all_answered = @follow_ups.all(it => it.is_answered(@chosen))
+
+live route = stations_of(releases, @chosen, @saved.value.kept)
+live is_finished = @file_problems.is_empty() and @is_all_answered
+
+// There are no legs until the interview is finished.
+pub live legs: List<Leg> = if @is_finished { guide.plan(@file, @route, @have, @want) } else { [] }
+pub live chapters = wording.write_chapters(@legs, @route, @chosen)
+pub live new_text = lines.print(@legs.last()?.after else [])
+pub live done = @saved.value.done
 
 pub fn set_have(at: Size) { @saved.change(it => it.set_have(at)) }
 
@@ -43,3 +55,7 @@ pub fn mend(problem: Problem) {
 }
 
 pub fn choose(branch: Text, is_chosen: Bool) { @saved.change(it => it.choose(branch, is_chosen)) }
+
+pub fn keep(at: Size, name: Text, is_kept: Bool) { @saved.change(it => it.keep(at, name, is_kept)) }
+
+pub fn mark_done(id: Text, is_done: Bool) { @saved.change(it => it.mark_done(id, is_done)) }

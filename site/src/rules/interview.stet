@@ -12,6 +12,10 @@ pub data Interview {
   text: Text = "",
   // The branches that she needs, where features forked.
   chosen: List<Text> = [],
+  // The old defaults that she's keeping, by the release where each is raised and its name there.
+  kept: List<(Size, Text)> = [],
+  // The instructions that she has ticked off.
+  done: List<Text> = [],
 }
 
 pub Interview is Json
@@ -19,6 +23,8 @@ pub Interview is Json
 // If she picks the release that she wanted, or a later one, she's taken to want the latest.
 pub fn Interview.set_have(edit self, have: Size) {
   @span = Span { have, want: if have < @span.want { @span.want } else { releases.size - 1 } }
+  @kept.clear()
+  @done.clear()
 }
 
 pub fn Interview.set_want(edit self, want: Size) { @span = Span { have: @span.have, want } }
@@ -57,6 +63,12 @@ pub fn Interview.remove_lines(edit self, names: [Text]) -> List<Line> {
 pub fn Interview.choose(edit self, branch: Text, is_chosen: Bool) {
   tick(edit @chosen, branch, is_chosen)
 }
+
+pub fn Interview.keep(edit self, at: Size, name: Text, is_kept: Bool) {
+  tick(edit @kept, (at, name), is_kept)
+}
+
+pub fn Interview.mark_done(edit self, id: Text, is_done: Bool) { tick(edit @done, id, is_done) }
 
 fn tick<T: Equal + Copy + Owned>(edit ticked: List<T>, item: T, is_ticked: Bool) {
   ticked.retain(other => other != item)

@@ -37,6 +37,11 @@ pub fn write_chapters(legs: [Leg], stations: [Station], chosen: [Text]) -> List<
   })
 }
 
+// An instruction that comes to ask for something else gets another id, and so loses its tick.
+pub fn Chapter.id_of(self, instruction: Instruction) -> Text {
+  "{@leg.to} {instruction.title} {instruction.added.join(" ")}"
+}
+
 // As in "a, b and c".
 pub fn in_words(items: [Text]) -> Text {
   last = items.last() else return ""

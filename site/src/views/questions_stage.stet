@@ -2,7 +2,7 @@
 import icons { Icon }
 import ../rules/questions { Question }
 import ../session
-import ./parts { Intro }
+import ./parts { Intro, NextButton }
 
 pub view QuestionsStage() {
   <div class="questions">
@@ -16,6 +16,7 @@ pub view QuestionsStage() {
     for question in session.follow_ups key question.fork.feature {
       <QuestionCard question={question}/>
     }
+    <NextButton to={:guide}>"Write my guide"</NextButton>
   </div>
 }
 

@@ -7,7 +7,8 @@
 .feature code { margin-left: auto }
 
 .setting {
-  grid-template-columns: minmax(0, 1fr) minmax(0, 42%);
+  display: grid;
+  grid-template-columns: minmax(0, 1fr) minmax(0, 38%);
   gap: 1rem;
   align-items: center;
   padding: .5rem 1rem;
@@ -31,4 +32,4 @@ aside { --code-min-height: 13rem; --code-max-height: 42vh }
   overflow-wrap: anywhere;
 }
 
-.problem button { flex: none }
+.problem button { flex: none; background: var(--card) }

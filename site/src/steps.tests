@@ -1,0 +1,72 @@
+import test_tabs { BrowserTab, css }
+import ./helpers { open_guide }
+
+with test_tabs
+
+const file = "# Mine\nuse encryption\nexclude = *.iso  # big\nthreads = 8\ncompression = xz\n"
+
+fn new_file(tab: BrowserTab) -> Text {
+  tab.click("Download godwit.conf")
+  download = tab.downloads().last() else panic("nothing was downloaded")
+  download.text()
+}
+
+test "the guide gives her steps in order, and her file at each stop" {
+  tab = open_guide("1.0", "2.3", file)
+  expect tab.is_visible("For you, 26 change notes come down to 8 steps, with a stopover at 2.1.")
+  expect tab.texts(css(".chapter :is(h2, h3)")) == [
+    "Stop over at 2.1",
+    "Install Godwit 2.1",
+    "Rename exclude to ignore",
+    "Rename threads to workers",
+    "cipher now defaults to aes-256, not aes-128",
+    "Run godwit keys rewrap",
+    "Arrive at 2.3",
+    "Install Godwit 2.3",
+    "Rename ignore to exclude",
+    "Rename workers to jobs",
+  ]
+  expect tab.texts(css(".tick")).join(" ") == "1 2 3 4 5 6 7 8"
+  expect tab.texts(css(".reason"))[0]
+    == "You can skip 1.1, 1.2 and 2.0. Don't start it until your settings are ready."
+  expect tab.texts(css(".stopover del")) == ["exclude = *.iso # big", "threads = 8"]
+  expect tab.texts(css(".stopover ins")) == ["ignore = *.iso # big", "workers = 8"]
+  expect tab.texts(css("li:has(.badge) h3")) == ["Rename exclude to ignore"]
+  expect new_file(tab) == file.replace("threads", "jobs")
+  expect tab.has_text(css(".new-file"), "jobs = 8")
+    and not tab.has_text(css(".new-file"), "threads")
+
+  tab.click("What changed")
+  expect tab.has_text(css(".new-file"), "threads = 8")
+  tab.click("Your whole file at 2.1")
+  expect tab.has_text(css(".chapter footer"), "workers = 8")
+}
+
+test "without the stopover, the rename that was undone has no step" {
+  tab = open_guide("1.0", "2.3", file.replace("use encryption\n", ""))
+  expect tab.texts(css(".chapter h3")) == ["Install Godwit 2.3", "Rename threads to jobs"]
+}
+
+test "keeping an old default adds a line, which the later steps carry on" {
+  tab = open_guide("2.3", "4.1", "")
+  expect tab.is_visible("keep_logs now defaults to 14, not 30")
+  tab.click("Keep keep_days at 90")
+  expect tab.texts(css(".review ins")) == ["keep_days = 90"]
+  expect tab.is_visible("Split keep_days into keep_files and keep_logs")
+  expect not tab.is_visible("keep_logs now defaults to 14, not 30")
+  expect new_file(tab) == "keep_files = 90\nkeep_logs = 90\n"
+  tab.click("Keep keep_days at 90")
+  expect tab.is_visible("Your file will be empty, so Godwit will use its defaults.")
+}
+
+test "a tick lasts until its step asks for something else" {
+  tab = open_guide("1.0", "1.1", "")
+  tab.click("Step 1 is done")
+  tab.click("Step 2 is done")
+  tab.reload()
+  expect tab.texts(css(".progress")) == ["All done. Welcome to 1.1!"]
+  tab.click("Keep threads at 2")
+  expect tab.texts(css(".progress")) == ["1 of 2 done"]
+  tab.click("Step 1 is done")
+  expect tab.texts(css(".progress")) == ["0 of 2 done"]
+}

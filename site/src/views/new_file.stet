@@ -1,0 +1,61 @@
+// Her settings, rewritten for the release that she wants.
+import browser
+import icons { Icon }
+import extra/code_view
+import extra/diff_view
+import widgets/tabs
+import ../rules/godwit { file_name, releases }
+import ../rules/lines
+import ../session
+
+table Showing | label: Str {
+  whole       | "New file"
+  changes     | "What changed"
+}
+
+pub view NewFile() {
+  var showing = Showing.whole
+
+  <aside class="stack new-file">
+    <h2>"Your settings for {releases[session.want].version}"</h2>
+    if session.new_text.is_blank() {
+      <p class="muted">"Your file will be empty, so Godwit will use its defaults."</p>
+    } else {
+      if session.legs.size > 1 {
+        <p class="muted">"Use this once you arrive. Each stopover has its own file."</p>
+      }
+      <tabs.Tabs
+        id="file"
+        class="no-print"
+        aria-label="Your settings"
+        items={Showing.all}
+        selected={@showing}
+        on.select={@showing = value}
+      >
+        view label(tab) { {tab.label} }
+      </tabs.Tabs>
+      <tabs.Panel id="file">
+        match @showing {
+          :whole => <code_view.Code
+            text={session.new_text}
+            title={file_name}
+            language="ini"
+            wrap={true}
+          />
+          :changes => <diff_view.Diff
+            path={file_name}
+            before={lines.print(session.file)}
+            after={session.new_text}
+            layout={:inline}
+          />
+        }
+      </tabs.Panel>
+      <button
+        class="primary no-print"
+        on.click={Files.download(File([session.new_text], file_name))}
+      >
+        <Icon name={icons.download}/>"Download {file_name}"
+      </button>
+    }
+  </aside>
+}

@@ -1,0 +1,103 @@
+// The guide's instructions, numbered straight through its chapters.
+import icons { Icon }
+import extra/code_view
+import ../rules/godwit { file_name, releases }
+import ../rules/lines
+import ../rules/wording { Chapter, Instruction, in_words }
+import ../session
+import ./parts { Prose }
+
+pub view Steps() {
+  live ids = session.chapters.flat_map(chapter => chapter.instructions.map(it => chapter.id_of(it)))
+  live done_count = @ids.count(id => session.done.has(id))
+
+  <div class="stack">
+    for i, chapter in session.chapters {
+      <ChapterCard
+        chapter={chapter}
+        first_number={1 + session.chapters[..i].sum(it => it.instructions.size)}
+      />
+    }
+    <p class="progress" role="status">
+      <progress aria-label="Steps done" max={@ids.size} value={@done_count}></progress>
+      if @done_count == @ids.size {
+        "All done. Welcome to {releases[session.want].version}!"
+      } else {
+        "{@done_count} of {@ids.size} done"
+      }
+    </p>
+  </div>
+}
+
+view ChapterCard(chapter: Chapter, first_number: Int) {
+  var shows_file = false
+
+  <section class="card chapter" class.stopover={chapter.is_stopover}>
+    <h2>
+      <Icon name={if chapter.is_stopover { icons.map_pin } else { icons.flag }}/>{chapter.title}
+    </h2>
+    <ol start={first_number}>
+      for i, instruction in chapter.instructions {
+        <Step chapter={chapter} instruction={instruction} number={first_number + i}/>
+      }
+    </ol>
+    if chapter.is_stopover {
+      <footer class="stack no-print">
+        <button class="link" aria-expanded={@shows_file} on.click={@shows_file = not @shows_file}>
+          "Your whole file at {releases[chapter.leg.to].version}"
+        </button>
+        if @shows_file {
+          <code_view.Code text={lines.print(chapter.leg.after)} title={file_name} language="ini"/>
+        }
+      </footer>
+    }
+  </section>
+}
+
+view Step(chapter: Chapter, instruction: Instruction, number: Int) {
+  live is_done = session.done.has(chapter.id_of(instruction))
+
+  <li class.done={@is_done} class.review={instruction.task is :review(_, _)}>
+    <button
+      class="plain tick"
+      aria-label="Step {number} is done"
+      aria-pressed={@is_done}
+      on.click={session.mark_done(chapter.id_of(instruction), not @is_done)}
+    >
+      if @is_done { <Icon name={icons.check}/> } else { {number} }
+    </button>
+    <div class="body">
+      <h3><Prose text={instruction.title}/></h3>
+      <p class="reason">
+        <Prose text={instruction.reason}/>
+        if not instruction.sources.is_empty() {
+          " " <small>"From {in_words(instruction.sources)}"</small>
+        }
+      </p>
+      match instruction.task {
+        :change(true) => <span class="badge warning">
+          "Only for the stopover. You'll undo it later."
+        </span>
+        :review(default, is_kept) => <label>
+          <input
+            type="checkbox"
+            role="switch"
+            aria-label="Keep {default.now.name} at {default.was.default}"
+            checked={is_kept}
+            on.change={session.keep(chapter.leg.to, default.now.name, checked)}
+          />
+          <span>
+            "Keep it at " <code>{default.was.default}</code> if is_kept { ", by adding this line" }
+          </span>
+        </label>
+        else => {}
+      }
+      if instruction.removed.size + instruction.added.size > 0 {
+        <div class="lines">
+          for i, line in instruction.removed key i { <del>{line}</del> }
+          for i, line in instruction.added key i { <ins>{line}</ins> }
+        </div>
+      }
+    </div>
+  </li>
+}
