@@ -8,6 +8,7 @@
   --font-code: ui-monospace, "SF Mono", Menlo, Consolas, "DejaVu Sans Mono", monospace;
   --paper: light-dark(#f8f5ee, #151412);
   --stopover: light-dark(#96590a, #f0b354);
+  --undone: light-dark(#b5482a, #f09a7e);
   --default: light-dark(#8a3fa8, #d3a1ea);
 }
 

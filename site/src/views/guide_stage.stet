@@ -2,6 +2,7 @@
 import ../rules/godwit { releases }
 import ../rules/wording { in_words }
 import ../session
+import ./all_notes { AllNotes }
 import ./new_file { NewFile }
 import ./parts { Intro }
 import ./steps { Steps }
@@ -14,6 +15,7 @@ pub view GuideStage() {
     <Steps/>
     <NewFile/>
   </div>
+  <AllNotes/>
 }
 
 live summary = {
