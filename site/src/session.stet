@@ -8,6 +8,7 @@ import ./rules/interview { Interview }
 import ./rules/questions
 import ./rules/guide { Leg }
 import ./rules/stations { stations_of }
+import ./rules/tracks
 import ./rules/verdicts
 import ./rules/wording
 
@@ -35,6 +36,7 @@ live is_finished = @file_problems.is_empty() and @is_all_answered
 pub live legs: List<Leg> = if @is_finished { guide.plan(@file, @route, @have, @want) } else { [] }
 pub live chapters = wording.write_chapters(@legs, @route, @chosen)
 pub live judged = @legs.flat_map(leg => verdicts.judge(leg, @route, @chosen))
+pub live map_tracks = tracks.lay(@legs, @route, @chosen)
 pub live new_text = lines.print(@legs.last()?.after else [])
 pub live done = @saved.value.done
 

@@ -5,12 +5,14 @@ import ../session
 import ./all_notes { AllNotes }
 import ./new_file { NewFile }
 import ./parts { Intro }
+import ./route_map { RouteMap }
 import ./steps { Steps }
 
 pub view GuideStage() {
   <Intro title="Your guide from {releases[session.have].version} to {releases[session.want].version}">
     {@summary}
   </Intro>
+  if not session.map_tracks.is_empty() { <RouteMap/> }
   <div class="with-file">
     <Steps/>
     <NewFile/>

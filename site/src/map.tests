@@ -1,0 +1,47 @@
+import test_tabs { BrowserTab, css }
+import ./helpers { open_guide }
+
+with test_tabs
+
+fn column_of(tab: BrowserTab, version: Str) -> Text {
+  tab.attribute(css(".version", text: version), "x") else panic("no such column")
+}
+
+fn row_of(tab: BrowserTab, name: Str) -> Text {
+  tab.attribute(css(".last-name", text: name), "y") else panic("no such row")
+}
+
+fn is_marked(tab: BrowserTab, label: Str, version: Str, row: Str) -> Bool {
+  tab.attribute(css(".mark", text: label), "transform")
+    == "translate({column_of(tab, version)} {row_of(tab, row)})"
+}
+
+test "the map puts each change on its own track, at its own release" {
+  tab = open_guide("1.0", "3.1", "exclude = a\nthreads = 8\nuse tape\ncompression = xz")
+  expect tab.texts(css(".stop .version")) == ["1.0", "3.0", "3.1"]
+  expect tab.texts(css(".stopover .version")) == ["3.0"]
+  expect tab.texts(css(".first-name"))
+    == ["exclude", "threads", "tape", "keep_days", "follow_links", "timeout"]
+  expect tab.texts(css(".last-name"))
+    == ["exclude", "jobs", "keep_days", "follow_links", "open_wait", "read_wait"]
+  expect tab.texts(css(".mark.step")) == ["workers", "jobs", "removed"]
+  expect tab.texts(css(".mark.raised")) == ["= 30", "= 15s"]
+  expect tab.texts(css(".mark.undone")) == ["ignore", "exclude", "= yes", "= no"]
+  expect is_marked(tab, "workers", "2.0", "jobs")
+  expect is_marked(tab, "ignore", "1.1", "exclude")
+  expect is_marked(tab, "= 15s", "3.1", "read_wait")
+  expect tab.count(css(".detour")) == 2 and tab.count(css("line.written")) == 3
+  expect tab.attribute(css(".track:has(.cross) line"), "x2") == column_of(tab, "2.3")
+}
+
+test "a track turns solid where she keeps its default" {
+  tab = open_guide("2.3", "3.1", "")
+  tab.click("Keep keep_days at 90")
+  expect tab.attribute(css("line.written"), "x1") == column_of(tab, "3.0")
+}
+
+test "there's no map if nothing of hers changes" {
+  tab = open_guide("2.0", "2.1", "use tape")
+  expect tab.is_visible("For you, 4 change notes come down to 1 step, with no stopover.")
+  expect tab.count(css(".version")) == 0
+}

@@ -1,0 +1,91 @@
+// Lays out the map of an upgrade: a track for each of the reader's names, running through the
+// releases.
+import ./defaults { relies_on }
+import ./guide { Leg }
+import ./stations { Station }
+import ./verdicts { Judged, Verdict, judge }
+
+pub type Happening = named(Text) | defaults_to(Text) | removed
+
+pub data Mark { key at: Size, happening: Happening, verdict: Verdict }
+
+// A split starts a track for each further name, whose `parent` is the track that it leaves.
+pub data Track {
+  key id: Size,
+  root: Size,
+  parent: Size? = none,
+  start: Size,
+  first_name: Text,
+  name: Text,
+  // Until this release the name isn't in her file, and she relies on its default.
+  written_from: Size? = none,
+  removed_at: Size? = none,
+  marks: List<Mark> = [],
+}
+
+// The tracks from top to bottom. A name is left out if nothing that happens to it concerns her.
+pub fn lay(legs: [Leg], stations: [Station], chosen: [Text]) -> List<Track> {
+  var tracks = List<Track>()
+  for leg in legs {
+    board(edit tracks, leg, stations[leg.from])
+    for judged in judge(leg, stations, chosen) {
+      // Going upward, the tracks that a split inserts below aren't visited.
+      for row in reverse 0..tracks.size { pass(edit tracks, row, judged, chosen) }
+    }
+  }
+
+  eventful = tracks.filter(track => track.marks.any(mark => mark.verdict != :unused))
+  tracks.filter(track => eventful.any(it => it.root == track.root))
+}
+
+// The releases at which a change was made and then undone.
+pub fn Track.detours(self) -> List<(Size, Size)> {
+  undone = @marks.filter(mark => mark.verdict == :undone)
+  List.filled_by(undone.size / 2, i => (undone[2 * i].at, undone[2 * i + 1].at))
+}
+
+// Gives a track to each name that's in force as a leg begins.
+fn board(edit tracks: List<Track>, leg: Leg, station: Station) {
+  written = leg.before.map(line => line.name).filter(name => not name.is_empty())
+  relied = station.settings.filter(it => relies_on(leg.before, it)).map(it => it.name)
+  for name in written + relied {
+    row = tracks.find_where(it => it.name == name and it.removed_at is none) else tracks.size
+    if row == tracks.size {
+      tracks.push(Track { id: row, root: row, start: leg.from, first_name: name, name })
+    }
+
+    if written.has(name) and tracks[row].written_from is none {
+      tracks[row].written_from = leg.from
+    }
+  }
+}
+
+// Takes one track past one note.
+fn pass(edit tracks: List<Track>, row: Size, judged: Judged, chosen: [Text]) {
+  (at, change) = (judged.dated.at, judged.dated.note.change)
+  track = copy tracks[row]
+  if track.removed_at is not none or not change.touches(track.name) { return }
+
+  if change is :new_default(_, value) {
+    mark = Mark { at, happening: :defaults_to(value), verdict: judged.verdict }
+    if mark.verdict != :overridden { tracks[row].add(mark) }
+    return
+  }
+
+  // A note can move several names, and is a step only for those that are in her file.
+  verdict = if track.written_from is none { Verdict.unused } else { judged.verdict }
+  heirs = change.as_edit(chosen).follow(track.name)
+  if heirs == [track.name] { return }
+  if heirs.is_empty() { tracks[row].add(Mark { at, happening: :removed, verdict }) }
+  for i, heir in heirs {
+    branch = Track { ..track, id: tracks.size, parent: track.id, start: at, marks: [] }
+    if i > 0 { tracks.insert(row + i, branch) }
+    tracks[row + i].add(Mark { at, happening: :named(heir), verdict })
+  }
+}
+
+fn Track.add(edit self, mark: Mark) {
+  if mark.happening is :named(name) { @name = name }
+  if mark.happening is :removed { @removed_at = mark.at }
+  @marks.push(mark)
+}
