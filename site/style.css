@@ -26,7 +26,7 @@ h2 { font-size: 1.5rem }
 .masthead {
   display: flex;
   flex-wrap: wrap;
-  gap: .75rem 2rem;
+  gap: .5rem;
   align-items: center;
   justify-content: space-between;
   margin-bottom: 2rem;
@@ -38,7 +38,7 @@ h2 { font-size: 1.5rem }
 .wordmark svg { align-self: center; color: var(--primary-text) }
 .wordmark small { color: var(--muted-foreground); font: .9rem var(--font-sans) }
 
-.stages { display: flex; gap: .25rem }
+.stages { display: flex; gap: .25rem; margin-left: auto }
 .stages button { border-radius: 2rem }
 .stages button[aria-current] { background: var(--primary); color: var(--primary-foreground) }
 .stages .ordinal { font-variant-numeric: tabular-nums; opacity: .75 }
@@ -56,7 +56,7 @@ h2 { font-size: 1.5rem }
 @media (width < 60rem) {
   .with-file { grid-template-columns: minmax(0, 1fr) }
   .with-file > aside { position: static }
-  .stages { flex-wrap: wrap; gap: 0 }
+  .stages { flex: 1 0 100%; flex-wrap: wrap; gap: 0; justify-content: space-between; order: 1 }
   .stages button { padding-inline: .6rem }
 }
 

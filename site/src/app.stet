@@ -1,6 +1,8 @@
 import icons { Icon }
 import site
+import widgets/dialog
 import ./navigation { Stage }
+import ./views/fresh_starts { StartOver }
 import ./views/guide_stage { GuideStage }
 import ./views/questions_stage { QuestionsStage }
 import ./views/releases_stage { ReleasesStage }
@@ -15,6 +17,7 @@ view Page() {
         <Icon name={icons.bird}/>"Godwit" <small>"Your own upgrade guide"</small>
       </span>
       <Stages/>
+      <StartOver/>
     </header>
     <main>
       match navigation.stage {
@@ -24,6 +27,7 @@ view Page() {
         :guide => <GuideStage/>
       }
     </main>
+    <dialog.ConfirmDialog/>
   </div>
 }
 

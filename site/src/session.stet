@@ -63,3 +63,5 @@ pub fn choose(branch: Text, is_chosen: Bool) { @saved.change(it => it.choose(bra
 pub fn keep(at: Size, name: Text, is_kept: Bool) { @saved.change(it => it.keep(at, name, is_kept)) }
 
 pub fn mark_done(id: Text, is_done: Bool) { @saved.change(it => it.mark_done(id, is_done)) }
+
+pub fn replace_all(answered: Interview) { @saved.set(answered) }

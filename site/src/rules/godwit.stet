@@ -257,6 +257,10 @@ const v4_1 = Release {
   ],
 }
 
+pub fn position_of(version: Str) -> Size {
+  releases.find_where(it => it.version == version) else panic("there's no such release")
+}
+
 fn feature(name: Str, about: Str) -> Note {
   Note { change: :new_feature(Feature { name, about }), why: "{about}." }
 }

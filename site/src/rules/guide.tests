@@ -1,10 +1,6 @@
-import ./godwit { releases }
+import ./godwit { position_of, releases }
 import ./lines
 import ./stations { stations_of }
-
-fn at(version: Str) -> Size {
-  releases.find_where(it => it.version == version) else panic("no such release")
-}
 
 fn legs_for(
   text: Str,
@@ -13,7 +9,7 @@ fn legs_for(
   chosen: [Text] = [],
   kept: [(Size, Text)] = [],
 ) -> List<Leg> {
-  plan(lines.parse(text), stations_of(releases, chosen, kept), at(have), at(want))
+  plan(lines.parse(text), stations_of(releases, chosen, kept), position_of(have), position_of(want))
 }
 
 // Each leg's release, followed by its moves.
@@ -64,7 +60,9 @@ test "a default is raised under its new name" {
 }
 
 test "a default that she keeps at a stopover is carried on like any other line" {
-  legs = legs_for("", "2.3", "4.1", kept: [(at("3.0"), "keep_days"), (at("3.0"), "source")])
+  legs = legs_for("", "2.3", "4.1", kept: [
+    (position_of("3.0"), "keep_days"), (position_of("3.0"), "source"),
+  ])
   expect legs.map(leg => lines.print(leg.after))
     == ["keep_days = 90\n", "keep_files = 90\nkeep_logs = 90\n"]
   expect raisings(legs, "keep_logs").is_empty()

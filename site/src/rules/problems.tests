@@ -1,7 +1,7 @@
-import ./godwit { releases }
+import ./godwit { position_of, releases }
 import ./lines
 
-const v2_0 = 3
+const v2_0 = position_of("2.0")
 
 fn messages(text: Str) -> List<Text> {
   find(lines.parse(text), releases, v2_0).map(it => "{it.at}: {it.message}")

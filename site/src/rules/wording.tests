@@ -1,9 +1,10 @@
+import ./godwit { position_of }
 import ./guide
 import ./lines
 import ./stations { stations_of }
 
-const v2_1 = 4
-const v2_3 = 6
+const v2_1 = position_of("2.1")
+const v2_3 = position_of("2.3")
 
 fn from_the_first(text: Str, want: Size, chosen: [Text] = []) -> List<Instruction> {
   route = stations_of(releases, chosen, [])

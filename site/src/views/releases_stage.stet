@@ -3,6 +3,7 @@ import icons { Icon }
 import ../rules/godwit { releases }
 import ../rules/history { Release }
 import ../session
+import ./fresh_starts { Examples }
 import ./parts { NextButton }
 
 pub view ReleasesStage() {
@@ -28,6 +29,7 @@ pub view ReleasesStage() {
         <NextButton to={:setup}>"Next: what you use"</NextButton>
       </footer>
     </section>
+    <div class="examples"><Examples/></div>
   </div>
 }
 

@@ -1,0 +1,30 @@
+import test_tabs { css, open_tab }
+
+with test_tabs
+
+test "each example opens straight at its guide" {
+  tab = open_tab("/")
+  tab.click("Mina's laptop")
+  expect tab.texts(css(".chapter h2")) == ["Arrive at 2.3"]
+  expect tab.is_visible("Swap log and output")
+  tab.back()
+  tab.click("A photo studio")
+  expect tab.texts(css(".chapter h2")) == ["Stop over at 3.0", "Arrive at 4.1"]
+  tab.back()
+  tab.click("The server in the closet")
+  expect tab.has_text(css(".lede"), "with stopovers at 2.1, 3.0 and 4.0.")
+}
+
+test "her own answers aren't discarded unless she agrees" {
+  tab = open_tab("/#setup")
+  tab.type("threads", "3")
+  tab.click("Releases")
+  tab.click("Mina's laptop")
+  tab.click("Cancel")
+  tab.click("Your setup")
+  expect tab.value("threads") == "3"
+  tab.click("Start over")
+  tab.click("Discard")
+  tab.click("Next: what you use")
+  expect tab.value("Your settings file") == ""
+}

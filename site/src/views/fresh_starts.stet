@@ -1,0 +1,58 @@
+// The two ways to replace the whole interview: with an example, or with a blank one.
+import icons { Icon }
+import widgets/dialog
+import ../navigation { Stage }
+import ../rules/examples { examples }
+import ../rules/godwit { releases }
+import ../rules/interview { Interview }
+import ../session
+
+live has_own_work =
+  not session.text.is_blank() and not examples.any(it => it.answers.text == session.text)
+
+action start_from(answers: Interview, stage: Stage) {
+  skip if running
+
+  if @has_own_work {
+    detail = "The settings and answers that you've given here will be lost."
+    is_sure = await dialog.confirm(
+      "Discard your answers?",
+      detail: detail,
+      accept: "Discard",
+      is_destructive: true,
+    )
+    if not is_sure { return }
+  }
+
+  session.replace_all(answers)
+  navigation.go(stage)
+}
+
+pub view Examples() {
+  <section class="stack">
+    <h2>"Or see someone else's guide"</h2>
+    for example in examples {
+      span = example.answers.span
+      <button
+        class="plain example"
+        aria-label={example.title}
+        on.click={start_from(example.answers, :guide)}
+      >
+        <b>{example.title}</b>
+        <span class="span">"{releases[span.have].version} → {releases[span.want].version}"</span>
+        <span class="muted">{example.about}</span>
+      </button>
+    }
+  </section>
+}
+
+pub view StartOver() {
+  <button
+    class="ghost no-print"
+    aria-label="Start over"
+    on.click={start_from(Interview {}, :releases)}
+  >
+    <Icon name={icons.rotate_ccw}/>
+    <span class="wide-only">"Start over"</span>
+  </button>
+}
