@@ -70,3 +70,13 @@ test "a tick lasts until its step asks for something else" {
   tab.click("Step 1 is done")
   expect tab.texts(css(".progress")) == ["0 of 2 done"]
 }
+
+test "she's told of a default that changed back, unless she sets it herself" {
+  tab = open_guide("1.1", "2.0", "")
+  expect tab.texts(css(".remark"))
+    == ["Nothing to do: The default of follow_links changed on the way, but is no again."]
+  tab.click("Your setup")
+  tab.type("follow_links", "yes")
+  tab.click("Your guide")
+  expect tab.count(css(".remark")) == 0
+}

@@ -4,9 +4,9 @@ import ./edits
 import ./godwit { releases }
 import ./guide { Leg }
 import ./history { Change }
+import ./phrases { as_code }
 import ./stations { Station }
 import ./trail { Dated, notes_between, trail_of }
-import ./wording { as_code }
 
 pub table Verdict | label: Str {
   step            | "In your steps"

@@ -4,8 +4,10 @@ import ./edits { Edit }
 import ./godwit { releases }
 import ./guide { Leg }
 import ./lines { Line }
+import ./phrases { as_code, in_words }
 import ./stations { Station }
 import ./trail { Dated, notes_between, trail_of }
+import ./verdicts { Judged, judge }
 
 pub type Task =
   | install
@@ -23,7 +25,13 @@ pub data Instruction {
   added: List<Text> = [],
 }
 
-pub data Chapter { key title: Text, leg: Leg, is_stopover: Bool, instructions: List<Instruction> }
+pub data Chapter {
+  key title: Text,
+  leg: Leg,
+  is_stopover: Bool,
+  instructions: List<Instruction>,
+  remarks: List<Text>,
+}
 
 pub fn write_chapters(legs: [Leg], stations: [Station], chosen: [Text]) -> List<Chapter> {
   want = legs.last()?.to else return []
@@ -33,7 +41,13 @@ pub fn write_chapters(legs: [Leg], stations: [Station], chosen: [Text]) -> List<
     work = file_changes(leg, want, chosen) + leg.raised.map(it => review(it, leg, chosen))
     instructions =
       [install(leg, has_work: not work.is_empty())] + work + commands(leg, stations[leg.to])
-    Chapter { title, leg, is_stopover, instructions }
+    Chapter {
+      title,
+      leg,
+      is_stopover,
+      instructions,
+      remarks: undone_defaults(judge(leg, stations, chosen)),
+    }
   })
 }
 
@@ -41,14 +55,6 @@ pub fn write_chapters(legs: [Leg], stations: [Station], chosen: [Text]) -> List<
 pub fn Chapter.id_of(self, instruction: Instruction) -> Text {
   "{@leg.to} {instruction.title} {instruction.added.join(" ")}"
 }
-
-// As in "a, b and c".
-pub fn in_words(items: [Text]) -> Text {
-  last = items.last() else return ""
-  if items.size == 1 { last } else { "{items[..items.size - 1].join(", ")} and {last}" }
-}
-
-pub fn as_code(names: [Text]) -> Text { in_words(names.map(name => "`{name}`")) }
 
 fn install(leg: Leg, has_work: Bool) -> Instruction {
   skipped = releases[leg.from + 1..leg.to].map(it => it.version)
@@ -123,4 +129,18 @@ fn commands(leg: Leg, station: Station) -> List<Instruction> {
   stopover = station.stopover else return []
   if not station.must_stop(leg.after) { return [] }
   [Instruction { title: "Run `{stopover.command}`", task: :run, reason: stopover.why }]
+}
+
+// A default that changed and changed back needs no step, but she's still told if she relies on it.
+fn undone_defaults(judged: [Judged]) -> List<Text> {
+  var restored = Map<Text, Text>()
+  for it in judged {
+    if it.verdict == :undone and it.dated.note.change is :new_default(name, value) {
+      restored[name] = value
+    }
+  }
+
+  restored.map(
+    (name, value) => "The default of `{name}` changed on the way, but is `{value}` again."
+  )
 }

@@ -1,6 +1,6 @@
 // The guide itself.
 import ../rules/godwit { releases }
-import ../rules/wording { in_words }
+import ../rules/phrases { in_words }
 import ../session
 import ./all_notes { AllNotes }
 import ./new_file { NewFile }

@@ -2,7 +2,9 @@
 .chapter.stopover { --tone: var(--stopover) }
 h2 { display: flex; gap: .7rem; align-items: center; padding: 1rem 1.35rem; color: var(--tone) }
 ol { margin: 0; padding: 0; list-style: none }
-li, footer { margin: 0; padding: .8rem 1.25rem; border-top: 1px solid var(--border) }
+.remark { color: var(--muted-foreground) }
+.remark b { color: var(--undone) }
+li, .remark, footer { margin: 0; padding: .8rem 1.25rem; border-top: 1px solid var(--border) }
 footer button { align-self: start; justify-self: start }
 
 li { display: grid; grid-template-columns: auto minmax(0, 1fr); gap: .9rem; break-inside: avoid }

@@ -3,7 +3,8 @@ import icons { Icon }
 import extra/code_view
 import ../rules/godwit { file_name, releases }
 import ../rules/lines
-import ../rules/wording { Chapter, Instruction, in_words }
+import ../rules/phrases { in_words }
+import ../rules/wording { Chapter, Instruction }
 import ../session
 import ./parts { Prose }
 
@@ -41,6 +42,9 @@ view ChapterCard(chapter: Chapter, first_number: Int) {
         <Step chapter={chapter} instruction={instruction} number={first_number + i}/>
       }
     </ol>
+    for remark in chapter.remarks {
+      <p class="remark"><b>"Nothing to do: "</b><Prose text={remark}/></p>
+    }
     if chapter.is_stopover {
       <footer class="stack no-print">
         <button class="link" aria-expanded={@shows_file} on.click={@shows_file = not @shows_file}>
