@@ -45,9 +45,12 @@ h2 { font-size: 1.5rem }
 
 .intro { display: grid; gap: .5rem; margin-bottom: 1.75rem }
 
+.guide-heading { display: flex; flex-wrap: wrap; column-gap: 2rem; align-items: end; justify-content: space-between }
+.guide-heading .row { --gap: .4rem; margin-bottom: 1.75rem }
+
 /* A main column, and a settings file that stays in view beside it. */
 .with-file { display: grid; grid-template-columns: minmax(0, 3fr) minmax(0, 2fr); gap: 2rem; align-items: start }
-.with-file > aside { position: sticky; top: 1rem }
+.with-file > aside { position: sticky; top: 1rem; --gap: .6rem }
 
 @media screen {
   .new-file [role=tabpanel] { max-height: calc(100vh - 12rem); padding: 0; overflow: auto }

@@ -1,6 +1,7 @@
 import icons { Icon }
 import site
 import widgets/dialog
+import widgets/toasts
 import ./navigation { Stage }
 import ./views/fresh_starts { StartOver }
 import ./views/guide_stage { GuideStage }
@@ -28,6 +29,7 @@ view Page() {
       }
     </main>
     <dialog.ConfirmDialog/>
+    <toasts.ToastList/>
   </div>
 }
 

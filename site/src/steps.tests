@@ -80,3 +80,32 @@ test "she's told of a default that changed back, unless she sets it herself" {
   tab.click("Your guide")
   expect tab.count(css(".remark")) == 0
 }
+
+test "the guide is copied as a checklist" {
+  tab = open_guide("1.1", "2.0", "threads = 8")
+  tab.click("Step 1 is done")
+  tab.click("Copy as Markdown")
+  expect tab.is_visible("Your guide is on the clipboard.")
+  expect tab.copied() == """
+    # Upgrading Godwit from 1.1 to 2.0
+
+    ## Arrive at 2.0
+
+    - [x] Install Godwit 2.0. You can skip 1.2. Don't start it until your settings are ready.
+    - [ ] Rename `threads` to `workers`. They're separate processes now.
+      ```diff
+      -threads = 8
+      +workers = 8
+      ```
+    - [ ] `compression` now defaults to `zstd`, not `gzip`. It's faster, but Godwit 1 can't read it.
+
+    The default of `follow_links` changed on the way, but is `no` again.
+
+    Your godwit.conf is now:
+
+    ```
+    workers = 8
+    ```
+
+    """
+}

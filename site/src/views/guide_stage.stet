@@ -1,5 +1,8 @@
 // The guide itself.
+import icons { Icon }
+import widgets/toasts
 import ../rules/godwit { releases }
+import ../rules/markdown
 import ../rules/phrases { in_words }
 import ../session
 import ./all_notes { AllNotes }
@@ -9,9 +12,19 @@ import ./route_map { RouteMap }
 import ./steps { Steps }
 
 pub view GuideStage() {
-  <Intro title="Your guide from {releases[session.have].version} to {releases[session.want].version}">
-    {@summary}
-  </Intro>
+  live title =
+    "Your guide from {releases[session.have].version} to {releases[session.want].version}"
+
+  <div class="guide-heading">
+    <Intro title={@title}>{@summary}</Intro>
+    <div class="row no-print">
+      <button on.click={Window.scroll_to("steps")}>
+        <Icon name={icons.arrow_down}/>"Go to the steps"
+      </button>
+      <button on.click={copy_guide()}><Icon name={icons.clipboard_list}/>"Copy as Markdown"</button>
+      <button on.click={Window.print()}><Icon name={icons.printer}/>"Print"</button>
+    </div>
+  </div>
   if not session.map_tracks.is_empty() { <RouteMap/> }
   <div class="with-file">
     <Steps/>
@@ -31,4 +44,14 @@ live summary = {
   }
 
   "For you, {notes} change notes come down to {steps}, with {route}."
+}
+
+action copy_guide() {
+  skip if running
+
+  if await Clipboard.write(markdown.write(session.chapters, session.done)) {
+    toasts.show("Your guide is on the clipboard.", kind: :success)
+  } else {
+    toasts.show("This browser wouldn't copy it.", kind: :error)
+  }
 }

@@ -44,3 +44,4 @@ ins::before { content: "+ " }
 
 .progress { display: flex; gap: 1rem; align-items: center; white-space: nowrap }
 progress { flex: 1; min-width: 0 }
+#steps { scroll-margin-top: 1rem }

@@ -12,7 +12,7 @@ pub view Steps() {
   live ids = session.chapters.flat_map(chapter => chapter.instructions.map(it => chapter.id_of(it)))
   live done_count = @ids.count(id => session.done.has(id))
 
-  <div class="stack">
+  <div id="steps" class="stack">
     for i, chapter in session.chapters {
       <ChapterCard
         chapter={chapter}
