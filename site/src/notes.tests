@@ -21,7 +21,7 @@ test "every note is accounted for" {
     "ignore becomes exclude",
   ]
   expect notes_under(tab, "New and optional: 4").size == 4
-  expect tab.is_visible("Misses you: 14") and tab.is_visible("All 26")
+  expect tab.is_visible("Misses you: 14") and tab.is_visible("All: 26")
 }
 
 test "a note about the setting that took over one of her names misses her" {

@@ -42,7 +42,7 @@ const studio = Example {
       bucket_url = s3://harbor-photo
 
       use alerts
-      alert_to = #backups
+      alert_to = "#backups"
 
       """,
     chosen: ["cloud", "chat"],

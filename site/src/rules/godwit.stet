@@ -67,7 +67,7 @@ const v1_1 = Release {
 const v1_2 = Release {
   version: "1.2",
   date: "Jan 2023",
-  headline: "Backups that check themselves",
+  headline: "Verified backups",
   notes: [
     setting("verify", "never", "How often backups are read back"),
     rename("output", "log", "It's the name that people expected."),
@@ -79,7 +79,7 @@ const v1_2 = Release {
 const v2_0 = Release {
   version: "2.0",
   date: "Jun 2023",
-  headline: "Buckets and servers part ways",
+  headline: "Buckets and servers",
   notes: [
     Note { change: :fork(remote_fork), why: "One driver couldn't serve both well." },
     rename("threads", "workers", "They're separate processes now."),

@@ -1,7 +1,7 @@
-.all-notes { margin-top: 3rem }
+/* The least height keeps the page from jumping when a filter leaves only a few rows. */
+.all-notes { min-height: 80vh; margin-top: 3rem; align-content: start }
 .row { --gap: .4rem }
 button[aria-pressed=true] { background: var(--primary); color: var(--primary-foreground) }
-.notes { max-height: 32rem; border: 1px solid var(--border); border-radius: var(--radius); background: var(--card) }
 
 .verdict { color: var(--muted-foreground) }
 .verdict:is(.step, .raised, .undone) { font-weight: 600 }

@@ -21,10 +21,10 @@ pub view AllNotes() {
 
   live rows = @all_rows.filter(row => @only is none or @only == row.verdict)
   live columns = [
-    data_table.column("version", "Release", cell_class: "card-top"),
+    data_table.column("version", "Release", width: 100, cell_class: "card-top"),
     data_table.column("change", "Change", sortable: false, cell_class: "wrap"),
     data_table.column("why", "Note", sortable: false, cell_class: "wrap"),
-    data_table.column("verdict", "For you", cell_class: "card-top"),
+    data_table.column("verdict", "For you", width: 190, cell_class: "card-top"),
   ]
   live table =
     data_table.table(@rows, row => "{row.version} {row.change}", @columns, is_paged: false)
@@ -33,7 +33,7 @@ pub view AllNotes() {
     <h2>"What became of every note"</h2>
     <div class="row" role="group" aria-label="Show only">
       <button class="small" aria-pressed={@only is none} on.click={@only = none}>
-        "All {@all_rows.size}"
+        "All: {@all_rows.size}"
       </button>
       for verdict in Verdict.all {
         count = @all_rows.count(row => row.verdict == verdict)

@@ -61,5 +61,5 @@ h1 em { display: block; color: var(--primary-text) }
 
 @media (width < 60rem) {
   .opening { grid-template: "pitch" "timetable" "examples" / minmax(0, 1fr) }
-  .release { grid-template-columns: 2.75rem 2.75rem 1.75rem 1fr auto; padding-inline: .25rem .5rem }
+  .release { grid-template-columns: 2.75rem 2.75rem 2rem 1fr auto; padding-inline: .25rem .5rem }
 }

@@ -39,6 +39,7 @@ pub view RouteMap() {
       <span class="raised">"◆ A default you rely on"</span>
       <span class="undone">"○ Undone before you'd see it"</span>
       <span>"Dotted: not in your file"</span>
+      <span class="muted narrow-only">"Scroll sideways for the rest"</span>
     </figcaption>
   </figure>
 }

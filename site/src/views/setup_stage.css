@@ -7,17 +7,17 @@
 .feature code { margin-left: auto }
 
 .setting {
-  display: grid;
-  grid-template-columns: minmax(0, 1fr) minmax(0, 38%);
-  gap: 1rem;
+  display: flex;
+  flex-wrap: wrap;
+  gap: .4rem 1rem;
   align-items: center;
   padding: .5rem 1rem;
 }
 
 .setting:not(:first-child) { border-top: 1px solid var(--border) }
-.setting span { display: flex; flex-wrap: wrap; gap: .1rem .6rem; align-items: baseline }
+.setting span { flex: 9 1 18rem; display: flex; flex-wrap: wrap; gap: .1rem .6rem; align-items: baseline }
 .setting small { color: var(--muted-foreground); font-weight: normal }
-.setting input { width: 100% }
+.setting input { flex: 1 1 12rem; width: 12rem }
 
 aside { --code-min-height: 13rem; --code-max-height: 42vh }
 
