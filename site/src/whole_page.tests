@@ -11,3 +11,11 @@ test "every stage fits a phone" {
     expect not tab.overflows_horizontally(css("html"))
   }
 }
+
+test "clicking and typing at random breaks nothing" {
+  set_time_limit(120s)
+  tab = open_tab("/")
+  tab.click("A photo studio")
+  tab.click(each("Your setup", "Your guide"))
+  tab.run_random_steps(60)
+}

@@ -26,6 +26,7 @@ pub spec fn keeps_the_rules(leg: Leg, stations: [Station]) -> Bool {
 
   stepped == replayed(leg.before, stations, leg.from, leg.to)
     and leg.after == stepped + leg.kept
+    and (every line in leg.kept { stations[leg.to].kept.has(line.name) })
     and (every step in leg.steps {
       every move in step.moves { is_needed(move, leg.before, history) }
     })

@@ -6,7 +6,10 @@ import ./godwit { releases }
 import ./guide
 import ./history { Change }
 import ./lines { Line }
+import ./problems
 import ./stations { stations_of }
+import ./tracks
+import ./wording
 
 // Something that's in force. A default remembers the value that it had in the last release she ran.
 type Held = feature | set(Text) | default(now: Text, last_run: Text?)
@@ -96,9 +99,14 @@ fn random_answers() -> List<Text> {
   chosen
 }
 
+fn span_for(start: Size, distance: Size) -> (Size, Size) {
+  latest = releases.size - 1
+  have = start % latest
+  (have, latest - distance % (latest - have))
+}
+
 test "a guide agrees with installing every release" (start: u8, distance: u8) {
-  have = Int(start) % (releases.size - 1)
-  want = releases.size - 1 - Int(distance) % (releases.size - 1 - have)
+  (have, want) = span_for(start, distance)
   chosen = random_answers()
   var machine = random_machine(have), file = machine.file()
   var legs = guide.plan(file, stations_of(releases, chosen, []), have, want)
@@ -122,4 +130,37 @@ test "a guide agrees with installing every release" (start: u8, distance: u8) {
   }
 
   expect legs.is_empty()
+}
+
+test "whatever she keeps, each file suits its release, and the words and the map agree with it" (
+  start: u8,
+  distance: u8,
+) {
+  (have, want) = span_for(start, distance)
+  chosen = random_answers()
+  var route = stations_of(releases, chosen, [])
+  for edit station in route {
+    for setting in station.settings {
+      if Sim.below(2) == 0 { station.kept.push(setting.name) }
+    }
+  }
+
+  legs = guide.plan(random_machine(have).file(), route, have, want)
+  var by_hand = legs[0].before.map(line => line.text())
+  for chapter in wording.write_chapters(legs, route, chosen) {
+    for step in chapter.instructions {
+      expect step.removed.all(line => by_hand.has(line))
+      by_hand = by_hand.filter(line => not step.removed.has(line)) + step.added
+    }
+
+    expect by_hand.sorted() == chapter.leg.after.map(line => line.text()).sorted()
+    expect problems.find(chapter.leg.after, releases, chapter.leg.to).is_empty()
+  }
+
+  for track in tracks.lay(legs, route, chosen) {
+    expect Set.of(track.marks.map(mark => mark.at)).size == track.marks.size
+    if track.written_from is not none and track.removed_at is none {
+      expect lines.mentions(legs[legs.size - 1].after, track.name)
+    }
+  }
 }
