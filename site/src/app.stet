@@ -34,7 +34,7 @@ view Page() {
 }
 
 view Stages() {
-  <nav class="stages" aria-label="Interview">
+  <nav class="stages no-print" aria-label="Interview">
     for stage in Stage.all {
       <button
         class="ghost"
