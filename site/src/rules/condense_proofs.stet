@@ -43,9 +43,6 @@ proof fn copies_follow_their_names(line: Line, names: [Text], moves: [Move]) {
   if names.last() is some(last) {
     earlier = names[..names.size - 1]
     copies_follow_their_names(line, earlier, moves)
-    prove copies(line, names) == copies(line, earlier) + [Line { ..line, name: last }]
-    prove names == earlier + [last]
-    prove edited([Line { ..line, name: last }], moves) == copies(line, heirs(moves, last))
   }
 }
 
@@ -63,11 +60,9 @@ proof fn free_move_can_go_first(file: [Line], waiting: [Move], next: Move, later
     copies_follow_their_names(last, heirs([next], last.name), later)
     unmoved_names_stay(next.to, later)
     others_keep_their_heirs(waiting, next.from, last.name)
+
+    // No later move touches a name that the free one makes, so the last line gets the same names.
     prove heirs([next], last.name).flat_map(name => heirs(later, name)) == heirs(waiting, last.name)
-    prove file == earlier + [last]
-    prove edited(file, [next]) == edited(earlier, [next]) + copies(last, heirs([next], last.name))
-    prove edited(file, waiting)
-      == edited(earlier, waiting) + copies(last, heirs(waiting, last.name))
   }
 }
 

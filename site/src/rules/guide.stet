@@ -73,7 +73,6 @@ pub fn plan(file: [Line], stations: [Station], have: Size, want: Size) -> List<L
 
   var legs = List<Leg>(), at = have, current: List<Line> = copy file
   while at < want {
-    invariant have <= at <= want
     invariant if legs.all(leg => leg.kept.is_empty()) {
       current == replayed(file, stations, have, at)
     }

@@ -65,16 +65,11 @@ pub proof fn replays_join(file: [Line], stations: [Station], from: Int, stop: In
     == replayed(file, stations, from, to)
 
   (first, second) = (history_between(stations, from, stop), history_between(stations, stop, to))
-  prove stations[from + 1..to + 1] == stations[from + 1..stop + 1] + stations[stop + 1..to + 1]
-  prove history_between(stations, from, to) == first + second
   histories_join(file, first, second)
 }
 
 proof fn histories_join(file: [Line], first: [Edit], second: [Edit]) {
   claim edited_in_turn(edited_in_turn(file, first), second) == edited_in_turn(file, first + second)
 
-  if second.size > 0 {
-    histories_join(file, first, second[..second.size - 1])
-    prove (first + second)[..first.size + second.size - 1] == first + second[..second.size - 1]
-  }
+  if second.size > 0 { histories_join(file, first, second[..second.size - 1]) }
 }
