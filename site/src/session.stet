@@ -1,12 +1,12 @@
 // The page's state: the interview, which is saved in the browser, and what follows from it.
 import storage
 import ./rules/catalog { Catalog }
+import ./rules/godwit { releases }
+import ./rules/guide { Leg }
+import ./rules/interview { Interview }
 import ./rules/lines { Line }
 import ./rules/problems { Problem }
-import ./rules/godwit { releases }
-import ./rules/interview { Interview }
 import ./rules/questions
-import ./rules/guide { Leg }
 import ./rules/stations { stations_of }
 import ./rules/tracks
 import ./rules/verdicts

@@ -230,7 +230,7 @@ const v4_0 = Release {
   headline: "Shorter logs",
   stopover: Stopover {
     command: "godwit archive relabel",
-    why: "Only 4.0 can relabel what's in cold storage. No later release can find it by its old labels.",
+    why: "Only 4.0 can relabel what's in cold storage. No later release can find it otherwise.",
     feature: "archive",
   },
   notes: [

@@ -10,7 +10,8 @@ pub view QuestionsStage() {
       <Intro title="Nothing more to ask">"None of your features forks on the way."</Intro>
     } else {
       <Intro title="Which way at the fork?">
-        "We can follow most changes by ourselves. But where a feature became two, only you know which you need. Tick one or both."
+        "We can follow most changes by ourselves. But where a feature became two, "
+        "only you know which you need. Tick one or both."
       </Intro>
     }
     for question in session.follow_ups key question.fork.feature {

@@ -7,14 +7,15 @@ import ./fresh_starts { Examples }
 import ./parts { NextButton }
 
 pub view ReleasesStage() {
+  live release_count = session.ahead.size.with_noun("release", "releases")
   live note_count = session.ahead.sum(it => it.notes.size)
 
   <div class="opening">
     <div class="pitch">
       <h1 id="title" tabindex="-1">"Skip the releases. " <em>"Skip their notes too."</em></h1>
       <p class="lede">
-        "Godwit is a made-up backup tool that has changed its mind a lot. Tell us what you use, and "
-        "we'll write one short guide, without the changes that miss you or were later undone."
+        "Godwit is a made-up backup tool that has changed its mind a lot. Tell us what you use, "
+        "and we'll write one short guide, without the changes that miss you or were later undone."
       </p>
     </div>
     <section class="card timetable" aria-label="Releases">
@@ -23,9 +24,7 @@ pub view ReleasesStage() {
       </div>
       for at, release in releases { <ReleaseRow at={at} release={release}/> }
       <footer>
-        <p role="status">
-          "That's {session.ahead.size.with_noun("release", "releases")} and {@note_count} change notes."
-        </p>
+        <p role="status">"That's {@release_count} and {@note_count} change notes."</p>
         <NextButton to={:setup}>"Next: what you use"</NextButton>
       </footer>
     </section>

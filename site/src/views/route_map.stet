@@ -23,7 +23,7 @@ pub view RouteMap() {
       class="scroller"
       tabindex="0"
       role="img"
-      aria-label="A map of your settings through the releases. The steps and notes below say the same in words."
+      aria-label="A map of your settings' changes, which the notes below give in words"
     >
       <svg
         viewBox="0 0 {@width} {@height}"
@@ -71,11 +71,12 @@ view TrackRow(track: Track, y: Int) {
 
   <g class="track">
     if session.map_tracks.find_where(it => track.parent == it.id) is some(row) {
+      drop = y - y_of(row)
       <path
         class={
           if @written == @start and track.written_from is not none { "written" } else { "relied" }
         }
-        d="M {@start - 56} {y_of(row)} C {@start - 30} {y_of(row)} {@start - 60} {y} {@start - 30} {y} H {@start}"
+        d="M {@start - 56} {y_of(row)} c 26 0 -4 {drop} 26 {drop} H {@start}"
       />
     } else {
       <text class="first-name" x={@start - 14} y={y}>{track.first_name}</text>
