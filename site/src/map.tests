@@ -45,3 +45,10 @@ test "there's no map if nothing of hers changes" {
   expect tab.is_visible("For you, 4 change notes come down to 1 step, with no stopover.")
   expect tab.count(css(".version")) == 0
 }
+
+test "a detour joins a change to its undoing, and a branch leaves the track that split" {
+  // Here 1.0 is at 120 and the releases are 176 apart. The tracks are at 74, 112 and 150.
+  tab = open_guide("1.0", "2.2", "exclude = a\ntimeout = 1s\nfollow_links = no")
+  expect tab.attribute(css(".detour"), "d") == "M 296 74 q 4 13 22 13 H 978 q 18 0 22 -13"
+  expect tab.attribute(css("path.written"), "d") == "M 944 112 c 26 0 -4 38 26 38 H 1000"
+}

@@ -109,3 +109,20 @@ test "the guide is copied as a checklist" {
 
     """
 }
+
+test "a raised default names the release that changed it, and the name that she knew" {
+  tab = open_guide("1.0", "2.3", "compression = xz")
+  expect tab.texts(css(".review .reason"))
+    == ["Backups finish sooner, but work the disk harder. You knew this as threads. From 1.1"]
+}
+
+test "starting from another release clears her ticks and the defaults that she kept" {
+  tab = open_guide("1.0", "2.0", "")
+  tab.click("Step 1 is done")
+  tab.click("Keep compression at gzip")
+  tab.click("Releases")
+  tab.click("I have 1.1")
+  tab.click("Your guide")
+  expect tab.texts(css(".progress")) == ["0 of 2 done"]
+  expect not tab.is_checked("Keep compression at gzip")
+}
