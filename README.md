@@ -60,7 +60,8 @@ history, and not just Godwit's. They cover each call that returns.
 
 site/src/rules has the rules, with no vars or views. Read `lines`, `edits`, `condense` and `guide` in
 that order. Godwit's history is `godwit`. site/src/session.stet has the state, and site/src/views
-draws it.
+draws it. A saved interview is checked against the list of releases, so run `stet accept` after
+editing Godwit's history, and add new releases only at its end.
 
 The page uses Stet's look, icons, code_view, diff_view, data_table, tabs, dialog and toasts. It leaves
 out MultiSelect, since there are few enough features to show them all with their settings, and

@@ -3,7 +3,6 @@ import ./defaults { ChangedDefault }
 import ./edits { Edit }
 import ./godwit { releases }
 import ./guide { Leg }
-import ./lines { Line }
 import ./phrases { as_code, in_words }
 import ./stations { Station }
 import ./trail { Dated, notes_between, trail_of }
