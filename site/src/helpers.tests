@@ -1,4 +1,4 @@
-import test_tabs { BrowserTab, open_tab }
+import test_tabs { BrowserTab, css, open_tab }
 
 // Goes through the interview as a reader would, and stops at her guide.
 pub fn open_guide(have: Str, want: Str, file: Str, answers: [Str] = []) -> BrowserTab {
@@ -11,4 +11,15 @@ pub fn open_guide(have: Str, want: Str, file: Str, answers: [Str] = []) -> Brows
   for answer in answers { tab.click(answer) }
   tab.click("Write my guide")
   tab
+}
+
+pub fn notes_under(tab: BrowserTab, button: Str) -> List<Text> {
+  tab.click(button)
+  tab.texts(css(".change"))
+}
+
+pub fn new_file(tab: BrowserTab) -> Text {
+  tab.click("Download godwit.conf")
+  download = tab.downloads().last() else panic("nothing was downloaded")
+  download.text()
 }

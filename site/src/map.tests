@@ -34,6 +34,13 @@ test "the map puts each change on its own track, at its own release" {
   expect tab.attribute(css(".track:has(.cross) line"), "x2") == column_of(tab, "2.3")
 }
 
+test "a new setting's track starts at the release that brings it, though she skips that" {
+  tab = open_guide("1.0", "3.0", "")
+  expect tab.texts(css(".mark.raised")) == ["= 30", "= zstd", "= 4", "= weekly"]
+  expect is_marked(tab, "= weekly", "3.0", "verify")
+  expect tab.attribute(css(".track:last-child line.relied"), "x1") == column_of(tab, "1.2")
+}
+
 test "a track turns solid where she keeps its default" {
   tab = open_guide("2.3", "3.1", "")
   tab.click("Keep keep_days at 90")

@@ -1,12 +1,7 @@
-import test_tabs { BrowserTab, css }
-import ./helpers { open_guide }
+import test_tabs { css }
+import ./helpers { notes_under, open_guide }
 
 with test_tabs
-
-fn notes_under(tab: BrowserTab, button: Str) -> List<Text> {
-  tab.click(button)
-  tab.texts(css(".change"))
-}
 
 test "every note is accounted for" {
   tab = open_guide("1.0", "2.3", "exclude = *.iso\nthreads = 8")

@@ -1,15 +1,9 @@
-import test_tabs { BrowserTab, css }
-import ./helpers { open_guide }
+import test_tabs { css }
+import ./helpers { new_file, open_guide }
 
 with test_tabs
 
 const file = "# Mine\nuse encryption\nexclude = *.iso  # big\nthreads = 8\ncompression = xz\n"
-
-fn new_file(tab: BrowserTab) -> Text {
-  tab.click("Download godwit.conf")
-  download = tab.downloads().last() else panic("nothing was downloaded")
-  download.text()
-}
 
 test "the guide gives her steps in order, and her file at each stop" {
   tab = open_guide("1.0", "2.3", file)
