@@ -1,7 +1,7 @@
 // Plans an upgrade. The stopovers cut it into legs, and each leg is condensed by itself, since the
 // reader's file has to work in every release that she runs.
 import ./condense { condense, is_needed }
-import ./defaults { ChangedDefault, raises_exactly }
+import ./defaults { ChangedDefault, must_raise }
 import ./edits { Edit, edited_in_turn }
 import ./lines { Line }
 import ./stations { Station, edits_between, history_between, is_required, replayed, replays_join }
@@ -30,13 +30,9 @@ pub spec fn keeps_the_rules(leg: Leg, stations: [Station]) -> Bool {
     and (every step in leg.steps {
       every move in step.moves { is_needed(move, leg.before, history) }
     })
-    and raises_exactly(
-      leg.raised,
-      leg.before,
-      stations[leg.from].settings,
-      history,
-      stations[leg.to].settings,
-    )
+    and every change: ChangedDefault {
+      leg.raised.has(change) == must_raise(change, leg.before, stations, leg.from, leg.to)
+    }
 }
 
 // A leg skips no release that the reader has to stop at, and ends early for no other.

@@ -6,13 +6,17 @@ import ./godwit { releases }
 import ./guide
 import ./history { Change }
 import ./lines { Line }
+import ./markdown
 import ./problems
 import ./stations { stations_of }
 import ./tracks
+import ./verdicts { Verdict }
 import ./wording
 
-// Something that's in force. A default remembers the value that it had in the last release she ran.
-type Held = feature | set(Text) | default(now: Text, last_run: Text?)
+// Something that's in force. A default remembers the value that she relied on, which is the one in
+// the last release that she ran, or its first if it has arrived since. `cause` is the latest note
+// to have changed it after that.
+type Held = feature | set(Text) | default(now: Text, relied: Text, cause: Change?)
 
 type Machine { held: Map<Text, Held> = Map() }
 
@@ -28,13 +32,13 @@ fn Machine.install(edit self, change: Change, chosen: [Text]) {
   match change {
     :new_feature(_) => {}
     :new_setting(added) => if added.feature.map(name => @held.has(name)) else true {
-      @held[added.name] = :default(added.default, none)
+      @held[added.name] = :default(added.default, added.default, none)
     }
     :rename(from, to) => @pass_on([(from, to)], [from])
     :split(from, parts) => @pass_on(parts.map(it => (from, it.name)), [from])
     :remove(names) => @pass_on([], names)
-    :new_default(name, value) => if @held.get(name) is some(:default(_, last_run)) {
-      @held[name] = :default(value, last_run)
+    :new_default(name, value) => if @held.get(name) is some(:default(_, relied, _)) {
+      @held[name] = :default(value, relied, change)
     }
     :fork(fork) => {
       taken = fork.branches.filter(it => chosen.has(it.name))
@@ -58,9 +62,9 @@ fn Machine.file(self) -> List<Line> {
 fn Machine.run(edit self) -> List<Text> {
   var surprises = List<Text>()
   for name in @held.keys() {
-    :default(now, last_run) = copy @held[name] else continue
-    if last_run is some(was) and was != now { surprises.push("{name} {was}>{now}") }
-    @held[name] = :default(now, now)
+    :default(now, relied, _) = copy @held[name] else continue
+    if relied != now { surprises.push("{name} {relied}>{now}") }
+    @held[name] = :default(now, now, none)
   }
 
   surprises.sorted()
@@ -130,6 +134,43 @@ test "a guide agrees with installing every release" (start: u8, distance: u8) {
   }
 
   expect legs.is_empty()
+}
+
+test "each changed default that's in force at a stop is in the table, the map and the Markdown" (
+  start: u8,
+  distance: u8,
+) {
+  (have, want) = span_for(start, distance)
+  chosen = random_answers()
+  route = stations_of(releases, chosen, [])
+  var machine = random_machine(have)
+  legs = guide.plan(machine.file(), route, have, want)
+  marks = tracks.lay(legs, route, chosen).flat_map(track => track.marks)
+
+  for chapter in wording.write_chapters(legs, route, chosen) {
+    for release in releases[chapter.leg.from + 1..chapter.leg.to + 1] {
+      for note in release.notes { machine.install(note.change, chosen) }
+    }
+
+    rows = verdicts.judge(chapter.leg, route, chosen)
+    text = markdown.write([chapter], [])
+    for name, held in machine.held {
+      :default(now, relied, some(cause)) = held else continue
+      row = rows.last_where(it => it.dated.note.change == cause) else panic("a note has no row")
+      verdict: Verdict = if now == relied { :undone } else { :raised }
+      expect row.verdict == verdict
+      expect marks.has(tracks.Mark { at: row.dated.at, happening: :defaults_to(now), verdict })
+      expect text.contains(
+        if now == relied {
+          "`{name}` changed on the way, but is `{now}` again"
+        } else {
+          "`{name}` now defaults to `{now}`, not `{relied}`"
+        }
+      )
+    }
+
+    _ = machine.run()
+  }
 }
 
 test "whatever she keeps, each file suits its release, and the words and the map agree with it" (

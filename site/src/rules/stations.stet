@@ -1,6 +1,6 @@
 // The releases as one reader meets them, and what it means to apply each of them in turn.
 import ./catalog { Catalog }
-import ./edits { Edit, edited_in_turn }
+import ./edits { Edit, edited_in_turn, heirs_in_turn }
 import ./history { Release, Setting, Stopover }
 import ./lines { Line }
 
@@ -34,6 +34,13 @@ pub fn Station.must_stop(self, file: [Line]) -> Bool {
   stopover = @stopover else return false
   feature = stopover.feature else return true
   lines.mentions(file, feature)
+}
+
+// A setting is new in a release unless it carries on from one in the release before.
+pub spec fn is_new(setting: Setting, previous: Station, station: Station) -> Bool {
+  every earlier in previous.settings {
+    not heirs_in_turn(station.edits, earlier.name).has(setting.name)
+  }
 }
 
 pub spec fn history_between(stations: [Station], from: Int, to: Int) -> [Edit] {
