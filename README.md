@@ -29,9 +29,11 @@ history, and not just Godwit's. They cover each call that returns.
 2. **A change that's undone has no step.** A step only takes a name that's in your file straight to
    where the leg leaves it, and only if that's somewhere new. So a rename and its reversal show up
    only when a stopover falls between them.
-3. **A changed default is raised if you rely on it.** You rely on one if you use its feature and
-   give it no value. It's followed through renames, splits and forks, and raised exactly when it
-   differs between the two ends of a leg.
+3. **A changed default is raised if you rely on it.** You rely on one if it's a general setting or
+   you use its feature, and you give it no value. It's followed through renames, splits and forks,
+   and raised exactly when it differs between the two ends of a leg. A setting that arrives in a
+   release that you skip is relied on from there, with its first default, and is raised exactly when
+   its default at the end of the leg differs from that one.
 4. **You stop wherever you must, and nowhere else.**
 
 ## What's only tested
@@ -43,11 +45,15 @@ history, and not just Godwit's. They cover each call that returns.
 - That no step gives two lines the same name, and that a kept default gets its old value.
 - That Godwit's history is consistent.
 - **All that you see:** the wording, the map, the verdict on each note, the Markdown and the saving.
+  That includes the rule that a changed default that's in force when you arrive is never said to
+  miss you, and that the table, the map and the Markdown agree with its step.
 
 ## Where the brief was silent
 
 - A default that changes and changes back within a leg gets a remark, and not a step, since you never
   run a release that has the other value. That remark is only tested.
+- A new setting is "New and optional", and has no step unless its default has changed since. If it's
+  on the map, its track starts at the release that brought it.
 - A raised default leaves your file alone, unless you switch on "Keep it".
 - A setting that splits gives its value to each part, with no question. At a fork you choose one
   branch or both, and a setting that no chosen branch takes is removed.

@@ -21,11 +21,11 @@ test "the map puts each change on its own track, at its own release" {
   expect tab.texts(css(".stop .version")) == ["1.0", "3.0", "3.1"]
   expect tab.texts(css(".stopover .version")) == ["3.0"]
   expect tab.texts(css(".first-name"))
-    == ["exclude", "threads", "tape", "keep_days", "follow_links", "timeout"]
+    == ["exclude", "threads", "tape", "keep_days", "follow_links", "timeout", "verify"]
   expect tab.texts(css(".last-name"))
-    == ["exclude", "jobs", "keep_days", "follow_links", "open_wait", "read_wait"]
+    == ["exclude", "jobs", "keep_days", "follow_links", "open_wait", "read_wait", "verify"]
   expect tab.texts(css(".mark.step")) == ["workers", "jobs", "removed"]
-  expect tab.texts(css(".mark.raised")) == ["= 30", "= 15s"]
+  expect tab.texts(css(".mark.raised")) == ["= 30", "= 15s", "= weekly"]
   expect tab.texts(css(".mark.undone")) == ["ignore", "exclude", "= yes", "= no"]
   expect is_marked(tab, "workers", "2.0", "jobs")
   expect is_marked(tab, "ignore", "1.1", "exclude")

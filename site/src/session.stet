@@ -35,8 +35,8 @@ live is_finished = @file_problems.is_empty() and @is_all_answered
 // There are no legs until the interview is finished.
 pub live legs: List<Leg> = if @is_finished { guide.plan(@file, @route, @have, @want) } else { [] }
 pub live chapters = wording.write_chapters(@legs, @route, @chosen)
-pub live judged = @legs.flat_map(leg => verdicts.judge(leg, @route, @chosen))
-pub live map_tracks = tracks.lay(@legs, @route, @chosen)
+pub live judged = @legs.flat_map(leg => verdicts.judge(leg, @chosen))
+pub live map_tracks = tracks.lay(@legs, @chosen)
 pub live new_text = lines.print(@legs.last()?.after else [])
 pub live done = @saved.value.done
 

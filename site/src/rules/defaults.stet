@@ -1,11 +1,15 @@
 // Finds the defaults that change under a reader, although her file doesn't mention them.
-import ./edits { Edit, heirs_in_turn }
+import ./edits { heirs_in_turn }
 import ./history { Setting }
 import ./lines { Line }
-import ./stations { Station, history_between, is_new, replayed }
+import ./stations { Station, edits_between, history_between, is_new, replayed }
 
-// One setting, as it is before an upgrade and after it. It may have been renamed on the way.
-pub data ChangedDefault { was: Setting, now: Setting }
+// A setting whose default she relies on in a leg, as it is in the release at `since`.
+pub data Reliance { since: Size, setting: Setting }
+
+// One setting, as it is in the release at `since` and at the end of the leg. It may have been
+// renamed on the way.
+pub data ChangedDefault { since: Size, was: Setting, now: Setting }
 
 // She relies on a setting's default if she uses its feature and gives it no value.
 pub spec fn is_relied_on(setting: Setting, file: [Line]) -> Bool {
@@ -13,8 +17,8 @@ pub spec fn is_relied_on(setting: Setting, file: [Line]) -> Bool {
     and (setting.feature is none or any line in file { setting.feature == line.name })
 }
 
-// Whether a reader who leaves `from` with `file` relies on `setting` from the release `since`. That
-// goes for the settings that she starts with, and for each new one where it arrives.
+// She starts a leg relying on the settings of the release at `from`, and comes to rely on a new one
+// where it arrives, although she skips that release.
 pub spec fn starts_relying(
   setting: Setting,
   since: Int,
@@ -29,6 +33,16 @@ pub spec fn starts_relying(
     and is_relied_on(setting, replayed(file, stations, from, since))
 }
 
+// Whether `was` becomes `now` by the release at `to`, and has another default there.
+pub spec fn differs_at(change: ChangedDefault, stations: [Station], to: Int) -> Bool {
+  require change.since <= to < stations.size
+
+  stations[to].settings.has(change.now)
+    and heirs_in_turn(history_between(stations, change.since, to), change.was.name)
+      .has(change.now.name)
+    and change.was.default != change.now.default
+}
+
 // A default is raised at `to` if it isn't what it was when she started to rely on it.
 pub spec fn must_raise(
   change: ChangedDefault,
@@ -39,14 +53,40 @@ pub spec fn must_raise(
 ) -> Bool {
   require 0 <= from <= to < stations.size
 
-  (was, now) = (change.was, change.now)
-  stations[to].settings.has(now) and was.default != now.default and any since in from..to {
-    starts_relying(was, since, file, stations, from)
-      and heirs_in_turn(history_between(stations, since, to), was.name).has(now.name)
-  }
+  from <= change.since < to
+    and starts_relying(change.was, change.since, file, stations, from)
+    and differs_at(change, stations, to)
 }
 
-pub fn relies_on(file: [Line], setting: Setting) -> Bool {
+pub fn relied_on(file: [Line], stations: [Station], from: Size, to: Size) -> List<Reliance> {
+  require from <= to < stations.size
+
+  claim every it: Reliance {
+    result.has(it)
+      == (from <= it.since < to and starts_relying(it.setting, it.since, file, stations, from))
+  }
+
+  var relied = List<Reliance>()
+  for since in from..to {
+    invariant every it: Reliance {
+      relied.has(it)
+        == (from <= it.since < since and starts_relying(it.setting, it.since, file, stations, from))
+    }
+
+    station = stations[since]
+    met = if since == from { station.settings } else { station.new_settings(stations[since - 1]) }
+    if met.is_empty() { continue }
+
+    // A feature that she uses may have another name by now.
+    current = edits.apply(file, edits_between(stations, from, since))
+    unset = met.filter(setting => relies_on(current, setting))
+    relied.append(unset.map(setting => Reliance { since, setting }))
+  }
+
+  relied
+}
+
+fn relies_on(file: [Line], setting: Setting) -> Bool {
   claim result == is_relied_on(setting, file)
 
   if lines.mentions(file, setting.name) { return false }
@@ -54,28 +94,22 @@ pub fn relies_on(file: [Line], setting: Setting) -> Bool {
   lines.mentions(file, feature)
 }
 
-pub fn changed(
-  file: [Line],
-  before: [Setting],
-  history: [Edit],
-  after: [Setting],
-) -> List<ChangedDefault> {
+pub fn changed(relied: [Reliance], stations: [Station], to: Size) -> List<ChangedDefault> {
+  require to < stations.size and relied.all(it => it.since <= to)
+
   claim every change: ChangedDefault {
     result.has(change)
-      == (before.has(change.was)
-        and after.has(change.now)
-        and is_relied_on(change.was, file)
-        and heirs_in_turn(history, change.was.name).has(change.now.name)
-        and change.was.default != change.now.default)
+      == (relied.has(Reliance { since: change.since, setting: change.was })
+        and differs_at(change, stations, to))
   }
 
   var raised = List<ChangedDefault>()
-  for was in before {
-    if not relies_on(file, was) { continue }
-    heirs = edits.follow(history, was.name)
-    for now in after {
+  for reliance in relied {
+    (since, was) = (reliance.since, reliance.setting)
+    heirs = edits.follow(edits_between(stations, since, to), was.name)
+    for now in stations[to].settings {
       if heirs.has(now.name) and now.default != was.default {
-        raised.push(ChangedDefault { was, now })
+        raised.push(ChangedDefault { since, was, now })
       }
     }
   }

@@ -1,18 +1,20 @@
 // Plans an upgrade. The stopovers cut it into legs, and each leg is condensed by itself, since the
 // reader's file has to work in every release that she runs.
 import ./condense { condense, is_needed }
-import ./defaults { ChangedDefault, must_raise }
+import ./defaults { ChangedDefault, Reliance, must_raise }
 import ./edits { Edit, edited_in_turn }
 import ./lines { Line }
 import ./stations { Station, edits_between, history_between, is_required, replayed, replays_join }
 
 // One jump, from a release that the reader runs to the next. `from` and `to` are their positions.
 // `before` is her file at the start. She makes the `steps` and then adds the `kept` lines.
+// `relied` has each default that she relies on along the way, and `raised` those that change.
 pub data Leg {
   key from: Size,
   to: Size,
   before: List<Line>,
   steps: List<Edit>,
+  relied: List<Reliance>,
   raised: List<ChangedDefault>,
   kept: List<Line>,
   after: List<Line>,
@@ -96,11 +98,11 @@ fn next_leg(before: [Line], stations: [Station], from: Size, want: Size) -> Leg 
   claim stops_rightly(result, stations, want)
 
   to = next_stop(before, stations, from, want)
-  history = edits_between(stations, from, to)
-  steps = condense(before, history)
-  raised = defaults.changed(before, stations[from].settings, history, stations[to].settings)
+  steps = condense(before, edits_between(stations, from, to))
+  relied = defaults.relied_on(before, stations, from, to)
+  raised = defaults.changed(relied, stations, to)
   kept = raised.filter(it => stations[to].kept.has(it.now.name)).map(it => it.keeping_line())
-  Leg { from, to, before, steps, raised, kept, after: edits.apply(before, steps) + kept }
+  Leg { from, to, before, steps, relied, raised, kept, after: edits.apply(before, steps) + kept }
 }
 
 fn next_stop(file: [Line], stations: [Station], from: Size, want: Size) -> Size {

@@ -145,14 +145,14 @@ test "each changed default that's in force at a stop is in the table, the map an
   route = stations_of(releases, chosen, [])
   var machine = random_machine(have)
   legs = guide.plan(machine.file(), route, have, want)
-  marks = tracks.lay(legs, route, chosen).flat_map(track => track.marks)
+  marks = tracks.lay(legs, chosen).flat_map(track => track.marks)
 
   for chapter in wording.write_chapters(legs, route, chosen) {
     for release in releases[chapter.leg.from + 1..chapter.leg.to + 1] {
       for note in release.notes { machine.install(note.change, chosen) }
     }
 
-    rows = verdicts.judge(chapter.leg, route, chosen)
+    rows = verdicts.judge(chapter.leg, chosen)
     text = markdown.write([chapter], [])
     for name, held in machine.held {
       :default(now, relied, some(cause)) = held else continue
@@ -198,7 +198,7 @@ test "whatever she keeps, each file suits its release, and the words and the map
     expect problems.find(chapter.leg.after, releases, chapter.leg.to).is_empty()
   }
 
-  for track in tracks.lay(legs, route, chosen) {
+  for track in tracks.lay(legs, chosen) {
     expect Set.of(track.marks.map(mark => mark.at)).size == track.marks.size
     if track.written_from is not none and track.removed_at is none {
       expect lines.mentions(legs[legs.size - 1].after, track.name)

@@ -43,6 +43,15 @@ pub spec fn is_new(setting: Setting, previous: Station, station: Station) -> Boo
   }
 }
 
+pub fn Station.new_settings(self, previous: Station) -> List<Setting> {
+  claim every setting: Setting {
+    result.has(setting) == (@settings.has(setting) and is_new(setting, previous, self))
+  }
+
+  carried_on = previous.settings.flat_map(earlier => edits.follow(@edits, earlier.name))
+  @settings.filter(setting => not carried_on.has(setting.name))
+}
+
 pub spec fn history_between(stations: [Station], from: Int, to: Int) -> [Edit] {
   require 0 <= from <= to < stations.size
 

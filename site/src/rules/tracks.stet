@@ -1,8 +1,6 @@
 // Lays out the map of an upgrade: a track for each of the reader's names, running through the
 // releases.
-import ./defaults { relies_on }
 import ./guide { Leg }
-import ./stations { Station }
 import ./verdicts { Judged, Verdict, judge }
 
 pub type Happening = named(Text) | defaults_to(Text) | removed
@@ -24,13 +22,20 @@ pub data Track {
 }
 
 // The tracks from top to bottom. A name is left out if nothing that happens to it concerns her.
-pub fn lay(legs: [Leg], stations: [Station], chosen: [Text]) -> List<Track> {
+pub fn lay(legs: [Leg], chosen: [Text]) -> List<Track> {
   var tracks = List<Track>()
   for leg in legs {
-    board(edit tracks, leg, stations[leg.from])
-    for judged in judge(leg, stations, chosen) {
-      // Going upward, the tracks that a split inserts below aren't visited.
-      for row in reverse 0..tracks.size { pass(edit tracks, row, judged, chosen) }
+    notes = judge(leg, chosen)
+    board_file(edit tracks, leg)
+    for at in leg.from..leg.to {
+      for relied in leg.relied {
+        if relied.since == at { _ = board(edit tracks, relied.setting.name, at) }
+      }
+
+      for judged in notes.filter(it => it.dated.at == at + 1) {
+        // Going upward, the tracks that a split inserts below aren't visited.
+        for row in reverse 0..tracks.size { pass(edit tracks, row, judged, chosen) }
+      }
     }
   }
 
@@ -44,20 +49,23 @@ pub fn Track.detours(self) -> List<(Size, Size)> {
   List.filled_by(undone.size / 2, i => (undone[2 * i].at, undone[2 * i + 1].at))
 }
 
-// Gives a track to each name that's in force as a leg begins.
-fn board(edit tracks: List<Track>, leg: Leg, station: Station) {
-  written = leg.before.map(line => line.name).filter(name => not name.is_empty())
-  relied = station.settings.filter(it => relies_on(leg.before, it)).map(it => it.name)
-  for name in written + relied {
-    row = tracks.find_where(it => it.name == name and it.removed_at is none) else tracks.size
-    if row == tracks.size {
-      tracks.push(Track { id: row, root: row, start: leg.from, first_name: name, name })
-    }
-
-    if written.has(name) and tracks[row].written_from is none {
-      tracks[row].written_from = leg.from
-    }
+// Gives a track to each name that's in her file as a leg begins.
+fn board_file(edit tracks: List<Track>, leg: Leg) {
+  for line in leg.before {
+    if line.name.is_empty() { continue }
+    row = board(edit tracks, line.name, leg.from)
+    if tracks[row].written_from is none { tracks[row].written_from = leg.from }
   }
+}
+
+// Returns the row of the name's track, which begins at `start` unless it has one already.
+fn board(edit tracks: List<Track>, name: Text, start: Size) -> Size {
+  row = tracks.find_where(it => it.name == name and it.removed_at is none) else tracks.size
+  if row == tracks.size {
+    tracks.push(Track { id: row, root: row, start, first_name: name, name })
+  }
+
+  row
 }
 
 // Takes one track past one note.

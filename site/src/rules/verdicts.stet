@@ -1,11 +1,9 @@
 // Accounts for every change note, so that the reader can see what her guide left out, and why.
-import ./defaults { relies_on }
 import ./edits
 import ./godwit { releases }
 import ./guide { Leg }
 import ./history { Change }
 import ./phrases { as_code }
-import ./stations { Station }
 import ./trail { Dated, notes_between, trail_of }
 
 pub table Verdict | label: Str {
@@ -20,14 +18,15 @@ pub table Verdict | label: Str {
 pub data Judged { dated: Dated, verdict: Verdict }
 
 // A verdict on each of the leg's notes, in order.
-pub fn judge(leg: Leg, stations: [Station], chosen: [Text]) -> List<Judged> {
+pub fn judge(leg: Leg, chosen: [Text]) -> List<Judged> {
   notes = notes_between(releases, leg.from, leg.to)
   history = notes.map(it => it.note.change.as_edit(chosen))
   moved = leg.steps.flat_map(step => step.moves).flat_map(it => trail_of(it.from, notes, chosen))
   named = leg.before.filter(line => not line.name.is_empty())
   written = named.flat_map(line => trail_of(line.name, notes, chosen))
-  unset = stations[leg.from].settings.filter(it => relies_on(leg.before, it))
-  relied = unset.flat_map(it => trail_of(it.name, notes, chosen))
+  relied = leg.relied.flat_map(
+    it => trail_of(it.setting.name, notes_between(releases, it.since, leg.to), chosen)
+  )
 
   var judged = List<Judged>()
   for i, dated in notes {

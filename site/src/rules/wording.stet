@@ -40,13 +40,7 @@ pub fn write_chapters(legs: [Leg], stations: [Station], chosen: [Text]) -> List<
     work = file_changes(leg, want, chosen) + leg.raised.map(it => review(it, leg, chosen))
     instructions =
       [install(leg, has_work: not work.is_empty())] + work + commands(leg, stations[leg.to])
-    Chapter {
-      title,
-      leg,
-      is_stopover,
-      instructions,
-      remarks: undone_defaults(judge(leg, stations, chosen)),
-    }
+    Chapter { title, leg, is_stopover, instructions, remarks: undone_defaults(judge(leg, chosen)) }
   })
 }
 
@@ -110,10 +104,11 @@ fn step_reason(trail: [Dated], chosen: [Text]) -> Text {
 
 fn review(default: ChangedDefault, leg: Leg, chosen: [Text]) -> Instruction {
   (was, now) = (default.was, default.now)
-  trail = trail_of(was.name, notes_between(releases, leg.from, leg.to), chosen)
+  trail = trail_of(was.name, notes_between(releases, default.since, leg.to), chosen)
   cause = trail.last_where(it => it.note.change is :new_default(_, value) and value == now.default)
     else panic("a changed default comes from a note")
-  old_name = if was.name == now.name { "" } else { " You knew this as `{was.name}`." }
+  knew_another_name = default.since == leg.from and was.name != now.name
+  old_name = if knew_another_name { " You knew this as `{was.name}`." } else { "" }
   added = leg.kept.filter(line => line.name == now.name).map(line => line.text())
   Instruction {
     title: "`{now.name}` now defaults to `{now.default}`, not `{was.default}`",
