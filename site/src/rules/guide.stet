@@ -116,6 +116,7 @@ fn next_stop(file: [Line], stations: [Station], from: Size, want: Size) -> Size 
   claim result == want or is_required(stations[result], replayed(file, stations, from, result))
 
   for at in from + 1..want {
+    if stations[at].stopover is none { continue }  // Replaying a long file is slow.
     if stations[at].must_stop(edits.apply(file, edits_between(stations, from, at))) { return at }
   }
 
