@@ -15,7 +15,7 @@ proof fn same_names_same_file(file: [Line], history: [Edit], moves: [Move]) {
   }
 }
 
-proof fn lines_are_independent(top: [Line], bottom: [Line], history: [Edit]) {
+pub proof fn lines_are_independent(top: [Line], bottom: [Line], history: [Edit]) {
   claim edited_in_turn(top + bottom, history)
     == edited_in_turn(top, history) + edited_in_turn(bottom, history)
 

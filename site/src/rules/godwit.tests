@@ -1,4 +1,5 @@
 import ./catalog { Catalog }
+import ./lines { Line }
 
 fn names_in(catalog: Catalog) -> List<Text> {
   (catalog.features.map(it => it.name) + catalog.settings.map(it => it.name)).sorted()
@@ -38,6 +39,15 @@ test "no two branches share a name, since an answer is saved as one" {
     for branch in fork.branches {
       expect not seen.has(branch.name)
       seen.add(branch.name)
+    }
+  }
+}
+
+test "every default can be kept, since a line that sets it reads back as that value" {
+  for at in 0..releases.size {
+    for it in Catalog.after(releases[..at + 1]).settings {
+      file = lines.parse(lines.print([Line.setting(it.name, it.default)]))
+      expect file.map(line => (line.name, line.meaning())) == [(it.name, :setting(it.default))]
     }
   }
 }

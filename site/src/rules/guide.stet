@@ -1,10 +1,12 @@
 // Plans an upgrade. The stopovers cut it into legs, and each leg is condensed by itself, since the
 // reader's file has to work in every release that she runs.
-import ./condense { condense, is_needed }
+import ./condense { condense, is_needed, lines_are_independent }
 import ./defaults { ChangedDefault, Reliance, must_raise }
 import ./edits { Edit, edited_in_turn }
-import ./lines { Line }
+import ./lines { Line, sets }
 import ./stations { Station, edits_between, history_between, is_required, replayed, replays_join }
+
+part guide_proofs
 
 // One jump, from a release that the reader runs to the next. `from` and `to` are their positions.
 // `before` is her file at the start. She makes the `steps` and then adds the `kept` lines.
@@ -28,13 +30,31 @@ pub spec fn keeps_the_rules(leg: Leg, stations: [Station]) -> Bool {
 
   stepped == replayed(leg.before, stations, leg.from, leg.to)
     and leg.after == stepped + leg.kept
-    and (every line in leg.kept { stations[leg.to].kept.has(line.name) })
     and (every step in leg.steps {
       every move in step.moves { is_needed(move, leg.before, history) }
     })
     and every change: ChangedDefault {
       leg.raised.has(change) == must_raise(change, leg.before, stations, leg.from, leg.to)
     }
+}
+
+// A leg adds one line for each raised default that she asked to keep, and no others. The line gives
+// the setting's new name the value that she relied on.
+pub spec fn keeps_as_asked(leg: Leg, stations: [Station]) -> Bool {
+  if leg.to >= stations.size { return false }
+  asked = leg.raised.filter(it => stations[leg.to].kept.has(it.now.name))
+
+  leg.kept.size == asked.size
+    and (every i, line in leg.kept { sets(line, asked[i].now.name, asked[i].was.default) })
+    and every line in leg.kept { stations[leg.to].kept.has(line.name) }
+}
+
+// The lines that she keeps on these legs, each taken the long way from its own release to `to`.
+pub spec fn kept_until(legs: [Leg], stations: [Station], to: Int) -> [Line] {
+  require to < stations.size and every leg in legs { leg.to <= to }
+
+  last = legs.last() else return []
+  kept_until(legs[..legs.size - 1], stations, to) + replayed(last.kept, stations, last.to, to)
 }
 
 // A leg skips no release that the reader has to stop at, and ends early for no other.
@@ -56,6 +76,8 @@ pub fn plan(file: [Line], stations: [Station], have: Size, want: Size) -> List<L
     keeps_the_rules(leg, stations) and stops_rightly(leg, stations, want)
   }
 
+  claim every leg in result { keeps_as_asked(leg, stations) }
+
   // The legs join up, from the release and the file that she has to the release that she wants.
   claim result.first() is some(first) and first.from == have and first.before == file
   claim every i in 1..result.size {
@@ -69,12 +91,18 @@ pub fn plan(file: [Line], stations: [Station], have: Size, want: Size) -> List<L
     result.last() is some(last) and last.after == replayed(file, stations, have, want)
   }
 
+  // If she does, those lines follow hers, and have gone the long way from where they were added.
+  claim result.last() is some(last)
+    and last.after == replayed(file, stations, have, want) + kept_until(result, stations, want)
+
   var legs = List<Leg>(), at = have, current: List<Line> = copy file
   while at < want {
     invariant if legs.all(leg => leg.kept.is_empty()) {
       current == replayed(file, stations, have, at)
     }
 
+    invariant every leg in legs { leg.to <= at }
+    invariant current == replayed(file, stations, have, at) + kept_until(legs, stations, at)
     invariant if legs.last() is some(last) {
       last.to == at and last.after == current
     } else {
@@ -83,6 +111,7 @@ pub fn plan(file: [Line], stations: [Station], have: Size, want: Size) -> List<L
 
     leg = next_leg(current, stations, at, want)
     proof replays_join(file, stations, have, at, leg.to)
+    proof leg_goes_the_long_way(file, stations, have, legs, leg)
     (at, current) = (leg.to, leg.after)
     legs.push(leg)
   }
@@ -96,6 +125,7 @@ fn next_leg(before: [Line], stations: [Station], from: Size, want: Size) -> Leg 
   claim result.from == from and result.before == before
   claim keeps_the_rules(result, stations)
   claim stops_rightly(result, stations, want)
+  claim keeps_as_asked(result, stations)
 
   to = next_stop(before, stations, from, want)
   steps = condense(before, edits_between(stations, from, to))

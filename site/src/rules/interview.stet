@@ -61,14 +61,27 @@ pub fn Interview.remove_lines(edit self, names: [Text]) -> List<Line> {
 }
 
 pub fn Interview.choose(edit self, branch: Text, is_chosen: Bool) {
+  claim is_ticked_as(@chosen, old @chosen, branch, is_chosen)
+  claim identical(self, Interview { ..old self, chosen: @chosen })
+
   tick(edit @chosen, branch, is_chosen)
 }
 
 pub fn Interview.keep(edit self, at: Size, name: Text, is_kept: Bool) {
+  claim is_ticked_as(@kept, old @kept, (at, name), is_kept)
+  claim identical(self, Interview { ..old self, kept: @kept })
+
   tick(edit @kept, (at, name), is_kept)
 }
 
 pub fn Interview.mark_done(edit self, id: Text, is_done: Bool) { tick(edit @done, id, is_done) }
+
+// Whether `item` is now ticked or not as she asked, and every other is as it was.
+spec fn is_ticked_as<T: Equal>(now: [T], was: [T], item: T, is_ticked: Bool) -> Bool {
+  every it: T {
+    now.has(it) == if it == item { is_ticked } else { was.has(it) }
+  }
+}
 
 fn tick<T: Equal + Copy + Owned>(edit ticked: List<T>, item: T, is_ticked: Bool) {
   ticked.retain(other => other != item)

@@ -14,6 +14,11 @@ const name_letters = ascii_set_where(c => c is 'a'..='z' | 'A'..='Z' | '0'..='9'
 
 pub fn Line.feature(name: Str) -> Line { Line { lead: "use ", name, rest: "" } }
 
+// Whether the line is just `name = value`.
+pub spec fn sets(line: Line, name: Str, value: Str) -> Bool {
+  line.lead == "" and line.name == name and line.rest == " = {value}"
+}
+
 pub fn Line.setting(name: Str, value: Str) -> Line { Line { lead: "", name, rest: " = {value}" } }
 
 pub fn Line.text(self) -> Text { "{@lead}{@name}{@rest}" }

@@ -70,6 +70,14 @@ fn Machine.run(edit self) -> List<Text> {
   surprises.sorted()
 }
 
+// Gives each setting whose default has changed under her the value that she relied on.
+fn Machine.keep_old_defaults(edit self) {
+  for name in @held.keys() {
+    :default(now, relied, _) = copy @held[name] else continue
+    if relied != now { @held[name] = :set(relied) }
+  }
+}
+
 // A machine that has release `have`, with random features on and random settings set.
 fn random_machine(have: Size) -> Machine {
   var machine = Machine {}
@@ -134,6 +142,25 @@ test "a guide agrees with installing every release" (start: u8, distance: u8) {
   }
 
   expect legs.is_empty()
+}
+
+test "if she keeps every default that's raised, none changes under her" (start: u8, distance: u8) {
+  (have, want) = span_for(start, distance)
+  chosen = random_answers()
+  var kept = List<(Size, Text)>()
+  for at, station in stations_of(releases, chosen, []) {
+    for setting in station.settings { kept.push((at, setting.name)) }
+  }
+
+  var machine = random_machine(have)
+  for leg in guide.plan(machine.file(), stations_of(releases, chosen, kept), have, want) {
+    for release in releases[leg.from + 1..leg.to + 1] {
+      for note in release.notes { machine.install(note.change, chosen) }
+    }
+
+    machine.keep_old_defaults()
+    expect leg.after.sorted_by(line => line.name[..]) == machine.file()
+  }
 }
 
 test "each changed default that's in force at a stop is in the table, the map and the Markdown" (

@@ -14,6 +14,12 @@ pub data Station {
 
 // `chosen` names the branches that she needs, and `kept` has a release's position with each name.
 pub fn stations_of(releases: [Release], chosen: [Text], kept: [(Size, Text)]) -> List<Station> {
+  claim result.size == releases.size
+  claim every at, station in result { station.stopover == releases[at].stopover }
+  claim every at, station in result {
+    every name: Text { station.kept.has(name) == kept.has((at, name)) }
+  }
+
   List.filled_by(releases.size, at => Station {
     edits: releases[at].notes.map(note => note.change.as_edit(chosen)),
     settings: Catalog.after(releases[..at + 1]).settings,
