@@ -1,6 +1,6 @@
 // Turns a long run of edits into the few that one file needs.
 import ./edits { Edit, Move, edited, edited_in_turn, heirs, heirs_in_turn }
-import ./lines { Line }
+import ./lines { Line, times_named }
 
 part condense_proofs
 
@@ -12,6 +12,20 @@ pub spec fn is_needed(move: Move, file: [Line], history: [Edit]) -> Bool {
     and move.to != [move.from]
 }
 
+// After each step, no name is on more lines than it is at the start or at the `end`. So a step only
+// gives two lines one name if they began that way, or the long way leaves them so.
+pub spec fn never_clashes(file: [Line], steps: [Edit], end: [Line]) -> Bool {
+  every done in 0..steps.size + 1 {
+    has_no_new_clash(edited_in_turn(file, steps[..done]), file, end)
+  }
+}
+
+spec fn has_no_new_clash(file: [Line], start: [Line], end: [Line]) -> Bool {
+  every name: Text {
+    times_named(file, name) <= max(times_named(start, name), times_named(end, name))
+  }
+}
+
 pub fn condense(file: [Line], history: [Edit]) -> List<Edit> {
   // The steps, made one after another, give exactly the file that the whole history does.
   claim edited_in_turn(file, result) == edited_in_turn(file, history)
@@ -21,15 +35,25 @@ pub fn condense(file: [Line], history: [Edit]) -> List<Edit> {
     every move in step.moves { is_needed(move, file, history) }
   }
 
+  claim never_clashes(file, result, edited_in_turn(file, history))
+
   var steps = List<Edit>(), waiting = net_moves(file, history)
   proof same_names_same_file(file, history, waiting)
 
   while waiting.first_where(move => is_free(move, waiting)) is some(next) {
     invariant edited(edited_in_turn(file, steps), waiting) == edited_in_turn(file, history)
     invariant every move in waiting { is_needed(move, file, history) }
+    invariant never_clashes(file, steps, edited_in_turn(file, history))
 
     later = waiting.filter(move => move.from != next.from)
     proof free_move_can_go_first(edited_in_turn(file, steps), waiting, next, later)
+    prove steps[..steps.size] == steps
+    prove has_no_new_clash(
+      edited_in_turn(file, steps[..steps.size]),
+      file,
+      edited_in_turn(file, history),
+    )
+    proof free_move_makes_no_clash(edited_in_turn(file, steps), next, later, file)
     steps.push(Edit { moves: [next] })
     waiting = later
   }

@@ -79,3 +79,43 @@ proof fn others_keep_their_heirs(moves: [Move], done: Text, name: Text) {
 
   if moves.size > 0 { others_keep_their_heirs(moves[..moves.size - 1], done, name) }
 }
+
+// A move only adds lines with the names that it makes, and if it's free, those last to the end.
+proof fn free_move_makes_no_clash(file: [Line], next: Move, later: [Move], start: [Line]) {
+  require every move in later { not next.to.has(move.from) }
+  require has_no_new_clash(file, start, edited(edited(file, [next]), later))
+
+  claim has_no_new_clash(edited(file, [next]), start, edited(edited(file, [next]), later))
+
+  moved = edited(file, [next])
+  prove every name: Text {
+    times_named(moved, name)
+      <= max(times_named(file, name), times_named(edited(moved, later), name))
+  } by {
+    if next.to.has(name) {
+      unmoved_name_loses_no_lines(moved, later, name)
+    } else {
+      unmade_name_gains_no_lines(file, next, name)
+    }
+  }
+}
+
+proof fn unmoved_name_loses_no_lines(file: [Line], moves: [Move], name: Text) {
+  require every move in moves { move.from != name }
+
+  claim times_named(edited(file, moves), name) >= times_named(file, name)
+
+  if file.size > 0 {
+    unmoved_name_loses_no_lines(file[..file.size - 1], moves, name)
+  }
+}
+
+proof fn unmade_name_gains_no_lines(file: [Line], move: Move, name: Text) {
+  require not move.to.has(name)
+
+  claim times_named(edited(file, [move]), name) <= times_named(file, name)
+
+  if file.size > 0 {
+    unmade_name_gains_no_lines(file[..file.size - 1], move, name)
+  }
+}

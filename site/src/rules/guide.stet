@@ -1,6 +1,6 @@
 // Plans an upgrade. The stopovers cut it into legs, and each leg is condensed by itself, since the
 // reader's file has to work in every release that she runs.
-import ./condense { condense, is_needed, lines_are_independent }
+import ./condense { condense, is_needed, lines_are_independent, never_clashes }
 import ./defaults { ChangedDefault, Reliance, must_raise }
 import ./edits { Edit, edited_in_turn }
 import ./lines { Line, sets }
@@ -30,6 +30,7 @@ pub spec fn keeps_the_rules(leg: Leg, stations: [Station]) -> Bool {
 
   stepped == replayed(leg.before, stations, leg.from, leg.to)
     and leg.after == stepped + leg.kept
+    and never_clashes(leg.before, leg.steps, stepped)
     and (every step in leg.steps {
       every move in step.moves { is_needed(move, leg.before, history) }
     })

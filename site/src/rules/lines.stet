@@ -52,6 +52,8 @@ pub fn as_value(typed: Str) -> Text {
 
 pub fn mentions(file: [Line], name: Str) -> Bool { file.any(line => line.name == name) }
 
+pub spec fn times_named(file: [Line], name: Text) -> Int { file.count(line => line.name == name) }
+
 pub fn parse(text: Str) -> List<Line> { text.lines().map(line => parse_line(line)) }
 
 pub fn print(lines: [Line]) -> Text { lines.map(line => "{line.text()}\n").join("") }
