@@ -1,8 +1,12 @@
 // Finds the defaults that change under a reader, although her file doesn't mention them.
-import ./edits { heirs_in_turn }
+import ./edits { Edit, heirs_in_turn }
 import ./history { Setting }
 import ./lines { Line }
-import ./stations { Station, edits_between, history_between, is_new, replayed }
+import ./stations {
+  Station, carries_on, edits_between, has_setting, history_between, is_consistent, is_new, replayed,
+}
+
+part defaults_proofs
 
 // A setting whose default she relies on in a leg, as it is in the release at `since`.
 pub data Reliance { since: Size, setting: Setting }
@@ -66,12 +70,16 @@ pub fn relied_on(file: [Line], stations: [Station], from: Size, to: Size) -> Lis
       == (from <= it.since < to and starts_relying(it.setting, it.since, file, stations, from))
   }
 
+  claim if is_consistent(stations) { result.all_distinct(it => it) }
+
   var relied = List<Reliance>()
   for since in from..to {
     invariant every it: Reliance {
       relied.has(it)
         == (from <= it.since < since and starts_relying(it.setting, it.since, file, stations, from))
     }
+
+    invariant if is_consistent(stations) { relied.all_distinct(it => it) }
 
     station = stations[since]
     met = if since == from { station.settings } else { station.new_settings(stations[since - 1]) }
@@ -80,6 +88,9 @@ pub fn relied_on(file: [Line], stations: [Station], from: Size, to: Size) -> Lis
     // A feature that she uses may have another name by now.
     current = edits.apply(file, edits_between(stations, from, since))
     unset = met.filter(setting => relies_on(current, setting))
+    prove if is_consistent(stations) { met.all_distinct(it => it.name) }
+    prove if is_consistent(stations) { unset.all_distinct(it => it.name) }
+    prove every it in relied { it.since < since }
     relied.append(unset.map(setting => Reliance { since, setting }))
   }
 
@@ -103,11 +114,26 @@ pub fn changed(relied: [Reliance], stations: [Station], to: Size) -> List<Change
         and differs_at(change, stations, to))
   }
 
+  spec has_no_repeats =
+    relied.all_distinct(it => it) and stations[to].settings.all_distinct(it => it.name)
+  claim if has_no_repeats { result.all_distinct(it => it) }
+
   var raised = List<ChangedDefault>()
-  for reliance in relied {
+  for i, reliance in relied {
+    invariant if has_no_repeats { raised.all_distinct(it => it) }
+    invariant every it in raised {
+      relied[..i].has(Reliance { since: it.since, setting: it.was })
+    }
+
     (since, was) = (reliance.since, reliance.setting)
     heirs = edits.follow(edits_between(stations, since, to), was.name)
-    for now in stations[to].settings {
+    for j, now in stations[to].settings {
+      invariant if has_no_repeats { raised.all_distinct(it => it) }
+      invariant every it in raised {
+        relied[..i].has(Reliance { since: it.since, setting: it.was })
+          or (it.since == since and it.was == was and stations[to].settings[..j].has(it.now))
+      }
+
       if heirs.has(now.name) and now.default != was.default {
         raised.push(ChangedDefault { since, was, now })
       }

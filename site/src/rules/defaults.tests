@@ -65,3 +65,21 @@ test "a new setting is relied on even if it takes the name of one that she set" 
   ]
   expect raised_over("use mail\nwait = 8", route) == ["wait = 1"]
 }
+
+test "a history that could raise a default twice isn't consistent" {
+  (wait, pause, later) = (setting("wait", "5"), setting("pause", "7"), setting("wait", "9"))
+  merged: List<Station> = [
+    station([], [wait, pause]),
+    station([moving("pause", ["wait"])], [later]),
+  ]
+  repeated: List<Station> = [station([], [wait, wait]), station([], [later])]
+  vanished: List<Station> = [
+    station([], [wait]),
+    station([], []),
+    station([], [wait]),
+    station([], [later]),
+  ]
+  route = each(merged, repeated, vanished)
+  expect raised_over("use mail", route).size == 2
+  claim not is_consistent(route)
+}

@@ -1,5 +1,6 @@
 import ./catalog { Catalog }
 import ./lines { Line }
+import ./stations { is_consistent, stations_of }
 
 fn names_in(catalog: Catalog) -> List<Text> {
   (catalog.features.map(it => it.name) + catalog.settings.map(it => it.name)).sorted()
@@ -50,4 +51,16 @@ test "every default can be kept, since a line that sets it reads back as that va
       expect file.map(line => (line.name, line.meaning())) == [(it.name, :setting(it.default))]
     }
   }
+}
+
+test "the history is consistent, whichever branches she chooses" {
+  var chosen = List<Text>()
+  for note in releases.flat_map(it => it.notes) {
+    :fork(fork) = note.change else continue
+    for branch in fork.branches {
+      if each(false, true) { chosen.push(branch.name) }
+    }
+  }
+
+  claim is_consistent(stations_of(releases, chosen, []))
 }

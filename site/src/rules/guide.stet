@@ -1,10 +1,12 @@
 // Plans an upgrade. The stopovers cut it into legs, and each leg is condensed by itself, since the
 // reader's file has to work in every release that she runs.
 import ./condense { condense, is_needed, lines_are_independent, never_clashes }
-import ./defaults { ChangedDefault, Reliance, must_raise }
+import ./defaults { ChangedDefault, Reliance, must_raise, raised_once, starts_relying }
 import ./edits { Edit, edited_in_turn }
 import ./lines { Line, sets }
-import ./stations { Station, edits_between, history_between, is_required, replayed, replays_join }
+import ./stations {
+  Station, edits_between, history_between, is_consistent, is_required, replayed, replays_join,
+}
 
 part guide_proofs
 
@@ -37,6 +39,22 @@ pub spec fn keeps_the_rules(leg: Leg, stations: [Station]) -> Bool {
     and every change: ChangedDefault {
       leg.raised.has(change) == must_raise(change, leg.before, stations, leg.from, leg.to)
     }
+}
+
+// The list that the table and the map read has each default that she relies on, and no other.
+pub spec fn lists_what_she_relies_on(leg: Leg, stations: [Station]) -> Bool {
+  leg.to < stations.size and every it: Reliance {
+    leg.relied.has(it)
+      == (leg.from <= it.since < leg.to
+        and starts_relying(it.setting, it.since, leg.before, stations, leg.from))
+  }
+}
+
+// No default is listed twice, no setting is raised twice, and none is kept twice.
+pub spec fn has_no_repeats(leg: Leg) -> Bool {
+  leg.relied.all_distinct(it => it)
+    and leg.raised.all_distinct(it => it.now.name)
+    and leg.kept.all_distinct(line => line.name)
 }
 
 // A leg adds one line for each raised default that she asked to keep, and no others. The line gives
@@ -78,6 +96,10 @@ pub fn plan(file: [Line], stations: [Station], have: Size, want: Size) -> List<L
   }
 
   claim every leg in result { keeps_as_asked(leg, stations) }
+  claim every leg in result { lists_what_she_relies_on(leg, stations) }
+  claim if is_consistent(stations) {
+    every leg in result { has_no_repeats(leg) }
+  }
 
   // The legs join up, from the release and the file that she has to the release that she wants.
   claim result.first() is some(first) and first.from == have and first.before == file
@@ -127,11 +149,14 @@ fn next_leg(before: [Line], stations: [Station], from: Size, want: Size) -> Leg 
   claim keeps_the_rules(result, stations)
   claim stops_rightly(result, stations, want)
   claim keeps_as_asked(result, stations)
+  claim lists_what_she_relies_on(result, stations)
+  claim if is_consistent(stations) { has_no_repeats(result) }
 
   to = next_stop(before, stations, from, want)
   steps = condense(before, edits_between(stations, from, to))
   relied = defaults.relied_on(before, stations, from, to)
   raised = defaults.changed(relied, stations, to)
+  proof raised_once(raised, before, stations, from, to)
   kept = raised.filter(it => stations[to].kept.has(it.now.name)).map(it => it.keeping_line())
   Leg { from, to, before, steps, relied, raised, kept, after: edits.apply(before, steps) + kept }
 }

@@ -54,8 +54,31 @@ pub fn Station.new_settings(self, previous: Station) -> List<Setting> {
     result.has(setting) == (@settings.has(setting) and is_new(setting, previous, self))
   }
 
+  claim if @settings.all_distinct(it => it.name) { result.all_distinct(it => it.name) }
+
   carried_on = previous.settings.flat_map(earlier => edits.follow(@edits, earlier.name))
   @settings.filter(setting => not carried_on.has(setting.name))
+}
+
+// Whether each setting can be traced through the releases: none shares its name with another, is
+// merged with another, or vanishes without an edit that removes it.
+pub spec fn is_consistent(stations: [Station]) -> Bool {
+  (every station in stations { station.settings.all_distinct(it => it.name) })
+    and every at in 1..stations.size { carries_on(stations[at - 1], stations[at]) }
+}
+
+pub spec fn carries_on(previous: Station, station: Station) -> Bool {
+  every earlier in previous.settings {
+    every heir in heirs_in_turn(station.edits, earlier.name) {
+      has_setting(station, heir) and every other in previous.settings {
+        other.name == earlier.name or not heirs_in_turn(station.edits, other.name).has(heir)
+      }
+    }
+  }
+}
+
+pub spec fn has_setting(station: Station, name: Text) -> Bool {
+  station.settings.any(it => it.name == name)
 }
 
 pub spec fn history_between(stations: [Station], from: Int, to: Int) -> [Edit] {
