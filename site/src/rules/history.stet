@@ -1,5 +1,5 @@
 // A product's releases and their change notes.
-import ./edits { Edit, Move, moving }
+import ./edits { Edit, Move, heirs, moving }
 
 pub data Feature { key name: Text, about: Text }
 
@@ -38,8 +38,61 @@ pub data Release {
   notes: List<Note>,
 }
 
-// What a change does to a settings file. `chosen` names the branches that the reader needs.
+// These say what the notes mean, without using the edits that are made from them. `chosen` names
+// the branches that the reader needs.
+
+pub spec fn is_about(change: Change, name: Text) -> Bool {
+  match change {
+    :rename(from, _) | :split(from, _) | :new_default(from, _) => name == from
+    :fork(fork) => fork.branches.any(branch => not names_in(branch, fork, name).is_empty())
+    :remove(names) => names.has(name)
+    :new_feature(_) | :new_setting(_) => false
+  }
+}
+
+pub spec fn becomes(change: Change, chosen: [Text], name: Text) -> [Text] {
+  if not is_about(change, name) { return [name] }
+  match change {
+    :rename(_, to) => [to]
+    :split(_, parts) => parts.map(it => it.name)
+    :fork(fork) => names_in_chosen(fork.branches, fork, chosen, name)
+    :remove(_) => []
+    else => [name]
+  }
+}
+
+pub spec fn becomes_in_turn(notes: [Note], chosen: [Text], name: Text) -> [Text] {
+  last = notes.last() else return [name]
+  becomes_in_turn(notes[..notes.size - 1], chosen, name)
+    .flat_map(it => becomes(last.change, chosen, it))
+}
+
+// Whether there's an edit for each note, which does what that note says.
+pub spec fn follows_notes(history: [Edit], notes: [Note], chosen: [Text]) -> Bool {
+  history.size == notes.size and every i, note in notes {
+    every name: Text {
+      heirs(history[i].moves, name) == becomes(note.change, chosen, name)
+    }
+  }
+}
+
+spec fn names_in_chosen(branches: [Branch], fork: Fork, chosen: [Text], name: Text) -> [Text] {
+  branches.filter(it => chosen.has(it.name)).flat_map(branch => names_in(branch, fork, name))
+}
+
+// What a branch calls the feature that forked, or one of its settings.
+spec fn names_in(branch: Branch, fork: Fork, name: Text) -> [Text] {
+  paired_with([(fork.feature, branch.name)] + branch.takes, name)
+}
+
+spec fn paired_with(pairs: [(Text, Text)], name: Text) -> [Text] {
+  pairs.filter(it => it.0 == name).map(it => it.1)
+}
+
+// What a change does to a settings file.
 pub fn Change.as_edit(self, chosen: [Text]) -> Edit {
+  claim every name: Text { heirs(result.moves, name) == becomes(self, chosen, name) }
+
   match self {
     :rename(from, to) => moving(from, [to])
     :split(from, parts) => moving(from, parts.map(it => it.name))
@@ -51,18 +104,49 @@ pub fn Change.as_edit(self, chosen: [Text]) -> Edit {
 
 // A setting that none of the chosen branches takes is removed.
 fn Fork.as_edit(self, chosen: [Text]) -> Edit {
-  var heirs = Map<Text, List<Text>>()
-  for branch in @branches {
-    for (from, to) in [(@feature, branch.name)] + branch.takes {
-      edit names = heirs.get_or_insert(from, [])
+  claim every name: Text {
+    result.moves.any(it => it.from == name) == is_about(:fork(self), name)
+  }
+
+  claim every move in result.moves {
+    move.to == names_in_chosen(@branches, self, chosen, move.from)
+  }
+
+  var new_names = Map<Text, List<Text>>()
+  for i, branch in @branches {
+    invariant every name: Text {
+      new_names.has(name) == @branches[..i].any(it => not names_in(it, self, name).is_empty())
+    }
+
+    invariant every name: Text {
+      (new_names.get(name) else []) == names_in_chosen(@branches[..i], self, chosen, name)
+    }
+
+    pairs = [(@feature, branch.name)] + branch.takes
+    for j, (from, to) in pairs {
+      invariant every name: Text {
+        new_names.has(name)
+          == (@branches[..i].any(it => not names_in(it, self, name).is_empty())
+            or not paired_with(pairs[..j], name).is_empty())
+      }
+
+      invariant every name: Text {
+        (new_names.get(name) else [])
+          == names_in_chosen(@branches[..i], self, chosen, name)
+            + if chosen.has(branch.name) { paired_with(pairs[..j], name) } else { [] }
+      }
+
+      edit names = new_names.get_or_insert(from, [])
       if chosen.has(branch.name) { names.push(to) }
     }
   }
 
-  Edit { moves: heirs.map((from, to) => Move { from, to }) }
+  Edit { moves: new_names.map((from, to) => Move { from, to }) }
 }
 
 pub fn Change.touches(self, name: Str) -> Bool {
+  claim result == is_about(self, name)
+
   if self is :new_default(changed, _) { return changed == name }
   @as_edit([]).moves.any(move => move.from == name)
 }

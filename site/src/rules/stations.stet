@@ -1,7 +1,7 @@
 // The releases as one reader meets them, and what it means to apply each of them in turn.
 import ./catalog { Catalog }
 import ./edits { Edit, edited_in_turn, heirs_in_turn }
-import ./history { Release, Setting, Stopover }
+import ./history { Release, Setting, Stopover, follows_notes }
 import ./lines { Line }
 
 // `kept` names the settings whose old default she wants to keep, should the guide raise them here.
@@ -15,6 +15,7 @@ pub data Station {
 // `chosen` names the branches that she needs, and `kept` has a release's position with each name.
 pub fn stations_of(releases: [Release], chosen: [Text], kept: [(Size, Text)]) -> List<Station> {
   claim result.size == releases.size
+  claim every at, station in result { follows_notes(station.edits, releases[at].notes, chosen) }
   claim every at, station in result { station.stopover == releases[at].stopover }
   claim every at, station in result {
     every name: Text { station.kept.has(name) == kept.has((at, name)) }
