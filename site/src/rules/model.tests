@@ -4,10 +4,11 @@ import sim
 import ./edits
 import ./godwit { releases }
 import ./guide
-import ./history { Change }
+import ./history { Change, Fork }
 import ./lines { Line }
 import ./markdown
 import ./problems
+import ./questions
 import ./stations { stations_of }
 import ./tracks
 import ./verdicts { Verdict }
@@ -142,6 +143,31 @@ test "a guide agrees with installing every release" (start: u8, distance: u8) {
   }
 
   expect legs.is_empty()
+}
+
+test "she's asked about the forks that she runs into, and no other answer changes her guide" (
+  start: u8,
+  distance: u8,
+) {
+  (have, want) = span_for(start, distance)
+  chosen = random_answers()
+  var machine = random_machine(have), forks = List<Fork>()
+  (file, ahead) = (machine.file(), releases[have + 1..want + 1])
+  for note in ahead.flat_map(it => it.notes) {
+    if note.change is :fork(fork) and machine.held.has(fork.feature) { forks.push(fork) }
+    machine.install(note.change, chosen)
+  }
+
+  expect questions.to_ask(file, ahead, chosen).map(it => it.fork) == forks
+
+  // An answer stays saved after its question has gone.
+  needed = chosen.filter(name => forks.any(fork => fork.branches.any(it => it.name == name)))
+  expect guide_text(file, needed, have, want) == guide_text(file, chosen, have, want)
+}
+
+fn guide_text(file: [Line], chosen: [Text], have: Size, want: Size) -> Text {
+  route = stations_of(releases, chosen, [])
+  markdown.write(wording.write_chapters(guide.plan(file, route, have, want), route, chosen), [])
 }
 
 test "if she keeps every default that's raised, none changes under her" (start: u8, distance: u8) {
