@@ -1,5 +1,5 @@
 // A product's releases and their change notes.
-import ./edits { Edit, Move, heirs, moving }
+import ./edits { Edit, Move, heirs, heirs_in_turn, moving }
 
 pub data Feature { key name: Text, about: Text }
 
@@ -149,4 +149,17 @@ pub fn Change.touches(self, name: Str) -> Bool {
 
   if self is :new_default(changed, _) { return changed == name }
   @as_edit([]).moves.any(move => move.from == name)
+}
+
+// A name ends up in the same place whether it's followed through the notes or through their edits.
+pub proof fn edits_follow_notes(history: [Edit], notes: [Note], chosen: [Text]) {
+  require follows_notes(history, notes, chosen)
+
+  claim every name: Text {
+    heirs_in_turn(history, name) == becomes_in_turn(notes, chosen, name)
+  }
+
+  if notes.size > 0 {
+    edits_follow_notes(history[..notes.size - 1], notes[..notes.size - 1], chosen)
+  }
 }

@@ -1,13 +1,38 @@
 // Follows one name through the change notes, to say where a step came from.
-import ./history { Note, Release }
+import ./edits { heirs }
+import ./history { Note, Release, becomes, becomes_in_turn, is_about }
 
 // A note, with the position of its release.
 pub data Dated { at: Size, note: Note }
 
 // The notes of the releases after `from`, up to and including `to`.
+pub spec fn dated_notes(releases: [Release], from: Int, to: Int) -> [Dated] {
+  decreases to
+
+  if not (0 <= from < to < releases.size) { return [] }
+  dated_notes(releases, from, to - 1) + releases[to].notes.map(note => Dated { at: to, note })
+}
+
+pub spec fn notes_after(notes: [Dated], since: Int) -> [Note] {
+  notes.filter(it => it.at > since).map(it => it.note)
+}
+
+// Whether the note at `place` is about something that was called `name` in the release at `since`.
+pub spec fn concerns(notes: [Dated], place: Int, name: Text, since: Int, chosen: [Text]) -> Bool {
+  dated = notes.get(place) else return false
+  names = becomes_in_turn(notes_after(notes[..place], since), chosen, name)
+  dated.at > since and names.any(it => is_about(dated.note.change, it))
+}
+
 pub fn notes_between(releases: [Release], from: Size, to: Size) -> List<Dated> {
+  require from <= to < releases.size
+
+  claim result == dated_notes(releases, from, to)
+
   var notes = List<Dated>()
-  for at in from + 1..=to {
+  for at in from + 1..to + 1 {
+    invariant notes == dated_notes(releases, from, at - 1)
+
     notes.append(releases[at].notes.map(note => Dated { at, note }))
   }
 
@@ -16,13 +41,36 @@ pub fn notes_between(releases: [Release], from: Size, to: Size) -> List<Dated> {
 
 // The notes that move `name` or change its default, whatever it's called by then.
 pub fn trail_of(name: Text, notes: [Dated], chosen: [Text]) -> List<Dated> {
-  var names: List<Text> = [name], trail = List<Dated>()
-  for dated in notes {
+  places_of(name, 0, notes, chosen).map(place => notes[place])
+}
+
+// Where those notes are in `notes`, for a name that's followed from the release at `since`.
+pub fn places_of(name: Text, since: Size, notes: [Dated], chosen: [Text]) -> List<Size> {
+  claim every place: Size {
+    result.has(place) == concerns(notes, place, name, since, chosen)
+  }
+
+  var names: List<Text> = [name], places = List<Size>()
+  for place, dated in notes {
+    invariant names == becomes_in_turn(notes_after(notes[..place], since), chosen, name)
+    invariant every it: Size {
+      places.has(it) == (it < place and concerns(notes, it, name, since, chosen))
+    }
+
+    if dated.at <= since { continue }
     change = dated.note.change
-    if names.any(it => change.touches(it)) { trail.push(dated) }
+    if names.any(it => change.touches(it)) { places.push(place) }
     moves = change.as_edit(chosen)
+    prove notes_after(notes[..place + 1], since)
+      == notes_after(notes[..place], since) + [dated.note]
+    proof flat_map_same(
+      names,
+      it => heirs(moves.moves, it),
+      names,
+      it => becomes(change, chosen, it),
+    )
     names = names.flat_map(it => moves.follow(it))
   }
 
-  trail
+  places
 }
