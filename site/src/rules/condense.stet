@@ -12,6 +12,10 @@ pub spec fn is_needed(move: Move, file: [Line], history: [Edit]) -> Bool {
     and move.to != [move.from]
 }
 
+pub spec fn is_moved(name: Text, steps: [Edit]) -> Bool {
+  any step in steps { step.moves.any(move => move.from == name) }
+}
+
 // After each step, no name is on more lines than it is at the start or at the `end`. So a step only
 // gives two lines one name if they began that way, or the long way leaves them so.
 pub spec fn never_clashes(file: [Line], steps: [Edit], end: [Line]) -> Bool {
@@ -35,6 +39,11 @@ pub fn condense(file: [Line], history: [Edit]) -> List<Edit> {
     every move in step.moves { is_needed(move, file, history) }
   }
 
+  // Every other name in the file has one.
+  claim every line in file {
+    heirs_in_turn(history, line.name) == [line.name] or is_moved(line.name, result)
+  }
+
   claim never_clashes(file, result, edited_in_turn(file, history))
 
   var steps = List<Edit>(), waiting = net_moves(file, history)
@@ -43,6 +52,12 @@ pub fn condense(file: [Line], history: [Edit]) -> List<Edit> {
   while waiting.first_where(move => is_free(move, waiting)) is some(next) {
     invariant edited(edited_in_turn(file, steps), waiting) == edited_in_turn(file, history)
     invariant every move in waiting { is_needed(move, file, history) }
+    invariant every line in file {
+      heirs_in_turn(history, line.name) == [line.name]
+        or is_moved(line.name, steps)
+        or waiting.any(move => move.from == line.name)
+    }
+
     invariant never_clashes(file, steps, edited_in_turn(file, history))
 
     later = waiting.filter(move => move.from != next.from)

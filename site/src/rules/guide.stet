@@ -1,8 +1,8 @@
 // Plans an upgrade. The stopovers cut it into legs, and each leg is condensed by itself, since the
 // reader's file has to work in every release that she runs.
-import ./condense { condense, is_needed, lines_are_independent, never_clashes }
+import ./condense { condense, is_moved, is_needed, lines_are_independent, never_clashes }
 import ./defaults { ChangedDefault, Reliance, must_raise, raised_once, starts_relying }
-import ./edits { Edit, edited_in_turn }
+import ./edits { Edit, edited_in_turn, heirs_in_turn }
 import ./lines { Line, sets }
 import ./stations {
   Station, edits_between, history_between, is_consistent, is_required, replayed, replays_join,
@@ -35,6 +35,9 @@ pub spec fn keeps_the_rules(leg: Leg, stations: [Station]) -> Bool {
     and never_clashes(leg.before, leg.steps, stepped)
     and (every step in leg.steps {
       every move in step.moves { is_needed(move, leg.before, history) }
+    })
+    and (every line in leg.before {
+      heirs_in_turn(history, line.name) == [line.name] or is_moved(line.name, leg.steps)
     })
     and every change: ChangedDefault {
       leg.raised.has(change) == must_raise(change, leg.before, stations, leg.from, leg.to)

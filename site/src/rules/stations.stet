@@ -12,10 +12,14 @@ pub data Station {
   kept: List<Text>,
 }
 
+pub spec fn follows_releases(stations: [Station], releases: [Release], chosen: [Text]) -> Bool {
+  stations.size == releases.size
+    and every at, station in stations { follows_notes(station.edits, releases[at].notes, chosen) }
+}
+
 // `chosen` names the branches that she needs, and `kept` has a release's position with each name.
 pub fn stations_of(releases: [Release], chosen: [Text], kept: [(Size, Text)]) -> List<Station> {
-  claim result.size == releases.size
-  claim every at, station in result { follows_notes(station.edits, releases[at].notes, chosen) }
+  claim follows_releases(result, releases, chosen)
   claim every at, station in result { station.stopover == releases[at].stopover }
   claim every at, station in result {
     every name: Text { station.kept.has(name) == kept.has((at, name)) }

@@ -9,6 +9,11 @@ pub data Dated { at: Size, note: Note }
 pub spec fn dated_notes(releases: [Release], from: Int, to: Int) -> [Dated] {
   decreases to
 
+  claim every it in result { from < it.at <= to }
+  claim every later in 0..result.size {
+    every earlier in 0..later { result[earlier].at <= result[later].at }
+  }
+
   if not (0 <= from < to < releases.size) { return [] }
   dated_notes(releases, from, to - 1) + releases[to].notes.map(note => Dated { at: to, note })
 }

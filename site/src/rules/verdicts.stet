@@ -1,10 +1,17 @@
 // Accounts for every change note, so that the reader can see what her guide left out, and why.
-import ./edits
+import ./condense { is_moved }
+import ./defaults { ChangedDefault, Reliance, must_raise, starts_relying }
+import ./edits { heirs_in_turn }
 import ./godwit { releases }
-import ./guide { Leg }
-import ./history { Change, becomes_in_turn, edits_follow_notes, follows_notes }
+import ./guide { Leg, keeps_the_rules, lists_what_she_relies_on }
+import ./history {
+  Change, Note, Setting, becomes, becomes_in_turn, edits_follow_notes, follows_notes,
+}
 import ./phrases { as_code }
-import ./trail { Dated, concerns, dated_notes, notes_between, places_of }
+import ./stations { Station, follows_releases, history_between }
+import ./trail { Dated, concerns, dated_notes, notes_after, notes_between, places_of }
+
+part verdicts_proofs
 
 pub table Verdict | label: Str {
   step            | "In your steps"
@@ -94,6 +101,73 @@ pub fn judge(leg: Leg, chosen: [Text]) -> List<Judged> {
 fn default_verdict(heirs: [Text], leg: Leg) -> Verdict {
   if heirs.is_empty() { return :unused }
   if leg.raised.any(it => heirs.has(it.now.name)) { :raised } else { :undone }
+}
+
+// In a leg that the planner made, a note that moves one of her lines never misses her. It's in her
+// steps if such a line ends the leg changed, and is canceled out only if none does.
+pub proof fn moves_are_judged_truly(leg: Leg, stations: [Station], chosen: [Text], place: Size) {
+  spec notes = dated_notes(releases, leg.from, leg.to)
+  spec hers = leg.before.filter(line => concerns(notes, place, line.name, leg.from, chosen))
+
+  require follows_releases(stations, releases, chosen) and keeps_the_rules(leg, stations)
+  require place < notes.size and notes[place].note.change is not :new_default(_, _)
+  require hers.any(line => line.name != "")
+
+  spec all_come_back = every line in hers {
+    becomes_in_turn(notes_after(notes, leg.from), chosen, line.name) == [line.name]
+  }
+
+  claim verdict_on(notes, place, leg, chosen) == if all_come_back { Verdict.undone } else { :step }
+
+  names_go_the_same_way(stations, chosen, leg.from, leg.from, leg.to)
+  prove every line in leg.before {
+    is_moved(line.name, leg.steps)
+      == (becomes_in_turn(notes_after(notes, leg.from), chosen, line.name) != [line.name])
+  }
+}
+
+// Nor does a note that changes a default that she relies on, if the setting lasts until she
+// arrives, as `now`. And it isn't said to be canceled out unless `now` has the default that she
+// relied on.
+pub proof fn defaults_are_judged_truly(
+  leg: Leg,
+  stations: [Station],
+  chosen: [Text],
+  place: Size,
+  relied: Reliance,
+  now: Setting,
+) {
+  spec notes = dated_notes(releases, leg.from, leg.to)
+
+  require follows_releases(stations, releases, chosen)
+  require keeps_the_rules(leg, stations) and lists_what_she_relies_on(leg, stations)
+  require leg.from <= relied.since < leg.to
+  require starts_relying(relied.setting, relied.since, leg.before, stations, leg.from)
+  require concerns(notes, place, relied.setting.name, relied.since, chosen)
+  require notes[place].note.change is :new_default(name, _)
+    and becomes_in_turn(notes[place..].map(it => it.note), chosen, name).has(now.name)
+  require stations[leg.to].settings.has(now)
+
+  spec verdict = verdict_on(notes, place, leg, chosen)
+  claim verdict == :raised or (verdict == :undone and now.default == relied.setting.default)
+
+  prove leg.relied.has(relied)
+  if notes[place].note.change is :new_default(changed, _) {
+    notes_split(notes, place, relied.since)
+    names_join(
+      notes_after(notes[..place], relied.since),
+      notes[place..].map(it => it.note),
+      chosen,
+      relied.setting.name,
+      changed,
+      now.name,
+    )
+    names_go_the_same_way(stations, chosen, leg.from, relied.since, leg.to)
+    change = ChangedDefault { since: relied.since, was: relied.setting, now }
+    prove now.default == relied.setting.default
+      or must_raise(change, leg.before, stations, leg.from, leg.to)
+    prove now.default == relied.setting.default or leg.raised.has(change)
+  }
 }
 
 pub fn describe(change: Change) -> Text {
