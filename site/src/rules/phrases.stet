@@ -6,4 +6,14 @@ pub fn in_words(items: [Text]) -> Text {
   if items.size == 1 { last } else { "{items[..items.size - 1].join(", ")} and {last}" }
 }
 
-pub fn as_code(names: [Text]) -> Text { in_words(names.map(name => "`{name}`")) }
+pub spec fn code_list(names: [Text]) -> Str {
+  last = names.last() else return ""
+  others = names[..names.size - 1].map(name => "`{name}`")
+  if others.is_empty() { "`{last}`" } else { "{others.join(", ")} and `{last}`" }
+}
+
+pub fn as_code(names: [Text]) -> Text {
+  claim result == code_list(names)
+
+  in_words(names.map(name => "`{name}`"))
+}

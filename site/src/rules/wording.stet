@@ -1,10 +1,11 @@
 // Puts a planned upgrade into words. In these sentences, `backticks` mark code.
 import ./defaults { ChangedDefault }
-import ./edits { Edit }
+import ./edits { Edit, edited }
 import ./godwit { releases }
-import ./guide { Leg }
-import ./phrases { as_code, in_words }
-import ./stations { Station }
+import ./guide { Leg, keeps_the_rules, stops_rightly }
+import ./lines { Line }
+import ./phrases { as_code, code_list, in_words }
+import ./stations { Station, is_required }
 import ./trail { Dated, notes_between, trail_of }
 import ./verdicts { Judged, judge }
 
@@ -32,16 +33,92 @@ pub data Chapter {
   remarks: List<Text>,
 }
 
+// A chapter has her install the release, make each step, review each raised default and then run
+// the release's command if she has to. It has those in that order, and nothing else.
+pub spec fn words_its_leg(chapter: Chapter, stations: [Station]) -> Bool {
+  (leg, said) = (chapter.leg, chapter.instructions)
+  station = stations.get(leg.to) else return false
+  release = releases.get(leg.to) else return false
+  first_review = 1 + leg.steps.size
+  command_at = first_review + leg.raised.size
+  has_command = is_required(station, leg.after)
+
+  said.size == command_at + (if has_command { 1 } else { 0 })
+    and said[0].task == :install
+    and said[0].title == "Install Godwit {release.version}"
+    and (every i, step in leg.steps { words_step(said[1 + i], step, leg.before) })
+    and (every i, it in leg.raised { words_default(said[first_review + i], it, leg.kept) })
+    and (if has_command { words_command(said[command_at], station) })
+}
+
+// It names the step, and shows the lines that the step touches and what they become.
+spec fn words_step(said: Instruction, step: Edit, file: [Line]) -> Bool {
+  touched = file.filter(line => step.moves.any(move => move.from == line.name))
+  said.task is :change(_)
+    and is_title_of(said.title, step)
+    and shows(said.removed, touched)
+    and shows(said.added, edited(touched, step.moves))
+}
+
+spec fn is_title_of(title: Str, step: Edit) -> Bool {
+  [move] = step.moves else return title == "Swap {code_list(step.moves.map(it => it.from))}"
+  if move.to.has(move.from) {
+    return title == "Copy `{move.from}` to {code_list(move.to.filter(it => it != move.from))}"
+  }
+
+  match move.to {
+    [] => title == "Remove `{move.from}`"
+    [to] => title == "Rename `{move.from}` to `{to}`"
+    else => title == "Split `{move.from}` into {code_list(move.to)}"
+  }
+}
+
+// It gives both values. Its switch is on, and it shows a line, exactly if the leg adds that line.
+spec fn words_default(said: Instruction, default: ChangedDefault, kept: [Line]) -> Bool {
+  (was, now) = (default.was, default.now)
+  said.title == "`{now.name}` now defaults to `{now.default}`, not `{was.default}`"
+    and said.task == :review(default, kept.any(line => line.name == now.name))
+    and said.removed.is_empty()
+    and shows(said.added, kept.filter(line => line.name == now.name))
+}
+
+spec fn words_command(said: Instruction, station: Station) -> Bool {
+  station.stopover is some(stopover)
+    and said.task == :run
+    and said.title == "Run `{stopover.command}`"
+}
+
+spec fn shows(texts: [Text], file: [Line]) -> Bool {
+  texts.size == file.size
+    and every i, line in file { texts[i] == "{line.lead}{line.name}{line.rest}" }
+}
+
 pub fn write_chapters(legs: [Leg], stations: [Station], chosen: [Text]) -> List<Chapter> {
+  claim result.size == legs.size
+  claim every i, chapter in result { chapter.leg == legs[i] and words_its_leg(chapter, stations) }
+
   want = legs.last()?.to else return []
-  legs.map(leg => {
-    (version, is_stopover) = (releases[leg.to].version, leg.to < want)
-    title = if is_stopover { "Stop over at {version}" } else { "Arrive at {version}" }
-    work = file_changes(leg, want, chosen) + leg.raised.map(it => review(it, leg, chosen))
-    instructions =
-      [install(leg, has_work: not work.is_empty())] + work + commands(leg, stations[leg.to])
-    Chapter { title, leg, is_stopover, instructions, remarks: undone_defaults(judge(leg, chosen)) }
-  })
+  legs.map(leg => write_chapter(leg, want, stations, chosen))
+}
+
+// Wherever the planner makes her stop short of `want`, the chapter ends with that release's
+// command.
+pub proof fn no_stopover_lacks_its_command(chapter: Chapter, stations: [Station], want: Size) {
+  require keeps_the_rules(chapter.leg, stations) and stops_rightly(chapter.leg, stations, want)
+  require words_its_leg(chapter, stations) and chapter.leg.to < want
+
+  claim chapter.instructions.last() is some(last) and words_command(last, stations[chapter.leg.to])
+}
+
+fn write_chapter(leg: Leg, want: Size, stations: [Station], chosen: [Text]) -> Chapter {
+  claim result.leg == leg and words_its_leg(result, stations)
+
+  (version, is_stopover) = (releases[leg.to].version, leg.to < want)
+  title = if is_stopover { "Stop over at {version}" } else { "Arrive at {version}" }
+  work = file_changes(leg, want, chosen) + leg.raised.map(it => review(it, leg, chosen))
+  instructions =
+    [install(leg, has_work: not work.is_empty())] + work + commands(leg, stations[leg.to])
+  Chapter { title, leg, is_stopover, instructions, remarks: undone_defaults(judge(leg, chosen)) }
 }
 
 // An instruction that comes to ask for something else gets another id, and so loses its tick.
@@ -62,13 +139,16 @@ fn install(leg: Leg, has_work: Bool) -> Instruction {
 }
 
 fn file_changes(leg: Leg, want: Size, chosen: [Text]) -> List<Instruction> {
+  claim result.size == leg.steps.size
+  claim every i, step in leg.steps { words_step(result[i], step, leg.before) }
+
   notes =
     notes_between(releases, leg.from, leg.to).filter(it => it.note.change is not :new_default(_, _))
   whole_way = notes_between(releases, leg.from, want).map(it => it.note.change.as_edit(chosen))
   leg.steps.map(step => {
     names = step.moves.map(move => move.from)
     trail = names.flat_map(name => trail_of(name, notes, chosen)).sorted_by(it => it.at)
-    touched = leg.before.filter(line => names.has(line.name))
+    touched = leg.before.filter(line => step.moves.any(move => move.from == line.name))
     Instruction {
       title: step_title(step),
       task: :change(names.all(name => edits.follow(whole_way, name) == [name])),
@@ -85,6 +165,8 @@ fn file_changes(leg: Leg, want: Size, chosen: [Text]) -> List<Instruction> {
 }
 
 fn step_title(step: Edit) -> Text {
+  claim is_title_of(result, step)
+
   [move] = step.moves else return "Swap {as_code(step.moves.map(it => it.from))}"
   others = as_code(move.to.filter(name => name != move.from))
   if move.to.has(move.from) { return "Copy `{move.from}` to {others}" }
@@ -103,6 +185,8 @@ fn step_reason(trail: [Dated], chosen: [Text]) -> Text {
 }
 
 fn review(default: ChangedDefault, leg: Leg, chosen: [Text]) -> Instruction {
+  claim words_default(result, default, leg.kept)
+
   (was, now) = (default.was, default.now)
   trail = trail_of(was.name, notes_between(releases, default.since, leg.to), chosen)
   cause = trail.last_where(it => it.note.change is :new_default(_, value) and value == now.default)
