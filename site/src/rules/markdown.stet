@@ -3,27 +3,61 @@ import ./godwit { file_name, releases }
 import ./lines
 import ./wording { Chapter, Instruction }
 
+part markdown_proofs
+
+// Whether the text has each instruction's title, after a checkbox, in order.
+spec fn lists(text: [u8], instructions: [Instruction]) -> Bool {
+  decreases instructions.size
+
+  last = instructions.last() else return true
+  any at in 0..text.size + 1 {
+    text[at..].starts_with("] {last.title}.")
+      and lists(text[..at], instructions[..instructions.size - 1])
+  }
+}
+
 pub fn write(chapters: [Chapter], done: [Text]) -> Text {
+  claim lists(result, chapters.flat_map(it => it.instructions))
+
   [first, ..] = chapters else return ""
   last = chapters[chapters.size - 1]
-  var blocks: List<Text> = [
-    "# Upgrading Godwit from {releases[first.leg.from].version} to {releases[last.leg.to].version}",
-  ]
-  for chapter in chapters {
-    blocks.push("## {chapter.title}")
-    blocks.push(chapter.instructions.map(it => item(it, done.has(chapter.id_of(it)))).join("\n"))
-    blocks.extend(chapter.remarks)
-    file = lines.print(chapter.leg.after)
-    if not file.is_blank() { blocks.push("Your {file_name} is now:\n\n```\n{file}```") }
+  (have, want) = (releases[first.leg.from].version, releases[last.leg.to].version)
+  var text = "# Upgrading Godwit from {have} to {want}\n"
+  for i, chapter in chapters {
+    invariant lists(text, chapters[..i].flat_map(it => it.instructions))
+
+    spec earlier = chapters[..i].flat_map(it => it.instructions)
+    heading = "\n## {chapter.title}\n\n"
+    proof stays_listed(text, heading, earlier)
+    text.add(heading)
+    for j, instruction in chapter.instructions {
+      invariant lists(text, earlier + chapter.instructions[..j])
+
+      rows = item(instruction, done.has(chapter.id_of(instruction)))
+      proof lists_one_more(text, rows, earlier + chapter.instructions[..j], instruction)
+      text.add(rows)
+    }
+
+    closing = ending(chapter)
+    proof stays_listed(text, closing, earlier + chapter.instructions)
+    text.add(closing)
   }
 
-  blocks.join("\n\n") + "\n"
+  text
+}
+
+fn ending(chapter: Chapter) -> Text {
+  remarks = chapter.remarks.map(remark => "\n{remark}\n").join("")
+  file = lines.print(chapter.leg.after)
+  if file.is_blank() { remarks } else { "{remarks}\nYour {file_name} is now:\n\n```\n{file}```\n" }
 }
 
 fn item(instruction: Instruction, is_done: Bool) -> Text {
+  claim result.size >= 4 and result.bytes[4..].starts_with("] {instruction.title}.")
+
   box = if is_done { "[x]" } else { "[ ]" }
-  var rows: List<Text> = ["- {box} {instruction.title}. {instruction.reason}".trim()]
+  reason = " {instruction.reason}"
   diff = instruction.removed.map(line => "-{line}") + instruction.added.map(line => "+{line}")
-  if not diff.is_empty() { rows += ["```diff"] + diff + ["```"] }
-  rows.join("\n  ")
+  fenced = if diff.is_empty() { "" } else { "  ```diff\n  {diff.join("\n  ")}\n  ```\n" }
+  "- {box} {instruction.title}.{reason.trim_end()}\n{fenced}"
 }

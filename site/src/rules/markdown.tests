@@ -1,0 +1,49 @@
+import ./godwit { position_of }
+import ./guide
+import ./stations { stations_of }
+
+test "each chapter has its own steps, command and file" {
+  route = stations_of(releases, [], [(position_of("2.1"), "cipher")])
+  file = lines.parse("use encryption\ntimeout = 5s")
+  legs = guide.plan(file, route, position_of("2.0"), position_of("2.2"))
+  expect write(wording.write_chapters(legs, route, []), []) == """
+    # Upgrading Godwit from 2.0 to 2.2
+
+    ## Stop over at 2.1
+
+    - [ ] Install Godwit 2.1. Don't start it until your settings are ready.
+    - [ ] `cipher` now defaults to `aes-256`, not `aes-128`. It's stronger, and slower on old processors.
+      ```diff
+      +cipher = aes-128
+      ```
+    - [ ] Run `godwit keys rewrap`. Only 2.1 can convert an old encryption key. No later release can open one.
+
+    Your godwit.conf is now:
+
+    ```
+    use encryption
+    timeout = 5s
+    cipher = aes-128
+    ```
+
+    ## Arrive at 2.2
+
+    - [ ] Install Godwit 2.2. Don't start it until your settings are ready.
+    - [ ] Split `timeout` into `open_wait` and `read_wait`. Waking a disk takes longer than reading one.
+      ```diff
+      -timeout = 5s
+      +open_wait = 5s
+      +read_wait = 5s
+      ```
+
+    Your godwit.conf is now:
+
+    ```
+    use encryption
+    open_wait = 5s
+    read_wait = 5s
+    cipher = aes-128
+    ```
+
+    """
+}
