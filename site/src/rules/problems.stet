@@ -10,10 +10,24 @@ pub type Fix = remove_line | rename(to: Text) | turn_on(feature: Text)
 // `at` is the line's position in the file, from 0.
 pub data Problem { key at: Size, message: Text, fix: Fix = :remove_line }
 
+spec fn has_no_name_twice(file: [Line]) -> Bool {
+  every at, line in file {
+    line.name == "" or every earlier in 0..at { file[earlier].name != line.name }
+  }
+}
+
 pub fn find(file: [Line], releases: [Release], have: Size) -> List<Problem> {
+  // The steps keep names apart only if they start that way.
+  claim if result.is_empty() { has_no_name_twice(file) }
+
   catalog = Catalog.after(releases[..have + 1])
   var problems = List<Problem>(), seen = Set<Text>()
   for at, line in file {
+    invariant if problems.is_empty() {
+      has_no_name_twice(file[..at])
+        and every it in file[..at] { it.name == "" or seen.has(it.name) }
+    }
+
     if line.meaning() is :nothing { continue }
 
     if line.meaning() is :unreadable {
