@@ -96,6 +96,9 @@ spec fn shows(texts: [Text], file: [Line]) -> Bool {
 pub fn write_chapters(legs: [Leg], stations: [Station], chosen: [Text]) -> List<Chapter> {
   claim result.size == legs.size
   claim every i, chapter in result { chapter.leg == legs[i] and words_its_leg(chapter, stations) }
+  claim every chapter in result {
+    chapter.is_stopover == (chapter.leg.to < legs[legs.size - 1].to)
+  }
 
   want = legs.last()?.to else return []
   legs.map(leg => write_chapter(leg, want, stations, chosen))
@@ -112,6 +115,7 @@ pub proof fn no_stopover_lacks_its_command(chapter: Chapter, stations: [Station]
 
 fn write_chapter(leg: Leg, want: Size, stations: [Station], chosen: [Text]) -> Chapter {
   claim result.leg == leg and words_its_leg(result, stations)
+  claim result.is_stopover == (leg.to < want)
 
   (version, is_stopover) = (releases[leg.to].version, leg.to < want)
   title = if is_stopover { "Stop over at {version}" } else { "Arrive at {version}" }
