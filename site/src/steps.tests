@@ -53,6 +53,13 @@ test "keeping an old default adds a line, which the later steps carry on" {
   expect tab.is_visible("Your file will be empty, so Godwit will use its defaults.")
 }
 
+test "a default that was renamed on the way is kept under its new name" {
+  tab = open_guide("1.0", "2.3", "")
+  tab.click("Keep jobs at 2")
+  expect tab.is_checked("Keep jobs at 2") and not tab.is_checked("Keep compression at gzip")
+  expect new_file(tab) == "jobs = 2\n"
+}
+
 test "a tick lasts until its step asks for something else" {
   tab = open_guide("1.0", "1.1", "")
   tab.click("Step 1 is done")

@@ -222,6 +222,9 @@ test "each changed default that's in force at a stop is in the table, the map an
       )
     }
 
+    // No other default gets a remark.
+    expect chapter.remarks.size
+      == machine.held.count((_, it) => it is :default(now, relied, some(_)) and now == relied)
     _ = machine.run()
   }
 }
@@ -240,9 +243,11 @@ test "whatever she keeps, each file suits its release, and the words and the map
   }
 
   legs = guide.plan(random_machine(have).file(), route, have, want)
-  var by_hand = legs[0].before.map(line => line.text())
+  var by_hand = legs[0].before.map(line => line.text()), ids = Set<Text>()
   for chapter in wording.write_chapters(legs, route, chosen) {
     for step in chapter.instructions {
+      expect not ids.has(chapter.id_of(step))  // Or else one tick would mark two steps as done.
+      ids.add(chapter.id_of(step))
       expect step.removed.all(line => by_hand.has(line))
       by_hand = by_hand.filter(line => not step.removed.has(line)) + step.added
     }
