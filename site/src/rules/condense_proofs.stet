@@ -58,20 +58,11 @@ proof fn free_move_can_go_first(file: [Line], waiting: [Move], next: Move, later
     earlier = file[..file.size - 1]
     free_move_can_go_first(earlier, waiting, next, later)
     copies_follow_their_names(last, heirs([next], last.name), later)
-    unmoved_names_stay(next.to, later)
     others_keep_their_heirs(waiting, next.from, last.name)
 
     // No later move touches a name that the free one makes, so the last line gets the same names.
     prove heirs([next], last.name).flat_map(name => heirs(later, name)) == heirs(waiting, last.name)
   }
-}
-
-proof fn unmoved_names_stay(names: [Text], moves: [Move]) {
-  require every move in moves { not names.has(move.from) }
-
-  claim names.flat_map(name => heirs(moves, name)) == names
-
-  if names.size > 0 { unmoved_names_stay(names[..names.size - 1], moves) }
 }
 
 proof fn others_keep_their_heirs(moves: [Move], done: Text, name: Text) {

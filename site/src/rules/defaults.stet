@@ -79,8 +79,6 @@ pub fn relied_on(file: [Line], stations: [Station], from: Size, to: Size) -> Lis
         == (from <= it.since < since and starts_relying(it.setting, it.since, file, stations, from))
     }
 
-    invariant if is_consistent(stations) { relied.all_distinct(it => it) }
-
     station = stations[since]
     met = if since == from { station.settings } else { station.new_settings(stations[since - 1]) }
     if met.is_empty() { continue }
@@ -88,9 +86,6 @@ pub fn relied_on(file: [Line], stations: [Station], from: Size, to: Size) -> Lis
     // A feature that she uses may have another name by now.
     current = edits.apply(file, edits_between(stations, from, since))
     unset = met.filter(setting => relies_on(current, setting))
-    prove if is_consistent(stations) { met.all_distinct(it => it.name) }
-    prove if is_consistent(stations) { unset.all_distinct(it => it.name) }
-    prove every it in relied { it.since < since }
     relied.append(unset.map(setting => Reliance { since, setting }))
   }
 
@@ -120,15 +115,9 @@ pub fn changed(relied: [Reliance], stations: [Station], to: Size) -> List<Change
 
   var raised = List<ChangedDefault>()
   for i, reliance in relied {
-    invariant if has_no_repeats { raised.all_distinct(it => it) }
-    invariant every it in raised {
-      relied[..i].has(Reliance { since: it.since, setting: it.was })
-    }
-
     (since, was) = (reliance.since, reliance.setting)
     heirs = edits.follow(edits_between(stations, since, to), was.name)
     for j, now in stations[to].settings {
-      invariant if has_no_repeats { raised.all_distinct(it => it) }
       invariant every it in raised {
         relied[..i].has(Reliance { since: it.since, setting: it.was })
           or (it.since == since and it.was == was and stations[to].settings[..j].has(it.now))

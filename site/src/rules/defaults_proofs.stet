@@ -22,7 +22,6 @@ pub proof fn raised_once(
       }
     } by {
       one_origin(stations, from, a.since, a.was, b.since, b.was, to, a.now.name)
-      one_setting_to_a_name(stations[to].settings, a.now, b.now)
     }
   }
 }
@@ -64,26 +63,16 @@ proof fn one_origin(
     b_before = name_before(stations, b_since, b, to, name)
     heirs_are_settings(stations, a_since, a, to - 1, a_before)
     heirs_are_settings(stations, b_since, b, to - 1, b_before)
-    prove carries_on(stations[to - 1], stations[to])
+
+    // No two settings are merged, so these were one in the release before too.
     prove a_before == b_before
     one_origin(stations, from, a_since, a, b_since, b, to - 1, a_before)
   } else if a_since < to {
     // Then b would be new, although it carries on from a.
     heirs_are_settings(stations, a_since, a, to - 1, name_before(stations, a_since, a, to, name))
-    prove name == b.name
   } else if b_since < to {
     heirs_are_settings(stations, b_since, b, to - 1, name_before(stations, b_since, b, to, name))
-    prove name == a.name
-  } else {
-    one_setting_to_a_name(stations[to].settings, a, b)
   }
-}
-
-proof fn one_setting_to_a_name(settings: [Setting], a: Setting, b: Setting) {
-  require settings.all_distinct(it => it.name)
-  require settings.has(a) and settings.has(b) and a.name == b.name
-
-  claim a == b
 }
 
 proof fn heirs_are_settings(
@@ -108,7 +97,6 @@ proof fn heirs_are_settings(
       to - 1,
       name_before(stations, since, setting, to, name),
     )
-    prove carries_on(stations[to - 1], stations[to])
   }
 }
 

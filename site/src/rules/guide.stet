@@ -127,7 +127,6 @@ pub fn plan(file: [Line], stations: [Station], have: Size, want: Size) -> List<L
       current == replayed(file, stations, have, at)
     }
 
-    invariant every leg in legs { leg.to <= at }
     invariant current == replayed(file, stations, have, at) + kept_until(legs, stations, at)
     invariant if legs.last() is some(last) {
       last.to == at and last.after == current

@@ -24,7 +24,6 @@ proof fn leg_goes_the_long_way(
     kept_until(legs, stations, leg.from),
     history_between(stations, leg.from, leg.to),
   )
-  prove replayed(leg.kept, stations, leg.to, leg.to) == leg.kept
 }
 
 proof fn kept_lines_carry_on(legs: [Leg], stations: [Station], from: Int, to: Int) {

@@ -27,9 +27,7 @@ pub fn write(chapters: [Chapter], done: [Text]) -> Text {
     invariant lists(text, chapters[..i].flat_map(it => it.instructions))
 
     spec earlier = chapters[..i].flat_map(it => it.instructions)
-    heading = "\n## {chapter.title}\n\n"
-    proof stays_listed(text, heading, earlier)
-    text.add(heading)
+    text.add("\n## {chapter.title}\n\n")
     for j, instruction in chapter.instructions {
       invariant lists(text, earlier + chapter.instructions[..j])
 
@@ -38,9 +36,7 @@ pub fn write(chapters: [Chapter], done: [Text]) -> Text {
       text.add(rows)
     }
 
-    closing = ending(chapter)
-    proof stays_listed(text, closing, earlier + chapter.instructions)
-    text.add(closing)
+    text.add(ending(chapter))
   }
 
   text

@@ -4,18 +4,6 @@ proof fn stays_listed(text: [u8], more: [u8], instructions: [Instruction]) {
   require lists(text, instructions)
 
   claim lists(text + more, instructions)
-
-  if instructions.last() is some(last) {
-    earlier = instructions[..instructions.size - 1]
-    prove every at in 0..text.size + 1 {
-      if text[at..].starts_with("] {last.title}.") and lists(text[..at], earlier) {
-        lists(text + more, instructions)
-      }
-    } by {
-      prove (text + more)[..at] == text[..at]
-      prove (text + more)[at..].starts_with("] {last.title}.")
-    }
-  }
 }
 
 proof fn lists_one_more(text: [u8], rows: [u8], earlier: [Instruction], next: Instruction) {
@@ -26,5 +14,4 @@ proof fn lists_one_more(text: [u8], rows: [u8], earlier: [Instruction], next: In
   stays_listed(text, rows[..4], earlier)
   prove (text + rows)[..text.size + 4] == text + rows[..4]
   prove (text + rows)[text.size + 4..] == rows[4..]
-  prove (earlier + [next])[..earlier.size] == earlier
 }

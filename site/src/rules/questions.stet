@@ -47,7 +47,6 @@ pub fn to_ask(file: [Line], ahead: [Release], chosen: [Text]) -> List<Question> 
 
   var questions = List<Question>(), current: List<Line> = copy file
   for at, release in ahead {
-    invariant questions == range_list(0, at).flat_map(it => called_for_in(file, ahead, chosen, it))
     invariant has_her_names(current, file, ahead[..at].flat_map(it => it.notes), chosen)
 
     spec earlier = questions
@@ -63,7 +62,6 @@ pub fn to_ask(file: [Line], ahead: [Release], chosen: [Text]) -> List<Question> 
       }
 
       next = note.change.as_edit(chosen)
-      prove notes_before(ahead, at, place + 1) == passed + [note]
       proof names_pass_a_note(current, file, passed, chosen, note, next.moves)
       current = edits.apply(current, [next])
     }

@@ -56,10 +56,4 @@ proof fn mentions_what_she_uses(
   claim if change is :fork(fork) {
     lines.mentions(current, fork.feature) == uses_by_then(file, passed, chosen, fork.feature)
   }
-
-  if change is :fork(fork) {
-    prove lines.mentions(current, fork.feature) == current.map(line => line.name).has(fork.feature)
-    prove uses_by_then(file, passed, chosen, fork.feature)
-      == file.flat_map(line => becomes_in_turn(passed, chosen, line.name)).has(fork.feature)
-  }
 }

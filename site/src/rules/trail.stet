@@ -36,8 +36,6 @@ pub fn notes_between(releases: [Release], from: Size, to: Size) -> List<Dated> {
 
   var notes = List<Dated>()
   for at in from + 1..to + 1 {
-    invariant notes == dated_notes(releases, from, at - 1)
-
     notes.append(releases[at].notes.map(note => Dated { at, note }))
   }
 

@@ -1,6 +1,6 @@
 // Accounts for every change note, so that the reader can see what her guide left out, and why.
 import ./condense { is_moved }
-import ./defaults { ChangedDefault, Reliance, must_raise, starts_relying }
+import ./defaults { ChangedDefault, Reliance, starts_relying }
 import ./edits { heirs_in_turn }
 import ./godwit { releases }
 import ./guide { Leg, keeps_the_rules, lists_what_she_relies_on }
@@ -77,6 +77,11 @@ pub fn judge(leg: Leg, chosen: [Text]) -> List<Judged> {
 
     prove relied.has(place)
       == any it in leg.relied { concerns(notes, place, it.setting.name, it.since, chosen) }
+
+    // Going by way of `moves` saves the next step a long search.
+    prove moved.has(place)
+      == any move in moves { concerns(notes, place, move.from, leg.from, chosen) }
+    proof every_move_is_in_a_step(leg, notes, place, chosen)
     prove moved.has(place) == any step in leg.steps {
       any move in step.moves { concerns(notes, place, move.from, leg.from, chosen) }
     }
@@ -120,10 +125,6 @@ pub proof fn moves_are_judged_truly(leg: Leg, stations: [Station], chosen: [Text
   claim verdict_on(notes, place, leg, chosen) == if all_come_back { Verdict.undone } else { :step }
 
   names_go_the_same_way(stations, chosen, leg.from, leg.from, leg.to)
-  prove every line in leg.before {
-    is_moved(line.name, leg.steps)
-      == (becomes_in_turn(notes_after(notes, leg.from), chosen, line.name) != [line.name])
-  }
 }
 
 // Nor does a note that changes a default that she relies on, if the setting lasts until she
@@ -151,7 +152,6 @@ pub proof fn defaults_are_judged_truly(
   spec verdict = verdict_on(notes, place, leg, chosen)
   claim verdict == :raised or (verdict == :undone and now.default == relied.setting.default)
 
-  prove leg.relied.has(relied)
   if notes[place].note.change is :new_default(changed, _) {
     notes_split(notes, place, relied.since)
     names_join(
@@ -164,8 +164,6 @@ pub proof fn defaults_are_judged_truly(
     )
     names_go_the_same_way(stations, chosen, leg.from, relied.since, leg.to)
     change = ChangedDefault { since: relied.since, was: relied.setting, now }
-    prove now.default == relied.setting.default
-      or must_raise(change, leg.before, stations, leg.from, leg.to)
     prove now.default == relied.setting.default or leg.raised.has(change)
   }
 }

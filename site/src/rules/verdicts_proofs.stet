@@ -47,8 +47,6 @@ proof fn notes_split(notes: [Dated], place: Int, since: Int) {
 
   claim notes_after(notes, since)
     == notes_after(notes[..place], since) + notes[place..].map(it => it.note)
-
-  prove notes == notes[..place] + notes[place..]
 }
 
 proof fn names_join(
@@ -72,4 +70,12 @@ proof fn names_join(
       names_join(first, earlier, chosen, name, between, before)
     }
   }
+}
+
+proof fn every_move_is_in_a_step(leg: Leg, notes: [Dated], place: Int, chosen: [Text]) {
+  spec moves = leg.steps.flat_map(step => step.moves)
+  claim (any move in moves { concerns(notes, place, move.from, leg.from, chosen) })
+    == any step in leg.steps {
+      any move in step.moves { concerns(notes, place, move.from, leg.from, chosen) }
+    }
 }
