@@ -19,13 +19,13 @@ server, and your answers stay in your browser.
 
 ## The rules, and what's proved
 
-Stopovers cut an upgrade into *legs*, each from one release that you run to the next. These are
-proved of the planner, `plan` in [guide.stet](site/src/rules/guide.stet), for every file and every
-history, and not just Godwit's. They cover each call that returns.
+Stopovers cut an upgrade into *legs*, each from one release that you run to the next. The proofs
+cover each call that returns. These are proved of the planner, `plan` in
+[guide.stet](site/src/rules/guide.stet), for every file and every history, and not just Godwit's.
 
 1. **The short way ends where the long way does.** A leg's steps, made one after another, give
-   exactly the file that its releases give when they're applied in turn. So does the whole guide,
-   unless you ask to keep an old default, which adds a line.
+   exactly the file that its releases give when they're applied in turn. So does the whole guide.
+   Any lines that you keep come after yours, as the later releases would leave them.
 2. **A change that's undone has no step.** A step only takes a name that's in your file straight to
    where the leg leaves it, and only if that's somewhere new. So a rename and its reversal show up
    only when a stopover falls between them.
@@ -35,18 +35,48 @@ history, and not just Godwit's. They cover each call that returns.
    release that you skip is relied on from there, with its first default, and is raised exactly when
    its default at the end of the leg differs from that one.
 4. **You stop wherever you must, and nowhere else.**
+5. **"Keep it" does just that.** A leg adds a line for each raised default that you asked to keep at
+   that release, and no other. It gives the setting's new name the value that you relied on.
+6. **No step gives two lines one name,** unless the leg began that way or the long way ends that way.
+7. **A leg lists exactly the defaults that you rely on,** for the table and the map to read.
+8. **No default is listed, raised or kept twice in a leg, if the history is consistent.** That means
+   that no release has two settings of one name, merges two, or loses one without a note.
 
-## What's only tested
+These are proved of the code on either side of the planner. The last two are for Godwit's releases.
 
-- **What feeds the planner:** reading and printing your file, finding its mistakes, choosing the
-  follow-ups, and turning the change notes into each release's edits and defaults. A model that
-  installs every release, and reads the notes for itself, is compared with the guides of generated
-  readers.
-- That no step gives two lines the same name, and that a kept default gets its old value.
-- That Godwit's history is consistent.
-- **All that you see:** the wording, the map, the verdict on each note, the Markdown and the saving.
-  That includes the rule that a changed default that's in force when you arrive is never said to
-  miss you, and that the table, the map and the Markdown agree with its step.
+9. **Each release's edits do what its notes say,** on the branches that you chose
+   ([history.stet](site/src/rules/history.stet)). And a file in which no mistake is found has no name
+   twice.
+10. **You're asked about each fork that you run into, once and in order, and about no other.** You
+    run into one if your file has its feature by then, through any renames and earlier answers. A
+    fork that you've answered never leaves you without the feature
+    ([questions.stet](site/src/rules/questions.stet)).
+11. **Each note of a leg gets one verdict, and none reassures you falsely.** A note that moves one of
+    your lines is "In your steps" if such a line ends the leg changed, and otherwise "Canceled out".
+    If you rely on a default, and its setting lasts to the end of the leg, a note that changes it is
+    "A default you rely on", or else is "Canceled out" and the default is back to the one that you
+    relied on. `verdict_on` in [verdicts.stet](site/src/rules/verdicts.stet) has the whole rule.
+12. **The wording leaves nothing out.** Each leg has a chapter, with the install, each step, each
+    raised default and any command that you have to run, in that order, and no other instruction.
+    Their titles, the lines that they show and the state of "Keep it" match the plan, and every
+    stopover ends with its command ([wording.stet](site/src/rules/wording.stet)). The Markdown has
+    all those titles, in order.
+
+## Where the proofs stop, and what's only tested
+
+- **What feeds the planner:** reading and printing your file, finding its other mistakes, and working
+  out each release's settings and defaults from the notes. A model that installs every release, and
+  reads the notes for itself, is compared with the guides of generated readers.
+- That Godwit's history is consistent, as rule 8 needs. That's tried for every set of answers.
+- That each leg leaves a file that its release accepts, so that neither the long way nor a kept line
+  repeats a name. And that a kept line reads back as its value.
+- **The rest of the words:** the headings, the reasons, the releases that a step cites, the mark on a
+  temporary step, the remarks, and all of the Markdown but its instructions' titles.
+- **The map,** and that each raised default has a mark on it and a row in the table.
+- **The page:** that it hands these functions your answers, waits for all of them, draws what they
+  return, and saves your interview.
+
+That each step and raised default comes from a note is checked whenever a guide is worded.
 
 ## Where the brief was silent
 
@@ -65,9 +95,10 @@ history, and not just Godwit's. They cover each call that returns.
 ## The code
 
 site/src/rules has the rules, with no vars or views. Read `lines`, `edits`, `condense` and `guide` in
-that order. Godwit's history is `godwit`. site/src/session.stet has the state, and site/src/views
-draws it. A saved interview is checked against the list of releases, so run `stet accept` after
-editing Godwit's history, and add new releases only at its end.
+that order. The `_proofs` files have their lemmas, and Godwit's history is `godwit`.
+site/src/session.stet has the state, and site/src/views draws it. A saved interview is checked
+against the list of releases, so run `stet accept` after editing Godwit's history, and add new
+releases only at its end.
 
 The page uses Stet's look, icons, code_view, diff_view, data_table, tabs, dialog and toasts. It leaves
 out MultiSelect, since there are few enough features to show them all with their settings, and
