@@ -70,3 +70,13 @@ test "two tabs edit the same file" {
   expect first.value(file) == "log = debug\nuse tape\nthreads = 3\n"
   expect second.value(file) == first.value(file)
 }
+
+test "a setting that has only a comment isn't taken to have a value" {
+  tab = open_tab("/#setup")
+  tab.type(file, "keep_days =   # the default is fine")
+  expect tab.value("keep_days") == ""
+  expect tab.is_disabled("Your guide")
+  tab.click("Remove it")
+  tab.click("Your guide")
+  expect tab.is_visible("keep_days now defaults to 30, not 90")
+}
