@@ -39,3 +39,22 @@ test "a file keeps its blank lines and comments, with either kind of line ending
 test "a new value keeps the line's comment" {
   expect parse_line("threads=2 # slow disk").with_value("8").text() == "threads = 8  # slow disk"
 }
+
+// The pieces that decide how a line is read.
+table Piece | text: Str {
+  space     | " "
+  tab       | "\t"
+  equals    | "="
+  hash      | "#"
+  quote     | "\""
+  word      | "x"
+}
+
+pub type Pieces = List<Piece> where it.size <= 8
+
+pub fn spelled(pieces: Pieces) -> Text { pieces.map(it => it.text).join("") }
+
+test "a comment doesn't change what a line means" (pieces: Pieces) {
+  line = "{each("", "use tape", "threads", "threads =", "threads = ")}{spelled(pieces)}"
+  expect read(line + each(" #", " # a note", "\t#\ta note")) == read(line)
+}
