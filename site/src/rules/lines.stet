@@ -67,14 +67,19 @@ fn parse_line(text: Str) -> Line {
 
 fn is_use_line(text: Str) -> Bool { text.starts_with("use ") or text.starts_with("use\t") }
 
-// A # doesn't begin a comment in quotes, in the middle of a word, or as a value's first letter. So
-// an address can have a fragment, and alerts can go to #backups.
+// A # doesn't begin a comment in quotes, in the middle of a word, or at the front of a value's
+// first word. So an address can have a fragment, and alerts can go to #backups.
 fn comment_start(rest: Str) -> Size {
+  value_start = rest.trim_start().strip_prefix("=").map(it => rest.size - it.trim_start().size)
+  last_quote = rest.find_last('"') else 0
+  var is_quoted = false
   for at, byte in rest.bytes {
-    if byte != '#' { continue }
-    is_quoted = rest[..at].bytes.count(it => it == '"') % 2 == 1 and rest[at..].has('"')
-    if is_quoted { continue }
-    if at == 0 or (spaces.has(rest[at - 1]) and rest[..at].trim() != "=") { return at }
+    if byte == '"' { is_quoted = not is_quoted and at < last_quote }
+    if byte != '#' or is_quoted { continue }
+    starts_word = at == 0 or spaces.has(rest[at - 1])
+    ends_word = at + 1 == rest.size or spaces.has(rest[at + 1])
+    is_comment = if value_start == at { ends_word } else { starts_word }
+    if is_comment { return at }
   }
 
   rest.size

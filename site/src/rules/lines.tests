@@ -17,6 +17,8 @@ test "a value may have a # in it" {
   expect read(`source = "Box #2" # attic`) == ("source", :setting(`"Box #2"`))
   expect as_value(" Box #2 ") == `"Box #2"`
   expect read("url = a/b#c") == ("url", :setting("a/b#c"))
+  expect read(`source = 5" disk # old`) == ("source", :setting(`5" disk`))
+  expect read("threads =# none yet") == ("threads", :unreadable)
 }
 
 test "anything else is unreadable" {
