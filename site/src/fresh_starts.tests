@@ -28,3 +28,15 @@ test "her own answers aren't discarded unless she agrees" {
   tab.click("Next: what you use")
   expect tab.value("Your settings file") == ""
 }
+
+test "if she pastes her file over an example, she's asked what kind of bucket she has" {
+  tab = open_tab("/")
+  tab.click("A photo studio")
+  tab.click("Your setup")
+  tab.type("Your settings file", "use bucket")
+  expect tab.is_disabled("Your guide")
+  tab.click("Next: follow-ups")
+  tab.click("Copy backups to slow, cheap storage")
+  tab.click("Write my guide")
+  expect tab.texts(css(".chapter h2")) == ["Stop over at 3.0", "Stop over at 4.0", "Arrive at 4.1"]
+}
