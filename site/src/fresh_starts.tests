@@ -1,4 +1,5 @@
 import test_tabs { css, open_tab }
+import ./rules/examples { examples }
 
 with test_tabs
 
@@ -39,4 +40,35 @@ test "if she pastes her file over an example, she's asked what kind of bucket sh
   tab.click("Copy backups to slow, cheap storage")
   tab.click("Write my guide")
   expect tab.texts(css(".chapter h2")) == ["Stop over at 3.0", "Stop over at 4.0", "Arrive at 4.1"]
+}
+
+test "however she changes an example's file, the only answers that count are her own" {
+  example = examples[each(0..examples.size)]
+  if example.answers.chosen.is_empty() { return }
+  tab = open_tab("/")
+  tab.click(example.title)
+  tab.click("Your setup")
+  expect not tab.is_disabled("Your guide")
+
+  match each("paste", "set", "clear", "tick", "untick") {
+    "paste" => tab.paste("Your settings file", "# Mine\n")
+    "set" => tab.type("timeout", "5s")
+    "clear" => tab.type(if tab.value("source") == "" { "target" } else { "source" }, "")
+    "tick" => tab.click("Use schedule")
+    else => tab.click(if tab.is_checked("Use tape") { "Use tape" } else { "Use alerts" })
+  }
+
+  tab.click("Follow-ups")
+  expect tab.count(css("input")) > 0 and tab.count(css("input:checked")) == 0
+}
+
+test "her own answers outlast a change to her file" {
+  tab = open_tab("/")
+  tab.click("A photo studio")
+  tab.click("Follow-ups")
+  tab.click("Copy backups to slow, cheap storage")
+  tab.click("Your setup")
+  tab.type("timeout", "5s")
+  tab.click("Follow-ups")
+  expect tab.is_checked("Copy backups to slow, cheap storage")
 }
