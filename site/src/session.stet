@@ -44,7 +44,7 @@ pub fn set_have(at: Size) { @saved.change(it => it.set_have(at)) }
 
 pub fn set_want(at: Size) { @saved.change(it => it.set_want(at)) }
 
-pub fn set_text(typed: Str) { @saved.change(it => it.text = typed) }
+pub fn set_text(typed: Str) { @saved.change(it => it.set_text(typed)) }
 
 pub fn set_value(name: Str, typed: Str) { @saved.change(it => it.set_value(name, typed)) }
 

@@ -1,5 +1,6 @@
 // All that the reader has told us. The rest of the page is worked out from this.
 import json { Json }
+import ./examples { examples }
 import ./godwit { releases }
 import ./lines { Line }
 
@@ -31,7 +32,14 @@ pub fn Interview.set_want(edit self, want: Size) { @span = Span { have: @span.ha
 
 pub fn Interview.file(self) -> List<Line> { lines.parse(@text) }
 
-pub fn Interview.set_file(edit self, file: [Line]) { @text = lines.print(file) }
+// An example's answers are someone else's, so once she changes its file she's asked for her own.
+pub fn Interview.set_text(edit self, text: Str) {
+  is_example = examples.any(it => it.answers.text == @text and it.answers.chosen == @chosen)
+  if is_example and text != @text { @chosen.clear() }
+  @text = text
+}
+
+pub fn Interview.set_file(edit self, file: [Line]) { @set_text(lines.print(file)) }
 
 // A blank value takes the setting out of the file, so that it has its default.
 pub fn Interview.set_value(edit self, name: Str, typed: Str) {
