@@ -127,3 +127,20 @@ test "starting from another release clears her ticks and the defaults that she k
   expect tab.texts(css(".progress")) == ["0 of 2 done"]
   expect not tab.is_checked("Keep compression at gzip")
 }
+
+test "a default stays kept when she wants a later release, or comes to need a stopover" {
+  tab = open_guide("1.0", "2.2", "")
+  tab.click("Keep workers at 2")
+  tab.click("Releases")
+  tab.click("I want 2.3")
+  tab.click("Your guide")
+  expect tab.is_checked("Keep jobs at 2")
+  expect new_file(tab) == "jobs = 2\n"
+
+  tab.click("Your setup")
+  tab.click("Use encryption")
+  tab.click("Your guide")
+  expect new_file(tab) == "use encryption\njobs = 2\n"
+  tab.click("Keep workers at 2")
+  expect new_file(tab) == "use encryption\n"
+}
