@@ -1,10 +1,12 @@
 // Compares whole guides with a slow model that installs every release. The model reads the notes
 // for itself, so it also checks the unproved code that turns them into edits and catalogs.
 import sim
+import ./defaults { ChangedDefault }
 import ./edits
 import ./godwit { releases }
 import ./guide
 import ./history { Change, Fork }
+import ./interview { Interview }
 import ./lines { Line }
 import ./markdown
 import ./problems
@@ -260,6 +262,50 @@ test "whatever she keeps, each file suits its release, and the words and the map
     expect Set.of(track.marks.map(mark => mark.at)).size == track.marks.size
     if track.written_from is not none and track.removed_at is none {
       expect lines.mentions(legs[legs.size - 1].after, track.name)
+    }
+  }
+}
+
+// Each "Keep it" switch in a guide, with the release where it's offered and whether it's on.
+fn switches(
+  reader: Interview,
+  file: [Line],
+  have: Size,
+  want: Size,
+) -> List<(Size, ChangedDefault, Bool)> {
+  legs = guide.plan(file, stations_of(releases, reader.chosen, reader.kept), have, want)
+  legs.flat_map(leg => leg.raised.map(it => (leg.to, it, lines.mentions(leg.kept, it.now.name))))
+}
+
+// A setting's description stays the same when it's renamed.
+fn is_same_change(first: ChangedDefault, second: ChangedDefault) -> Bool {
+  first.now.about == second.now.about
+    and first.was.default == second.was.default
+    and first.now.default == second.now.default
+}
+
+test "what she keeps stays kept on any route, and nothing else is, until she switches it off" (
+  start: u8,
+  distance: u8,
+) {
+  (have, want) = span_for(start, distance)
+  var reader = Interview { chosen: random_answers() }
+  file = random_machine(have).file()
+  offered = switches(reader, file, have, want)
+  if offered.is_empty() { return }
+  (at, kept, _) = sim.one_of(offered)
+  reader.keep(at, kept.now.name, true)
+
+  reader.chosen = random_answers()
+  other_file = random_machine(have).file()
+  for other_want in have + 1..releases.size {
+    for (other_at, it, is_on) in switches(reader, other_file, have, other_want) {
+      expect is_on == is_same_change(it, kept)
+      if not is_on { continue }
+
+      var second_thoughts = copy reader
+      second_thoughts.keep(other_at, it.now.name, false)
+      expect switches(second_thoughts, file, have, want).all(switch => not switch.2)
     }
   }
 }
