@@ -1,8 +1,10 @@
 // All that the reader has told us. The rest of the page is worked out from this.
 import json { Json }
+import ./defaults { with_same_default }
 import ./examples { examples }
 import ./godwit { releases }
 import ./lines { Line }
+import ./stations { stations_of }
 
 // The positions of the release that she has and the one that she wants.
 pub data Span { have: Size, want: Size } where have < want < releases.size
@@ -13,7 +15,7 @@ pub data Interview {
   text: Text = "",
   // The branches that she needs, where features forked.
   chosen: List<Text> = [],
-  // The old defaults that she's keeping, by the release where each is raised and its name there.
+  // The old defaults that she's keeping, by each release that could raise one and its name there.
   kept: List<(Size, Text)> = [],
   // The instructions that she has ticked off.
   done: List<Text> = [],
@@ -69,29 +71,37 @@ pub fn Interview.remove_lines(edit self, names: [Text]) -> List<Line> {
 }
 
 pub fn Interview.choose(edit self, branch: Text, is_chosen: Bool) {
-  claim is_ticked_as(@chosen, old @chosen, branch, is_chosen)
+  claim are_ticked_as(@chosen, old @chosen, [branch], is_chosen)
   claim identical(self, Interview { ..old self, chosen: @chosen })
 
-  tick(edit @chosen, branch, is_chosen)
+  tick(edit @chosen, [branch], is_chosen)
 }
 
+// Her choice holds wherever the same change is raised, since her stops may yet move.
 pub fn Interview.keep(edit self, at: Size, name: Text, is_kept: Bool) {
-  claim is_ticked_as(@kept, old @kept, (at, name), is_kept)
+  claim @kept.has((at, name)) == is_kept
+  claim are_ticked_as(
+    @kept,
+    old @kept,
+    with_same_default(stations_of(releases, @chosen, []), at, name),
+    is_kept,
+  )
   claim identical(self, Interview { ..old self, kept: @kept })
 
-  tick(edit @kept, (at, name), is_kept)
+  places = with_same_default(stations_of(releases, @chosen, []), at, name)
+  tick(edit @kept, places, is_kept)
 }
 
-pub fn Interview.mark_done(edit self, id: Text, is_done: Bool) { tick(edit @done, id, is_done) }
+pub fn Interview.mark_done(edit self, id: Text, is_done: Bool) { tick(edit @done, [id], is_done) }
 
-// Whether `item` is now ticked or not as she asked, and every other is as it was.
-spec fn is_ticked_as<T: Equal>(now: [T], was: [T], item: T, is_ticked: Bool) -> Bool {
+// Whether the `items` are now ticked or not as she asked, and every other is as it was.
+spec fn are_ticked_as<T: Equal>(now: [T], was: [T], items: [T], is_ticked: Bool) -> Bool {
   every it: T {
-    now.has(it) == if it == item { is_ticked } else { was.has(it) }
+    now.has(it) == if items.has(it) { is_ticked } else { was.has(it) }
   }
 }
 
-fn tick<T: Equal + Copy + Owned>(edit ticked: List<T>, item: T, is_ticked: Bool) {
-  ticked.retain(other => other != item)
-  if is_ticked { ticked.push(item) }
+fn tick<T: Equal + Copy + Owned>(edit ticked: List<T>, items: [T], is_ticked: Bool) {
+  ticked.retain(other => not items.has(other))
+  if is_ticked { ticked.extend(items) }
 }
