@@ -1,4 +1,5 @@
 import test_tabs { css, open_tab }
+import ./helpers { open_guide }
 import ./rules/examples { examples }
 
 with test_tabs
@@ -71,4 +72,17 @@ test "her own answers outlast a change to her file" {
   tab.type("timeout", "5s")
   tab.click("Follow-ups")
   expect tab.is_checked("Copy backups to slow, cheap storage")
+}
+
+test "she's asked before she loses her ticks and kept defaults, even if her file is empty" {
+  tab = open_guide("2.3", "3.0", "")
+  tab.click("Keep keep_days at 90")
+  tab.click("Step 1 is done")
+  tab.click("Releases")
+  tab.click(each("Start over", "I have 2.2"))
+  tab.click("Cancel")
+  expect tab.is_checked("I have 2.3") and not tab.is_checked("I have 2.2")
+  tab.click("Your guide")
+  expect tab.is_checked("Keep keep_days at 90")
+  expect tab.texts(css(".progress")) == ["1 of 4 done"]
 }
