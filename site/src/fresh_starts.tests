@@ -86,3 +86,26 @@ test "she's asked before she loses her ticks and kept defaults, even if her file
   expect tab.is_checked("Keep keep_days at 90")
   expect tab.texts(css(".progress")) == ["1 of 4 done"]
 }
+
+test "nothing that she has done is lost unless she agrees, whatever she started from" {
+  set_time_limit(120s)
+  tab = open_tab("/")
+  (start, stage, control) = each(
+    ("Start over", "Your setup", "Use tape"),
+    ("Start over", "Your guide", "Step 1 is done"),
+    ("A photo studio", "Follow-ups", "Get alerts by email"),
+    ("A photo studio", "Your guide", "Keep keep_days at 90"),
+  )
+  tab.click(start)
+  tab.click(stage)
+  tab.click(control)
+  tab.click("Releases")
+
+  (saved, have) = (tab.stored(:local, "interview"), tab.texts(css(".first b"))[0])
+  for way in ["Start over", "Mina's laptop", "I have 1.1"] {
+    tab.click(way)
+    if tab.is_visible("Discard") { tab.click("Cancel") }
+    tab.click("I have {have}")
+    expect tab.stored(:local, "interview") == saved
+  }
+}
