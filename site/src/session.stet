@@ -40,6 +40,9 @@ pub live map_tracks = tracks.lay(@legs, @chosen)
 pub live new_text = lines.print(@legs.last()?.after else [])
 pub live done = @saved.value.done
 
+pub live has_progress = @saved.value.has_progress()
+pub live has_own_work = @saved.value.has_own_work()
+
 pub fn set_have(at: Size) { @saved.change(it => it.set_have(at)) }
 
 pub fn set_want(at: Size) { @saved.change(it => it.set_want(at)) }

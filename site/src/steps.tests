@@ -123,6 +123,7 @@ test "starting from another release clears her ticks and the defaults that she k
   tab.click("Keep compression at gzip")
   tab.click("Releases")
   tab.click("I have 1.1")
+  tab.click("Discard")
   tab.click("Your guide")
   expect tab.texts(css(".progress")) == ["0 of 2 done"]
   expect not tab.is_checked("Keep compression at gzip")

@@ -30,6 +30,14 @@ pub fn Interview.set_have(edit self, have: Size) {
   @done.clear()
 }
 
+pub fn Interview.has_progress(self) -> Bool { not (@kept.is_empty() and @done.is_empty()) }
+
+// Whether anything but the two releases differs from a blank interview and from every example.
+pub fn Interview.has_own_work(self) -> Bool {
+  starts = examples.map(it => it.answers) + [Interview {}]
+  starts.all(start => Interview { ..start, span: @span } != self)
+}
+
 pub fn Interview.set_want(edit self, want: Size) { @span = Span { have: @span.have, want } }
 
 pub fn Interview.file(self) -> List<Line> { lines.parse(@text) }

@@ -7,14 +7,11 @@ import ../rules/godwit { releases }
 import ../rules/interview { Interview }
 import ../session
 
-live has_own_work =
-  not session.text.is_blank() and not examples.any(it => it.answers.text == session.text)
-
 action start_from(answers: Interview, stage: Stage) {
   skip if running
 
-  if @has_own_work {
-    detail = "The settings and answers that you've given here will be lost."
+  if session.has_own_work {
+    detail = "Your settings, answers and ticks will be lost."
     is_sure = await dialog.confirm(
       "Discard your answers?",
       detail: detail,

@@ -1,5 +1,6 @@
 // The first question: which release she has, and which she wants.
 import icons { Icon }
+import widgets/dialog
 import ../rules/godwit { releases }
 import ../rules/history { Release }
 import ../session
@@ -32,6 +33,22 @@ pub view ReleasesStage() {
   </div>
 }
 
+action pick_have(at: Size) {
+  skip if running
+
+  if session.has_progress {
+    is_sure = await dialog.confirm(
+      "Start from {releases[at].version} instead?",
+      detail: "The steps that you've ticked and the defaults that you've kept will be cleared.",
+      accept: "Discard",
+      is_destructive: true,
+    )
+    if not is_sure { return }
+  }
+
+  session.set_have(at)
+}
+
 view ReleaseRow(at: Size, release: Release) {
   <div
     class="release"
@@ -46,7 +63,7 @@ view ReleaseRow(at: Size, release: Release) {
         aria-label="I have {release.version}"
         checked={at == session.have}
         disabled={at == releases.size - 1}
-        on.change={session.set_have(at)}
+        on.change={pick_have(at)}
       />
     </label>
     <label>
