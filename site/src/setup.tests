@@ -80,3 +80,29 @@ test "a setting that has only a comment isn't taken to have a value" {
   tab.click("Your guide")
   expect tab.is_visible("keep_days now defaults to 30, not 90")
 }
+
+test "a line keeps its comment and its place when she clears its field and types a new value" {
+  tab = open_tab("/#setup")
+  tab.type(file, "# The disk is slow.\nthreads = 8  # ask Priya\nlog = debug\n")
+  tab.type("threads", "")
+  expect tab.value(file) == "# The disk is slow.\nlog = debug\n"
+  tab.type("threads", "9")
+  expect tab.value(file) == "# The disk is slow.\nthreads = 9  # ask Priya\nlog = debug\n"
+}
+
+test "a comment with quotes in it outlasts the typing of a quoted value" {
+  tab = open_tab("/#setup")
+  tab.type(file, `source = a  # the "big" disk`)
+  tab.type("source", `"My box"`)
+  expect tab.value(file) == "source = \"My box\"  # the \"big\" disk\n"
+}
+
+test "lines that were put back once don't return after she has deleted them" {
+  tab = open_tab("/#setup")
+  tab.type(file, "use remote\nretries = 9\n")
+  tab.click("Use remote")
+  tab.click("Use remote")
+  tab.type(file, "log = debug\n")
+  tab.click("Use remote")
+  expect tab.value(file) == "log = debug\nuse remote\n"
+}
