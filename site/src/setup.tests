@@ -106,3 +106,29 @@ test "lines that were put back once don't return after she has deleted them" {
   tab.click("Use remote")
   expect tab.value(file) == "log = debug\nuse remote\n"
 }
+
+test "any control that she changes and changes back leaves her file as it was" {
+  set_time_limit(120s)
+  text = """
+    retries = 9  # flaky line
+    # Offsite
+    use remote  # since May
+    threads = 8
+    part_size = 1MB  # keep it "small"
+      use tape
+    log = debug  # for now
+
+    """
+  tab = open_tab("/#setup")
+  tab.paste(file, text)
+  for name in tab.texts(css(".setting code")) {
+    value = tab.value(name)
+    for typed in ["", " ", "\"", value] { tab.type(name, typed) }
+    expect tab.value(file) == text
+  }
+
+  for name in tab.texts(css(".feature code")) {
+    for _ in 0..2 { tab.click("Use {name}") }
+    expect tab.value(file) == text
+  }
+}

@@ -1,0 +1,23 @@
+import ./lines { Pieces, spelled }
+
+test "whatever she types for a setting, it's set, and its comment and the other lines stay" (
+  first: Pieces,
+  second: Pieces,
+  note: Pieces,
+) {
+  comment = "# {spelled(note)}"
+  written = each("threads = 8", "threads =", "threads", "use threads")
+  var reader = Interview { text: "# Mine\n{written}  {comment}\nlog = debug\n" }
+
+  for pieces in [first, second] {
+    typed = spelled(pieces)
+    if typed.is_blank() { continue }
+    reader.set_value("threads", typed)
+
+    line = reader.file()[1]
+    :setting(value) = line.meaning() else panic("the line doesn't set anything")
+    expect reader.text == "# Mine\nthreads = {value}  {comment}\nlog = debug\n"
+    expect value == typed.trim() or value == "\"{typed.trim().replace("\"", "'")}\""
+    expect typed.has('#') or typed.has('"') or value == typed.trim()
+  }
+}
