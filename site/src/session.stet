@@ -3,8 +3,8 @@ import storage
 import ./rules/catalog { Catalog }
 import ./rules/godwit { releases }
 import ./rules/guide { Leg }
-import ./rules/interview { Interview }
-import ./rules/lines { Line }
+import ./rules/interview { Interview, RemovedLine }
+import ./rules/lines
 import ./rules/problems { Problem }
 import ./rules/questions
 import ./rules/stations { stations_of }
@@ -51,9 +51,11 @@ pub fn set_text(typed: Str) { @saved.change(it => it.set_text(typed)) }
 
 pub fn set_value(name: Str, typed: Str) { @saved.change(it => it.set_value(name, typed)) }
 
-pub fn add_lines(added: [Line]) { @saved.change(it => it.add_lines(added)) }
+pub fn use_feature(name: Str) { @saved.change(it => it.use_feature(name)) }
 
-pub fn remove_lines(names: [Text]) -> List<Line> { @saved.change(it => it.remove_lines(names)) }
+pub fn remove_lines(names: [Text]) -> List<RemovedLine> { @saved.change(it => it.remove_lines(names)) }
+
+pub fn put_back(removed: [RemovedLine]) { @saved.change(it => it.put_back(removed)) }
 
 pub fn mend(problem: Problem) {
   var mended = copy @file

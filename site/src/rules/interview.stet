@@ -23,6 +23,9 @@ pub data Interview {
 
 pub Interview is Json
 
+// A line that the checklist took out of her file, and where it was.
+pub data RemovedLine { at: Size, line: Line }
+
 // If she picks the release that she wanted, or a later one, she's taken to want the latest.
 pub fn Interview.set_have(edit self, have: Size) {
   @span = Span { have, want: if have < @span.want { @span.want } else { releases.size - 1 } }
@@ -51,31 +54,39 @@ pub fn Interview.set_text(edit self, text: Str) {
 
 pub fn Interview.set_file(edit self, file: [Line]) { @set_text(lines.print(file)) }
 
-// A blank value takes the setting out of the file, so that it has its default.
 pub fn Interview.set_value(edit self, name: Str, typed: Str) {
+  require not typed.is_blank()
+
   var file = @file()
-  if typed.is_blank() {
-    file.retain(line => line.name != name)
-  } else if file.find_where(line => line.name == name) is some(at) {
-    file[at] = file[at].with_value(lines.as_value(typed))
+  if file.find_where(line => line.name == name) is some(at) {
+    file[at] = file[at].with_value(typed)
   } else {
-    file.push(Line.setting(name, lines.as_value(typed)))
+    file.push(Line.setting(name, "").with_value(typed))
   }
 
   @set_file(file)
 }
 
-// Adds those of the lines whose names aren't in the file already.
-pub fn Interview.add_lines(edit self, added: [Line]) {
+pub fn Interview.use_feature(edit self, name: Str) {
   file = @file()
-  @set_file(file + added.filter(line => not lines.mentions(file, line.name)))
+  if not lines.mentions(file, name) { @set_file(file + [Line.feature(name)]) }
 }
 
-// Returns the lines that it took out.
-pub fn Interview.remove_lines(edit self, names: [Text]) -> List<Line> {
+pub fn Interview.remove_lines(edit self, names: [Text]) -> List<RemovedLine> {
   file = @file()
   @set_file(file.filter(line => not names.has(line.name)))
-  file.filter(line => names.has(line.name))
+  List
+    .filled_by(file.size, at => RemovedLine { at, line: file[at] })
+    .filter(it => names.has(it.line.name))
+}
+
+// She may have edited the file since, so it may be shorter, or have some of those names again.
+pub fn Interview.put_back(edit self, removed: [RemovedLine]) {
+  var file = @file()
+  missing = removed.filter(it => not lines.mentions(file, it.line.name))
+  for it in missing { file.insert(min(it.at, file.size), it.line) }
+
+  @set_file(file)
 }
 
 pub fn Interview.choose(edit self, branch: Text, is_chosen: Bool) {

@@ -37,17 +37,16 @@ pub fn Line.meaning(self) -> Meaning {
   if value.is_blank() { :unreadable } else { :setting(value.trim()) }
 }
 
-// The same setting with another value. It keeps its comment.
-pub fn Line.with_value(self, value: Str) -> Line {
-  comment = @rest[comment_start(@rest)..]
-  Line { ..self, rest: if comment.is_empty() { " = {value}" } else { " = {value}  {comment}" } }
-}
-
-// Puts a typed value in quotes if part of it would otherwise be read as a comment.
-pub fn as_value(typed: Str) -> Text {
+// The same setting with another value. It keeps its comment. The value is put in quotes if part of
+// it would otherwise be read as a comment, or the comment as part of it.
+pub fn Line.with_value(self, typed: Str) -> Line {
   value = typed.trim()
-  is_whole = Line.setting("any", value).meaning() == :setting(value)
-  if is_whole { value } else { "\"{value.replace("\"", "'")}\"" }
+  comment = @rest[comment_start(@rest)..]
+  ending = if comment.is_empty() { "" } else { "  {comment}" }
+  indent = if @lead.is_blank() { @lead } else { "" }
+  line = Line { lead: indent, name: @name, rest: " = {value}{ending}" }
+  if line.meaning() == :setting(value) { return line }
+  Line { ..line, rest: " = \"{value.replace("\"", "'")}\"{ending}" }
 }
 
 pub fn mentions(file: [Line], name: Str) -> Bool { file.any(line => line.name == name) }

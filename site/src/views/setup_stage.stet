@@ -2,7 +2,8 @@
 import extra/code_view { CodeField, Mark }
 import ../rules/godwit { file_name, releases }
 import ../rules/history { Feature, Setting }
-import ../rules/lines { Line }
+import ../rules/interview { RemovedLine }
+import ../rules/lines
 import ../rules/problems { Problem }
 import ../session
 import ./parts { Intro, NextButton, Prose }
@@ -34,13 +35,15 @@ pub view SetupStage() {
 
 view FeatureCard(feature: Feature) {
   // Unticking a feature takes its lines out of the file, and ticking it again brings them back.
-  var set_aside: List<Line> = []
+  var set_aside: List<RemovedLine> = []
 
   live settings = session.installed.settings_of(feature.name)
   live is_used = lines.mentions(session.file, feature.name)
 
   fn turn_on() {
-    session.add_lines(if @set_aside.is_empty() { [Line.feature(feature.name)] } else { @set_aside })
+    session.put_back(@set_aside)
+    @set_aside = []
+    session.use_feature(feature.name)
   }
 
   fn turn_off() {
@@ -68,8 +71,22 @@ view SettingField(setting: Setting) {
   // The file holds a trimmed value, so the field keeps its own text while she's typing.
   var typed: Text? = none
 
+  // A blank field takes its line out of the file. It comes back, with its comment, if she types on.
+  var set_aside: List<RemovedLine> = []
+
   live meaning = session.file.first_where(line => line.name == setting.name)?.meaning()
   live written = if @meaning is some(:setting(text)) { text } else { "" }
+
+  fn write(text: Str) {
+    @typed = text
+    session.put_back(@set_aside)
+    @set_aside = []
+    if text.is_blank() {
+      @set_aside = session.remove_lines([setting.name])
+    } else {
+      session.set_value(setting.name, text)
+    }
+  }
 
   <label class="setting">
     <span><code>{setting.name}</code> <small>{setting.about}</small></span>
@@ -80,10 +97,7 @@ view SettingField(setting: Setting) {
       autocapitalize="off"
       spellcheck="false"
       value={@typed else @written}
-      on.input={
-        @typed = value
-        session.set_value(setting.name, value)
-      }
+      on.input={write(value)}
       on.blur={@typed = none}
     />
   </label>
