@@ -37,3 +37,9 @@ test "taking each fix in turn leaves a good file" {
   expect mended("threads = 3 # fast\njobs = 4\ncipher = x\n???")
     == "workers = 3 # fast\nuse encryption\ncipher = x\n"
 }
+
+test "the fixes don't put a stray line in the place of the one that's in force" {
+  expect mended("jobs = 4\nworkers = 3") == "workers = 3\n"
+  expect mended("use workers\nworkers = 3") == "workers = 3\n"
+  expect messages("use workers\nworkers = 3") == ["0: `workers` is a setting, so give it a value."]
+}
