@@ -1,3 +1,4 @@
+import sim
 import ./godwit { position_of, releases }
 import ./lines
 
@@ -42,4 +43,32 @@ test "the fixes don't put a stray line in the place of the one that's in force" 
   expect mended("jobs = 4\nworkers = 3") == "workers = 3\n"
   expect mended("use workers\nworkers = 3") == "workers = 3\n"
   expect messages("use workers\nworkers = 3") == ["0: `workers` is a setting, so give it a value."]
+}
+
+// Lines that release 2.0 accepts, and lines that it doesn't but that could be taken for them.
+table Sample  | text: Str         | is_good: Bool {
+  workers     | "workers = 3"     | true
+  browse      | "use browse"      | true
+  browse_dir  | "browse_dir = a"  | true
+  old_name    | "threads = 4"     | false
+  new_name    | "jobs = 5"        | false
+  as_feature  | "use workers"     | false
+  no_value    | "workers ="       | false
+  new_feature | "use mount"       | false
+  as_setting  | "browse = on"     | false
+  new_dir     | "mount_point = b" | false
+}
+
+test "taking the fixes in any order never loses a line that her release accepts" (
+  samples: List<Sample>,
+) {
+  var file = samples.flat_map(it => lines.parse("{it.text} # {it.name}"))
+  good = samples.filter(it => it.is_good).map(it => "{it.text} # {it.name}")
+  loop {
+    found = find(file, releases, v2_0)
+    if found.is_empty() { break }
+    sim.one_of(found).mend(edit file)
+  }
+
+  expect good.all(text => file.any(line => line.text() == text))
 }
