@@ -35,15 +35,17 @@ pub fn find(file: [Line], releases: [Release], have: Size) -> List<Problem> {
       continue
     }
 
-    if seen.has(line.name) {
+    // Only a line that the release can read makes a later one a repeat.
+    if not catalog.has(line.name) {
+      problems.push(unknown_name(file, at, releases, have))
+    } else if wrong_kind(line, catalog) is some(message) {
+      problems.push(Problem { at, message })
+    } else if seen.has(line.name) {
       problems.push(Problem { at, message: "`{line.name}` is already in the file." })
-    } else if not catalog.has(line.name) {
-      problems.push(unknown_name(at, line.name, releases, have))
-    } else if misuse(file, at, catalog) is some(problem) {
-      problems.push(problem)
+    } else {
+      seen.add(line.name)
+      if missing_feature(file, at, catalog) is some(problem) { problems.push(problem) }
     }
-
-    seen.add(line.name)
   }
 
   problems
@@ -57,32 +59,31 @@ pub fn Problem.mend(self, edit file: List<Line>) {
   }
 }
 
-fn misuse(file: [Line], at: Size, catalog: Catalog) -> Problem? {
-  (name, is_use_line) = (file[at].name, file[at].meaning() is :feature)
-  setting = catalog.setting(name) else {
-    if is_use_line { return none }
-    return Problem { at, message: "`{name}` is a feature, so write `use {name}`." }
-  }
+fn wrong_kind(line: Line, catalog: Catalog) -> Text? {
+  (name, is_use_line) = (line.name, line.meaning() is :feature)
+  if is_use_line == catalog.has_feature(name) { return none }
+  if is_use_line { return "`{name}` is a setting, so give it a value." }
+  "`{name}` is a feature, so write `use {name}`."
+}
 
-  if is_use_line {
-    return Problem { at, message: "`{name}` is a setting, so give it a value." }
-  }
-
-  feature = try setting.feature
+fn missing_feature(file: [Line], at: Size, catalog: Catalog) -> Problem? {
+  name = file[at].name
+  feature = try catalog.setting(name)?.feature
   if lines.mentions(file, feature) { return none }
   Problem { at, message: "`{name}` needs the `{feature}` feature.", fix: :turn_on(feature) }
 }
 
-fn unknown_name(at: Size, name: Text, releases: [Release], have: Size) -> Problem {
-  version = releases[have].version
+fn unknown_name(file: [Line], at: Size, releases: [Release], have: Size) -> Problem {
+  (name, version) = (file[at].name, releases[have].version)
   known = name_in(have, name, releases)
     else return Problem { at, message: "Release {version} has nothing called `{name}`." }
 
-  Problem {
-    at,
-    message: "In release {version}, `{name}` is called `{known}`.",
-    fix: :rename(known),
+  called = "In release {version}, `{name}` is called `{known}`"
+  if lines.mentions(file, known) {
+    return Problem { at, message: "{called}, which is already in the file." }
   }
+
+  Problem { at, message: "{called}.", fix: :rename(known) }
 }
 
 // What release `have` calls the thing that an earlier or a later release calls `name`.
