@@ -145,3 +145,11 @@ test "a default stays kept when she wants a later release, or comes to need a st
   tab.click("Keep workers at 2")
   expect new_file(tab) == "use encryption\n"
 }
+
+test "if she has a stopover release, she's warned before she leaves it without its command" {
+  tab = open_guide("3.0", "3.2", "")
+  expect tab.texts(css(".reason"))[0]
+    == "If you upgraded to 3.0 and haven't run godwit index convert, do that first. "
+      + "Only 3.0 can convert the old index of your backups. No later release can read it. "
+      + "You can skip 3.1. Don't start it until your settings are ready."
+}
