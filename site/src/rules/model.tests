@@ -309,3 +309,22 @@ test "what she keeps stays kept on any route, and nothing else is, until she swi
     }
   }
 }
+
+test "she never leaves or skips a release that has a command for her without being told of it" (
+  start: u8,
+  distance: u8,
+) {
+  (have, want) = span_for(start, distance)
+  chosen = random_answers()
+  var machine = random_machine(have)
+  text = guide_text(machine.file(), chosen, have, want)
+
+  for at in have..want {
+    if releases[at].stopover is some(stopover) {
+      is_needed = stopover.feature.map(name => machine.held.has(name)) else true
+      expect text.split_text(stopover.command).list().size - 1 == if is_needed { 1 } else { 0 }
+    }
+
+    for note in releases[at + 1].notes { machine.install(note.change, chosen) }
+  }
+}
