@@ -101,7 +101,7 @@ pub fn write_chapters(legs: [Leg], stations: [Station], chosen: [Text]) -> List<
   }
 
   want = legs.last()?.to else return []
-  legs.map(leg => write_chapter(leg, want, stations, chosen))
+  legs.map(leg => write_chapter(leg, legs[0].from, want, stations, chosen))
 }
 
 // Wherever the planner makes her stop short of `want`, the chapter ends with that release's
@@ -113,15 +113,16 @@ pub proof fn no_stopover_lacks_its_command(chapter: Chapter, stations: [Station]
   claim chapter.instructions.last() is some(last) and words_command(last, stations[chapter.leg.to])
 }
 
-fn write_chapter(leg: Leg, want: Size, stations: [Station], chosen: [Text]) -> Chapter {
+fn write_chapter(leg: Leg, have: Size, want: Size, stations: [Station], chosen: [Text]) -> Chapter {
   claim result.leg == leg and words_its_leg(result, stations)
   claim result.is_stopover == (leg.to < want)
 
   (version, is_stopover) = (releases[leg.to].version, leg.to < want)
   title = if is_stopover { "Stop over at {version}" } else { "Arrive at {version}" }
   work = file_changes(leg, want, chosen) + leg.raised.map(it => review(it, leg, chosen))
-  instructions =
-    [install(leg, has_work: not work.is_empty())] + work + commands(leg, stations[leg.to])
+  reminder = if leg.from == have { reminder_of_command(leg, stations[have]) } else { none }
+  first = install(leg, reminder, has_work: not work.is_empty())
+  instructions = [first] + work + commands(leg, stations[leg.to])
   Chapter { title, leg, is_stopover, instructions, remarks: undone_defaults(judge(leg, chosen)) }
 }
 
@@ -130,9 +131,19 @@ pub fn Chapter.id_of(self, instruction: Instruction) -> Text {
   "{@leg.to} {instruction.title} {instruction.added.join(" ")}"
 }
 
-fn install(leg: Leg, has_work: Bool) -> Instruction {
+// She may have installed the release that she has without running its command, and this is her last
+// chance to.
+fn reminder_of_command(leg: Leg, station: Station) -> Text? {
+  stopover = try station.stopover
+  if not station.must_stop(leg.before) { return none }
+  version = releases[leg.from].version
+  "If you upgraded to {version} and haven't run `{stopover.command}`, do that first. {stopover.why}"
+}
+
+fn install(leg: Leg, reminder: Text?, has_work: Bool) -> Instruction {
   skipped = releases[leg.from + 1..leg.to].map(it => it.version)
   var advice = List<Text>()
+  if reminder is some(text) { advice.push(text) }
   if not skipped.is_empty() { advice.push("You can skip {in_words(skipped)}.") }
   if has_work { advice.push("Don't start it until your settings are ready.") }
   Instruction {
