@@ -17,6 +17,18 @@ server, and your answers stay in your browser.
     stet prove          # proves the claims
     stet release        # writes the site to site/dist
 
+## Open questions for the owner
+
+1. **Should a fork ask for a value for each branch?** If you choose both, each gets your one value,
+   so `remote_url = s3://vault` also becomes `ssh_host = s3://vault`. The step shows both lines, but
+   doesn't say that one is likely to be wrong.
+2. **Is a default that comes or goes a "changed default"?** Today it isn't. With `schedule`, 2.2
+   starts delaying your backups by `jitter`, which is "New and optional", and its removal in 3.2
+   "Misses you". Each could get a remark or a step. Nor would a default be raised if it changed and
+   its setting was then removed in the same leg, though Godwit's history has no such case.
+3. **Should values be checked?** Any text counts as your own value, and so stops its default from
+   being raised. That includes `keep_days = #90`, since a value may be a chat room like `#backups`.
+
 ## The rules, and what's proved
 
 Stopovers cut an upgrade into *legs*, each from one release that you run to the next. The proofs
@@ -34,7 +46,7 @@ cover each call that returns. These are proved of the planner, `plan` in
    and raised exactly when it differs between the two ends of a leg. A setting that arrives in a
    release that you skip is relied on from there, with its first default, and is raised exactly when
    its default at the end of the leg differs from that one.
-4. **You stop wherever you must, and nowhere else.**
+4. **After the release that you have, you stop wherever you must, and nowhere else.**
 5. **"Keep it" does just that.** A leg adds a line for each raised default that you asked to keep at
    that release, and no other. It gives the setting's new name the value that you relied on.
 6. **No step gives two lines one name,** unless the leg began that way or the long way ends that way.
@@ -51,13 +63,14 @@ These are proved of the code on either side of the planner. The last two are for
     run into one if your file has its feature by then, through any renames and earlier answers. A
     fork that you've answered never leaves you without the feature
     ([questions.stet](site/src/rules/questions.stet)).
-11. **Each note of a leg gets one verdict, and none reassures you falsely.** A note that moves one of
-    your lines is "In your steps" if such a line ends the leg changed, and otherwise "Canceled out".
-    If you rely on a default, and its setting lasts to the end of the leg, a note that changes it is
-    "A default you rely on", or else is "Canceled out" and the default is back to the one that you
-    relied on. `verdict_on` in [verdicts.stet](site/src/rules/verdicts.stet) has the whole rule.
-12. **The wording leaves nothing out.** Each leg has a chapter, with the install, each step, each
-    raised default and any command that you have to run, in that order, and no other instruction.
+11. **Each note of a leg gets one verdict.** A note that moves one of your lines is "In your steps"
+    if such a line ends the leg changed, and otherwise "Canceled out". If you rely on a default, and
+    its setting lasts to the end of the leg, a note that changes it is "A default you rely on", or
+    else is "Canceled out" and the default is back to the one that you relied on. A note that removes
+    a setting that you haven't set "Misses you", even if you relied on its default. `verdict_on` in
+    [verdicts.stet](site/src/rules/verdicts.stet) has the whole rule.
+12. **The wording leaves out no instruction.** Each leg has a chapter, with the install, each step,
+    each raised default and any command that you have to run, in that order, and no other.
     Their titles, the lines that they show and the state of "Keep it" match the plan, and every
     stopover ends with its command ([wording.stet](site/src/rules/wording.stet)). The Markdown has
     all those titles, in order.
@@ -67,14 +80,19 @@ These are proved of the code on either side of the planner. The last two are for
 - **What feeds the planner:** reading and printing your file, finding its other mistakes, and working
   out each release's settings and defaults from the notes. A model that installs every release, and
   reads the notes for itself, is compared with the guides of generated readers.
+- That the checklist keeps your comments, and that no fix removes a line that your release accepts,
+  unless it's a repeat.
+- That "Keep it" follows a default to whichever stop raises it, and switches on no other.
+- That a step changes several names together only when they trade places.
 - That Godwit's history is consistent, as rule 8 needs. That's tried for every set of answers.
 - That each leg leaves a file that its release accepts, so that neither the long way nor a kept line
   repeats a name. And that a kept line reads back as its value.
 - **The rest of the words:** the headings, the reasons, the releases that a step cites, the mark on a
-  temporary step, the remarks, and all of the Markdown but its instructions' titles.
+  temporary step, the remarks, the reminder of your own release's command, and all of the Markdown
+  but its instructions' titles.
 - **The map,** and that each raised default has a mark on it and a row in the table.
 - **The page:** that it hands these functions your answers, waits for all of them, draws what they
-  return, and saves your interview.
+  return, saves your interview, and asks before it discards any of it.
 
 That each step and raised default comes from a note is checked whenever a guide is worded.
 
@@ -84,13 +102,22 @@ That each step and raised default comes from a note is checked whenever a guide 
   run a release that has the other value. That remark is only tested.
 - A new setting is "New and optional", and has no step unless its default has changed since. If it's
   on the map, its track starts at the release that brought it.
-- A raised default leaves your file alone, unless you switch on "Keep it".
+- A raised default leaves your file alone, unless you switch on "Keep it". That stays on if your
+  stops move.
 - A setting that splits gives its value to each part, with no question. At a fork you choose one
   branch or both, and a setting that no chosen branch takes is removed.
-- If you already have a stopover release, you're taken to have run its command.
+- If you already have a stopover release, its command isn't a step, but your first step reminds you
+  of it.
 - There's no guide while your file has a line that your release wouldn't accept. Each comes with a
   fix. Values aren't checked.
-- Changing the release that you have clears your ticks and the defaults that you kept.
+- A # begins a comment unless it's in quotes, inside a word, or at the front of a value, as in
+  `#backups`. A value that you type is put in quotes if it would be confused with a comment, and any
+  double quotes in it then become single ones.
+- Clearing a setting or unticking a feature takes its lines out, with their comments. They come back
+  if you fill it in or tick it again before you leave that stage.
+- Changing the release that you have clears your ticks and the defaults that you kept, once you agree.
+- Once you change an example's file, its answers to the follow-ups are dropped, unless you had changed
+  them.
 
 ## The code
 
