@@ -53,7 +53,9 @@ pub fn set_value(name: Str, typed: Str) { @saved.change(it => it.set_value(name,
 
 pub fn use_feature(name: Str) { @saved.change(it => it.use_feature(name)) }
 
-pub fn remove_lines(names: [Text]) -> List<RemovedLine> { @saved.change(it => it.remove_lines(names)) }
+pub fn remove_lines(names: [Text]) -> List<RemovedLine> {
+  @saved.change(it => it.remove_lines(names))
+}
 
 pub fn put_back(removed: [RemovedLine]) { @saved.change(it => it.put_back(removed)) }
 
