@@ -132,3 +132,24 @@ test "any control that she changes and changes back leaves her file as it was" {
     expect tab.value(file) == text
   }
 }
+
+test "a # that could begin a value or a comment is a problem, and hides no default" {
+  tab = open_tab("/")
+  tab.click("I have 2.3")
+  tab.click("I want 3.0")
+  tab.click("Your setup")
+  tab.type(file, each("keep_days = #use the default", "keep_days=#90"))
+  expect tab.is_disabled("Your guide")
+  expect tab.texts(css(".problem p"))
+    == ["Line 1: What follows keep_days = begins with #, so it could be a value or a comment."]
+  expect tab.texts(css(".problem button")) == ["Put it in quotes", "Remove it"]
+
+  tab.click("Remove it")
+  tab.click("Your guide")
+  expect tab.texts(css(".chapter h3")) == [
+    "Install Godwit 3.0",
+    "keep_days now defaults to 30, not 90",
+    "verify now defaults to weekly, not never",
+    "Run godwit index convert",
+  ]
+}
