@@ -2,6 +2,7 @@
 //
 //     use schedule      # This turns a feature on.
 //     keep_days = 30    # This gives a setting a value.
+import unicode
 
 // A line is kept in three pieces, so that its name can be changed while its value, its spacing and
 // its comment stay as the reader wrote them. A line that names nothing has an empty name.
@@ -24,6 +25,9 @@ pub fn Line.setting(name: Str, value: Str) -> Line { Line { lead: "", name, rest
 pub fn Line.text(self) -> Text { "{@lead}{@name}{@rest}" }
 
 pub fn Line.meaning(self) -> Meaning {
+  // What could be a comment is never taken for a value, whatever kind of space is before it.
+  claim if result is :setting(value) { not unicode.trim(value).starts_with("#") }
+
   code = @rest[..comment_start(@rest)].trim()
   if @name.is_empty() {
     return if @lead.is_blank() and code.is_empty() { :nothing } else { :unreadable }

@@ -20,6 +20,11 @@ pub fn find(file: [Line], releases: [Release], have: Size) -> List<Problem> {
   // The steps keep names apart only if they start that way.
   claim if result.is_empty() { has_no_name_twice(file) }
 
+  // The planner takes any line that names a setting to give it a value, and so raises no default.
+  claim if result.is_empty() {
+    every line in file { line.meaning() is :nothing | :feature | :setting(_) }
+  }
+
   catalog = Catalog.after(releases[..have + 1])
   var problems = List<Problem>(), seen = Set<Text>()
   for at, line in file {

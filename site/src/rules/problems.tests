@@ -1,6 +1,6 @@
 import sim
 import ./godwit { position_of, releases }
-import ./lines
+import ./lines { Pieces, spelled }
 
 const v2_0 = position_of("2.0")
 
@@ -71,4 +71,15 @@ test "taking the fixes in any order never loses a line that her release accepts"
   }
 
   expect good.all(text => file.any(line => line.text() == text))
+}
+
+// Someone could take any # for the start of a comment, and she can't see what kind of space is
+// before it.
+test "a setting is accepted exactly if it has a value that no comment could account for" (
+  pieces: Pieces,
+) {
+  written = each("", "\u{a0}") + spelled(pieces) + each("", "#x")
+  if not written.has('#') { return }
+  has_value = not written.cut('#').0.replace("\u{a0}", " ").is_blank()
+  expect messages("workers ={written}").is_empty() == has_value
 }
