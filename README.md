@@ -26,8 +26,6 @@ server, and your answers stay in your browser.
    starts delaying your backups by `jitter`, which is "New and optional", and its removal in 3.2
    "Misses you". Each could get a remark or a step. Nor would a default be raised if it changed and
    its setting was then removed in the same leg, though Godwit's history has no such case.
-3. **Should values be checked?** Any text counts as your own value, and so stops its default from
-   being raised. That includes `keep_days = #90`, since a value may be a chat room like `#backups`.
 
 ## The rules, and what's proved
 
@@ -58,7 +56,7 @@ These are proved of the code on either side of the planner. The last two are for
 
 9. **Each release's edits do what its notes say,** on the branches that you chose
    ([history.stet](site/src/rules/history.stet)). And a file in which no mistake is found has no name
-   twice.
+   twice, and no line that's read as a value beginning with a bare #.
 10. **You're asked about each fork that you run into, once and in order, and about no other.** You
     run into one if your file has its feature by then, through any renames and earlier answers. A
     fork that you've answered never leaves you without the feature
@@ -109,10 +107,14 @@ That each step and raised default comes from a note is checked whenever a guide 
 - If you already have a stopover release, its command isn't a step, but your first step reminds you
   of it.
 - There's no guide while your file has a line that your release wouldn't accept. Each comes with a
-  fix. Values aren't checked.
-- A # begins a comment unless it's in quotes, inside a word, or at the front of a value, as in
-  `#backups`. A value that you type is put in quotes if it would be confused with a comment, and any
-  double quotes in it then become single ones.
+  fix.
+- A # begins a comment unless it's in quotes or inside a word. At the front of a value, as in
+  `alert_to = #backups`, it could be either, so that line is a problem until you put the value in
+  quotes or remove the line. A saved interview that has one reopens at the setup stage.
+- **Values are otherwise not checked.** Any other text, even `keep_days = soon`, counts as your own
+  value, and so stops its default from being raised.
+- A value that you type in the checklist is put in quotes if it could be confused with a comment.
+  Whenever the page puts a value in quotes, any double quotes in it become single ones.
 - Clearing a setting or unticking a feature takes its lines out, with their comments. They come back
   if you fill it in or tick it again before you leave that stage.
 - Changing the release that you have clears your ticks and the defaults that you kept, once you agree.

@@ -30,6 +30,13 @@ task correct_address {
   if @stage != @asked_for { router.replace("#{@stage.name}") }
 }
 
+// A saved file may have a # that was once read as a value. She's taken to it when she comes back,
+// even if the address names no stage.
+task reopen_at_setup {
+  is_in_doubt = session.file.any(line => line.meaning() is :value_or_comment(_))
+  if is_in_doubt and router.fragment().is_empty() { router.replace("#setup") }
+}
+
 pub fn go(to: Stage) {
   router.push("#{to.name}")
   Window.focus("title")

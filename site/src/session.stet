@@ -5,7 +5,7 @@ import ./rules/godwit { releases }
 import ./rules/guide { Leg }
 import ./rules/interview { Interview, RemovedLine }
 import ./rules/lines
-import ./rules/problems { Problem }
+import ./rules/problems { Fix, Problem }
 import ./rules/questions
 import ./rules/stations { stations_of }
 import ./rules/tracks
@@ -59,9 +59,9 @@ pub fn remove_lines(names: [Text]) -> List<RemovedLine> {
 
 pub fn put_back(removed: [RemovedLine]) { @saved.change(it => it.put_back(removed)) }
 
-pub fn mend(problem: Problem) {
+pub fn mend(problem: Problem, fix: Fix) {
   var mended = copy @file
-  problem.mend(edit mended)
+  problem.mend(fix, edit mended)
   set_text(lines.print(mended))
 }
 

@@ -1,4 +1,5 @@
-import test_tabs { css, open_tab }
+import test_tabs { css, open_blank_tab, open_tab }
+import ./helpers { new_file }
 
 with test_tabs
 
@@ -152,4 +153,52 @@ test "a # that could begin a value or a comment is a problem, and hides no defau
     "verify now defaults to weekly, not never",
     "Run godwit index convert",
   ]
+}
+
+test "a chat room is put in quotes, and keeps its comment all the way to her new file" {
+  tab = open_tab("/")
+  tab.click("I have 3.0")
+  tab.click("I want 3.1")
+  tab.click("Your setup")
+  tab.type(file, "use alerts\nalert_to = #backups  # night shift")
+  expect tab.value("alert_to") == "#backups"
+  tab.click("Put it in quotes")
+  expect tab.value(file) == "use alerts\nalert_to = \"#backups\"  # night shift\n"
+  tab.click("Next: follow-ups")
+  tab.click("Get alerts in a chat room")
+  tab.click("Write my guide")
+  expect new_file(tab) == "use chat\nchat_room = \"#backups\"  # night shift\n"
+}
+
+test "the checklist quotes a value that begins with #, and a # inside a word needs no quotes" {
+  tab = open_tab("/")
+  tab.click("I have 3.0")
+  tab.click("Your setup")
+  tab.click("Use alerts")
+  tab.type("alert_to", "#ops")
+  expect tab.value(file) == "use alerts\nalert_to = \"#ops\"\n"
+  expect tab.count(css(".problem")) == 0
+
+  tab.click("Releases")
+  tab.click("I have 1.2")
+  tab.click("Your setup")
+  tab.type(file, "use remote\nremote_url = s3://b/p#f")
+  expect tab.count(css(".problem")) == 0 and tab.value("remote_url") == "s3://b/p#f"
+}
+
+test "an interview that was saved with a bare # reopens at the setup stage, with nothing lost" {
+  saved = `{"span":{"have":6,"want":8},"text":"keep_days = #use the default\nuse alerts\n",`
+    + `"chosen":["email"],"kept":[[7,"verify"],[8,"verify"],[9,"verify"],[10,"verify"]],`
+    + `"done":["7 Install Godwit 3.0 "]}`
+  tab = open_blank_tab()
+  tab.store(:local, "interview", saved)
+  tab.visit(each("/", "/#questions", "/#guide"))
+  expect tab.is_visible("What do you use in 2.3?")
+  expect tab.value(file) == "keep_days = #use the default\nuse alerts\n"
+  expect tab.stored(:local, "interview") == saved
+
+  tab.click("Remove it")
+  tab.click("Your guide")
+  expect tab.texts(css(".progress")) == ["1 of 7 done"]
+  expect new_file(tab) == "use email\nverify = never\n"
 }

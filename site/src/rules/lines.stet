@@ -8,7 +8,8 @@ import unicode
 // its comment stay as the reader wrote them. A line that names nothing has an empty name.
 pub data Line { lead: Text, name: Text, rest: Text }
 
-pub type Meaning = nothing | feature | setting(value: Text) | unreadable
+// Nothing tells `alert_to = #backups` from `keep_days = #as before`, so each is `value_or_comment`.
+pub type Meaning = nothing | feature | setting(value: Text) | value_or_comment(Text) | unreadable
 
 const spaces = ascii_set(" \t")
 const name_letters = ascii_set_where(c => c is 'a'..='z' | 'A'..='Z' | '0'..='9' | '_' | '-' | '.')
@@ -37,12 +38,13 @@ pub fn Line.meaning(self) -> Meaning {
     return if code.is_empty() { :feature } else { :unreadable }
   }
 
-  value = code.strip_prefix("=") else return :unreadable
-  if value.is_blank() { :unreadable } else { :setting(value.trim()) }
+  value = code.strip_prefix("=")?.trim() else return :unreadable
+  if value.is_blank() { return :unreadable }
+  if unicode.trim(value).starts_with("#") { :value_or_comment(value) } else { :setting(value) }
 }
 
 // The same setting with another value. It keeps its comment. The value is put in quotes if part of
-// it would otherwise be read as a comment, or the comment as part of it.
+// it could otherwise be read as a comment, or the comment as part of it.
 pub fn Line.with_value(self, typed: Str) -> Line {
   value = typed.trim()
   comment = @rest[comment_start(@rest)..]
@@ -70,8 +72,8 @@ fn parse_line(text: Str) -> Line {
 
 fn is_use_line(text: Str) -> Bool { text.starts_with("use ") or text.starts_with("use\t") }
 
-// A # doesn't begin a comment in quotes, in the middle of a word, or at the front of a value's
-// first word. So an address can have a fragment, and alerts can go to #backups.
+// A # doesn't begin a comment in quotes or in the middle of a word, so an address can have a
+// fragment. One at the front of a value's first word is left for `meaning` to question.
 fn comment_start(rest: Str) -> Size {
   value_start = rest.trim_start().strip_prefix("=").map(it => rest.size - it.trim_start().size)
   last_quote = rest.find_last('"') else 0

@@ -13,12 +13,17 @@ test "a line turns a feature on, sets a setting or says nothing" {
 }
 
 test "a value may have a # in it" {
-  expect read("alert_to = #backups # chat") == ("alert_to", :setting("#backups"))
+  expect read(`alert_to = "#backups" # chat`) == ("alert_to", :setting(`"#backups"`))
   expect read(`source = "Box #2" # attic`) == ("source", :setting(`"Box #2"`))
   expect parse_line("source = a").with_value(" Box #2 ").text() == `source = "Box #2"`
   expect read("url = a/b#c") == ("url", :setting("a/b#c"))
   expect read(`source = 5" disk # old`) == ("source", :setting(`5" disk`))
   expect read("threads =# none yet") == ("threads", :unreadable)
+}
+
+test "a bare # at the front of a value could as well begin a comment" {
+  expect read("alert_to = #backups # chat") == ("alert_to", :value_or_comment("#backups"))
+  expect read("keep_days = ## as before") == ("keep_days", :value_or_comment("## as before"))
 }
 
 test "anything else is unreadable" {

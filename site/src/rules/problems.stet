@@ -5,10 +5,10 @@ import ./catalog { Catalog }
 import ./history { Release }
 import ./lines { Line }
 
-pub type Fix = remove_line | rename(to: Text) | turn_on(feature: Text)
+pub type Fix = remove_line | rename(to: Text) | turn_on(feature: Text) | quote(value: Text)
 
 // `at` is the line's position in the file, from 0.
-pub data Problem { key at: Size, message: Text, fix: Fix = :remove_line }
+pub data Problem { key at: Size, message: Text, fixes: List<Fix> = [:remove_line] }
 
 spec fn has_no_name_twice(file: [Line]) -> Bool {
   every at, line in file {
@@ -40,6 +40,12 @@ pub fn find(file: [Line], releases: [Release], have: Size) -> List<Problem> {
       continue
     }
 
+    if line.meaning() is :value_or_comment(text) {
+      message = "What follows `{line.name} =` begins with `#`, so it could be a value or a comment."
+      problems.push(Problem { at, message, fixes: [:quote(text), :remove_line] })
+      continue
+    }
+
     // Only a line that the release can read makes a later one a repeat.
     if not catalog.has(line.name) {
       problems.push(unknown_name(file, at, releases, have))
@@ -56,11 +62,12 @@ pub fn find(file: [Line], releases: [Release], have: Size) -> List<Problem> {
   problems
 }
 
-pub fn Problem.mend(self, edit file: List<Line>) {
-  match @fix {
+pub fn Problem.mend(self, fix: Fix, edit file: List<Line>) {
+  match fix {
     :remove_line => _ = file.remove(@at)
     :rename(to) => file[@at].name = to
     :turn_on(feature) => file.insert(@at, Line.feature(feature))
+    :quote(value) => file[@at] = file[@at].with_value(value)
   }
 }
 
@@ -75,7 +82,7 @@ fn missing_feature(file: [Line], at: Size, catalog: Catalog) -> Problem? {
   name = file[at].name
   feature = try catalog.setting(name)?.feature
   if lines.mentions(file, feature) { return none }
-  Problem { at, message: "`{name}` needs the `{feature}` feature.", fix: :turn_on(feature) }
+  Problem { at, message: "`{name}` needs the `{feature}` feature.", fixes: [:turn_on(feature)] }
 }
 
 fn unknown_name(file: [Line], at: Size, releases: [Release], have: Size) -> Problem {
@@ -88,7 +95,7 @@ fn unknown_name(file: [Line], at: Size, releases: [Release], have: Size) -> Prob
     return Problem { at, message: "{called}, which is already in the file." }
   }
 
-  Problem { at, message: "{called}.", fix: :rename(known) }
+  Problem { at, message: "{called}.", fixes: [:rename(known)] }
 }
 
 // What release `have` calls the thing that an earlier or a later release calls `name`.

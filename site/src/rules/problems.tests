@@ -10,7 +10,10 @@ fn messages(text: Str) -> List<Text> {
 
 fn mended(text: Str) -> Text {
   var file = lines.parse(text)
-  while find(file, releases, v2_0).first() is some(problem) { problem.mend(edit file) }
+  while find(file, releases, v2_0).first() is some(problem) {
+    problem.mend(problem.fixes[0], edit file)
+  }
+
   lines.print(file)
 }
 
@@ -67,7 +70,8 @@ test "taking the fixes in any order never loses a line that her release accepts"
   loop {
     found = find(file, releases, v2_0)
     if found.is_empty() { break }
-    sim.one_of(found).mend(edit file)
+    problem = sim.one_of(found)
+    problem.mend(sim.one_of(problem.fixes), edit file)
   }
 
   expect good.all(text => file.any(line => line.text() == text))
@@ -82,4 +86,12 @@ test "a setting is accepted exactly if it has a value that no comment could acco
   if not written.has('#') { return }
   has_value = not written.cut('#').0.replace("\u{a0}", " ").is_blank()
   expect messages("workers ={written}").is_empty() == has_value
+}
+
+test "quotes make a value of whatever begins with #, and the comment after it stays" (
+  pieces: Pieces,
+) {
+  value = "#x{spelled(pieces).replace("#", "x#")}".trim()
+  comment = each("", "  # night shift")
+  expect mended("  log = {value}{comment}") == "  log = \"{value.replace("\"", "'")}\"{comment}\n"
 }

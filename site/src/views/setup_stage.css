@@ -32,4 +32,5 @@ aside { --code-min-height: 13rem; --code-max-height: 42vh }
   overflow-wrap: anywhere;
 }
 
-.problem button { flex: none; background: var(--card) }
+.problem .stack { flex: none; --gap: .35rem }
+.problem button { background: var(--card) }

@@ -75,7 +75,7 @@ view SettingField(setting: Setting) {
   var set_aside: List<RemovedLine> = []
 
   live meaning = session.file.first_where(line => line.name == setting.name)?.meaning()
-  live written = if @meaning is some(:setting(text)) { text } else { "" }
+  live written = if @meaning is some(:setting(text) | :value_or_comment(text)) { text } else { "" }
 
   fn write(text: Str) {
     @typed = text
@@ -148,12 +148,17 @@ view Problems() {
 view ProblemRow(problem: Problem) {
   <div class="problem">
     <p><b>"Line {problem.at + 1}: "</b><Prose text={problem.message}/></p>
-    <button class="small" on.click={session.mend(problem)}>
-      match problem.fix {
-        :remove_line => "Remove it"
-        :rename(_) => "Rename it"
-        :turn_on(_) => "Turn it on"
+    <div class="stack">
+      for i, fix in problem.fixes key i {
+        <button class="small" on.click={session.mend(problem, fix)}>
+          match fix {
+            :remove_line => "Remove it"
+            :rename(_) => "Rename it"
+            :turn_on(_) => "Turn it on"
+            :quote(_) => "Put it in quotes"
+          }
+        </button>
       }
-    </button>
+    </div>
   </div>
 }
