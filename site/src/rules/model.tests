@@ -9,9 +9,10 @@ import ./history { Change, Fork }
 import ./interview { Interview }
 import ./lines { Line }
 import ./markdown
+import ./phrases { as_code }
 import ./problems
 import ./questions
-import ./stations { stations_of }
+import ./stations { Station, stations_of }
 import ./tracks
 import ./verdicts { Verdict }
 import ./wording
@@ -112,6 +113,17 @@ fn random_answers() -> List<Text> {
   }
 
   chosen
+}
+
+fn keeping_at_random(chosen: [Text]) -> List<Station> {
+  var route = stations_of(releases, chosen, [])
+  for edit station in route {
+    for setting in station.settings {
+      if Sim.below(2) == 0 { station.kept.push(setting.name) }
+    }
+  }
+
+  route
 }
 
 fn span_for(start: Size, distance: Size) -> (Size, Size) {
@@ -237,13 +249,7 @@ test "whatever she keeps, each file suits its release, and the words and the map
 ) {
   (have, want) = span_for(start, distance)
   chosen = random_answers()
-  var route = stations_of(releases, chosen, [])
-  for edit station in route {
-    for setting in station.settings {
-      if Sim.below(2) == 0 { station.kept.push(setting.name) }
-    }
-  }
-
+  route = keeping_at_random(chosen)
   legs = guide.plan(random_machine(have).file(), route, have, want)
   var by_hand = legs[0].before.map(line => line.text()), ids = Set<Text>()
   for chapter in wording.write_chapters(legs, route, chosen) {
@@ -327,4 +333,58 @@ test "she never leaves or skips a release that has a command for her without bei
 
     for note in releases[at + 1].notes { machine.install(note.change, chosen) }
   }
+}
+
+// The warning that a line calls for, if it starts at the release at `from` and `end` is her file at
+// `to`. Each copy of its value is marked with the branches that it goes down.
+fn warning_for(line: Line, from: Size, to: Size, end: [Line], chosen: [Text]) -> Text? {
+  if line.meaning() is not :setting(_) { return none }
+  var machine = Machine {}
+  machine.held[line.name] = :set("")
+  for note in releases[from + 1..to + 1].flat_map(it => it.notes) {
+    before = copy machine.held
+    machine.install(note.change, chosen)
+    :fork(fork) = note.change else continue
+    for branch in fork.branches.filter(it => chosen.has(it.name)) {
+      for (was, now) in branch.takes {
+        if before.get(was) is some(:set(way)) { machine.held[now] = :set("{way} {branch.name}") }
+      }
+    }
+  }
+
+  copies = end.map(it => it.name).filter(name => machine.held.get(name) is some(:set(_)))
+  if copies.all(name => machine.held[name] == machine.held[copies[0]]) { return none }
+  "Check {as_code(copies)}: each has the value of your `{line.name}`."
+}
+
+test "she's warned of each value that goes to several branches, at its step and at her new file" (
+  start: u8,
+  distance: u8,
+) {
+  (have, want) = span_for(start, distance)
+  chosen = random_answers()
+  (route, file) = (keeping_at_random(chosen), random_machine(have).file())
+  chapters = wording.write_chapters(guide.plan(file, route, have, want), route, chosen)
+
+  // Each instruction's title, with its warnings after it.
+  var expected = List<Text>()
+  for chapter in chapters {
+    leg = chapter.leg
+    for said in chapter.instructions {
+      touched = leg.before.filter(line => said.removed.has(line.text()))
+      expected.push(said.title)
+      expected.append(
+        touched.filter_map(it => warning_for(it, leg.from, leg.to, leg.after, chosen))
+      )
+    }
+  }
+
+  end = chapters[chapters.size - 1].leg.after
+  expected.append(file.filter_map(it => warning_for(it, have, want, end, chosen)))
+
+  rows = markdown.write(chapters, [])
+    .lines()
+    .filter(row => row.starts_with("- [") or row.contains("each has the value"))
+  expect rows.size == expected.size
+  for i, row in rows { expect row.contains(expected[i]) }
 }
