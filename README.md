@@ -19,10 +19,7 @@ server, and your answers stay in your browser.
 
 ## Open questions for the owner
 
-1. **Should a fork ask for a value for each branch?** If you choose both, each gets your one value,
-   so `remote_url = s3://vault` also becomes `ssh_host = s3://vault`. The step shows both lines, but
-   doesn't say that one is likely to be wrong.
-2. **Is a default that comes or goes a "changed default"?** Today it isn't. With `schedule`, 2.2
+1. **Is a default that comes or goes a "changed default"?** Today it isn't. With `schedule`, 2.2
    starts delaying your backups by `jitter`, which is "New and optional", and its removal in 3.2
    "Misses you". Each could get a remark or a step. Nor would a default be raised if it changed and
    its setting was then removed in the same leg, though Godwit's history has no such case.
@@ -81,6 +78,8 @@ These are proved of the code on either side of the planner. The last two are for
 - That the checklist keeps your comments, and that no fix removes a line that your release accepts,
   unless it's a repeat.
 - That "Keep it" follows a default to whichever stop raises it, and switches on no other.
+- **The warnings.** For generated readers, the model says which steps and which settings need one,
+  and the Markdown must have just those. The page and the printout are tried on examples.
 - That a step changes several names together only when they trade places.
 - That Godwit's history is consistent, as rule 8 needs. That's tried for every set of answers.
 - That each leg leaves a file that its release accepts, so that neither the long way nor a kept line
@@ -104,6 +103,9 @@ That each step and raised default comes from a note is checked whenever a guide 
   stops move.
 - A setting that splits gives its value to each part, with no question. At a fork you choose one
   branch or both, and a setting that no chosen branch takes is removed.
+- Each branch gets your one value, so a step that gives it to more than one warns you to check them.
+  Your new file has that warning too, once for each setting that ends in several branches. Both
+  warnings are on the page, in the Markdown and on paper.
 - If you already have a stopover release, its command isn't a step, but your first step reminds you
   of it.
 - There's no guide while your file has a line that your release wouldn't accept. Each comes with a

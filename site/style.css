@@ -43,6 +43,8 @@ h2 { font-size: 1.5rem }
 .stages button[aria-current] { background: var(--primary); color: var(--primary-foreground) }
 .stages .ordinal { font-variant-numeric: tabular-nums; opacity: .75 }
 
+.alert { justify-self: stretch; padding: .5rem .75rem; break-inside: avoid }
+
 .intro { display: grid; gap: .5rem; margin-bottom: 1.75rem }
 
 .guide-heading { display: flex; flex-wrap: wrap; column-gap: 2rem; align-items: end; justify-content: space-between }
@@ -54,6 +56,7 @@ h2 { font-size: 1.5rem }
 
 @media screen {
   .new-file [role=tabpanel] { max-height: calc(100vh - 12rem); padding: 0; overflow: auto }
+  .new-file:has(.alert) [role=tabpanel] { max-height: 45vh }
 }
 
 @media (width < 60rem) {

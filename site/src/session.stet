@@ -38,6 +38,7 @@ pub live chapters = wording.write_chapters(@legs, @route, @chosen)
 pub live judged = @legs.flat_map(leg => verdicts.judge(leg, @chosen))
 pub live map_tracks = tracks.lay(@legs, @chosen)
 pub live new_text = lines.print(@legs.last()?.after else [])
+pub live new_file_warnings: List<Text> = @chapters.last()?.file_warnings else []
 pub live done = @saved.value.done
 
 pub live has_progress = @saved.value.has_progress()

@@ -168,6 +168,7 @@ test "a chat room is put in quotes, and keeps its comment all the way to her new
   tab.click("Get alerts in a chat room")
   tab.click("Write my guide")
   expect new_file(tab) == "use chat\nchat_room = \"#backups\"  # night shift\n"
+  expect tab.count(css(".alert")) == 0
 }
 
 test "the checklist quotes a value that begins with #, and a # inside a word needs no quotes" {

@@ -45,15 +45,20 @@ pub fn write(chapters: [Chapter], done: [Text]) -> Text {
 fn ending(chapter: Chapter) -> Text {
   remarks = chapter.remarks.map(remark => "\n{remark}\n").join("")
   file = lines.print(chapter.leg.after)
-  if file.is_blank() { remarks } else { "{remarks}\nYour {file_name} is now:\n\n```\n{file}```\n" }
+  if file.is_blank() { return remarks }
+  warnings = chapter.file_warnings.map(it => "\n{callout(it)}").join("")
+  "{remarks}\nYour {file_name} is now:\n{warnings}\n```\n{file}```\n"
 }
+
+fn callout(warning: Str) -> Text { "> **{warning}**\n" }
 
 fn item(instruction: Instruction, is_done: Bool) -> Text {
   claim result.size >= 4 and result.bytes[4..].starts_with("] {instruction.title}.")
 
   box = if is_done { "[x]" } else { "[ ]" }
   reason = " {instruction.reason}"
+  warnings = instruction.warnings.map(it => "  {callout(it)}").join("")
   diff = instruction.removed.map(line => "-{line}") + instruction.added.map(line => "+{line}")
   fenced = if diff.is_empty() { "" } else { "  ```diff\n  {diff.join("\n  ")}\n  ```\n" }
-  "- {box} {instruction.title}.{reason.trim_end()}\n{fenced}"
+  "- {box} {instruction.title}.{reason.trim_end()}\n{warnings}{fenced}"
 }

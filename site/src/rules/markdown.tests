@@ -47,3 +47,14 @@ test "each chapter has its own steps, command and file" {
 
     """
 }
+
+test "a warning stands out under its step, and above her new file" {
+  chosen: List<Text> = ["cloud", "archive"]
+  route = stations_of(releases, chosen, [])
+  file = lines.parse("use bucket\npart_size = 16MB")
+  legs = guide.plan(file, route, position_of("3.1"), position_of("3.2"))
+  text = write(wording.write_chapters(legs, route, chosen), [])
+  warning = "> **Check `part_size` and `pack_size`: each has the value of your `part_size`.**"
+  expect text.contains("`archive`.\n  {warning}\n  ```diff\n  -part_size = 16MB\n")
+  expect text.contains("is now:\n\n{warning}\n\n```\nuse cloud\n")
+}

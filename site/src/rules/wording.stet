@@ -8,6 +8,7 @@ import ./phrases { as_code, code_list, in_words }
 import ./stations { Station, is_required }
 import ./trail { Dated, notes_between, trail_of }
 import ./verdicts { Judged, judge }
+import ./warnings
 
 pub type Task =
   | install
@@ -20,17 +21,20 @@ pub data Instruction {
   key title: Text,
   task: Task,
   reason: Text,
+  warnings: List<Text> = [],
   sources: List<Text> = [],
   removed: List<Text> = [],
   added: List<Text> = [],
 }
 
+// `file_warnings` stand beside her new file, so only the last chapter has any.
 pub data Chapter {
   key title: Text,
   leg: Leg,
   is_stopover: Bool,
   instructions: List<Instruction>,
   remarks: List<Text>,
+  file_warnings: List<Text>,
 }
 
 // A chapter has her install the release, make each step, review each raised default and then run
@@ -101,7 +105,7 @@ pub fn write_chapters(legs: [Leg], stations: [Station], chosen: [Text]) -> List<
   }
 
   want = legs.last()?.to else return []
-  legs.map(leg => write_chapter(leg, legs[0].from, want, stations, chosen))
+  legs.map(leg => write_chapter(leg, legs[0], want, stations, chosen))
 }
 
 // Wherever the planner makes her stop short of `want`, the chapter ends with that release's
@@ -113,17 +117,30 @@ pub proof fn no_stopover_lacks_its_command(chapter: Chapter, stations: [Station]
   claim chapter.instructions.last() is some(last) and words_command(last, stations[chapter.leg.to])
 }
 
-fn write_chapter(leg: Leg, have: Size, want: Size, stations: [Station], chosen: [Text]) -> Chapter {
+fn write_chapter(leg: Leg, start: Leg, want: Size, stations: [Station], chosen: [Text]) -> Chapter {
   claim result.leg == leg and words_its_leg(result, stations)
   claim result.is_stopover == (leg.to < want)
 
   (version, is_stopover) = (releases[leg.to].version, leg.to < want)
   title = if is_stopover { "Stop over at {version}" } else { "Arrive at {version}" }
-  work = file_changes(leg, want, chosen) + leg.raised.map(it => review(it, leg, chosen))
-  reminder = if leg.from == have { reminder_of_command(leg, stations[have]) } else { none }
+  changes = file_changes(leg, stations[leg.to], want, chosen)
+  work = changes + leg.raised.map(it => review(it, leg, chosen))
+  reminder = if leg.from == start.from {
+    reminder_of_command(leg, stations[leg.from])
+  } else {
+    none
+  }
+
   first = install(leg, reminder, has_work: not work.is_empty())
   instructions = [first] + work + commands(leg, stations[leg.to])
-  Chapter { title, leg, is_stopover, instructions, remarks: undone_defaults(judge(leg, chosen)) }
+  remarks = undone_defaults(judge(leg, chosen))
+  file_warnings = if is_stopover {
+    []
+  } else {
+    warnings.for_file(start.before, stations, start.from, want)
+  }
+
+  Chapter { title, leg, is_stopover, instructions, remarks, file_warnings }
 }
 
 // An instruction that comes to ask for something else gets another id, and so loses its tick.
@@ -153,7 +170,7 @@ fn install(leg: Leg, reminder: Text?, has_work: Bool) -> Instruction {
   }
 }
 
-fn file_changes(leg: Leg, want: Size, chosen: [Text]) -> List<Instruction> {
+fn file_changes(leg: Leg, station: Station, want: Size, chosen: [Text]) -> List<Instruction> {
   claim result.size == leg.steps.size
   claim every i, step in leg.steps { words_step(result[i], step, leg.before) }
 
@@ -172,6 +189,7 @@ fn file_changes(leg: Leg, want: Size, chosen: [Text]) -> List<Instruction> {
       } else {
         step_reason(trail, chosen)
       },
+      warnings: warnings.for_moves(step.moves, station),
       sources: trail.map(it => releases[it.at].version),
       removed: touched.map(line => line.text()),
       added: edits.apply(touched, [step]).map(line => line.text()),

@@ -7,6 +7,7 @@ import widgets/tabs
 import ../rules/godwit { file_name, releases }
 import ../rules/lines
 import ../session
+import ./parts { Warnings }
 
 table Showing | label: Str {
   whole       | "New file"
@@ -24,6 +25,7 @@ pub view NewFile() {
       if session.legs.size > 1 {
         <p class="muted">"Use this once you arrive. Each stopover has its own file."</p>
       }
+      <Warnings sentences={session.new_file_warnings}/>
       <tabs.Tabs
         id="file"
         class="no-print"

@@ -9,6 +9,12 @@ pub view Prose(text: Str) {
   }
 }
 
+pub view Warnings(sentences: [Text]) {
+  for sentence in sentences {
+    <p class="alert warning"><Icon name={icons.triangle_alert}/><span><Prose text={sentence}/></span></p>
+  }
+}
+
 pub view Intro(title: Str, children: view()) {
   <div class="intro">
     <h1 id="title" tabindex="-1">{title}</h1>

@@ -6,7 +6,7 @@ import ../rules/lines
 import ../rules/phrases { in_words }
 import ../rules/wording { Chapter, Instruction }
 import ../session
-import ./parts { Prose }
+import ./parts { Prose, Warnings }
 
 pub view Steps() {
   live ids = session.chapters.flat_map(chapter => chapter.instructions.map(it => chapter.id_of(it)))
@@ -78,6 +78,7 @@ view Step(chapter: Chapter, instruction: Instruction, number: Int) {
           " " <small>"From {in_words(instruction.sources)}"</small>
         }
       </p>
+      <Warnings sentences={instruction.warnings}/>
       match instruction.task {
         :change(true) => <span class="badge warning">
           "Only for the stopover. You'll undo it later."
