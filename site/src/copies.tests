@@ -1,5 +1,5 @@
 // What she takes to the machine: the Markdown and the printout.
-import test_tabs { css }
+import test_tabs { BrowserTab, css }
 import ./helpers { open_guide }
 
 with test_tabs
@@ -16,9 +16,69 @@ test "the Markdown marks the step that's only for the stopover, and no other" {
 
 test "the printout has the stopover's whole file, though she hasn't opened it" {
   tab = open_guide("1.0", "2.2", file)
-  expect not tab.has_text(css(".stopover"), "use encryption")
+  expect not tab.has_text(css(".chapter.stopover"), "use encryption")
   tab.set_printing(true)
-  expect tab.has_text(css(".stopover"), "Your whole file at 2.1")
-  expect tab.has_text(css(".stopover"), "ignore = *.iso use encryption")
+  expect tab.has_text(css(".chapter.stopover"), "Your whole file at 2.1")
+  expect tab.has_text(css(".chapter.stopover"), "ignore = *.iso use encryption")
   expect tab.has_text(css(".new-file"), "exclude = *.iso use encryption")
+}
+
+// Guides with one, two and three stopovers, which between them have every kind of step.
+fn open_each_guide() -> BrowserTab {
+  long_line = "source = {"/srv/a-folder ".repeat(20)}"
+  forking = "use remote\nremote_url = s3://vault\nuse tape\ntimeout = 2m"
+  match each(1, 2, 3) {
+    1 => open_guide("1.1", "3.1", "use schedule\n{long_line}")
+    2 => open_guide("1.0", "3.1", "{file}\nlog = debug\noutput = x")
+    else => open_guide("1.0", "4.1", "{file}\n{forking}", answers: [
+      "Copy backups to a cloud bucket",
+      "Copy backups to your own server",
+      "Copy backups to slow, cheap storage",
+    ])
+  }
+}
+
+// Without what marks code, emphasis and changed lines, and with single spaces.
+fn plain(markdown: Str) -> Text {
+  rows = markdown.replace("```diff", "").replace("`", "").replace("> **", "").replace("**", "")
+  rows.replace("\n  -", " ").replace("\n  +", " ").words().list().join(" ")
+}
+
+test "each step says the same in the Markdown as on the page" {
+  set_time_limit(120s)
+  tab = open_each_guide()
+  tab.click("Copy as Markdown")
+  items = (tab.copied() else "").split_text("- [ ] ").list()[1..].map(it => it.cut_text("\n\n").0)
+
+  // The Markdown cites no releases and has no switches, and its titles end with a period.
+  // ".".
+  var steps = tab.texts(css(".chapter .body"))
+  for aside in tab.texts(css(".body :is(small, label)")).sorted_by(it => -Int(it.size)) {
+    steps = steps.map(it => it.replace(" {aside}", ""))
+  }
+
+  expect items.map(it => plain(it).replace(".", "")) == steps.map(it => it.replace(".", ""))
+}
+
+test "the printout has all that a chapter shows, and each file once, whichever she has opened" {
+  set_time_limit(120s)
+  tab = open_each_guide()
+  tab.click("Copy as Markdown")
+  files = (tab.copied() else "").split_text(" is now:")
+    .list()[1..]
+    .map(it => plain(it.split_text("```").list()[1]))
+  said = css(".chapter :is(h2, .body, .remark), .alert")
+  on_screen = tab.texts(said)
+  if each(false, true) { tab.click("Your whole file at 3.0") }
+
+  tab.set_printing(true)
+  expect tab.texts(said) == on_screen
+  printed = tab.texts(css(".chapter.stopover, .new-file"))
+  expect printed.size == files.size
+  for i, text in printed { expect text.split_text(files[i]).list().size == 2 }
+
+  // Paper doesn't scroll.
+  for i in 1..files.size {
+    expect not tab.overflows_horizontally(css(".chapter:nth-of-type({i}) footer pre"))
+  }
 }
