@@ -87,6 +87,7 @@ These are proved of the code on either side of the planner. The last two are for
 - **The rest of the words:** the headings, the reasons, the releases that a step cites, the mark on a
   temporary step, the remarks, the reminder of your own release's command, and all of the Markdown
   but its instructions' titles.
+- That each step reads the same in the Markdown as on the page, and that the printout has each file.
 - **The map,** and that each raised default has a mark on it and a row in the table.
 - **The page:** that it hands these functions your answers, waits for all of them, draws what they
   return, saves your interview, and asks before it discards any of it.
@@ -106,6 +107,8 @@ That each step and raised default comes from a note is checked whenever a guide 
 - Each branch gets your one value, so a step that gives it to more than one warns you to check them.
   Your new file has that warning too, once for each setting that ends in several branches. Both
   warnings are on the page, in the Markdown and on paper.
+- The Markdown marks a step that's only for a stopover, as the page does. The printout has each
+  stopover's whole file, whether or not you opened it.
 - If you already have a stopover release, its command isn't a step, but your first step reminds you
   of it.
 - There's no guide while your file has a line that your release wouldn't accept. Each comes with a
@@ -133,4 +136,6 @@ releases only at its end.
 
 The page uses Stet's look, icons, code_view, diff_view, data_table, tabs, dialog and toasts. It leaves
 out MultiSelect, since there are few enough features to show them all with their settings, and
-zoomable, since the map is drawn at a size that can be read, and only has to scroll on a phone.
+zoomable, since the map is drawn at a size that can be read, and only has to scroll on a phone. A
+stopover's file is printed as plain text, without code_view, since it's always in the page, unseen,
+and code_view would add two elements for each of its lines.

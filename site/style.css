@@ -57,6 +57,7 @@ h2 { font-size: 1.5rem }
 @media screen {
   .new-file [role=tabpanel] { max-height: calc(100vh - 12rem); padding: 0; overflow: auto }
   .new-file:has(.alert) [role=tabpanel] { max-height: 45vh }
+  .print-only { display: none }
 }
 
 @media (width < 60rem) {

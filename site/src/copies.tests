@@ -18,9 +18,9 @@ test "the printout has the stopover's whole file, though she hasn't opened it" {
   tab = open_guide("1.0", "2.2", file)
   expect not tab.has_text(css(".chapter.stopover"), "use encryption")
   tab.set_printing(true)
-  expect tab.has_text(css(".chapter.stopover"), "Your whole file at 2.1")
-  expect tab.has_text(css(".chapter.stopover"), "ignore = *.iso use encryption")
-  expect tab.has_text(css(".new-file"), "exclude = *.iso use encryption")
+  expect tab.texts(css(".chapter footer"))
+    == ["Your whole file at 2.1 ignore = *.iso use encryption"]
+  expect tab.texts(css(".new-file"))[0].ends_with("exclude = *.iso use encryption")
 }
 
 // Guides with one, two and three stopovers, which between them have every kind of step.
@@ -81,4 +81,10 @@ test "the printout has all that a chapter shows, and each file once, whichever s
   for i in 1..files.size {
     expect not tab.overflows_horizontally(css(".chapter:nth-of-type({i}) footer pre"))
   }
+}
+
+test "the printout says so if a stopover's file is empty" {
+  tab = open_guide("2.3", "3.1", "")
+  tab.set_printing(true)
+  expect tab.texts(css(".chapter footer")) == ["Your whole file at 3.0 is empty."]
 }

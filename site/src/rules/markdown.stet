@@ -1,7 +1,7 @@
 // The guide as a Markdown checklist, to paste into a ticket or a runbook.
 import ./godwit { file_name, releases }
 import ./lines
-import ./wording { Chapter, Instruction }
+import ./wording { Chapter, Instruction, temporary_mark }
 
 part markdown_proofs
 
@@ -57,8 +57,9 @@ fn item(instruction: Instruction, is_done: Bool) -> Text {
 
   box = if is_done { "[x]" } else { "[ ]" }
   reason = " {instruction.reason}"
+  mark = if instruction.task is :change(true) { " {temporary_mark}" } else { "" }
   warnings = instruction.warnings.map(it => "  {callout(it)}").join("")
   diff = instruction.removed.map(line => "-{line}") + instruction.added.map(line => "+{line}")
   fenced = if diff.is_empty() { "" } else { "  ```diff\n  {diff.join("\n  ")}\n  ```\n" }
-  "- {box} {instruction.title}.{reason.trim_end()}\n{warnings}{fenced}"
+  "- {box} {instruction.title}.{reason.trim_end()}{mark}\n{warnings}{fenced}"
 }

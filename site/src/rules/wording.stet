@@ -10,6 +10,8 @@ import ./trail { Dated, notes_between, trail_of }
 import ./verdicts { Judged, judge }
 import ./warnings
 
+pub const temporary_mark = "Only for the stopover. You'll undo it later."
+
 pub type Task =
   | install
   | change(is_temporary: Bool)

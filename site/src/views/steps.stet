@@ -2,9 +2,10 @@
 import icons { Icon }
 import extra/code_view
 import ../rules/godwit { file_name, releases }
+import ../rules/guide { Leg }
 import ../rules/lines
 import ../rules/phrases { in_words }
-import ../rules/wording { Chapter, Instruction }
+import ../rules/wording { Chapter, Instruction, temporary_mark }
 import ../session
 import ./parts { Prose, Warnings }
 
@@ -31,8 +32,6 @@ pub view Steps() {
 }
 
 view ChapterCard(chapter: Chapter, first_number: Int) {
-  var shows_file = false
-
   <section class="card chapter" class.stopover={chapter.is_stopover}>
     <h2>
       <Icon name={if chapter.is_stopover { icons.map_pin } else { icons.flag }}/>{chapter.title}
@@ -45,17 +44,29 @@ view ChapterCard(chapter: Chapter, first_number: Int) {
     for remark in chapter.remarks {
       <p class="remark"><b>"Nothing to do: "</b><Prose text={remark}/></p>
     }
-    if chapter.is_stopover {
-      <footer class="stack no-print">
-        <button class="link" aria-expanded={@shows_file} on.click={@shows_file = not @shows_file}>
-          "Your whole file at {releases[chapter.leg.to].version}"
-        </button>
-        if @shows_file {
-          <code_view.Code text={lines.print(chapter.leg.after)} title={file_name} language="ini"/>
-        }
-      </footer>
-    }
+    if chapter.is_stopover { <StopoverFile leg={chapter.leg}/> }
   </section>
+}
+
+// On the screen she opens it if she wants it. On paper it's always there.
+view StopoverFile(leg: Leg) {
+  var is_open = false
+
+  live title = "Your whole file at {releases[leg.to].version}"
+  live text = lines.print(leg.after)
+
+  <footer>
+    <div class="stack no-print">
+      <button class="link" aria-expanded={@is_open} on.click={@is_open = not @is_open}>
+        {@title}
+      </button>
+      if @is_open { <code_view.Code text={@text} title={file_name} language="ini"/> }
+    </div>
+    <div class="print-only">
+      <b>{@title}</b>
+      if @text.is_blank() { " is empty." } else { <pre>{@text}</pre> }
+    </div>
+  </footer>
 }
 
 view Step(chapter: Chapter, instruction: Instruction, number: Int) {
@@ -80,9 +91,7 @@ view Step(chapter: Chapter, instruction: Instruction, number: Int) {
       </p>
       <Warnings sentences={instruction.warnings}/>
       match instruction.task {
-        :change(true) => <span class="badge warning">
-          "Only for the stopover. You'll undo it later."
-        </span>
+        :change(true) => <span class="badge warning">{temporary_mark}</span>
         :review(default, is_kept) => <label>
           <input
             type="checkbox"
