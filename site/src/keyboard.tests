@@ -22,3 +22,28 @@ test "the file field says how to leave it, and that way leads to Next" {
   tab.press("enter")
   expect tab.is_visible("Nothing more to ask")
 }
+
+test "Tab and Shift+Tab lead through every stage, and a control that holds them says how to leave" {
+  set_time_limit(120s)
+  tab = open_tab("/")
+  tab.click("A photo studio")
+  (stage, last) = each(
+    ("Releases", "The server in the closet"),
+    ("Your setup", "Next: follow-ups"),
+    ("Follow-ups", "Write my guide"),
+    ("Your guide", "Download godwit.conf"),
+  )
+  tab.click(stage)
+  saved = tab.stored(:local, "interview")
+
+  for (key, goal) in [("tab", last), ("shift+tab", "Start over")] {
+    while not tab.is_focused(goal) {
+      was = tab.name_of(focused)
+      if hint(tab).contains("press Escape and then Tab") { tab.press("escape") }
+      tab.press(key)
+      expect tab.name_of(focused) != was
+    }
+  }
+
+  expect tab.stored(:local, "interview") == saved
+}
