@@ -90,7 +90,8 @@ These are proved of the code on either side of the planner. The last two are for
 - That each step reads the same in the Markdown as on the page, and that the printout has each file.
 - **The map,** and that each raised default has a mark on it and a row in the table.
 - **The page:** that it hands these functions your answers, waits for all of them, draws what they
-  return, saves your interview, and asks before it discards any of it.
+  return, saves your interview, and asks before it discards any of it. And that a keyboard can get
+  through every stage.
 
 That each step and raised default comes from a note is checked whenever a guide is worded.
 
@@ -120,6 +121,8 @@ That each step and raised default comes from a note is checked whenever a guide 
   value, and so stops its default from being raised.
 - A value that you type in the checklist is put in quotes if it could be confused with a comment.
   Whenever the page puts a value in quotes, any double quotes in it become single ones.
+- In the file field, Tab indents. A hint under it, which a screen reader also gives, says to press
+  Escape and then Tab to leave.
 - Clearing a setting or unticking a feature takes its lines out, with their comments. They come back
   if you fill it in or tick it again before you leave that stage.
 - Changing the release that you have clears your ticks and the defaults that you kept, once you agree.

@@ -5,6 +5,11 @@ with test_tabs
 const file = "Your settings file"
 const focused = css(":focus")
 
+// A tab and its panel have the same name.
+fn control_in_focus(tab: BrowserTab) -> (Text, Text?) {
+  (tab.name_of(focused), tab.attribute(focused, "role"))
+}
+
 // What's both shown and read out as the description of the control that has the focus.
 fn hint(tab: BrowserTab) -> Text {
   id = tab.attribute(focused, "aria-describedby") else return ""
@@ -38,10 +43,10 @@ test "Tab and Shift+Tab lead through every stage, and a control that holds them 
 
   for (key, goal) in [("tab", last), ("shift+tab", "Start over")] {
     while not tab.is_focused(goal) {
-      was = tab.name_of(focused)
+      was = control_in_focus(tab)
       if hint(tab).contains("press Escape and then Tab") { tab.press("escape") }
       tab.press(key)
-      expect tab.name_of(focused) != was
+      expect control_in_focus(tab) != was
     }
   }
 

@@ -127,11 +127,15 @@ view FileField() {
 
   <CodeField
     aria-label="Your settings file"
+    aria-describedby="file-hint"
     language="ini"
     placeholder="# Paste your file here, such as:\nuse encryption\nfollow_links = yes"
     marks={@marks}
     value={edit @draft}
   />
+  <small id="file-hint" class="muted">
+    "Tab indents. To leave this field, press Escape and then Tab."
+  </small>
 }
 
 view Problems() {
