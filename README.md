@@ -17,13 +17,6 @@ server, and your answers stay in your browser.
     stet prove          # proves the claims
     stet release        # writes the site to site/dist
 
-## Open questions for the owner
-
-1. **Is a default that comes or goes a "changed default"?** Today it isn't. With `schedule`, 2.2
-   starts delaying your backups by `jitter`, which is "New and optional", and its removal in 3.2
-   "Misses you". Each could get a remark or a step. Nor would a default be raised if it changed and
-   its setting was then removed in the same leg, though Godwit's history has no such case.
-
 ## The rules, and what's proved
 
 Stopovers cut an upgrade into *legs*, each from one release that you run to the next. The proofs
@@ -53,7 +46,8 @@ These are proved of the code on either side of the planner. The last two are for
 
 9. **Each release's edits do what its notes say,** on the branches that you chose
    ([history.stet](site/src/rules/history.stet)). And a file in which no mistake is found has no name
-   twice, and no line that's read as a value beginning with a bare #.
+   twice. Each of its lines is read as a feature, as nothing, or as a value that doesn't begin with
+   a bare #. Finding where a line's comment begins is only tested.
 10. **You're asked about each fork that you run into, once and in order, and about no other.** You
     run into one if your file has its feature by then, through any renames and earlier answers. A
     fork that you've answered never leaves you without the feature
@@ -100,7 +94,11 @@ That each step and raised default comes from a note is checked whenever a guide 
 - A default that changes and changes back within a leg gets a remark, and not a step, since you never
   run a release that has the other value. That remark is only tested.
 - A new setting is "New and optional", and has no step unless its default has changed since. If it's
-  on the map, its track starts at the release that brought it.
+  on the map, its track starts at the release that brought it. Its note stays "New and optional"
+  though its default is raised later.
+- A default that only comes or goes, like `jitter`'s, isn't a changed default. Nor is one whose
+  setting is gone by the end of the leg.
+- A history that merges two settings is ruled out.
 - A raised default leaves your file alone, unless you switch on "Keep it". That stays on if your
   stops move.
 - A setting that splits gives its value to each part, with no question. At a fork you choose one
@@ -113,7 +111,7 @@ That each step and raised default comes from a note is checked whenever a guide 
 - If you already have a stopover release, its command isn't a step, but your first step reminds you
   of it.
 - There's no guide while your file has a line that your release wouldn't accept. Each comes with a
-  fix.
+  fix, or a choice of two.
 - A # begins a comment unless it's in quotes or inside a word. At the front of a value, as in
   `alert_to = #backups`, it could be either, so that line is a problem until you put the value in
   quotes or remove the line. A saved interview that has one reopens at the setup stage.
