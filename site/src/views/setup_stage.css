@@ -32,5 +32,5 @@ aside { --code-min-height: 13rem; --code-max-height: 42vh }
   overflow-wrap: anywhere;
 }
 
-.problem .stack { flex: none; --gap: .35rem }
-.problem button { background: var(--card) }
+.problem .stack { display: grid; flex: none; gap: .35rem }
+.problem button { width: 100%; background: var(--card) }
