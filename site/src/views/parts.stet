@@ -11,7 +11,9 @@ pub view Prose(text: Str) {
 
 pub view Warnings(sentences: [Text]) {
   for sentence in sentences {
-    <p class="alert warning"><Icon name={icons.triangle_alert}/><span><Prose text={sentence}/></span></p>
+    <p class="alert warning">
+      <Icon name={icons.triangle_alert}/><span><Prose text={sentence}/></span>
+    </p>
   }
 }
 

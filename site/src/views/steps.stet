@@ -60,7 +60,9 @@ view StopoverFile(leg: Leg) {
       <button class="link" aria-expanded={@is_open} on.click={@is_open = not @is_open}>
         {@title}
       </button>
-      if @is_open { <code_view.Code text={@text} title={file_name} language="ini"/> }
+      if @is_open {
+        <code_view.Code text={@text} title={file_name} language="ini"/>
+      }
     </div>
     <div class="print-only">
       <b>{@title}</b>
