@@ -1,7 +1,8 @@
 # Your Own Upgrade Guide
 
 Skipping six releases of a tool usually means reading six migration guides. This page interviews you
-instead, and writes one. Its product is Godwit, a made-up backup tool with twelve releases.
+instead, and writes one. It starts with Godwit, a made-up backup tool with twelve releases, and you
+can give it your own product's history.
 
 Say which release you have and which you want. Tick the features and fill in the settings that you
 use, or paste your file, and answer a follow-up wherever one of your features forked. You get the
@@ -16,6 +17,53 @@ server, and your answers stay in your browser.
     stet test           # runs the tests, many of them in Chromium
     stet prove          # proves the claims
     stet release        # writes the site to site/dist
+
+## Your own history
+
+From the first stage you can paste a history or open it from disk, and load it. You can also edit or
+download the one in use, and return to Godwit. A history has one entry a line:
+
+    product NAME
+    file NAME
+    release VERSION | headline | date
+    feature NAME | about
+    setting NAME = DEFAULT | about
+    setting NAME of FEATURE = DEFAULT | about
+    rename OLD to NEW | why
+    split OLD into A, B | why | about A | about B
+    remove A, B | why
+    default NAME = VALUE | why
+    fork FEATURE | question | why
+    branch NAME takes OLD as NEW, OLD as NEW | about
+    stopover COMMAND | why
+    stopover for FEATURE: COMMAND | why
+
+`product` and `file` come first, once each. Releases go oldest first, and their notes apply in order.
+Branches follow their fork, and `takes` is optional. So are the texts after `|`, which appear as
+written, with backticks marking code. Indentation, blank lines and lines that begin with # mean
+nothing. Names are spelled as in a settings file. Features and settings share one set of them. A
+freed name may be used again, and a split or fork may keep an old name. A stopover names its feature
+as its release leaves it.
+
+**A history with a mistake is refused.** You're told the first one's line and what's wrong, your text
+stays, and nothing else changes. These are mistakes:
+
+- A line that's unreadable or out of place.
+- Fewer than two releases, a repeated version, or two stopovers in one release.
+- A name that doesn't exist at that point, is of the wrong kind, or is new but already taken.
+- A setting left behind: its feature is removed, or forks and no branch takes it.
+- A branch that takes another feature's setting or a general one, or has an earlier branch's name.
+- Fewer than two parts or branches.
+- A default that a settings file wouldn't read back as written.
+
+**Loading.** The history is saved with the interview, and "Start over" keeps it.
+
+- A changed history with the same product name keeps your settings file, and your two releases, by
+  version, if both remain in order. Otherwise you get its first and last.
+- Another product starts a blank interview, and an unchanged history changes nothing.
+- An answer, tick or kept default given under one history never acts under another.
+- You're asked before any of your work is discarded, and before your history gives way to another
+  product's.
 
 ## The rules, and what's proved
 
