@@ -3,6 +3,7 @@ import site
 import widgets/dialog
 import widgets/toasts
 import ./navigation { Stage }
+import ./session
 import ./views/fresh_starts { StartOver }
 import ./views/guide_stage { GuideStage }
 import ./views/questions_stage { QuestionsStage }
@@ -12,10 +13,11 @@ import ./views/setup_stage { SetupStage }
 const config = site.Config { base: "./" }
 
 view Page() {
+  <title>"Your own {session.product.name} upgrade guide"</title>
   <div class="page">
     <header class="masthead">
       <span class="wordmark">
-        <Icon name={icons.bird}/>"Godwit" <small>"Your own upgrade guide"</small>
+        <Icon name={icons.bird}/>{session.product.name} <small>"Your own upgrade guide"</small>
       </span>
       <Stages/>
       <StartOver/>

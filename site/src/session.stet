@@ -1,8 +1,9 @@
 // The page's state: the interview, which is saved in the browser, and what follows from it.
 import storage
 import ./rules/catalog { Catalog }
-import ./rules/godwit { releases }
+import ./rules/godwit
 import ./rules/guide { Leg }
+import ./rules/history { Product }
 import ./rules/interview { Interview, RemovedLine }
 import ./rules/lines
 import ./rules/problems { Fix, Problem }
@@ -14,35 +15,40 @@ import ./rules/wording
 
 live saved = storage.slot("interview", Interview {})
 
+pub live product: Product = godwit.product
+pub live releases = @product.releases
+
 pub live have = @saved.value.span.have
 pub live want = @saved.value.span.want
 
 // The releases that she's about to pass, ending with the one that she wants.
-pub live ahead = releases[@have + 1..@want + 1]
+pub live ahead = @releases[@have + 1..@want + 1]
 
 pub live text = @saved.value.text
 pub live file = @saved.value.file()
-pub live installed = Catalog.after(releases[..@have + 1])
-pub live file_problems = problems.find(@file, releases, @have)
+pub live installed = Catalog.after(@releases[..@have + 1])
+pub live file_problems = problems.find(@file, @releases, @have)
 
 pub live chosen = @saved.value.chosen
 pub live follow_ups = questions.to_ask(@file, @ahead, @chosen)
 pub live is_all_answered = @follow_ups.all(it => it.is_answered(@chosen))
 
-live route = stations_of(releases, @chosen, @saved.value.kept)
+live route = stations_of(@releases, @chosen, @saved.value.kept)
 live is_finished = @file_problems.is_empty() and @is_all_answered
 
 // There are no legs until the interview is finished.
 pub live legs: List<Leg> = if @is_finished { guide.plan(@file, @route, @have, @want) } else { [] }
-pub live chapters = wording.write_chapters(@legs, @route, @chosen)
-pub live judged = @legs.flat_map(leg => verdicts.judge(leg, @chosen))
-pub live map_tracks = tracks.lay(@legs, @chosen)
+pub live chapters = wording.write_chapters(@legs, @route, @product, @chosen)
+pub live judged = @legs.flat_map(leg => verdicts.judge(leg, @releases, @chosen))
+pub live map_tracks = tracks.lay(@legs, @releases, @chosen)
 pub live new_text = lines.print(@legs.last()?.after else [])
 pub live new_file_warnings: List<Text> = @chapters.last()?.file_warnings else []
 pub live done = @saved.value.done
 
 pub live has_progress = @saved.value.has_progress()
 pub live has_own_work = @saved.value.has_own_work()
+
+pub fn version_at(at: Size) -> Text { @releases[at].version }
 
 pub fn set_have(at: Size) { @saved.change(it => it.set_have(at)) }
 

@@ -1,7 +1,7 @@
 // The change history of Godwit, a made-up backup tool. godwit.tests checks that it hangs together.
-import ./history { Branch, Feature, Fork, Note, Part, Release, Setting, Stopover }
+import ./history { Branch, Feature, Fork, Note, Part, Product, Release, Setting, Stopover }
 
-pub const file_name = "godwit.conf"
+pub const product = Product { name: "Godwit", file_name: "godwit.conf", releases }
 
 pub const releases: List<Release> = [
   v1_0,

@@ -3,7 +3,7 @@
 import codec
 import sha256
 import ./catalog { Catalog }
-import ./godwit { releases }
+import ./godwit { product, releases }
 import ./guide
 import ./lines { Line }
 import ./markdown
@@ -23,16 +23,16 @@ fn digest(text: Str) -> Text {
 fn all_that_she_sees(file: [Line], chosen: [Text], have: Size, want: Size) -> Text {
   route = stations_of(releases, chosen, [])
   legs = guide.plan(file, route, have, want)
-  chapters = wording.write_chapters(legs, route, chosen)
-  var text = markdown.write(chapters, [])
+  chapters = wording.write_chapters(legs, route, product, chosen)
+  var text = markdown.write(chapters, product, [])
   for chapter in chapters {
     for step in chapter.instructions { text.add("{step.sources.join(" ")}\n") }
-    for it in verdicts.judge(chapter.leg, chosen) {
+    for it in verdicts.judge(chapter.leg, releases, chosen) {
       text.add("{verdicts.describe(it.dated.note.change)} {it.dated.note.why} {it.verdict.name}\n")
     }
   }
 
-  for track in tracks.lay(legs, chosen) {
+  for track in tracks.lay(legs, releases, chosen) {
     marks = track.marks.map(it => "{it.at} {it.verdict.name}")
     detours = track.detours().map(it => "{it.0}-{it.1}")
     text.add(

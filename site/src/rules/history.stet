@@ -38,6 +38,9 @@ pub data Release {
   notes: List<Note>,
 }
 
+// Its releases go oldest first.
+pub data Product { name: Text, file_name: Text, releases: List<Release> }
+
 // These say what the notes mean, without using the edits that are made from them. `chosen` names
 // the branches that the reader needs.
 

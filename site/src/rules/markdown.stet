@@ -1,5 +1,5 @@
 // The guide as a Markdown checklist, to paste into a ticket or a runbook.
-import ./godwit { file_name, releases }
+import ./history { Product }
 import ./lines
 import ./wording { Chapter, Instruction, temporary_mark }
 
@@ -16,13 +16,13 @@ spec fn lists(text: [u8], instructions: [Instruction]) -> Bool {
   }
 }
 
-pub fn write(chapters: [Chapter], done: [Text]) -> Text {
+pub fn write(chapters: [Chapter], product: Product, done: [Text]) -> Text {
   claim lists(result, chapters.flat_map(it => it.instructions))
 
   [first, ..] = chapters else return ""
   last = chapters[chapters.size - 1]
-  (have, want) = (releases[first.leg.from].version, releases[last.leg.to].version)
-  var text = "# Upgrading Godwit from {have} to {want}\n"
+  (have, want) = (product.releases[first.leg.from].version, product.releases[last.leg.to].version)
+  var text = "# Upgrading {product.name} from {have} to {want}\n"
   for i, chapter in chapters {
     invariant lists(text, chapters[..i].flat_map(it => it.instructions))
 
@@ -36,13 +36,13 @@ pub fn write(chapters: [Chapter], done: [Text]) -> Text {
       text.add(rows)
     }
 
-    text.add(ending(chapter))
+    text.add(ending(chapter, product.file_name))
   }
 
   text
 }
 
-fn ending(chapter: Chapter) -> Text {
+fn ending(chapter: Chapter, file_name: Str) -> Text {
   remarks = chapter.remarks.map(remark => "\n{remark}\n").join("")
   file = lines.print(chapter.leg.after)
   if file.is_blank() { return remarks }

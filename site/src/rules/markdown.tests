@@ -1,4 +1,4 @@
-import ./godwit { position_of }
+import ./godwit { position_of, product, releases }
 import ./guide
 import ./stations { stations_of }
 
@@ -6,7 +6,7 @@ test "each chapter has its own steps, command and file" {
   route = stations_of(releases, [], [(position_of("2.1"), "cipher")])
   file = lines.parse("use encryption\ntimeout = 5s")
   legs = guide.plan(file, route, position_of("2.0"), position_of("2.2"))
-  expect write(wording.write_chapters(legs, route, []), []) == """
+  expect write(wording.write_chapters(legs, route, product, []), product, []) == """
     # Upgrading Godwit from 2.0 to 2.2
 
     ## Stop over at 2.1
@@ -53,8 +53,17 @@ test "a warning stands out under its step, and above her new file" {
   route = stations_of(releases, chosen, [])
   file = lines.parse("use bucket\npart_size = 16MB")
   legs = guide.plan(file, route, position_of("3.1"), position_of("3.2"))
-  text = write(wording.write_chapters(legs, route, chosen), [])
+  text = write(wording.write_chapters(legs, route, product, chosen), product, [])
   warning = "> **Check `part_size` and `pack_size`: each has the value of your `part_size`.**"
   expect text.contains("`archive`.\n  {warning}\n  ```diff\n  -part_size = 16MB\n")
   expect text.contains("is now:\n\n{warning}\n\n```\nuse cloud\n")
+}
+
+test "the guide has its product's name and file name" {
+  avocet = Product { ..product, name: "Avocet", file_name: "avocet.ini" }
+  route = stations_of(releases, [], [])
+  legs = guide.plan(lines.parse("threads = 1"), route, 0, 1)
+  text = write(wording.write_chapters(legs, route, avocet, []), avocet, [])
+  expect text.starts_with("# Upgrading Avocet from 1.0 to 1.1\n")
+  expect text.contains("- [ ] Install Avocet 1.1.") and text.contains("Your avocet.ini is now:")
 }

@@ -3,7 +3,7 @@
 import sim
 import ./defaults { ChangedDefault }
 import ./edits
-import ./godwit { releases }
+import ./godwit { product, releases }
 import ./guide
 import ./history { Change, Fork }
 import ./interview { Interview }
@@ -181,7 +181,11 @@ test "she's asked about the forks that she runs into, and no other answer change
 
 fn guide_text(file: [Line], chosen: [Text], have: Size, want: Size) -> Text {
   route = stations_of(releases, chosen, [])
-  markdown.write(wording.write_chapters(guide.plan(file, route, have, want), route, chosen), [])
+  markdown.write(
+    wording.write_chapters(guide.plan(file, route, have, want), route, product, chosen),
+    product,
+    [],
+  )
 }
 
 test "if she keeps every default that's raised, none changes under her" (start: u8, distance: u8) {
@@ -212,15 +216,15 @@ test "each changed default that's in force at a stop is in the table, the map an
   route = stations_of(releases, chosen, [])
   var machine = random_machine(have)
   legs = guide.plan(machine.file(), route, have, want)
-  marks = tracks.lay(legs, chosen).flat_map(track => track.marks)
+  marks = tracks.lay(legs, releases, chosen).flat_map(track => track.marks)
 
-  for chapter in wording.write_chapters(legs, route, chosen) {
+  for chapter in wording.write_chapters(legs, route, product, chosen) {
     for release in releases[chapter.leg.from + 1..chapter.leg.to + 1] {
       for note in release.notes { machine.install(note.change, chosen) }
     }
 
-    rows = verdicts.judge(chapter.leg, chosen)
-    text = markdown.write([chapter], [])
+    rows = verdicts.judge(chapter.leg, releases, chosen)
+    text = markdown.write([chapter], product, [])
     for name, held in machine.held {
       :default(now, relied, some(cause)) = held else continue
       row = rows.last_where(it => it.dated.note.change == cause) else panic("a note has no row")
@@ -252,7 +256,7 @@ test "whatever she keeps, each file suits its release, and the words and the map
   route = keeping_at_random(chosen)
   legs = guide.plan(random_machine(have).file(), route, have, want)
   var by_hand = legs[0].before.map(line => line.text()), ids = Set<Text>()
-  for chapter in wording.write_chapters(legs, route, chosen) {
+  for chapter in wording.write_chapters(legs, route, product, chosen) {
     for step in chapter.instructions {
       expect not ids.has(chapter.id_of(step))  // Or else one tick would mark two steps as done.
       ids.add(chapter.id_of(step))
@@ -264,7 +268,7 @@ test "whatever she keeps, each file suits its release, and the words and the map
     expect problems.find(chapter.leg.after, releases, chapter.leg.to).is_empty()
   }
 
-  for track in tracks.lay(legs, chosen) {
+  for track in tracks.lay(legs, releases, chosen) {
     expect Set.of(track.marks.map(mark => mark.at)).size == track.marks.size
     if track.written_from is not none and track.removed_at is none {
       expect lines.mentions(legs[legs.size - 1].after, track.name)
@@ -364,7 +368,7 @@ test "she's warned of each value that goes to several branches, at its step and 
   (have, want) = span_for(start, distance)
   chosen = random_answers()
   (route, file) = (keeping_at_random(chosen), random_machine(have).file())
-  chapters = wording.write_chapters(guide.plan(file, route, have, want), route, chosen)
+  chapters = wording.write_chapters(guide.plan(file, route, have, want), route, product, chosen)
 
   // Each instruction's title, with its warnings after it.
   var expected = List<Text>()
@@ -382,7 +386,7 @@ test "she's warned of each value that goes to several branches, at its step and 
   end = chapters[chapters.size - 1].leg.after
   expected.append(file.filter_map(it => warning_for(it, have, want, end, chosen)))
 
-  rows = markdown.write(chapters, [])
+  rows = markdown.write(chapters, product, [])
     .lines()
     .filter(row => row.starts_with("- [") or row.contains("each has the value"))
   expect rows.size == expected.size

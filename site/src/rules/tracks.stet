@@ -1,6 +1,7 @@
 // Lays out the map of an upgrade: a track for each of the reader's names, running through the
 // releases.
 import ./guide { Leg }
+import ./history { Release }
 import ./verdicts { Judged, Verdict, judge }
 
 pub type Happening = named(Text) | defaults_to(Text) | removed
@@ -22,10 +23,10 @@ pub data Track {
 }
 
 // The tracks from top to bottom. A name is left out if nothing that happens to it concerns her.
-pub fn lay(legs: [Leg], chosen: [Text]) -> List<Track> {
+pub fn lay(legs: [Leg], releases: [Release], chosen: [Text]) -> List<Track> {
   var tracks = List<Track>()
   for leg in legs {
-    notes = judge(leg, chosen)
+    notes = judge(leg, releases, chosen)
     board_file(edit tracks, leg)
     for at in leg.from..leg.to {
       for relied in leg.relied {

@@ -2,10 +2,9 @@
 import ./condense { is_moved }
 import ./defaults { ChangedDefault, Reliance, starts_relying }
 import ./edits { heirs_in_turn }
-import ./godwit { releases }
 import ./guide { Leg, keeps_the_rules, lists_what_she_relies_on }
 import ./history {
-  Change, Note, Setting, becomes, becomes_in_turn, edits_follow_notes, follows_notes,
+  Change, Note, Release, Setting, becomes, becomes_in_turn, edits_follow_notes, follows_notes,
 }
 import ./phrases { as_code }
 import ./stations { Station, follows_releases, history_between }
@@ -50,7 +49,7 @@ pub spec fn verdict_on(notes: [Dated], place: Int, leg: Leg, chosen: [Text]) -> 
 }
 
 // A verdict on each of the leg's notes, in order.
-pub fn judge(leg: Leg, chosen: [Text]) -> List<Judged> {
+pub fn judge(leg: Leg, releases: [Release], chosen: [Text]) -> List<Judged> {
   spec passed = dated_notes(releases, leg.from, leg.to)
   claim result.size == passed.size and every place, it in result {
     it.dated == passed[place] and it.verdict == verdict_on(passed, place, leg, chosen)
@@ -110,7 +109,13 @@ fn default_verdict(heirs: [Text], leg: Leg) -> Verdict {
 
 // In a leg that the planner made, a note that moves one of her lines never misses her. It's in her
 // steps if such a line ends the leg changed, and is canceled out only if none does.
-pub proof fn moves_are_judged_truly(leg: Leg, stations: [Station], chosen: [Text], place: Size) {
+pub proof fn moves_are_judged_truly(
+  leg: Leg,
+  stations: [Station],
+  releases: [Release],
+  chosen: [Text],
+  place: Size,
+) {
   spec notes = dated_notes(releases, leg.from, leg.to)
   spec hers = leg.before.filter(line => concerns(notes, place, line.name, leg.from, chosen))
 
@@ -124,7 +129,7 @@ pub proof fn moves_are_judged_truly(leg: Leg, stations: [Station], chosen: [Text
 
   claim verdict_on(notes, place, leg, chosen) == if all_come_back { Verdict.undone } else { :step }
 
-  names_go_the_same_way(stations, chosen, leg.from, leg.from, leg.to)
+  names_go_the_same_way(stations, releases, chosen, leg.from, leg.from, leg.to)
 }
 
 // Nor does a note that changes a default that she relies on, if the setting lasts until she
@@ -133,6 +138,7 @@ pub proof fn moves_are_judged_truly(leg: Leg, stations: [Station], chosen: [Text
 pub proof fn defaults_are_judged_truly(
   leg: Leg,
   stations: [Station],
+  releases: [Release],
   chosen: [Text],
   place: Size,
   relied: Reliance,
@@ -162,7 +168,7 @@ pub proof fn defaults_are_judged_truly(
       changed,
       now.name,
     )
-    names_go_the_same_way(stations, chosen, leg.from, relied.since, leg.to)
+    names_go_the_same_way(stations, releases, chosen, leg.from, relied.since, leg.to)
     change = ChangedDefault { since: relied.since, was: relied.setting, now }
     prove now.default == relied.setting.default or leg.raised.has(change)
   }

@@ -3,6 +3,7 @@ part of verdicts
 // The planner follows a name through the stations' edits, and the verdicts through the notes.
 proof fn names_go_the_same_way(
   stations: [Station],
+  releases: [Release],
   chosen: [Text],
   from: Int,
   since: Int,
@@ -16,12 +17,13 @@ proof fn names_go_the_same_way(
       == becomes_in_turn(notes, chosen, name)
   }
 
-  stations_follow_notes(stations, chosen, from, since, to)
+  stations_follow_notes(stations, releases, chosen, from, since, to)
   edits_follow_notes(history_between(stations, since, to), notes, chosen)
 }
 
 proof fn stations_follow_notes(
   stations: [Station],
+  releases: [Release],
   chosen: [Text],
   from: Int,
   since: Int,
@@ -34,7 +36,7 @@ proof fn stations_follow_notes(
   claim follows_notes(history_between(stations, since, to), notes, chosen)
 
   if since < to {
-    stations_follow_notes(stations, chosen, from, since, to - 1)
+    stations_follow_notes(stations, releases, chosen, from, since, to - 1)
     prove notes == notes_after(dated_notes(releases, from, to - 1), since) + releases[to].notes
     prove history_between(stations, since, to)
       == history_between(stations, since, to - 1) + stations[to].edits

@@ -1,8 +1,8 @@
 // Puts a planned upgrade into words. In these sentences, `backticks` mark code.
 import ./defaults { ChangedDefault }
 import ./edits { Edit, edited }
-import ./godwit { releases }
 import ./guide { Leg, keeps_the_rules, stops_rightly }
+import ./history { Product, Release }
 import ./lines { Line }
 import ./phrases { as_code, code_list, in_words }
 import ./stations { Station, is_required }
@@ -41,17 +41,17 @@ pub data Chapter {
 
 // A chapter has her install the release, make each step, review each raised default and then run
 // the release's command if she has to. It has those in that order, and nothing else.
-pub spec fn words_its_leg(chapter: Chapter, stations: [Station]) -> Bool {
+pub spec fn words_its_leg(chapter: Chapter, stations: [Station], product: Product) -> Bool {
   (leg, said) = (chapter.leg, chapter.instructions)
   station = stations.get(leg.to) else return false
-  release = releases.get(leg.to) else return false
+  release = product.releases.get(leg.to) else return false
   first_review = 1 + leg.steps.size
   command_at = first_review + leg.raised.size
   has_command = is_required(station, leg.after)
 
   said.size == command_at + (if has_command { 1 } else { 0 })
     and said[0].task == :install
-    and said[0].title == "Install Godwit {release.version}"
+    and said[0].title == "Install {product.name} {release.version}"
     and (every i, step in leg.steps { words_step(said[1 + i], step, leg.before) })
     and (every i, it in leg.raised { words_default(said[first_review + i], it, leg.kept) })
     and (if has_command { words_command(said[command_at], station) })
@@ -99,43 +99,64 @@ spec fn shows(texts: [Text], file: [Line]) -> Bool {
     and every i, line in file { texts[i] == "{line.lead}{line.name}{line.rest}" }
 }
 
-pub fn write_chapters(legs: [Leg], stations: [Station], chosen: [Text]) -> List<Chapter> {
+pub fn write_chapters(
+  legs: [Leg],
+  stations: [Station],
+  product: Product,
+  chosen: [Text],
+) -> List<Chapter> {
   claim result.size == legs.size
-  claim every i, chapter in result { chapter.leg == legs[i] and words_its_leg(chapter, stations) }
+  claim every i, chapter in result {
+    chapter.leg == legs[i] and words_its_leg(chapter, stations, product)
+  }
+
   claim every chapter in result {
     chapter.is_stopover == (chapter.leg.to < legs[legs.size - 1].to)
   }
 
   want = legs.last()?.to else return []
-  legs.map(leg => write_chapter(leg, legs[0], want, stations, chosen))
+  legs.map(leg => write_chapter(leg, legs[0], want, stations, product, chosen))
 }
 
 // Wherever the planner makes her stop short of `want`, the chapter ends with that release's
 // command.
-pub proof fn no_stopover_lacks_its_command(chapter: Chapter, stations: [Station], want: Size) {
+pub proof fn no_stopover_lacks_its_command(
+  chapter: Chapter,
+  stations: [Station],
+  product: Product,
+  want: Size,
+) {
   require keeps_the_rules(chapter.leg, stations) and stops_rightly(chapter.leg, stations, want)
-  require words_its_leg(chapter, stations) and chapter.leg.to < want
+  require words_its_leg(chapter, stations, product) and chapter.leg.to < want
 
   claim chapter.instructions.last() is some(last) and words_command(last, stations[chapter.leg.to])
 }
 
-fn write_chapter(leg: Leg, start: Leg, want: Size, stations: [Station], chosen: [Text]) -> Chapter {
-  claim result.leg == leg and words_its_leg(result, stations)
+fn write_chapter(
+  leg: Leg,
+  start: Leg,
+  want: Size,
+  stations: [Station],
+  product: Product,
+  chosen: [Text],
+) -> Chapter {
+  claim result.leg == leg and words_its_leg(result, stations, product)
   claim result.is_stopover == (leg.to < want)
 
+  releases = product.releases
   (version, is_stopover) = (releases[leg.to].version, leg.to < want)
   title = if is_stopover { "Stop over at {version}" } else { "Arrive at {version}" }
-  changes = file_changes(leg, stations[leg.to], want, chosen)
-  work = changes + leg.raised.map(it => review(it, leg, chosen))
+  changes = file_changes(leg, stations[leg.to], want, releases, chosen)
+  work = changes + leg.raised.map(it => review(it, leg, releases, chosen))
   reminder = if leg.from == start.from {
-    reminder_of_command(leg, stations[leg.from])
+    reminder_of_command(leg, stations[leg.from], releases[leg.from].version)
   } else {
     none
   }
 
-  first = install(leg, reminder, has_work: not work.is_empty())
+  first = install(leg, product, reminder, has_work: not work.is_empty())
   instructions = [first] + work + commands(leg, stations[leg.to])
-  remarks = undone_defaults(judge(leg, chosen))
+  remarks = undone_defaults(judge(leg, releases, chosen))
   file_warnings = if is_stopover {
     []
   } else {
@@ -152,27 +173,32 @@ pub fn Chapter.id_of(self, instruction: Instruction) -> Text {
 
 // She may have installed the release that she has without running its command, and this is her last
 // chance to.
-fn reminder_of_command(leg: Leg, station: Station) -> Text? {
+fn reminder_of_command(leg: Leg, station: Station, version: Str) -> Text? {
   stopover = try station.stopover
   if not station.must_stop(leg.before) { return none }
-  version = releases[leg.from].version
   "If you upgraded to {version} and haven't run `{stopover.command}`, do that first. {stopover.why}"
 }
 
-fn install(leg: Leg, reminder: Text?, has_work: Bool) -> Instruction {
-  skipped = releases[leg.from + 1..leg.to].map(it => it.version)
+fn install(leg: Leg, product: Product, reminder: Text?, has_work: Bool) -> Instruction {
+  skipped = product.releases[leg.from + 1..leg.to].map(it => it.version)
   var advice = List<Text>()
   if reminder is some(text) { advice.push(text) }
   if not skipped.is_empty() { advice.push("You can skip {in_words(skipped)}.") }
   if has_work { advice.push("Don't start it until your settings are ready.") }
   Instruction {
-    title: "Install Godwit {releases[leg.to].version}",
+    title: "Install {product.name} {product.releases[leg.to].version}",
     task: :install,
     reason: advice.join(" "),
   }
 }
 
-fn file_changes(leg: Leg, station: Station, want: Size, chosen: [Text]) -> List<Instruction> {
+fn file_changes(
+  leg: Leg,
+  station: Station,
+  want: Size,
+  releases: [Release],
+  chosen: [Text],
+) -> List<Instruction> {
   claim result.size == leg.steps.size
   claim every i, step in leg.steps { words_step(result[i], step, leg.before) }
 
@@ -219,7 +245,7 @@ fn step_reason(trail: [Dated], chosen: [Text]) -> Text {
   "`{fork.feature}` forked, and you chose {as_code(taken)}."
 }
 
-fn review(default: ChangedDefault, leg: Leg, chosen: [Text]) -> Instruction {
+fn review(default: ChangedDefault, leg: Leg, releases: [Release], chosen: [Text]) -> Instruction {
   claim words_default(result, default, leg.kept)
 
   (was, now) = (default.was, default.now)

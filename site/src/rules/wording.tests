@@ -1,4 +1,4 @@
-import ./godwit { position_of }
+import ./godwit { position_of, product, releases }
 import ./guide
 import ./lines
 import ./stations { stations_of }
@@ -9,7 +9,7 @@ const v2_3 = position_of("2.3")
 fn from_the_first(text: Str, want: Size, chosen: [Text] = []) -> List<Instruction> {
   route = stations_of(releases, chosen, [])
   legs = guide.plan(lines.parse(text), route, 0, want)
-  write_chapters(legs, route, chosen).flat_map(it => it.instructions)
+  write_chapters(legs, route, product, chosen).flat_map(it => it.instructions)
 }
 
 fn changes(text: Str, chosen: [Text] = []) -> List<Instruction> {

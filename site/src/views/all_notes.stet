@@ -1,7 +1,6 @@
 // Every change note on the way, with what became of it.
 import fields
 import extra/data_table
-import ../rules/godwit { releases }
 import ../rules/verdicts { Verdict, describe }
 import ../session
 import ./parts { Prose }
@@ -13,7 +12,7 @@ pub view AllNotes() {
   var only: Verdict? = none
 
   live all_rows = session.judged.map(it => NoteRow {
-    version: releases[it.dated.at].version,
+    version: session.version_at(it.dated.at),
     change: describe(it.dated.note.change),
     why: it.dated.note.why,
     verdict: it.verdict,

@@ -3,7 +3,6 @@ import icons { Icon }
 import widgets/dialog
 import ../navigation { Stage }
 import ../rules/examples { examples }
-import ../rules/godwit { releases }
 import ../rules/interview { Interview }
 import ../session
 
@@ -36,7 +35,9 @@ pub view Examples() {
         on.click={start_from(example.answers, :guide)}
       >
         <b>{example.title}</b>
-        <span class="span">"{releases[span.have].version} → {releases[span.want].version}"</span>
+        <span class="span">
+          "{session.version_at(span.have)} → {session.version_at(span.want)}"
+        </span>
         <span class="muted">{example.about}</span>
       </button>
     }

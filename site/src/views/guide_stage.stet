@@ -1,7 +1,6 @@
 // The guide itself.
 import icons { Icon }
 import widgets/toasts
-import ../rules/godwit { releases }
 import ../rules/markdown
 import ../rules/phrases { in_words }
 import ../session
@@ -13,7 +12,7 @@ import ./steps { Steps }
 
 pub view GuideStage() {
   live title =
-    "Your guide from {releases[session.have].version} to {releases[session.want].version}"
+    "Your guide from {session.version_at(session.have)} to {session.version_at(session.want)}"
 
   <div class="guide-heading">
     <Intro title={@title}>{@summary}</Intro>
@@ -36,7 +35,7 @@ pub view GuideStage() {
 live summary = {
   notes = session.ahead.sum(it => it.notes.size)
   steps = session.chapters.sum(it => it.instructions.size).with_noun("step", "steps")
-  stops = session.chapters.filter(it => it.is_stopover).map(it => releases[it.leg.to].version)
+  stops = session.chapters.filter(it => it.is_stopover).map(it => session.version_at(it.leg.to))
   route = match stops.size {
     0 => "no stopover"
     1 => "a stopover at {stops[0]}"
@@ -49,7 +48,7 @@ live summary = {
 action copy_guide() {
   skip if running
 
-  if await Clipboard.write(markdown.write(session.chapters, session.done)) {
+  if await Clipboard.write(markdown.write(session.chapters, session.product, session.done)) {
     toasts.show("Your guide is on the clipboard.", kind: :success)
   } else {
     toasts.show("This browser wouldn't copy it.", kind: :error)

@@ -4,7 +4,6 @@ import icons { Icon }
 import extra/code_view
 import extra/diff_view
 import widgets/tabs
-import ../rules/godwit { file_name, releases }
 import ../rules/lines
 import ../session
 import ./parts { Warnings }
@@ -18,9 +17,11 @@ pub view NewFile() {
   var showing = Showing.whole
 
   <aside class="stack new-file">
-    <h2>"Your settings for {releases[session.want].version}"</h2>
+    <h2>"Your settings for {session.version_at(session.want)}"</h2>
     if session.new_text.is_blank() {
-      <p class="muted">"Your file will be empty, so Godwit will use its defaults."</p>
+      <p class="muted">
+        "Your file will be empty, so {session.product.name} will use its defaults."
+      </p>
     } else {
       if session.legs.size > 1 {
         <p class="muted">"Use this once you arrive. Each stopover has its own file."</p>
@@ -40,12 +41,12 @@ pub view NewFile() {
         match @showing {
           :whole => <code_view.Code
             text={session.new_text}
-            title={file_name}
+            title={session.product.file_name}
             language="ini"
             wrap={true}
           />
           :changes => <diff_view.Diff
-            path={file_name}
+            path={session.product.file_name}
             before={lines.print(session.file)}
             after={session.new_text}
             layout={:inline}
@@ -54,9 +55,9 @@ pub view NewFile() {
       </tabs.Panel>
       <button
         class="primary no-print"
-        on.click={Files.download(File([session.new_text], file_name))}
+        on.click={Files.download(File([session.new_text], session.product.file_name))}
       >
-        <Icon name={icons.download}/>"Download {file_name}"
+        <Icon name={icons.download}/>"Download {session.product.file_name}"
       </button>
     }
   </aside>

@@ -1,7 +1,6 @@
 // The first question: which release she has, and which she wants.
 import icons { Icon }
 import widgets/dialog
-import ../rules/godwit { releases }
 import ../rules/history { Release }
 import ../session
 import ./fresh_starts { Examples }
@@ -23,7 +22,7 @@ pub view ReleasesStage() {
       <div class="release heading" aria-hidden="true">
         <span>"I have"</span><span>"I want"</span><span></span><span>"Release"</span>
       </div>
-      for at, release in releases { <ReleaseRow at={at} release={release}/> }
+      for at, release in session.releases { <ReleaseRow at={at} release={release}/> }
       <footer>
         <p role="status">"That's {@release_count} and {@note_count} change notes."</p>
         <NextButton to={:setup}>"Next: what you use"</NextButton>
@@ -38,7 +37,7 @@ action pick_have(at: Size) {
 
   if session.has_progress {
     is_sure = await dialog.confirm(
-      "Start from {releases[at].version} instead?",
+      "Start from {session.version_at(at)} instead?",
       detail: "The steps that you've ticked and the defaults that you've kept will be cleared.",
       accept: "Discard",
       is_destructive: true,
@@ -62,7 +61,7 @@ view ReleaseRow(at: Size, release: Release) {
         name="have"
         aria-label="I have {release.version}"
         checked={at == session.have}
-        disabled={at == releases.size - 1}
+        disabled={at == session.releases.size - 1}
         on.change={pick_have(at)}
       />
     </label>

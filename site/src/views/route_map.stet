@@ -1,5 +1,4 @@
 // Draws the reader's settings as railway lines, with the releases as stations.
-import ../rules/godwit { releases }
 import ../rules/tracks { Mark, Track }
 import ../session
 
@@ -60,7 +59,7 @@ view ReleaseColumn(at: Size) {
   <g class="column" class.stop={@role != ""} class.stopover={@is_stopover}>
     <line x1={@x} x2={@x} y1="46" y2={@height}/>
     <text class="role" x={@x} y="13">{@role}</text>
-    <text class="version" x={@x} y="33">{releases[at].version}</text>
+    <text class="version" x={@x} y="33">{session.version_at(at)}</text>
   </g>
 }
 

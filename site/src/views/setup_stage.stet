@@ -1,6 +1,5 @@
 // The second question: which features and settings she uses. She can tick them, or paste her file.
 import extra/code_view { CodeField, Mark }
-import ../rules/godwit { file_name, releases }
 import ../rules/history { Feature, Setting }
 import ../rules/interview { RemovedLine }
 import ../rules/lines
@@ -11,7 +10,7 @@ import ./parts { Intro, NextButton, Prose }
 const max_problems_shown = 3
 
 pub view SetupStage() {
-  <Intro title="What do you use in {releases[session.have].version}?">
+  <Intro title="What do you use in {session.version_at(session.have)}?">
     "Tick your features and fill in what you've set, or paste your file. "
     "A blank setting relies on its default, and we'll tell you if that changes."
   </Intro>
@@ -25,7 +24,7 @@ pub view SetupStage() {
       </div>
     </div>
     <aside class="stack">
-      <h2>"Your {file_name}"</h2>
+      <h2>"Your {session.product.file_name}"</h2>
       <FileField/>
       <Problems/>
       <NextButton to={:questions}>"Next: follow-ups"</NextButton>

@@ -1,7 +1,6 @@
 // The guide's instructions, numbered straight through its chapters.
 import icons { Icon }
 import extra/code_view
-import ../rules/godwit { file_name, releases }
 import ../rules/guide { Leg }
 import ../rules/lines
 import ../rules/phrases { in_words }
@@ -23,7 +22,7 @@ pub view Steps() {
     <p class="progress" role="status">
       <progress aria-label="Steps done" max={@ids.size} value={@done_count}></progress>
       if @done_count == @ids.size {
-        "All done. Welcome to {releases[session.want].version}!"
+        "All done. Welcome to {session.version_at(session.want)}!"
       } else {
         "{@done_count} of {@ids.size} done"
       }
@@ -52,7 +51,7 @@ view ChapterCard(chapter: Chapter, first_number: Int) {
 view StopoverFile(leg: Leg) {
   var is_open = false
 
-  live title = "Your whole file at {releases[leg.to].version}"
+  live title = "Your whole file at {session.version_at(leg.to)}"
   live text = lines.print(leg.after)
 
   <footer>
@@ -61,7 +60,7 @@ view StopoverFile(leg: Leg) {
         {@title}
       </button>
       if @is_open {
-        <code_view.Code text={@text} title={file_name} language="ini"/>
+        <code_view.Code text={@text} title={session.product.file_name} language="ini"/>
       }
     </div>
     <div class="print-only">
