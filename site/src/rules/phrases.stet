@@ -1,4 +1,4 @@
-// Lists of things, as they're written in a sentence.
+// Sentences, and lists of things as they're written in one.
 
 // As in "a, b and c".
 pub fn in_words(items: [Text]) -> Text {
@@ -17,3 +17,11 @@ pub fn as_code(names: [Text]) -> Text {
 
   in_words(names.map(name => "`{name}`"))
 }
+
+// With a period, unless it's empty or has an ending of its own.
+pub fn as_sentence(text: Str) -> Text {
+  has_ending = [".", "!", "?", "…", "。"].any(it => text.trim_end_chars(closers).ends_with(it))
+  if text.is_empty() or has_ending { text } else { "{text}." }
+}
+
+const closers = ascii_set(")\"'")
