@@ -19,6 +19,10 @@ pub fn Catalog.setting(self, name: Str) -> Setting? { @settings.first_where(it =
 
 pub fn Catalog.has(self, name: Str) -> Bool { @has_feature(name) or @setting(name) is not none }
 
+pub fn Catalog.names(self) -> Set<Text> {
+  Set.of(@features.map(it => it.name) + @settings.map(it => it.name))
+}
+
 pub fn Catalog.settings_of(self, feature: Text?) -> List<Setting> {
   @settings.filter(it => it.feature == feature)
 }
@@ -54,20 +58,24 @@ fn Catalog.split(edit self, from: Str, parts: [Part]) {
   at = @position_of(from)
   whole = @settings.remove(at)
   for i, piece in parts {
-    @settings.insert(at + i, Setting { ..whole, name: piece.name, about: piece.about })
+    about = if piece.about.is_empty() { whole.about } else { piece.about }
+    @settings.insert(at + i, Setting { ..whole, name: piece.name, about })
   }
 }
 
 fn Catalog.fork(edit self, fork: Fork) {
+  var taken = List<Setting>()
   for branch in fork.branches {
-    @features.push(Feature { name: branch.name, about: branch.about })
     for (from, name) in branch.takes {
-      @settings.push(Setting { ..@settings[@position_of(from)], name, feature: branch.name })
+      taken.push(Setting { ..@settings[@position_of(from)], name, feature: branch.name })
     }
   }
 
+  // The old ones go first, since a branch may keep their names.
   @features.retain(it => it.name != fork.feature)
   @settings.retain(it => it.feature != fork.feature)
+  @features.append(fork.branches.map(it => Feature { name: it.name, about: it.about }))
+  @settings.append(taken)
 }
 
 fn Catalog.remove(edit self, names: [Text]) {

@@ -1,0 +1,236 @@
+// Reads a product's history, and refuses it at its first mistake. The rest of the rules count on
+// what's checked here: that a note only names what exists, and that nothing merges or is stranded.
+import unicode
+import ./catalog { Catalog }
+import ./entries { Entry, Fault, Keyword, keyword_of, refuse }
+import ./history { Branch, Change, Fork, Note, Product, Release }
+
+// `line` counts from 1. In the message, `backticks` mark code.
+pub data Mistake { line: Size, message: Text }
+
+// A line that means something.
+data Row { number: Size, text: Text, keyword: Keyword? }
+
+// What the lines so far have made.
+type Reader { catalog: Catalog = Catalog {}, branch_names: Set<Text> = Set() }
+
+const header_rule = "A history begins with `product NAME` and `file NAME`, once each."
+const separators = ascii_set(" \t,|")
+
+pub fn read(text: Str) -> Product fails Mistake {
+  claim if succeeds {
+    result.releases.size >= 2 and result.releases.all_distinct(it => it.version)
+  }
+
+  rows = rows_of(text)
+  (name, file_name) = header_of(rows)
+  var reader = Reader {}, releases = List<Release>(), start = 2
+  while start < rows.size {
+    row = rows[start]
+    :release(release) = row.entry() else fail row.misplaced("Put this below a `release` line.")
+    if releases.any(it => it.version == release.version) {
+      fail row.mistake("There's already a release {release.version}.")
+    }
+
+    below = rows[start + 1..]
+    size = below.find_where(it => it.keyword == :release) else below.size
+    releases.push(reader.fill(release, below[..size]))
+    start += 1 + size
+  }
+
+  if releases.size < 2 {
+    fail rows[rows.size - 1].mistake("A history needs at least two releases.")
+  }
+
+  Product { name, file_name, releases }
+}
+
+fn rows_of(text: Str) -> List<Row> {
+  var rows = List<Row>()
+  for at, line in text.trim_prefix("\u{feff}").replace("\r\n", "\n").replace("\r", "\n").lines() {
+    trimmed = unicode.trim(line)
+    if trimmed.is_empty() or trimmed.starts_with("#") { continue }
+    rows.push(Row { number: at + 1, text: trimmed, keyword: keyword_of(trimmed) })
+  }
+
+  rows
+}
+
+fn header_of(rows: [Row]) -> (Text, Text) fails Mistake {
+  first = rows.first() else fail Mistake { line: 1, message: header_rule }
+  opening = first.entry()
+  if opening is not :product(_) | :file(_) { fail first.mistake(header_rule) }
+  second = rows.get(1) else fail first.mistake(header_rule)
+  match (opening, second.entry()) {
+    (:product(name), :file(file_name)) | (:file(file_name), :product(name)) => (name, file_name)
+    else => fail second.mistake(header_rule)
+  }
+}
+
+fn Row.mistake(self, message: Str) -> Mistake { Mistake { line: @number, message } }
+
+fn Row.misplaced(self, advice: Str) -> Mistake {
+  @mistake(if @keyword is some(:product | :file) { header_rule } else { advice })
+}
+
+fn Row.entry(self) -> Entry fails Mistake {
+  entries.read(@text) catch fault { fail @mistake(fault.message) }
+}
+
+// Gives a release the notes and the stopover that are in its `rows`.
+fn Reader.fill(edit self, empty: Release, rows: [Row]) -> Release fails Mistake {
+  claim if succeeds { result.version == empty.version }
+
+  var release = copy empty, at = 0
+
+  // A stopover's feature, the stopover's row, and the last row that could still bring that feature.
+  var awaited: (Text, Size, Size)? = none
+  while at < rows.size {
+    row = rows[at]
+    match row.entry() {
+      :stopover(stopover) => {
+        if release.stopover is not none { fail row.mistake("This release already has a stopover.") }
+        release.stopover = stopover
+        if stopover.feature is some(name) {
+          last = rows.find_last_where(it => it.text.split_in(separators).has(name)) else at
+          awaited = (name, at, last)
+        }
+      }
+      :note(note) => {
+        var change = copy note.change
+        if note.change is :fork(fork) {
+          whole = @with_branches(fork, row, rows[at + 1..])
+          at += whole.branches.size
+          change = :fork(whole)
+        }
+
+        check(change, @catalog) catch fault { fail row.mistake(fault.message) }
+        @catalog.apply(change)
+        release.notes.push(Note { ..note, change })
+      }
+      else =>
+        fail row.misplaced("Put this right below its `fork`, or below another of its branches.")
+    }
+
+    if awaited is some((name, place, last)) and at >= last and not @catalog.has_feature(name) {
+      fail rows[place].mistake("As this release leaves things, there's no feature called `{name}`.")
+    }
+
+    at += 1
+  }
+
+  release
+}
+
+fn Reader.with_branches(edit self, bare: Fork, row: Row, below: [Row]) -> Fork fails Mistake {
+  need_feature(bare.feature, @catalog) catch fault { fail row.mistake(fault.message) }
+
+  // A line that begins with no known word may have been meant as a branch, so it takes the blame.
+  count = below.find_where(it => it.keyword is not none and it.keyword != :branch) else below.size
+  if count < 2 and below[..count].all(it => it.keyword == :branch) {
+    fail row.mistake("A fork needs at least two branches, right below it.")
+  }
+
+  // The fork frees its feature's name, and those of its settings.
+  var fork = copy bare, taken = @catalog.names()
+  taken.swap_remove(fork.feature)
+  for setting in @catalog.settings_of(fork.feature) { taken.swap_remove(setting.name) }
+  for next in below[..count] {
+    :branch(branch) = next.entry() else panic("a line that's read has a keyword")
+    @check_branch(branch, fork.feature, edit taken) catch fault { fail next.mistake(fault.message) }
+    fork.branches.push(branch)
+  }
+
+  fork
+}
+
+fn Reader.check_branch(edit self, branch: Branch, feature: Text, edit taken: Set<Text>)
+    fails Fault {
+  // An answer is saved as a branch's name, so it has to mean one branch in the whole history.
+  if not @branch_names.add(branch.name) {
+    fail refuse("An earlier branch is already called `{branch.name}`.")
+  }
+
+  if not taken.add(branch.name) { fail already_taken(branch.name) }
+  for (from, to) in branch.takes {
+    need_setting(from, @catalog)
+    if @catalog.setting(from)?.feature != feature {
+      fail refuse("`{from}` isn't a setting of `{feature}`, so this branch can't take it.")
+    }
+
+    if not taken.add(to) { fail already_taken(to) }
+  }
+}
+
+fn check(change: Change, catalog: Catalog) fails Fault {
+  match change {
+    :new_feature(feature) => need_free(feature.name, catalog)
+    :new_setting(setting) => {
+      need_free(setting.name, catalog)
+      if setting.feature is some(feature) { need_feature(feature, catalog) }
+    }
+    :rename(from, to) => {
+      need_name(from, catalog)
+      need_free(to, catalog)
+    }
+    :split(from, parts) => {
+      need_setting(from, catalog)
+      if parts.size < 2 { fail refuse("A split needs at least two parts.") }
+      need_no_repeat(parts.map(it => it.name))
+      for it in parts {
+        if it.name != from { need_free(it.name, catalog) }
+      }
+    }
+    :fork(fork) => {
+      taken = fork.branches.flat_map(branch => branch.takes.map(it => it.0))
+      if left_behind(fork.feature, taken, catalog) is some(name) {
+        fail refuse("`{name}` would be left behind. Have a branch take it, or remove it first.")
+      }
+    }
+    :remove(names) => {
+      need_no_repeat(names)
+      for name in names {
+        need_name(name, catalog)
+        if left_behind(name, names, catalog) is some(setting) {
+          fail refuse("`{setting}` would be left behind without `{name}`. Remove it too.")
+        }
+      }
+    }
+    :new_default(name, _) => need_setting(name, catalog)
+  }
+}
+
+fn left_behind(feature: Text, handled: [Text], catalog: Catalog) -> Text? {
+  catalog.settings_of(feature).first_where(it => not handled.has(it.name))?.name
+}
+
+fn need_name(name: Str, catalog: Catalog) fails Fault {
+  if not catalog.has(name) { fail refuse("Nothing is called `{name}` at this point.") }
+}
+
+fn need_setting(name: Str, catalog: Catalog) fails Fault {
+  need_name(name, catalog)
+  if catalog.has_feature(name) {
+    fail refuse("`{name}` is a feature, and this needs a setting.")
+  }
+}
+
+fn need_feature(name: Str, catalog: Catalog) fails Fault {
+  need_name(name, catalog)
+  if not catalog.has_feature(name) {
+    fail refuse("`{name}` is a setting, and this needs a feature.")
+  }
+}
+
+fn need_free(name: Str, catalog: Catalog) fails Fault {
+  if catalog.has(name) { fail already_taken(name) }
+}
+
+fn need_no_repeat(names: [Text]) fails Fault {
+  var seen = Set<Text>()
+  for name in names {
+    if not seen.add(name) { fail refuse("`{name}` is in this list twice.") }
+  }
+}
+
+fn already_taken(name: Str) -> Fault { refuse("The name `{name}` is already taken.") }
