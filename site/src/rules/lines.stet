@@ -14,7 +14,9 @@ pub type Meaning = nothing | feature | setting(value: Text) | value_or_comment(T
 const spaces = ascii_set(" \t")
 const name_letters = ascii_set_where(c => c is 'a'..='z' | 'A'..='Z' | '0'..='9' | '_' | '-' | '.')
 
-pub fn is_name(text: Str) -> Bool { not text.is_empty() and text.bytes.all(it => name_letters.has(it)) }
+pub fn is_name(text: Str) -> Bool {
+  not text.is_empty() and text.bytes.all(it => name_letters.has(it))
+}
 
 pub fn Line.feature(name: Str) -> Line { Line { lead: "use ", name, rest: "" } }
 

@@ -1,6 +1,7 @@
 // The guide as a Markdown checklist, to paste into a ticket or a runbook.
 import ./history { Product }
 import ./lines
+import ./phrases { in_turn }
 import ./wording { Chapter, Instruction, temporary_mark }
 
 part markdown_proofs
@@ -56,10 +57,10 @@ fn item(instruction: Instruction, is_done: Bool) -> Text {
   claim result.size >= 4 and result.bytes[4..].starts_with("] {instruction.title}.")
 
   box = if is_done { "[x]" } else { "[ ]" }
-  reason = " {instruction.reason}"
-  mark = if instruction.task is :change(true) { " {temporary_mark}" } else { "" }
+  mark = if instruction.task is :change(true) { temporary_mark } else { "" }
+  reason = " {in_turn(instruction.reason, mark)}"
   warnings = instruction.warnings.map(it => "  {callout(it)}").join("")
   diff = instruction.removed.map(line => "-{line}") + instruction.added.map(line => "+{line}")
   fenced = if diff.is_empty() { "" } else { "  ```diff\n  {diff.join("\n  ")}\n  ```\n" }
-  "- {box} {instruction.title}.{reason.trim_end()}{mark}\n{warnings}{fenced}"
+  "- {box} {instruction.title}.{reason.trim_end()}\n{warnings}{fenced}"
 }

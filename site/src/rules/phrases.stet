@@ -24,4 +24,12 @@ pub fn as_sentence(text: Str) -> Text {
   if text.is_empty() or has_ending { text } else { "{text}." }
 }
 
+// Two sentences, of which either may be empty. A lone backtick in the first would pair up with one
+// in the second, so then they change places.
+pub fn in_turn(first: Str, second: Str) -> Text {
+  if first.is_empty() or second.is_empty() { return first + second }
+  if first.count("`") % 2 == 1 and second.has('`') { return "{second} {first}" }
+  "{as_sentence(first)} {second}"
+}
+
 const closers = ascii_set(")\"'")

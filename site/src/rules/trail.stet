@@ -1,6 +1,6 @@
 // Follows one name through the change notes, to say where a step came from.
 import ./edits { heirs }
-import ./history { Note, Release, becomes, becomes_in_turn, is_about }
+import ./history { Note, Release, Setting, becomes, becomes_in_turn, is_about }
 
 // A note, with the position of its release.
 pub data Dated { at: Size, note: Note }
@@ -47,7 +47,29 @@ pub fn trail_of(name: Text, notes: [Dated], chosen: [Text]) -> List<Dated> {
   places_of(name, 0, notes, chosen).map(place => notes[place])
 }
 
-// Where those notes are in `notes`, for a name that's followed from the release at `since`.
+// What a setting has become, and the last note that gave it another default, if any did.
+pub data Heir { name: Text, default: Text, cause: Dated? = none }
+
+// Follows a setting from the release at `since`. Once it has split, each part goes its own way.
+pub fn heirs_of(setting: Setting, since: Size, notes: [Dated], chosen: [Text]) -> List<Heir> {
+  var found: List<Heir> = [Heir { name: setting.name, default: setting.default }]
+  for place in places_of(setting.name, since, notes, chosen) {
+    dated = notes[place]
+    if dated.note.change is :new_default(name, default) {
+      for edit it in found {
+        if it.name == name and it.default != default { it = Heir { name, default, cause: dated } }
+      }
+    } else {
+      moves = dated.note.change.as_edit(chosen)
+      found = found.flat_map(it => moves.follow(it.name).map(name => Heir { ..it, name }))
+    }
+  }
+
+  found
+}
+
+// Where the notes of a trail are in `notes`, for a name that's followed from the release at
+// `since`.
 pub fn places_of(name: Text, since: Size, notes: [Dated], chosen: [Text]) -> List<Size> {
   claim every place: Size {
     result.has(place) == concerns(notes, place, name, since, chosen)

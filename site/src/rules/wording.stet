@@ -4,10 +4,9 @@ import ./edits { Edit, edited }
 import ./guide { Leg, keeps_the_rules, stops_rightly }
 import ./history { Product, Release }
 import ./lines { Line }
-import ./phrases { as_code, code_list, in_words }
+import ./phrases { as_code, as_sentence, code_list, in_turn, in_words }
 import ./stations { Station, is_required }
-import ./trail { Dated, notes_between, trail_of }
-import ./verdicts { Judged, judge }
+import ./trail { Dated, heirs_of, notes_between, trail_of }
 import ./warnings
 
 pub const temporary_mark = "Only for the stopover. You'll undo it later."
@@ -115,7 +114,7 @@ pub fn write_chapters(
   }
 
   want = legs.last()?.to else return []
-  legs.map(leg => write_chapter(leg, legs[0], want, stations, product, chosen))
+  legs.map(leg => write_chapter(leg, legs, want, stations, product, chosen))
 }
 
 // Wherever the planner makes her stop short of `want`, the chapter ends with that release's
@@ -134,7 +133,7 @@ pub proof fn no_stopover_lacks_its_command(
 
 fn write_chapter(
   leg: Leg,
-  start: Leg,
+  legs: [Leg],
   want: Size,
   stations: [Station],
   product: Product,
@@ -146,9 +145,10 @@ fn write_chapter(
   releases = product.releases
   (version, is_stopover) = (releases[leg.to].version, leg.to < want)
   title = if is_stopover { "Stop over at {version}" } else { "Arrive at {version}" }
+  notes = notes_between(releases, leg.from, leg.to)
   changes = file_changes(leg, stations[leg.to], want, releases, chosen)
-  work = changes + leg.raised.map(it => review(it, leg, releases, chosen))
-  reminder = if leg.from == start.from {
+  work = changes + leg.raised.map(it => review(it, leg, notes, releases, chosen))
+  reminder = if leg.from == legs[0].from {
     reminder_of_command(leg, stations[leg.from], releases[leg.from].version)
   } else {
     none
@@ -156,12 +156,8 @@ fn write_chapter(
 
   first = install(leg, product, reminder, has_work: not work.is_empty())
   instructions = [first] + work + commands(leg, stations[leg.to])
-  remarks = undone_defaults(judge(leg, releases, chosen))
-  file_warnings = if is_stopover {
-    []
-  } else {
-    warnings.for_file(start.before, stations, start.from, want)
-  }
+  remarks = undone_defaults(leg, notes, chosen)
+  file_warnings = if is_stopover { [] } else { warnings.for_file(legs, stations) }
 
   Chapter { title, leg, is_stopover, instructions, remarks, file_warnings }
 }
@@ -176,7 +172,8 @@ pub fn Chapter.id_of(self, instruction: Instruction) -> Text {
 fn reminder_of_command(leg: Leg, station: Station, version: Str) -> Text? {
   stopover = try station.stopover
   if not station.must_stop(leg.before) { return none }
-  "If you upgraded to {version} and haven't run `{stopover.command}`, do that first. {stopover.why}"
+  reminder = "If you upgraded to {version} and haven't run `{stopover.command}`, do that first."
+  in_turn(reminder, as_sentence(stopover.why))
 }
 
 fn install(leg: Leg, product: Product, reminder: Text?, has_work: Bool) -> Instruction {
@@ -218,7 +215,7 @@ fn file_changes(
         step_reason(trail, chosen)
       },
       warnings: warnings.for_moves(step.moves, station),
-      sources: trail.map(it => releases[it.at].version),
+      sources: Set.of(trail.map(it => releases[it.at].version)).keys(),
       removed: touched.map(line => line.text()),
       added: edits.apply(touched, [step]).map(line => line.text()),
     }
@@ -245,20 +242,25 @@ fn step_reason(trail: [Dated], chosen: [Text]) -> Text {
   "`{fork.feature}` forked, and you chose {as_code(taken)}."
 }
 
-fn review(default: ChangedDefault, leg: Leg, releases: [Release], chosen: [Text]) -> Instruction {
+fn review(
+  default: ChangedDefault,
+  leg: Leg,
+  notes: [Dated],
+  releases: [Release],
+  chosen: [Text],
+) -> Instruction {
   claim words_default(result, default, leg.kept)
 
   (was, now) = (default.was, default.now)
-  trail = trail_of(was.name, notes_between(releases, default.since, leg.to), chosen)
-  cause = trail.last_where(it => it.note.change is :new_default(_, value) and value == now.default)
+  cause = heirs_of(was, default.since, notes, chosen).first_where(it => it.name == now.name)?.cause
     else panic("a changed default comes from a note")
   knew_another_name = default.since == leg.from and was.name != now.name
-  old_name = if knew_another_name { " You knew this as `{was.name}`." } else { "" }
+  old_name = if knew_another_name { "You knew this as `{was.name}`." } else { "" }
   added = leg.kept.filter(line => line.name == now.name).map(line => line.text())
   Instruction {
     title: "`{now.name}` now defaults to `{now.default}`, not `{was.default}`",
     task: :review(default, not added.is_empty()),
-    reason: cause.note.why + old_name,
+    reason: in_turn(cause.note.why, old_name),
     sources: [releases[cause.at].version],
     added,
   }
@@ -271,15 +273,10 @@ fn commands(leg: Leg, station: Station) -> List<Instruction> {
 }
 
 // A default that changed and changed back needs no step, but she's still told if she relies on it.
-fn undone_defaults(judged: [Judged]) -> List<Text> {
-  var restored = Map<Text, Text>()
-  for it in judged {
-    if it.verdict == :undone and it.dated.note.change is :new_default(name, value) {
-      restored[name] = value
-    }
-  }
-
-  restored.map(
-    (name, value) => "The default of `{name}` changed on the way, but is `{value}` again."
-  )
+fn undone_defaults(leg: Leg, notes: [Dated], chosen: [Text]) -> List<Text> {
+  leg.relied.flat_map(relied => {
+    heirs_of(relied.setting, relied.since, notes, chosen)
+      .filter(it => it.cause is not none and it.default == relied.setting.default)
+      .map(it => "The default of `{it.name}` changed on the way, but is `{it.default}` again.")
+  })
 }

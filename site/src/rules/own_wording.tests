@@ -1,0 +1,78 @@
+// The wording of what another product's history can have, and Godwit's doesn't.
+import ./guide
+import ./lines
+import ./markdown
+import ./reading
+import ./stations { stations_of }
+import ./wording { Chapter }
+
+const opening = """
+  product Egret
+  file egret.conf
+  release 1
+  setting a = 1
+  feature f
+  setting s of f = 1
+  release 2
+
+  """
+
+// The guide from release 1 to the last, and its Markdown.
+fn guide_for(
+  rest: Str,
+  file: Str,
+  chosen: [Text] = [],
+  kept: [(Size, Text)] = [],
+) -> (List<Chapter>, Text) {
+  product = reading.read(opening + rest) catch mistake { panic("{mistake.message}") }
+  route = stations_of(product.releases, chosen, kept)
+  legs = guide.plan(lines.parse(file), route, 0, product.releases.size - 1)
+  chapters = wording.write_chapters(legs, route, product, chosen)
+  text = markdown.write(chapters, product, [])
+  (chapters, text)
+}
+
+fn reasons(rest: Str, file: Str = "") -> List<Text> {
+  steps = guide_for(rest, file).0[0].instructions[1..].list()
+  steps.map(it => "{it.reason} ({it.sources.join(" ")})")
+}
+
+fn remarks(rest: Str) -> List<Text> { guide_for(rest, "").0[0].remarks }
+
+test "each part of a split is raised with its own note, and not with one that changed nothing" {
+  rest = "split a into a, b\ndefault a = 2 | Mine.\nrelease 3\ndefault b = 2 | Other.\ndefault a = 2 | Same."
+  expect reasons(rest) == ["Mine. (2)", "Other. You knew this as `a`. (3)"]
+}
+
+test "a default that comes back gets one remark, under the name that it ends with" {
+  expect remarks("default a = 2\nrename a to b\ndefault b = 1\nrename b to c")
+    == ["The default of `c` changed on the way, but is `1` again."]
+  expect remarks("default a = 2\nsplit a into b, c\ndefault c = 1")
+    == ["The default of `c` changed on the way, but is `1` again."]
+  expect remarks("default a = 1").is_empty()
+}
+
+test "a step cites a release once, however many of its notes it stands for" {
+  expect reasons("rename a to b\nrename b to c | Why.", file: "a = 5") == ["Why. (2)"]
+}
+
+test "the guide's own sentences read well after a reason that's missing or unfinished" {
+  expect reasons("rename a to b\ndefault b = 2") == ["You knew this as `a`. (2)"]
+  expect reasons("rename a to b\ndefault b = 2 | Faster") == ["Faster. You knew this as `a`. (2)"]
+  expect reasons("rename a to b\ndefault b = 2 | It`s new")
+    == ["You knew this as `a`. It`s new (2)"]
+
+  (_, text) = guide_for("stopover go\nrename a to b | Shorter\nrelease 3\nrename b to a", "a = 5")
+  expect text.lines().filter(it => it.starts_with("- ") and not it.contains("Install")) == [
+    "- [ ] Rename `a` to `b`. Shorter. Only for the stopover. You'll undo it later.",
+    "- [ ] Run `go`.",
+    "- [ ] Rename `b` to `a`.",
+  ]
+}
+
+test "a default that she keeps, and that then goes to two branches, is warned of at her new file" {
+  rest =
+    "stopover go\ndefault s = 2\nrelease 3\nfork f\nbranch g takes s as t\nbranch h takes s as u"
+  (chapters, _) = guide_for(rest, "use f", chosen: ["g", "h"], kept: [(1, "s")])
+  expect chapters[1].file_warnings == ["Check `t` and `u`: each has the value of your `s`."]
+}
