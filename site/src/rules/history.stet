@@ -147,6 +147,10 @@ fn Fork.as_edit(self, chosen: [Text]) -> Edit {
   Edit { moves: new_names.map((from, to) => Move { from, to }) }
 }
 
+pub fn Change.branch_names(self) -> List<Text> {
+  if self is :fork(fork) { fork.branches.map(it => it.name) } else { [] }
+}
+
 pub fn Change.touches(self, name: Str) -> Bool {
   claim result == is_about(self, name)
 

@@ -2,7 +2,7 @@
 // a file with a problem, since a stray line could collide with a name that a later release brings
 // in.
 import ./catalog { Catalog }
-import ./history { Release }
+import ./history { Change, Release }
 import ./lines { Line }
 
 pub type Fix = remove_line | rename(to: Text) | turn_on(feature: Text) | quote(value: Text)
@@ -98,17 +98,42 @@ fn unknown_name(file: [Line], at: Size, releases: [Release], have: Size) -> Prob
   Problem { at, message: "{called}.", fixes: [:rename(known)] }
 }
 
-// What release `have` calls the thing that an earlier or a later release calls `name`.
+// What release `have` calls the thing that an earlier or a later release calls `name`. A freed name
+// can go to something else, so the search ends wherever that thing does.
 fn name_in(have: Size, name: Text, releases: [Release]) -> Text? {
-  catalog = Catalog.after(releases[..have + 1])
-  var newer = copy name, older = copy name
-  for note in releases[..have + 1].flat_map(it => it.notes) {
-    if note.change is :rename(from, to) and from == newer { newer = to }
+  var newer: Text? = none, older: Text? = none
+  for release in releases[..have + 1] {
+    for note in release.notes {
+      if note.change is :rename(from, to) and (from == name or from == newer) {
+        newer = to
+      } else if newer is some(it) and frees(note.change, it) {
+        newer = none
+      }
+    }
   }
 
-  for note in releases[have + 1..].flat_map(it => it.notes).reversed() {
-    if note.change is :rename(from, to) and to == older { older = from }
+  for release in reverse releases[have + 1..] {
+    for note in reverse release.notes {
+      if note.change is :rename(from, to) and (to == name or to == older) {
+        older = from
+      } else if older is some(it) and brings(note.change, it) {
+        older = none
+      }
+    }
   }
 
-  [newer, older].first_where(it => catalog.has(it))
+  if newer is none { older } else { newer }
+}
+
+fn frees(change: Change, name: Text) -> Bool {
+  not change.as_edit(change.branch_names()).follow(name).has(name)
+}
+
+fn brings(change: Change, name: Text) -> Bool {
+  match change {
+    :new_feature(feature) => feature.name == name
+    :new_setting(setting) => setting.name == name
+    else =>
+      change.as_edit(change.branch_names()).moves.any(it => it.from != name and it.to.has(name))
+  }
 }

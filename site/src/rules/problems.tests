@@ -1,6 +1,7 @@
 import sim
 import ./godwit { position_of, releases }
 import ./lines { Pieces, spelled }
+import ./reading
 
 const v2_0 = position_of("2.0")
 
@@ -94,4 +95,29 @@ test "quotes make a value of whatever begins with #, and the comment after it st
   value = "#x{spelled(pieces).replace("#", "x#")}".trim()
   comment = each("", "  # night shift")
   expect mended("  log = {value}{comment}") == "  log = \"{value.replace("\"", "'")}\"{comment}\n"
+}
+
+// What's said of `x = 1` in release 2.
+fn message_about_x(earlier: Str, later: Str) -> Text {
+  text = "product a\nfile b\nrelease 1\n{earlier}\nrelease 2\nrelease 3\n{later}"
+  product = reading.read(text.replace(";", "\n")) catch mistake { panic("{mistake.message}") }
+  find(lines.parse("x = 1"), product.releases, 1)[0].message
+}
+
+test "she isn't told to rename a line to a name that has gone to something else" {
+  (earlier, later) = each(
+    ("setting x = 1; rename x to y; remove y; setting y = 2", ""),
+    ("setting x = 1; rename x to y; split y into v, w; rename v to y", ""),
+    ("setting y = 1", "remove y; setting y = 2; rename y to x"),
+    ("setting y = 1; setting z = 2", "rename y to w; split z into y, v; rename y to x"),
+  )
+  expect message_about_x(earlier, later) == "Release 2 has nothing called `x`."
+}
+
+test "a name is still recognized through a split that keeps it" {
+  (earlier, later) = each(
+    ("setting x = 1; rename x to y; split y into v, y", ""),
+    ("setting y = 1", "split y into v, y; rename y to x"),
+  )
+  expect message_about_x(earlier, later) == "In release 2, `x` is called `y`."
 }
