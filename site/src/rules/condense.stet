@@ -49,7 +49,7 @@ pub fn condense(file: [Line], history: [Edit]) -> List<Edit> {
   var steps = List<Edit>(), waiting = net_moves(file, history)
   proof same_names_same_file(file, history, waiting)
 
-  while waiting.first_where(move => is_free(move, waiting)) is some(next) {
+  while not waiting.is_empty() {
     invariant edited(edited_in_turn(file, steps), waiting) == edited_in_turn(file, history)
     invariant every move in waiting { is_needed(move, file, history) }
     invariant every line in file {
@@ -60,21 +60,21 @@ pub fn condense(file: [Line], history: [Edit]) -> List<Edit> {
 
     invariant never_clashes(file, steps, edited_in_turn(file, history))
 
-    later = waiting.filter(move => move.from != next.from)
-    proof free_move_can_go_first(edited_in_turn(file, steps), waiting, next, later)
+    names = next_names(waiting)
+    next = waiting.filter(move => names.has(move.from))
+    later = waiting.filter(move => not names.has(move.from))
+    proof free_moves_can_go_first(edited_in_turn(file, steps), waiting, names, next, later)
     prove steps[..steps.size] == steps
     prove has_no_new_clash(
       edited_in_turn(file, steps[..steps.size]),
       file,
       edited_in_turn(file, history),
     )
-    proof free_move_makes_no_clash(edited_in_turn(file, steps), next, later, file)
-    steps.push(Edit { moves: [next] })
+    proof free_moves_make_no_clash(edited_in_turn(file, steps), next, later, file)
+    steps.push(Edit { moves: next })
     waiting = later
   }
 
-  // Any that are left wait for each other, as in a swap, so they're made together.
-  if not waiting.is_empty() { steps.push(Edit { moves: waiting }) }
   steps
 }
 
@@ -92,6 +92,28 @@ fn net_moves(file: [Line], history: [Edit]) -> List<Move> {
 }
 
 // A reader makes one change at a time, so a name has to be free before another line takes it.
-fn is_free(move: Move, waiting: [Move]) -> Bool {
-  waiting.all(other => other.from == move.from or not move.to.has(other.from))
+spec fn are_free(next: [Move], later: [Move]) -> Bool {
+  every move in next {
+    every other in later { not move.to.has(other.from) }
+  }
+}
+
+// The names to change next. That's just one, unless they all wait for each other, as in a swap.
+// Then it's the first, with only those that it's waiting for.
+fn next_names(waiting: [Move]) -> Set<Text> {
+  require not waiting.is_empty()
+
+  claim every move in waiting {
+    every other in waiting {
+      if result.has(move.from) and move.to.has(other.from) { result.has(other.from) }
+    }
+  }
+
+  held = Set.of(waiting.map(move => move.from))
+  free = waiting.find_where(move => move.to.all(name => name == move.from or not held.has(name)))
+  var names = Set.of([waiting[free else 0].from])
+  loop {
+    needed = waiting.filter(move => names.has(move.from)).flat_map(move => move.to)
+    names.add(needed.first_where(name => held.has(name) and not names.has(name)) else return names)
+  }
 }

@@ -34,6 +34,13 @@ test "two names that trade places do so in one step" {
   expect steps_for("a = 1\nb = 2", history) == [swap]
 }
 
+test "names are changed together only with those that they trade places with" {
+  trade = [moving("a", ["spare"]), moving("b", ["a"]), moving("spare", ["b"])]
+  round = [moving("c", ["spare"]), moving("d", ["c"]), moving("e", ["d"]), moving("spare", ["e"])]
+  steps = steps_for("a = 1\nc = 2\nb = 3\nd = 4\ne = 5", trade.list() + round.list())
+  expect steps.map(step => step.moves.map(it => it.from).join(" ")) == ["a b", "c d e"]
+}
+
 // With so few names, a generated history often reuses one.
 type Name = a | b | c | d | e
 

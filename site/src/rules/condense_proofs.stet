@@ -46,44 +46,55 @@ proof fn copies_follow_their_names(line: Line, names: [Text], moves: [Move]) {
   }
 }
 
-// Making a free move and then the others is the same as making them all at once.
-proof fn free_move_can_go_first(file: [Line], waiting: [Move], next: Move, later: List<Move>) {
-  require waiting.has(next) and is_free(next, waiting)
-  require every move in waiting { move.from != next.from or move.to == next.to }
-  require later == waiting.filter(move => move.from != next.from)
+// Making the free moves and then the others is the same as making them all at once.
+proof fn free_moves_can_go_first(
+  file: [Line],
+  waiting: [Move],
+  names: Set<Text>,
+  next: List<Move>,
+  later: List<Move>,
+) {
+  require next == waiting.filter(move => names.has(move.from))
+  require later == waiting.filter(move => not names.has(move.from))
+  require are_free(next, later)
 
-  claim edited(edited(file, [next]), later) == edited(file, waiting)
+  claim edited(edited(file, next), later) == edited(file, waiting)
 
   if file.last() is some(last) {
     earlier = file[..file.size - 1]
-    free_move_can_go_first(earlier, waiting, next, later)
-    copies_follow_their_names(last, heirs([next], last.name), later)
-    others_keep_their_heirs(waiting, next.from, last.name)
+    free_moves_can_go_first(earlier, waiting, names, next, later)
+    copies_follow_their_names(last, heirs(next, last.name), later)
+    each_keeps_its_heirs(waiting, names, last.name)
 
-    // No later move touches a name that the free one makes, so the last line gets the same names.
-    prove heirs([next], last.name).flat_map(name => heirs(later, name)) == heirs(waiting, last.name)
+    // No later move touches a name that a free one makes, so the last line gets the same names.
+    prove heirs(next, last.name).flat_map(name => heirs(later, name)) == heirs(waiting, last.name)
   }
 }
 
-proof fn others_keep_their_heirs(moves: [Move], done: Text, name: Text) {
-  claim name == done or heirs(moves.filter(move => move.from != done), name) == heirs(moves, name)
+proof fn each_keeps_its_heirs(moves: [Move], names: Set<Text>, name: Text) {
+  claim heirs(moves, name)
+    == if names.has(name) {
+      heirs(moves.filter(move => names.has(move.from)), name)
+    } else {
+      heirs(moves.filter(move => not names.has(move.from)), name)
+    }
 
-  if moves.size > 0 { others_keep_their_heirs(moves[..moves.size - 1], done, name) }
+  if moves.size > 0 { each_keeps_its_heirs(moves[..moves.size - 1], names, name) }
 }
 
 // A move only adds lines with the names that it makes, and if it's free, those last to the end.
-proof fn free_move_makes_no_clash(file: [Line], next: Move, later: [Move], start: [Line]) {
-  require every move in later { not next.to.has(move.from) }
-  require has_no_new_clash(file, start, edited(edited(file, [next]), later))
+proof fn free_moves_make_no_clash(file: [Line], next: [Move], later: [Move], start: [Line]) {
+  require are_free(next, later)
+  require has_no_new_clash(file, start, edited(edited(file, next), later))
 
-  claim has_no_new_clash(edited(file, [next]), start, edited(edited(file, [next]), later))
+  claim has_no_new_clash(edited(file, next), start, edited(edited(file, next), later))
 
-  moved = edited(file, [next])
+  moved = edited(file, next)
   prove every name: Text {
     times_named(moved, name)
       <= max(times_named(file, name), times_named(edited(moved, later), name))
   } by {
-    if next.to.has(name) {
+    if next.any(move => move.to.has(name)) {
       unmoved_name_loses_no_lines(moved, later, name)
     } else {
       unmade_name_gains_no_lines(file, next, name)
@@ -101,12 +112,12 @@ proof fn unmoved_name_loses_no_lines(file: [Line], moves: [Move], name: Text) {
   }
 }
 
-proof fn unmade_name_gains_no_lines(file: [Line], move: Move, name: Text) {
-  require not move.to.has(name)
+proof fn unmade_name_gains_no_lines(file: [Line], moves: [Move], name: Text) {
+  require every move in moves { not move.to.has(name) }
 
-  claim times_named(edited(file, [move]), name) <= times_named(file, name)
+  claim times_named(edited(file, moves), name) <= times_named(file, name)
 
   if file.size > 0 {
-    unmade_name_gains_no_lines(file[..file.size - 1], move, name)
+    unmade_name_gains_no_lines(file[..file.size - 1], moves, name)
   }
 }
