@@ -1,26 +1,32 @@
 // Compares whole guides with a slow model that installs every release. The model reads the notes
-// for itself, so it also checks the unproved code that turns them into edits and catalogs.
+// for itself, so it also checks the unproved code that turns them into edits and catalogs. It's
+// tried on Godwit's history and on made-up ones.
 import sim
 import ./defaults { ChangedDefault }
 import ./edits
-import ./godwit { product, releases }
+import ./godwit
 import ./guide
-import ./history { Change, Fork }
+import ./history { Change, Fork, Note, Product, Release }
 import ./interview { Interview }
 import ./lines { Line }
+import ./made_up { made_up_product }
 import ./markdown
 import ./phrases { as_code }
 import ./problems
 import ./questions
-import ./stations { Station, stations_of }
+import ./stations { Station, is_consistent, stations_of }
 import ./tracks
 import ./verdicts { Verdict }
 import ./wording
 
 // Something that's in force. A default remembers the value that she relied on, which is the one in
-// the last release that she ran, or its first if it has arrived since. `cause` is the latest note
-// to have changed it after that.
-type Held = feature | set(Text) | default(now: Text, relied: Text, cause: Change?)
+// the last release that she ran, or the one that it arrived with since. `causes` is the notes that
+// have changed it after that. A setting is `arriving` until the end of the release that brings it.
+type Held =
+  | feature
+  | set(Text)
+  | arriving(Text)
+  | default(now: Text, relied: Text, causes: List<Note>)
 
 type Machine { held: Map<Text, Held> = Map() }
 
@@ -32,17 +38,31 @@ fn Machine.pass_on(edit self, pairs: [(Text, Text)], gone: [Text]) {
   }
 }
 
-fn Machine.install(edit self, change: Change, chosen: [Text]) {
-  match change {
+fn Machine.install(edit self, release: Release, chosen: [Text]) {
+  for note in release.notes { @follow(note, chosen) }
+  @finish_release()
+}
+
+fn Machine.finish_release(edit self) {
+  for name in @held.keys() {
+    if copy @held[name] is :arriving(value) { @held[name] = :default(value, value, []) }
+  }
+}
+
+fn Machine.follow(edit self, note: Note, chosen: [Text]) {
+  match note.change {
     :new_feature(_) => {}
     :new_setting(added) => if added.feature.map(name => @held.has(name)) else true {
-      @held[added.name] = :default(added.default, added.default, none)
+      @held[added.name] = :arriving(added.default)
     }
     :rename(from, to) => @pass_on([(from, to)], [from])
     :split(from, parts) => @pass_on(parts.map(it => (from, it.name)), [from])
     :remove(names) => @pass_on([], names)
-    :new_default(name, value) => if @held.get(name) is some(:default(_, relied, _)) {
-      @held[name] = :default(value, relied, change)
+    :new_default(name, value) => match copy @held.get(name) {
+      some(:arriving(_)) => @held[name] = :arriving(value)
+      some(:default(now, relied, causes)) if value != now =>
+        @held[name] = :default(value, relied, causes + [note])
+      else => {}
     }
     :fork(fork) => {
       taken = fork.branches.filter(it => chosen.has(it.name))
@@ -68,7 +88,7 @@ fn Machine.run(edit self) -> List<Text> {
   for name in @held.keys() {
     :default(now, relied, _) = copy @held[name] else continue
     if relied != now { surprises.push("{name} {relied}>{now}") }
-    @held[name] = :default(now, now, none)
+    @held[name] = :default(now, now, [])
   }
 
   surprises.sorted()
@@ -83,15 +103,16 @@ fn Machine.keep_old_defaults(edit self) {
 }
 
 // A machine that has release `have`, with random features on and random settings set.
-fn random_machine(have: Size) -> Machine {
+fn random_machine(releases: [Release], have: Size) -> Machine {
   var machine = Machine {}
   for note in releases[..have + 1].flat_map(it => it.notes) {
-    machine.install(note.change, random_answers())
+    machine.follow(note, random_answers(releases))
     if note.change is :new_feature(added) and Sim.below(2) == 0 {
       machine.held[added.name] = :feature
     }
   }
 
+  machine.finish_release()
   for name in machine.held.keys() {
     if machine.held[name] != :feature and Sim.below(2) == 0 {
       machine.held[name] = :set("my {name}")
@@ -102,20 +123,21 @@ fn random_machine(have: Size) -> Machine {
   machine
 }
 
-fn random_answers() -> List<Text> {
-  pairs: List<List<Text>> = [["bucket", "ssh"], ["email", "chat"], ["cloud", "archive"]]
+// At least one branch of each fork.
+fn random_answers(releases: [Release]) -> List<Text> {
   var chosen = List<Text>()
-  for pair in pairs {
-    left_out = Sim.below(3)
-    for i, name in pair {
-      if i != left_out { chosen.push(name) }
+  for note in releases.flat_map(it => it.notes) {
+    :fork(fork) = note.change else continue
+    sure = Sim.below(fork.branches.size)
+    for i, branch in fork.branches {
+      if i == sure or Sim.below(3) == 0 { chosen.push(branch.name) }
     }
   }
 
   chosen
 }
 
-fn keeping_at_random(chosen: [Text]) -> List<Station> {
+fn keeping_at_random(releases: [Release], chosen: [Text]) -> List<Station> {
   var route = stations_of(releases, chosen, [])
   for edit station in route {
     for setting in station.settings {
@@ -126,20 +148,26 @@ fn keeping_at_random(chosen: [Text]) -> List<Station> {
   route
 }
 
-fn span_for(start: Size, distance: Size) -> (Size, Size) {
+fn each_product() -> Product {
+  if each(false, true) { made_up_product() } else { godwit.product }
+}
+
+fn span_for(releases: [Release], start: Size, distance: Size) -> (Size, Size) {
   latest = releases.size - 1
   have = start % latest
   (have, latest - distance % (latest - have))
 }
 
 test "a guide agrees with installing every release" (start: u8, distance: u8) {
-  (have, want) = span_for(start, distance)
-  chosen = random_answers()
-  var machine = random_machine(have), file = machine.file()
+  product = each_product()
+  releases = product.releases
+  (have, want) = span_for(releases, start, distance)
+  chosen = random_answers(releases)
+  var machine = random_machine(releases, have), file = machine.file()
   var legs = guide.plan(file, stations_of(releases, chosen, []), have, want)
 
   for at in have + 1..=want {
-    for note in releases[at].notes { machine.install(note.change, chosen) }
+    machine.install(releases[at], chosen)
     is_stopover = releases[at].stopover is some(stopover)
       and (stopover.feature.map(name => machine.held.has(name)) else true)
     if at < want and not is_stopover { continue }
@@ -163,24 +191,27 @@ test "she's asked about the forks that she runs into, and no other answer change
   start: u8,
   distance: u8,
 ) {
-  (have, want) = span_for(start, distance)
-  chosen = random_answers()
-  var machine = random_machine(have), forks = List<Fork>()
+  product = each_product()
+  releases = product.releases
+  (have, want) = span_for(releases, start, distance)
+  chosen = random_answers(releases)
+  var machine = random_machine(releases, have), forks = List<Fork>()
   (file, ahead) = (machine.file(), releases[have + 1..want + 1])
   for note in ahead.flat_map(it => it.notes) {
     if note.change is :fork(fork) and machine.held.has(fork.feature) { forks.push(fork) }
-    machine.install(note.change, chosen)
+    machine.follow(note, chosen)
   }
 
   expect questions.to_ask(file, ahead, chosen).map(it => it.fork) == forks
 
   // An answer stays saved after its question has gone.
   needed = chosen.filter(name => forks.any(fork => fork.branches.any(it => it.name == name)))
-  expect guide_text(file, needed, have, want) == guide_text(file, chosen, have, want)
+  expect guide_text(product, file, needed, have, want)
+    == guide_text(product, file, chosen, have, want)
 }
 
-fn guide_text(file: [Line], chosen: [Text], have: Size, want: Size) -> Text {
-  route = stations_of(releases, chosen, [])
+fn guide_text(product: Product, file: [Line], chosen: [Text], have: Size, want: Size) -> Text {
+  route = stations_of(product.releases, chosen, [])
   markdown.write(
     wording.write_chapters(guide.plan(file, route, have, want), route, product, chosen),
     product,
@@ -189,18 +220,18 @@ fn guide_text(file: [Line], chosen: [Text], have: Size, want: Size) -> Text {
 }
 
 test "if she keeps every default that's raised, none changes under her" (start: u8, distance: u8) {
-  (have, want) = span_for(start, distance)
-  chosen = random_answers()
+  product = each_product()
+  releases = product.releases
+  (have, want) = span_for(releases, start, distance)
+  chosen = random_answers(releases)
   var kept = List<(Size, Text)>()
   for at, station in stations_of(releases, chosen, []) {
     for setting in station.settings { kept.push((at, setting.name)) }
   }
 
-  var machine = random_machine(have)
+  var machine = random_machine(releases, have)
   for leg in guide.plan(machine.file(), stations_of(releases, chosen, kept), have, want) {
-    for release in releases[leg.from + 1..leg.to + 1] {
-      for note in release.notes { machine.install(note.change, chosen) }
-    }
+    for release in releases[leg.from + 1..leg.to + 1] { machine.install(release, chosen) }
 
     machine.keep_old_defaults()
     expect leg.after.sorted_by(line => line.name[..]) == machine.file()
@@ -211,38 +242,45 @@ test "each changed default that's in force at a stop is in the table, the map an
   start: u8,
   distance: u8,
 ) {
-  (have, want) = span_for(start, distance)
-  chosen = random_answers()
+  product = each_product()
+  releases = product.releases
+  (have, want) = span_for(releases, start, distance)
+  chosen = random_answers(releases)
   route = stations_of(releases, chosen, [])
-  var machine = random_machine(have)
+  var machine = random_machine(releases, have)
   legs = guide.plan(machine.file(), route, have, want)
   marks = tracks.lay(legs, releases, chosen).flat_map(track => track.marks)
 
   for chapter in wording.write_chapters(legs, route, product, chosen) {
     for release in releases[chapter.leg.from + 1..chapter.leg.to + 1] {
-      for note in release.notes { machine.install(note.change, chosen) }
+      machine.install(release, chosen)
     }
 
     rows = verdicts.judge(chapter.leg, releases, chosen)
     text = markdown.write([chapter], product, [])
     for name, held in machine.held {
-      :default(now, relied, some(cause)) = held else continue
-      row = rows.last_where(it => it.dated.note.change == cause) else panic("a note has no row")
-      verdict: Verdict = if now == relied { :undone } else { :raised }
+      :default(now, relied, causes) = held else continue
+      cause = causes.last() else continue
+      row = rows.last_where(it => it.dated.note == cause) else panic("a note has no row")
+
+      // A note from before a split stands for all of the parts.
+      is_felt =
+        machine.held.any((_, it) => it is :default(a, b, notes) and a != b and notes.has(cause))
+      verdict: Verdict = if is_felt { :raised } else { :undone }
       expect row.verdict == verdict
       expect marks.has(tracks.Mark { at: row.dated.at, happening: :defaults_to(now), verdict })
       expect text.contains(
         if now == relied {
           "`{name}` changed on the way, but is `{now}` again"
         } else {
-          "`{name}` now defaults to `{now}`, not `{relied}`"
+          "`{name}` now defaults to `{now}`, not `{relied}`. {cause.why}"
         }
       )
     }
 
     // No other default gets a remark.
     expect chapter.remarks.size
-      == machine.held.count((_, it) => it is :default(now, relied, some(_)) and now == relied)
+      == machine.held.count((_, it) => it is :default(now, relied, [_, ..]) and now == relied)
     _ = machine.run()
   }
 }
@@ -251,10 +289,12 @@ test "whatever she keeps, each file suits its release, and the words and the map
   start: u8,
   distance: u8,
 ) {
-  (have, want) = span_for(start, distance)
-  chosen = random_answers()
-  route = keeping_at_random(chosen)
-  legs = guide.plan(random_machine(have).file(), route, have, want)
+  product = each_product()
+  releases = product.releases
+  (have, want) = span_for(releases, start, distance)
+  chosen = random_answers(releases)
+  route = keeping_at_random(releases, chosen)
+  legs = guide.plan(random_machine(releases, have).file(), route, have, want)
   var by_hand = legs[0].before.map(line => line.text()), ids = Set<Text>()
   for chapter in wording.write_chapters(legs, route, product, chosen) {
     for step in chapter.instructions {
@@ -269,7 +309,9 @@ test "whatever she keeps, each file suits its release, and the words and the map
   }
 
   for track in tracks.lay(legs, releases, chosen) {
-    expect Set.of(track.marks.map(mark => mark.at)).size == track.marks.size
+    // Nothing of Godwit's changes twice in one release.
+    expect product.name != "Godwit"
+      or Set.of(track.marks.map(mark => mark.at)).size == track.marks.size
     if track.written_from is not none and track.removed_at is none {
       expect lines.mentions(legs[legs.size - 1].after, track.name)
     }
@@ -278,6 +320,7 @@ test "whatever she keeps, each file suits its release, and the words and the map
 
 // Each "Keep it" switch in a guide, with the release where it's offered and whether it's on.
 fn switches(
+  releases: [Release],
   reader: Interview,
   file: [Line],
   have: Size,
@@ -298,24 +341,25 @@ test "what she keeps stays kept on any route, and nothing else is, until she swi
   start: u8,
   distance: u8,
 ) {
-  (have, want) = span_for(start, distance)
-  var reader = Interview { chosen: random_answers() }
-  file = random_machine(have).file()
-  offered = switches(reader, file, have, want)
+  releases = godwit.releases
+  (have, want) = span_for(releases, start, distance)
+  var reader = Interview { chosen: random_answers(releases) }
+  file = random_machine(releases, have).file()
+  offered = switches(releases, reader, file, have, want)
   if offered.is_empty() { return }
   (at, kept, _) = sim.one_of(offered)
   reader.keep(at, kept.now.name, true)
 
-  reader.chosen = random_answers()
-  other_file = random_machine(have).file()
+  reader.chosen = random_answers(releases)
+  other_file = random_machine(releases, have).file()
   for other_want in have + 1..releases.size {
-    for (other_at, it, is_on) in switches(reader, other_file, have, other_want) {
+    for (other_at, it, is_on) in switches(releases, reader, other_file, have, other_want) {
       expect is_on == is_same_change(it, kept)
       if not is_on { continue }
 
       var second_thoughts = copy reader
       second_thoughts.keep(other_at, it.now.name, false)
-      expect switches(second_thoughts, file, have, want).all(switch => not switch.2)
+      expect switches(releases, second_thoughts, file, have, want).all(switch => not switch.2)
     }
   }
 }
@@ -324,10 +368,12 @@ test "she never leaves or skips a release that has a command for her without bei
   start: u8,
   distance: u8,
 ) {
-  (have, want) = span_for(start, distance)
-  chosen = random_answers()
-  var machine = random_machine(have)
-  text = guide_text(machine.file(), chosen, have, want)
+  product = each_product()
+  releases = product.releases
+  (have, want) = span_for(releases, start, distance)
+  chosen = random_answers(releases)
+  var machine = random_machine(releases, have)
+  text = guide_text(product, machine.file(), chosen, have, want)
 
   for at in have..want {
     if releases[at].stopover is some(stopover) {
@@ -335,19 +381,26 @@ test "she never leaves or skips a release that has a command for her without bei
       expect text.split_text(stopover.command).list().size - 1 == if is_needed { 1 } else { 0 }
     }
 
-    for note in releases[at + 1].notes { machine.install(note.change, chosen) }
+    machine.install(releases[at + 1], chosen)
   }
 }
 
 // The warning that a line calls for, if it starts at the release at `from` and `end` is her file at
 // `to`. Each copy of its value is marked with the branches that it goes down.
-fn warning_for(line: Line, from: Size, to: Size, end: [Line], chosen: [Text]) -> Text? {
+fn warning_for(
+  releases: [Release],
+  line: Line,
+  from: Size,
+  to: Size,
+  end: [Line],
+  chosen: [Text],
+) -> Text? {
   if line.meaning() is not :setting(_) { return none }
   var machine = Machine {}
   machine.held[line.name] = :set("")
   for note in releases[from + 1..to + 1].flat_map(it => it.notes) {
     before = copy machine.held
-    machine.install(note.change, chosen)
+    machine.follow(note, chosen)
     :fork(fork) = note.change else continue
     for branch in fork.branches.filter(it => chosen.has(it.name)) {
       for (was, now) in branch.takes {
@@ -365,9 +418,11 @@ test "she's warned of each value that goes to several branches, at its step and 
   start: u8,
   distance: u8,
 ) {
-  (have, want) = span_for(start, distance)
-  chosen = random_answers()
-  (route, file) = (keeping_at_random(chosen), random_machine(have).file())
+  product = each_product()
+  releases = product.releases
+  (have, want) = span_for(releases, start, distance)
+  chosen = random_answers(releases)
+  (route, file) = (keeping_at_random(releases, chosen), random_machine(releases, have).file())
   chapters = wording.write_chapters(guide.plan(file, route, have, want), route, product, chosen)
 
   // Each instruction's title, with its warnings after it.
@@ -378,17 +433,26 @@ test "she's warned of each value that goes to several branches, at its step and 
       touched = leg.before.filter(line => said.removed.has(line.text()))
       expected.push(said.title)
       expected.append(
-        touched.filter_map(it => warning_for(it, leg.from, leg.to, leg.after, chosen))
+        touched.filter_map(it => warning_for(releases, it, leg.from, leg.to, leg.after, chosen))
       )
     }
   }
 
   end = chapters[chapters.size - 1].leg.after
-  expected.append(file.filter_map(it => warning_for(it, have, want, end, chosen)))
+  expected.append(file.filter_map(it => warning_for(releases, it, have, want, end, chosen)))
+  for leg in chapters.map(it => it.leg) {
+    expected.append(leg.kept.filter_map(it => warning_for(releases, it, leg.to, want, end, chosen)))
+  }
 
   rows = markdown.write(chapters, product, [])
     .lines()
     .filter(row => row.starts_with("- [") or row.contains("each has the value"))
   expect rows.size == expected.size
   for i, row in rows { expect row.contains(expected[i]) }
+}
+
+test "a history that's accepted is consistent, whichever branches she chooses" (_: u8) {
+  releases = made_up_product().releases
+  chosen = random_answers(releases).filter(_ => Sim.below(4) > 0)
+  claim is_consistent(stations_of(releases, chosen, []))
 }
