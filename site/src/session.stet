@@ -74,7 +74,10 @@ pub fn mend(problem: Problem, fix: Fix) {
 
 pub fn choose(branch: Text, is_chosen: Bool) { @saved.change(it => it.choose(branch, is_chosen)) }
 
-pub fn keep(at: Size, name: Text, is_kept: Bool) { @saved.change(it => it.keep(at, name, is_kept)) }
+pub fn keep(at: Size, name: Text, is_kept: Bool) {
+  known = @releases
+  @saved.change(it => it.keep(known, at, name, is_kept))
+}
 
 pub fn mark_done(id: Text, is_done: Bool) { @saved.change(it => it.mark_done(id, is_done)) }
 

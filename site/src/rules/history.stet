@@ -151,6 +151,10 @@ pub fn Change.branch_names(self) -> List<Text> {
   if self is :fork(fork) { fork.branches.map(it => it.name) } else { [] }
 }
 
+pub fn every_branch(releases: [Release]) -> List<Text> {
+  releases.flat_map(release => release.notes.flat_map(note => note.change.branch_names()))
+}
+
 pub fn Change.touches(self, name: Str) -> Bool {
   claim result == is_about(self, name)
 

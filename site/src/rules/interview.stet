@@ -2,15 +2,16 @@
 import json { Json }
 import ./defaults { with_same_default }
 import ./examples { examples }
-import ./godwit { releases }
+import ./godwit
+import ./history { Release, every_branch }
 import ./lines { Line }
 import ./stations { stations_of }
 
 // The positions of the release that she has and the one that she wants.
-pub data Span { have: Size, want: Size } where have < want < releases.size
+pub data Span { have: Size, want: Size } where have < want < godwit.releases.size
 
 pub data Interview {
-  span: Span = Span { have: 0, want: releases.size - 1 },
+  span: Span = Span { have: 0, want: godwit.releases.size - 1 },
   // Her settings file. The checklist reads and edits this too, so the two can't disagree.
   text: Text = "",
   // The branches that she needs, where features forked.
@@ -28,7 +29,7 @@ pub data RemovedLine { at: Size, line: Line }
 
 // If she picks the release that she wanted, or a later one, she's taken to want the latest.
 pub fn Interview.set_have(edit self, have: Size) {
-  @span = Span { have, want: if have < @span.want { @span.want } else { releases.size - 1 } }
+  @span = Span { have, want: if have < @span.want { @span.want } else { godwit.releases.size - 1 } }
   @kept.clear()
   @done.clear()
 }
@@ -96,18 +97,19 @@ pub fn Interview.choose(edit self, branch: Text, is_chosen: Bool) {
   tick(edit @chosen, [branch], is_chosen)
 }
 
-// Her choice holds wherever the same change is raised, since her stops may yet move.
-pub fn Interview.keep(edit self, at: Size, name: Text, is_kept: Bool) {
+// Her choice holds wherever the same change is raised, since her stops may yet move. That could be
+// past a fork that she hasn't been asked about yet.
+pub fn Interview.keep(edit self, releases: [Release], at: Size, name: Text, is_kept: Bool) {
   claim @kept.has((at, name)) == is_kept
   claim are_ticked_as(
     @kept,
     old @kept,
-    with_same_default(stations_of(releases, @chosen, []), at, name),
+    with_same_default(stations_of(releases, every_branch(releases), []), at, name),
     is_kept,
   )
   claim identical(self, Interview { ..old self, kept: @kept })
 
-  places = with_same_default(stations_of(releases, @chosen, []), at, name)
+  places = with_same_default(stations_of(releases, every_branch(releases), []), at, name)
   tick(edit @kept, places, is_kept)
 }
 

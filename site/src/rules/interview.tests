@@ -1,4 +1,6 @@
+import ./heron { heron_with }
 import ./lines { Pieces, spelled }
+import ./reading
 
 test "whatever she types for a setting, it's set, and its comment and the other lines stay" (
   first: Pieces,
@@ -20,4 +22,11 @@ test "whatever she types for a setting, it's set, and its comment and the other 
     expect value == typed.trim() or value == "\"{typed.trim().replace("\"", "'")}\""
     expect typed.has('#') or typed.has('"') or value == typed.trim()
   }
+}
+
+test "a default stays kept past a fork that she has yet to answer" {
+  product = reading.read(heron_with([(11, "default cache_size = 1MB"), (18, "")]))
+  var reader = Interview {}
+  reader.keep(product.releases, 1, "cache_size", true)
+  expect reader.kept == [(1, "cache_size"), (2, "memory_size"), (2, "disk_size")]
 }

@@ -348,7 +348,7 @@ test "what she keeps stays kept on any route, and nothing else is, until she swi
   offered = switches(releases, reader, file, have, want)
   if offered.is_empty() { return }
   (at, kept, _) = sim.one_of(offered)
-  reader.keep(at, kept.now.name, true)
+  reader.keep(releases, at, kept.now.name, true)
 
   reader.chosen = random_answers(releases)
   other_file = random_machine(releases, have).file()
@@ -358,10 +358,22 @@ test "what she keeps stays kept on any route, and nothing else is, until she swi
       if not is_on { continue }
 
       var second_thoughts = copy reader
-      second_thoughts.keep(other_at, it.now.name, false)
+      second_thoughts.keep(releases, other_at, it.now.name, false)
       expect switches(releases, second_thoughts, file, have, want).all(switch => not switch.2)
     }
   }
+}
+
+test "keeping one default switches on no other" (start: u8, distance: u8) {
+  releases = made_up_product().releases
+  (have, want) = span_for(releases, start, distance)
+  var reader = Interview { chosen: random_answers(releases) }
+  file = random_machine(releases, have).file()
+  offered = switches(releases, reader, file, have, want)
+  if offered.is_empty() { return }
+  (at, kept, _) = sim.one_of(offered)
+  reader.keep(releases, at, kept.now.name, true)
+  expect switches(releases, reader, file, have, want).filter(it => it.2) == [(at, kept, true)]
 }
 
 test "she never leaves or skips a release that has a command for her without being told of it" (
