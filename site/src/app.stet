@@ -25,7 +25,7 @@ view Page() {
     <main>
       match navigation.stage {
         :releases => <ReleasesStage/>
-        :setup => <SetupStage/>
+        :setup => <SetupStage key={session.history}/>
         :questions => <QuestionsStage/>
         :guide => <GuideStage/>
       }

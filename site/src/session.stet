@@ -13,9 +13,12 @@ import ./rules/tracks
 import ./rules/verdicts
 import ./rules/wording
 
-live saved = storage.slot("interview", Interview {})
+live saved = storage.slot("interview", Interview {}, from_text: interview.read_saved)
 
-pub live product: Product = godwit.product
+pub live answers = @saved.value
+pub live history = @saved.value.history
+pub live history_text: Text = @history else godwit.text
+pub live product: Product = interview.product_of(@history) else panic("it was read as it was saved")
 pub live releases = @product.releases
 
 pub live have = @saved.value.span.have
@@ -50,21 +53,31 @@ pub live has_own_work = @saved.value.has_own_work()
 
 pub fn version_at(at: Size) -> Text { @releases[at].version }
 
-pub fn set_have(at: Size) { @saved.change(it => it.set_have(at)) }
-
-pub fn set_want(at: Size) { @saved.change(it => it.set_want(at)) }
-
-pub fn set_text(typed: Str) { @saved.change(it => it.set_text(typed)) }
-
-pub fn set_value(name: Str, typed: Str) { @saved.change(it => it.set_value(name, typed)) }
-
-pub fn use_feature(name: Str) { @saved.change(it => it.use_feature(name)) }
-
-pub fn remove_lines(names: [Text]) -> List<RemovedLine> {
-  @saved.change(it => it.remove_lines(names))
+// Another tab may have loaded a history that this one hasn't heard of yet. What she does here was
+// meant for the one that she sees, so then it's dropped.
+fn change<R: Owned>(make: pure fn(edit Interview) -> R) -> ignorable R? {
+  seen = @history
+  @saved.change(it => if it.history == seen { some(make(edit it)) } else { none })
 }
 
-pub fn put_back(removed: [RemovedLine]) { @saved.change(it => it.put_back(removed)) }
+pub fn set_have(at: Size) {
+  latest = @releases.size - 1
+  change(it => it.set_have(at, latest))
+}
+
+pub fn set_want(at: Size) { change(it => it.set_want(at)) }
+
+pub fn set_text(typed: Str) { change(it => it.set_text(typed)) }
+
+pub fn set_value(name: Str, typed: Str) { change(it => it.set_value(name, typed)) }
+
+pub fn use_feature(name: Str) { change(it => it.use_feature(name)) }
+
+pub fn remove_lines(names: [Text]) -> List<RemovedLine> {
+  change(it => it.remove_lines(names)) else []
+}
+
+pub fn put_back(removed: [RemovedLine]) { change(it => it.put_back(removed)) }
 
 pub fn mend(problem: Problem, fix: Fix) {
   var mended = copy @file
@@ -72,13 +85,20 @@ pub fn mend(problem: Problem, fix: Fix) {
   set_text(lines.print(mended))
 }
 
-pub fn choose(branch: Text, is_chosen: Bool) { @saved.change(it => it.choose(branch, is_chosen)) }
+pub fn choose(branch: Text, is_chosen: Bool) { change(it => it.choose(branch, is_chosen)) }
 
 pub fn keep(at: Size, name: Text, is_kept: Bool) {
   known = @releases
-  @saved.change(it => it.keep(known, at, name, is_kept))
+  change(it => it.keep(known, at, name, is_kept))
 }
 
-pub fn mark_done(id: Text, is_done: Bool) { @saved.change(it => it.mark_done(id, is_done)) }
+pub fn mark_done(id: Text, is_done: Bool) { change(it => it.mark_done(id, is_done)) }
 
-pub fn replace_all(answered: Interview) { @saved.set(answered) }
+// She agreed to lose what she had `seen`, so if another tab has changed that, this returns false.
+pub fn replace_all(seen: Interview, next: Interview) -> Bool {
+  @saved.change(it => {
+    is_as_seen = it == seen
+    if is_as_seen { it = next }
+    is_as_seen
+  })
+}

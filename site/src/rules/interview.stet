@@ -3,12 +3,13 @@ import json { Json }
 import ./defaults { with_same_default }
 import ./examples { examples }
 import ./godwit
-import ./history { Release, every_branch }
+import ./history { Product, Release, every_branch }
 import ./lines { Line }
+import ./reading
 import ./stations { stations_of }
 
 // The positions of the release that she has and the one that she wants.
-pub data Span { have: Size, want: Size } where have < want < godwit.releases.size
+pub data Span { have: Size, want: Size } where have < want
 
 pub data Interview {
   span: Span = Span { have: 0, want: godwit.releases.size - 1 },
@@ -20,16 +21,37 @@ pub data Interview {
   kept: List<(Size, Text)> = [],
   // The instructions that she has ticked off.
   done: List<Text> = [],
+  // The text of the history that all of this was said under, unless that's Godwit's. They're saved
+  // as one value, so that neither can be replaced without the other.
+  history: Text? = none,
 }
 
 pub Interview is Json
+
+pub fn Interview.blank(history: Text?, product: Product) -> Interview {
+  require product.releases.size >= 2
+
+  Interview { history, span: Span { have: 0, want: product.releases.size - 1 } }
+}
+
+pub fn product_of(history: Text?) -> Product? {
+  text = history else return godwit.product
+  reading.read(text) catch _ { none }
+}
+
+// What's saved may have been written by hand, or by another version of the page.
+pub fn read_saved(text: Str) -> Interview? {
+  saved = try json.try_decode<Interview>(text)
+  product = try product_of(saved.history)
+  if saved.span.want < product.releases.size { saved } else { none }
+}
 
 // A line that the checklist took out of her file, and where it was.
 pub data RemovedLine { at: Size, line: Line }
 
 // If she picks the release that she wanted, or a later one, she's taken to want the latest.
-pub fn Interview.set_have(edit self, have: Size) {
-  @span = Span { have, want: if have < @span.want { @span.want } else { godwit.releases.size - 1 } }
+pub fn Interview.set_have(edit self, have: Size, latest: Size) {
+  @span = Span { have, want: if have < @span.want { @span.want } else { latest } }
   @kept.clear()
   @done.clear()
 }
@@ -38,7 +60,7 @@ pub fn Interview.has_progress(self) -> Bool { not (@kept.is_empty() and @done.is
 
 // Whether anything but the two releases differs from a blank interview and from every example.
 pub fn Interview.has_own_work(self) -> Bool {
-  starts = examples.map(it => it.answers) + [Interview {}]
+  starts = examples.map(it => it.answers) + [Interview { history: @history }]
   starts.all(start => Interview { ..start, span: @span } != self)
 }
 
@@ -48,7 +70,8 @@ pub fn Interview.file(self) -> List<Line> { lines.parse(@text) }
 
 // An example's answers are someone else's, so once she changes its file she's asked for her own.
 pub fn Interview.set_text(edit self, text: Str) {
-  is_example = examples.any(it => it.answers.text == @text and it.answers.chosen == @chosen)
+  is_example = @history is none
+    and examples.any(it => it.answers.text == @text and it.answers.chosen == @chosen)
   if is_example and text != @text { @chosen.clear() }
   @text = text
 }

@@ -1,6 +1,7 @@
 // The two ways to replace the whole interview: with an example, or with a blank one.
 import icons { Icon }
 import widgets/dialog
+import widgets/toasts
 import ../navigation { Stage }
 import ../rules/examples { examples }
 import ../rules/interview { Interview }
@@ -9,6 +10,7 @@ import ../session
 action start_from(answers: Interview, stage: Stage) {
   skip if running
 
+  seen = session.answers
   if session.has_own_work {
     detail = "Your settings, answers and ticks will be lost."
     is_sure = await dialog.confirm(
@@ -20,8 +22,17 @@ action start_from(answers: Interview, stage: Stage) {
     if not is_sure { return }
   }
 
-  session.replace_all(answers)
-  navigation.go(stage)
+  if replace_all(seen, answers) { navigation.go(stage) }
+}
+
+// Returns whether it was done, and tells her if it wasn't.
+pub fn replace_all(seen: Interview, next: Interview) -> Bool {
+  is_done = session.replace_all(seen, next)
+  if not is_done {
+    toasts.show("Another tab has just changed this interview. Try again.", kind: :error)
+  }
+
+  is_done
 }
 
 pub view Examples() {
@@ -48,7 +59,7 @@ pub view StartOver() {
   <button
     class="ghost no-print"
     aria-label="Start over"
-    on.click={start_from(Interview {}, :releases)}
+    on.click={start_from(Interview.blank(session.history, session.product), :releases)}
   >
     <Icon name={icons.rotate_ccw}/>
     <span class="wide-only">"Start over"</span>

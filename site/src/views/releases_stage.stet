@@ -28,13 +28,16 @@ pub view ReleasesStage() {
         <NextButton to={:setup}>"Next: what you use"</NextButton>
       </footer>
     </section>
-    <div class="examples"><Examples/></div>
+    <div class="examples">
+      if session.history is none { <Examples/> }
+    </div>
   </div>
 }
 
 action pick_have(at: Size) {
   skip if running
 
+  seen = session.history
   if session.has_progress {
     is_sure = await dialog.confirm(
       "Start from {session.version_at(at)} instead?",
@@ -42,7 +45,9 @@ action pick_have(at: Size) {
       accept: "Discard",
       is_destructive: true,
     )
-    if not is_sure { return }
+
+    // Another tab may have loaded a history while she was deciding.
+    if not is_sure or session.history != seen { return }
   }
 
   session.set_have(at)

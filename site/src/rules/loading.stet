@@ -1,0 +1,76 @@
+// What becomes of the interview when she loads a history.
+import ./godwit
+import ./history { Product }
+import ./interview { Interview, Span }
+
+// What a load would discard, which she has to agree to. `answers` is her answers, ticks and kept
+// defaults, `interview` is her file too, and `history` is a history of her own.
+pub data Losses { answers: Bool, interview: Bool, history: Bool }
+
+pub fn Losses.are_any(self) -> Bool { @answers or @interview or @history }
+
+spec fn has_no_answers(interview: Interview) -> Bool {
+  interview.chosen.is_empty() and interview.kept.is_empty() and interview.done.is_empty()
+}
+
+// The interview after `text` is loaded. That reads as `next`, and her history until now as
+// `current`.
+pub fn load(interview: Interview, current: Product, next: Product, text: Str) -> Interview {
+  require interview.span.want < current.releases.size and next.releases.size >= 2
+
+  // No answer, tick or kept default outlasts the history that it was given under.
+  claim next == current or has_no_answers(result)
+
+  // Only a history's comments and spacing can change without its meaning.
+  claim if next == current { result == Interview { ..interview, history: result.history } }
+  claim result.history == if next == godwit.product { none } else { some(Text(text)) }
+  claim result.text == if next.name == current.name { interview.text } else { "" }
+  claim result.span.want < next.releases.size
+
+  history: Text? = if next == godwit.product { none } else { text }
+  if next == current { return Interview { ..interview, history } }
+  blank = Interview.blank(history, next)
+  if next.name != current.name { return blank }
+  Interview {
+    ..blank,
+    text: interview.text,
+    span: same_span(interview.span, current, next) else blank.span,
+  }
+}
+
+// Her two releases, by version, if both remain in order.
+fn same_span(span: Span, current: Product, next: Product) -> Span? {
+  require span.want < current.releases.size
+
+  have = try next.releases.find_where(it => it.version == current.releases[span.have].version)
+  want = try next.releases.find_where(it => it.version == current.releases[span.want].version)
+  if have < want { Span { have, want } } else { none }
+}
+
+pub fn losses(interview: Interview, current: Product, next: Product) -> Losses {
+  is_other = next.name != current.name
+  has_work = next != current and interview.has_own_work()
+  Losses {
+    answers: has_work and (interview.has_progress() or not interview.chosen.is_empty()),
+    interview: has_work and is_other,
+    history: interview.history is not none and (is_other or next == godwit.product),
+  }
+}
+
+// Unless she's asked, nothing that she has done is lost.
+pub proof fn nothing_is_lost_unasked(
+  interview: Interview,
+  current: Product,
+  next: Product,
+  text: Text,
+) {
+  require interview.span.want < current.releases.size and next.releases.size >= 2
+  require not losses(interview, current, next).are_any()
+
+  spec after = load(interview, current, next, text)
+  claim if interview.has_own_work() {
+    after == Interview { ..interview, span: after.span, history: after.history }
+  }
+
+  claim if interview.history is not none { after.history is not none and next.name == current.name }
+}

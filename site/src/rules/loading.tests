@@ -1,0 +1,75 @@
+import json
+import ./examples { examples }
+import ./heron { heron, heron_with }
+import ./reading
+
+const at_work = Interview {
+  history: heron,
+  span: Span { have: 1, want: 2 },
+  text: "use cache\n",
+  chosen: ["disk"],
+  kept: [(2, "disk_size")],
+  done: ["2 Install Heron 3.0 "],
+}
+
+// The interview afterward, and what she's asked about first.
+fn after_loading(before: Interview, text: Str) -> (Interview, Text) {
+  current = interview.product_of(before.history) else panic("her history can't be read")
+  next = reading.read(text) catch mistake { panic("{mistake.message}") }
+  lost = losses(before, current, next)
+  asked = [(lost.answers, "answers"), (lost.interview, "interview"), (lost.history, "history")]
+  (load(before, current, next, text), asked.filter(it => it.0).map(it => Text(it.1)).join(" "))
+}
+
+test "a changed history keeps her file and her two releases, and nothing else" {
+  text = heron_with([(8, "release 1.5\nrelease 2.0")])
+  kept = Interview { history: text, span: Span { have: 2, want: 3 }, text: "use cache\n" }
+  expect after_loading(at_work, text) == (kept, "answers")
+  expect after_loading(kept, heron).1 == ""
+}
+
+test "she gets the first and the last release if hers have gone, or have changed places" {
+  text = each(
+    heron_with([(8, "release 2.1")]),
+    heron_with([(12, "release 3.1")]),
+    heron_with([(8, "release 3.0"), (12, "release 2.0")]),
+  )
+  expect after_loading(at_work, "{text}\nrelease 4.0").0.span == Span { have: 0, want: 3 }
+}
+
+test "an unchanged history changes nothing, though her new comments are saved" {
+  expect after_loading(at_work, heron) == (at_work, "")
+  text = "# Mine\n{heron}"
+  expect after_loading(at_work, text) == (Interview { ..at_work, history: text }, "")
+  studio = examples[1].answers
+  expect after_loading(studio, godwit.text.trim()) == (studio, "")
+}
+
+test "another product starts a blank interview, and she's asked about only what's hers" {
+  blank = Interview { history: heron, span: Span { have: 0, want: 2 } }
+  expect after_loading(each(Interview {}, examples[1].answers), heron) == (blank, "")
+  expect after_loading(Interview { text: "log = 1" }, heron) == (blank, "interview")
+  expect after_loading(blank, godwit.text) == (Interview {}, "history")
+  expect after_loading(at_work, heron_with([(1, "product Egret")])).1 == "answers interview history"
+}
+
+test "she's asked before Godwit's own history replaces her version of it" {
+  edited = Interview { history: "{godwit.text}release 5.0", text: "log = 1" }
+  expect after_loading(edited, godwit.text) == (Interview { text: "log = 1" }, "history")
+}
+
+test "a saved interview is read only if its history is, and has its releases" {
+  expect interview.read_saved(json.encode(at_work)) == at_work
+  damaged = each(
+    Interview { ..at_work, span: Span { have: 1, want: 3 } },
+    Interview { ..at_work, history: "product Heron" },
+  )
+  expect interview.read_saved(json.encode(damaged)) is none
+}
+
+test "under her own history, an example's answers are her own work" {
+  var reader = Interview { ..examples[1].answers, history: godwit.text.replace("Godwit", "Avocet") }
+  expect reader.has_own_work()
+  reader.set_text("use bucket")
+  expect reader.chosen == ["cloud", "chat"]
+}

@@ -1,0 +1,65 @@
+// The history is saved with the interview.
+import json
+import test_tabs { BrowserTab, css, open_blank_tab, open_tab }
+import ./helpers { new_file }
+import ./rules/heron { heron }
+import ./rules/interview { Interview, Span }
+
+with test_tabs
+
+const under_heron = Interview { history: heron, span: Span { have: 0, want: 2 }, text: "port = 1" }
+
+test "an interview from before there were other histories opens on Godwit's guide" {
+  saved = `{"span":{"have":6,"want":7},"text":"jobs = 1\n","chosen":[],`
+    + `"kept":[[7,"keep_days"],[8,"keep_days"],[9,"keep_days"],[10,"keep_files"],[10,"keep_logs"]],`
+    + `"done":["7 Install Godwit 3.0 ","7 Run `
+    + "`godwit index convert` \"]}"
+  tab = open_blank_tab()
+  tab.store(:local, "interview", saved)
+  tab.visit("/#guide")
+  expect tab.texts(css(".done h3")) == ["Install Godwit 3.0", "Run godwit index convert"]
+  expect tab.is_checked("Keep keep_days at 90")
+  expect new_file(tab) == "jobs = 1\nkeep_days = 90\n"
+}
+
+test "Start over keeps her history" {
+  tab = open_blank_tab()
+  tab.store(:local, "interview", json.encode(under_heron))
+  tab.visit("/")
+  tab.click("Start over")
+  tab.click("Discard")
+  expect tab.stored(:local, "interview") == json.encode(Interview { ..under_heron, text: "" })
+  expect tab.texts(css(".on-route b")) == ["1.0", "2.0", "3.0"]
+  expect tab.title() == "Your own Heron upgrade guide" and tab.count(css(".example")) == 0
+}
+
+test "a tab that hasn't heard of another's history does nothing to that one's interview" {
+  set_time_limit(120s)
+  tab = open_tab("/")
+  tab.click("A photo studio")
+  (stage, control) = each(
+    ("Releases", "I want 4.0"),
+    ("Releases", "I have 3.0"),
+    ("Releases", "Mina's laptop"),
+    ("Releases", "Start over"),
+    ("Your setup", "Use alerts"),
+    ("Follow-ups", "Get alerts by email"),
+    ("Your guide", "Step 1 is done"),
+    ("Your guide", "Keep keep_days at 90"),
+  )
+  tab.click(stage)
+  tab.store(:local, "interview", json.encode(under_heron), is_heard: false)
+  tab.click(control)
+  expect tab.stored(:local, "interview") == json.encode(under_heron)
+  expect tab.title() == "Your own Heron upgrade guide"
+}
+
+test "nor does a question that was open when the history changed" {
+  tab = open_tab("/#guide")
+  tab.click("Step 1 is done")
+  tab.click("Releases")
+  tab.click(each("I have 3.0", "Start over", "Mina's laptop"))
+  tab.store(:local, "interview", json.encode(under_heron))
+  tab.click("Discard")
+  expect tab.stored(:local, "interview") == json.encode(under_heron)
+}
