@@ -5,7 +5,7 @@
   align-items: start;
 }
 
-.examples { grid-area: examples }
+.examples { grid-area: examples; --gap: 1.75rem }
 .pitch { grid-area: pitch }
 h1 { font-size: clamp(2.1rem, 4.2vw, 3.3rem); line-height: 1.05; margin-block: .5rem 1.1rem }
 h1 em { display: block; color: var(--primary-text) }

@@ -4,17 +4,23 @@ import widgets/dialog
 import ../rules/history { Release }
 import ../session
 import ./fresh_starts { Examples }
+import ./own_history { HistoryButtons, HistoryEditor }
 import ./parts { NextButton }
 
 pub view ReleasesStage() {
   live release_count = session.ahead.size.with_noun("release", "releases")
   live note_count = session.ahead.sum(it => it.notes.size)
 
+  <HistoryEditor/>
   <div class="opening">
     <div class="pitch">
       <h1 id="title" tabindex="-1">"Skip the releases. " <em>"Skip their notes too."</em></h1>
       <p class="lede">
-        "Godwit is a made-up backup tool that has changed its mind a lot. Tell us what you use, "
+        if session.history is none {
+          "Godwit is a made-up backup tool that has changed its mind a lot. Tell us what you use, "
+        } else {
+          "Tell us which release of {session.product.name} you have and what you use, "
+        }
         "and we'll write one short guide, without the changes that miss you or were later undone."
       </p>
     </div>
@@ -28,8 +34,9 @@ pub view ReleasesStage() {
         <NextButton to={:setup}>"Next: what you use"</NextButton>
       </footer>
     </section>
-    <div class="examples">
+    <div class="stack examples">
       if session.history is none { <Examples/> }
+      <HistoryButtons/>
     </div>
   </div>
 }

@@ -1,0 +1,20 @@
+.stack, .row { --gap: .6rem }
+h2 { font-size: 1.25rem }
+
+.editor {
+  display: grid;
+  grid-template-columns: minmax(0, 3fr) minmax(0, 2fr);
+  gap: 1.5rem 2rem;
+  align-items: start;
+  margin-bottom: 2.5rem;
+  --code-min-height: 24rem;
+  --code-max-height: 55vh;
+}
+
+.form { font-size: .9rem }
+.form ul { margin: 0; padding: 0; list-style: none; font: .8rem / 1.6 var(--font-code) }
+.form li { margin: 0; padding-left: 2ch; text-indent: -2ch }
+
+@media (width < 60rem) {
+  .editor { grid-template-columns: minmax(0, 1fr) }
+}
