@@ -20,6 +20,9 @@ h1:focus { outline: none }
 h2 { font-size: 1.5rem }
 :is(h3, p, label, td) code { background: color-mix(in srgb, currentColor 8%, transparent) }
 
+/* A history's names and words can be of any length. */
+.page, dialog { overflow-wrap: anywhere }
+.page :is(.new-file > button, .link, .badge) { max-width: 100%; height: auto; white-space: normal }
 .page { max-width: 76rem; margin-inline: auto; padding: 0 clamp(1rem, 3vw, 2rem) 4rem }
 .lede { max-width: 46rem; color: var(--muted-foreground); font-size: 1.1rem; line-height: 1.55 }
 
@@ -34,7 +37,7 @@ h2 { font-size: 1.5rem }
   border-bottom: 1px solid var(--border);
 }
 
-.wordmark { display: flex; gap: .5rem; align-items: baseline; font: 600 1.5rem var(--font-heading) }
+.wordmark { display: flex; flex-wrap: wrap; gap: 0 .5rem; align-items: baseline; font: 600 1.5rem var(--font-heading) }
 .wordmark svg { align-self: center; color: var(--primary-text) }
 .wordmark small { color: var(--muted-foreground); font: .9rem var(--font-sans) }
 
@@ -43,6 +46,7 @@ h2 { font-size: 1.5rem }
 .stages button[aria-current] { background: var(--primary); color: var(--primary-foreground) }
 .stages .ordinal { font-variant-numeric: tabular-nums; opacity: .75 }
 
+.own-name { flex: none; max-width: 50%; margin-left: auto }
 .alert { justify-self: stretch; padding: .5rem .75rem; break-inside: avoid }
 
 .intro { display: grid; gap: .5rem; margin-bottom: 1.75rem }

@@ -65,8 +65,8 @@ fn fields_of(line: Str) -> List<Text> {
   var fields = List<Text>(), start = 0, at = 0
   while at < line.size {
     byte = line[at]
-    is_quote = byte == '"' and fields.is_empty() and at > 0 and line[at - 1] is ' ' | '\t' | '='
-    if (byte == '`' or is_quote) and line.bytes[at + 1..].find(byte) is some(length) {
+    is_mark = byte == '`' or (byte == '"' and fields.is_empty())
+    if is_mark and can_open(line, at) and line.bytes[at + 1..].find(byte) is some(length) {
       at += length + 1
     } else if byte == '|' {
       fields.push(unicode.trim(line[start..at]))
@@ -78,6 +78,12 @@ fn fields_of(line: Str) -> List<Text> {
 
   fields.push(unicode.trim(line[start..]))
   fields
+}
+
+// A stray mark, as in 5" or it`s, mustn't pair up with one in the next text.
+fn can_open(line: Str, at: Size) -> Bool {
+  follows_word = at > 0 and line[at - 1] is 'a'..='z' | 'A'..='Z' | '0'..='9'
+  not follows_word and not (line.get(at + 1) == ' ' and line[at] == '`')
 }
 
 fn entry_of(keyword: Keyword, head: Str, texts: [Text]) -> Entry fails Fault {

@@ -105,6 +105,12 @@ test "a | is kept in backticks and in a quoted value, and no spare one cuts a va
   expect fault_in(line).starts_with("This line has too many `|`.")
 }
 
+test "a stray backtick in each of two texts doesn't join them" {
+  (headline, date) = each(("It`s new", "It`s old"), ("A ` b", "C ` d"))
+  expect read("release 1 | {headline} | {date}")
+    == :release(Release { version: "1", headline, date, notes: [] })
+}
+
 test "a backtick is refused where it would garble the guide's own sentences" {
   line = each("product a`", "file `a`", "release 1`", "default a = `date`", "stopover a `b`")
   expect fault_in(line).ends_with("can't have a backtick in it.")

@@ -5,28 +5,32 @@ import ../rules/verdicts { Verdict, describe }
 import ../session
 import ./parts { Prose }
 
-pub data NoteRow { version: Text, change: Text, why: Text, verdict: Verdict }
+// A release can have the same note twice, and sorts by its position `at`, whatever it's called.
+pub data NoteRow { number: Size, at: Size, change: Text, why: Text, verdict: Verdict }
 pub NoteRow is fields.Fields
 
 pub view AllNotes() {
   var only: Verdict? = none
 
-  live all_rows = session.judged.map(it => NoteRow {
-    version: session.version_at(it.dated.at),
-    change: describe(it.dated.note.change),
-    why: it.dated.note.why,
-    verdict: it.verdict,
+  live all_rows = List.filled_by(session.judged.size, number => {
+    (dated, verdict) = (session.judged[number].dated, session.judged[number].verdict)
+    NoteRow {
+      number,
+      at: dated.at,
+      change: describe(dated.note.change),
+      why: dated.note.why,
+      verdict,
+    }
   })
 
   live rows = @all_rows.filter(row => @only is none or @only == row.verdict)
   live columns = [
-    data_table.column("version", "Release", width: 100, cell_class: "card-top"),
+    data_table.column("at", "Release", width: 100, cell_class: "card-top"),
     data_table.column("change", "Change", sortable: false, cell_class: "wrap"),
     data_table.column("why", "Note", sortable: false, cell_class: "wrap"),
     data_table.column("verdict", "For you", width: 190, cell_class: "card-top"),
   ]
-  live table =
-    data_table.table(@rows, row => "{row.version} {row.change}", @columns, is_paged: false)
+  live table = data_table.table(@rows, row => "{row.number}", @columns, is_paged: false)
 
   <section class="stack all-notes no-print">
     <h2>"What became of every note"</h2>
@@ -52,7 +56,7 @@ pub view AllNotes() {
           "change" => <span class="change"><Prose text={row.change}/></span>
           "why" => <span class="muted"><Prose text={row.why}/></span>
           "verdict" => <span class="verdict {row.verdict.name}">{row.verdict.label}</span>
-          else => <b>{row.version}</b>
+          else => <b>{session.version_at(row.at)}</b>
         }
       }
     </data_table.Table>

@@ -42,7 +42,8 @@ live summary = {
     else => "stopovers at {in_words(stops)}"
   }
 
-  "For you, {notes} change notes come down to {steps}, with {route}."
+  verb = if notes == 1 { "comes" } else { "come" }
+  "For you, {notes.with_noun("change note")} {verb} down to {steps}, with {route}."
 }
 
 action copy_guide() {

@@ -1,6 +1,8 @@
 .stack, .row { --gap: .6rem }
 h2 { font-size: 1.25rem }
 
+.news { color: var(--primary-text); font-weight: 600 }
+
 .editor {
   display: grid;
   grid-template-columns: minmax(0, 3fr) minmax(0, 2fr);

@@ -22,6 +22,9 @@ var draft: Text = @unloaded.value else session.history_text
 var is_editing = false
 var mistake: Mistake? = none
 
+// The history that she last loaded here, and what to say of it. A toast would cover "Next".
+var loaded: (Text?, Text)? = none
+
 // The history that was in use when the draft was last compared with it.
 var followed = session.history_text
 
@@ -49,9 +52,10 @@ fn hide_editor() {
 action load(text: Text) {
   skip if running
 
-  @mistake = none
+  (@mistake, @loaded) = (none, none)
   next = reading.read(text) catch found {
     @mistake = found
+    Window.focus("history")
     Window.place_caret(
       "history",
       text.lines().first_items(found.line - 1).map(it => "{it}\n").join(""),
@@ -65,11 +69,13 @@ action load(text: Text) {
   if not replace_all(seen, loading.load(seen, current, next, text)) { return }
 
   hide_editor()
-  if next == current {
-    toasts.show("That's the history that was already in use.")
+  news = if next == current {
+    "That's the history that was already in use."
   } else {
-    toasts.show("Loaded {next.name}, with {next.releases.size} releases.", kind: :success)
+    "Loaded {next.name}, with {next.releases.size} releases."
   }
+
+  @loaded = (session.history, news)
 }
 
 fn agrees_to(losses: Losses, current: Product, next: Product) -> Bool {
@@ -133,10 +139,11 @@ pub view HistoryButtons() {
     <h2>
       if session.history is none { "Or use your own product" } else { "Your own history" }
     </h2>
-    <p class="muted">
-      "Write a product's history once, and hand the file to its users. "
-      if @has_edits { "You have edits that aren't loaded yet." }
-    </p>
+    <p class="muted">"Write a product's history once, and hand the file to its users."</p>
+    <div class="news" role="status">
+      if @loaded is some((text, news)) and text == session.history { <p>{news}</p> }
+      if @has_edits { <p>"You have edits that aren't loaded."</p> }
+    </div>
     <div class="row">
       <button on.click={show_editor()}><Icon name={icons.pencil}/>"Paste or edit a history"</button>
       <uploads.FileButton multiple={false} on.files={for file in value { open_file(file) }}>

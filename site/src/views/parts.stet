@@ -2,10 +2,28 @@
 import icons { Icon }
 import ../navigation { Stage }
 
-// A sentence in which `backticks` mark code.
+// A sentence in which `backticks` mark code. One that's left over is just a character.
 pub view Prose(text: Str) {
-  for i, piece in text.split('`').list() key i {
-    if i % 2 == 1 { <code>{piece}</code> } else { {piece} }
+  pieces = text.split('`').list()
+
+  for i, piece in pieces key i {
+    if i % 2 == 0 {
+      {piece}
+    } else if i + 1 < pieces.size {
+      <code>{piece}</code>
+    } else {
+      "`{piece}"
+    }
+  }
+}
+
+// A feature or a branch, beside its checkbox.
+pub view Described(name: Str, about: Str) {
+  if about.is_empty() {
+    <b>{name}</b>
+  } else {
+    <b><Prose text={about}/></b>
+    <code class="own-name">{name}</code>
   }
 }
 

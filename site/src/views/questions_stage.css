@@ -12,7 +12,6 @@ label {
   cursor: pointer;
 }
 
-label code { flex: none; margin-left: auto }
 label:hover { border-color: var(--primary-text) }
 
 label:has(:checked) {

@@ -25,7 +25,7 @@ h1 em { display: block; color: var(--primary-text) }
 
 .release {
   display: grid;
-  grid-template-columns: 3.25rem 3.25rem 2.25rem 1fr auto;
+  grid-template-columns: 3.25rem 3.25rem 2.25rem 1fr fit-content(25%);
   align-items: center;
   min-height: 2.5rem;
   padding-inline: .6rem 1.25rem;

@@ -5,11 +5,11 @@ import ../rules/history { Release }
 import ../session
 import ./fresh_starts { Examples }
 import ./own_history { HistoryButtons, HistoryEditor }
-import ./parts { NextButton }
+import ./parts { NextButton, Prose }
 
 pub view ReleasesStage() {
   live release_count = session.ahead.size.with_noun("release", "releases")
-  live note_count = session.ahead.sum(it => it.notes.size)
+  live note_count = session.ahead.sum(it => it.notes.size).with_noun("change note")
 
   <HistoryEditor/>
   <div class="opening">
@@ -30,7 +30,7 @@ pub view ReleasesStage() {
       </div>
       for at, release in session.releases { <ReleaseRow at={at} release={release}/> }
       <footer>
-        <p role="status">"That's {@release_count} and {@note_count} change notes."</p>
+        <p role="status">"That's {@release_count} and {@note_count}."</p>
         <NextButton to={:setup}>"Next: what you use"</NextButton>
       </footer>
     </section>
@@ -90,7 +90,7 @@ view ReleaseRow(at: Size, release: Release) {
     <span class="rail"></span>
     <span class="about">
       <b>{release.version}</b>
-      <span>{release.headline}</span>
+      <span><Prose text={release.headline}/></span>
       if release.stopover is some(stopover) {
         <span class="badge warning">
           <Icon name={icons.map_pin}/>
@@ -98,6 +98,6 @@ view ReleaseRow(at: Size, release: Release) {
         </span>
       }
     </span>
-    <small class="muted wide-only">{release.date}</small>
+    <small class="muted wide-only"><Prose text={release.date}/></small>
   </div>
 }

@@ -4,7 +4,6 @@
 .group.used { border-color: var(--primary-text) }
 
 .feature { display: flex; gap: .75rem; align-items: center; padding: .8rem 1rem; cursor: pointer }
-.feature code { margin-left: auto }
 
 .setting {
   display: flex;

@@ -5,23 +5,29 @@ import ../rules/interview { RemovedLine }
 import ../rules/lines
 import ../rules/problems { Problem }
 import ../session
-import ./parts { Intro, NextButton, Prose }
+import ./parts { Described, Intro, NextButton, Prose }
 
 const max_problems_shown = 3
 
 pub view SetupStage() {
+  live general = session.installed.settings_of(none)
+
   <Intro title="What do you use in {session.version_at(session.have)}?">
     "Tick your features and fill in what you've set, or paste your file. "
     "A blank setting relies on its default, and we'll tell you if that changes."
   </Intro>
   <div class="with-file">
     <div class="stack">
-      <h2>"Features"</h2>
+      if not session.installed.features.is_empty() { <h2>"Features"</h2> }
       for feature in session.installed.features { <FeatureCard feature={feature}/> }
       <h2>"General settings"</h2>
-      <div class="card group">
-        for setting in session.installed.settings_of(none) { <SettingField setting={setting}/> }
-      </div>
+      if @general.is_empty() {
+        <p class="muted">"This release has none."</p>
+      } else {
+        <div class="card group">
+          for setting in @general { <SettingField setting={setting}/> }
+        </div>
+      }
     </div>
     <aside class="stack">
       <h2>"Your {session.product.file_name}"</h2>
@@ -57,8 +63,7 @@ view FeatureCard(feature: Feature) {
         checked={@is_used}
         on.change={if checked { turn_on() } else { turn_off() }}
       />
-      <b>{feature.about}</b>
-      <code>{feature.name}</code>
+      <Described name={feature.name} about={feature.about}/>
     </label>
     if @is_used {
       for setting in @settings { <SettingField setting={setting}/> }
@@ -88,7 +93,7 @@ view SettingField(setting: Setting) {
   }
 
   <label class="setting">
-    <span><code>{setting.name}</code> <small>{setting.about}</small></span>
+    <span><code>{setting.name}</code> <small><Prose text={setting.about}/></small></span>
     <input
       aria-label={setting.name}
       placeholder="default: {setting.default}"
@@ -104,6 +109,12 @@ view SettingField(setting: Setting) {
 
 view FileField() {
   var draft = session.text
+
+  live placeholder = if session.history is none {
+    "# Paste your file here, such as:\nuse encryption\nfollow_links = yes"
+  } else {
+    "# Paste your {session.product.file_name} here."
+  }
 
   live marks = session.file_problems.map(it => Mark {
     line: it.at + 1,
@@ -128,7 +139,7 @@ view FileField() {
     aria-label="Your settings file"
     aria-describedby="file-hint"
     language="ini"
-    placeholder="# Paste your file here, such as:\nuse encryption\nfollow_links = yes"
+    placeholder={@placeholder}
     marks={@marks}
     value={edit @draft}
   />

@@ -14,10 +14,9 @@ li.review { background: color-mix(in srgb, var(--default) 5%, var(--card)) }
 li.done .body { opacity: .55 }
 
 .body { display: grid; gap: .3rem; justify-items: start; align-content: start; overflow-wrap: anywhere }
-.badge { white-space: normal; height: auto }
 h3 { font: 600 1rem / 1.8rem var(--font-sans) }
 .reason { color: var(--muted-foreground) }
-.reason small { margin-left: .25rem; font-style: italic; white-space: nowrap }
+.reason small { margin-left: .25rem; font-style: italic; display: inline-block }
 
 .tick {
   display: grid;
@@ -44,6 +43,6 @@ ins { background: light-dark(#e4f5e9, #17301f) }
 del::before { content: "− " }
 ins::before { content: "+ " }
 
-.progress { display: flex; gap: 1rem; align-items: center; white-space: nowrap }
+.progress { display: flex; gap: 1rem; align-items: center }
 progress { flex: 1; min-width: 0 }
 #steps { scroll-margin-top: 1rem }
