@@ -1,5 +1,6 @@
 import test_tabs { BrowserTab, css }
-import ./helpers { open_guide }
+import ./helpers { go_to_guide, open_guide, open_with_history }
+import ./rules/heron { heron }
 
 with test_tabs
 
@@ -58,4 +59,38 @@ test "a detour joins a change to its undoing, and a branch leaves the track that
   tab = open_guide("1.0", "2.2", "exclude = a\ntimeout = 1s\nfollow_links = no")
   expect tab.attribute(css(".detour"), "d") == "M 296 74 q 4 13 22 13 H 978 q 18 0 22 -13"
   expect tab.attribute(css("path.written"), "d") == "M 944 112 c 26 0 -4 38 26 38 H 1000"
+}
+
+test "a detour runs from a change to its undoing, by way of any others" {
+  more = "release 4.0;rename port to a;release 5.0;rename a to b;default b = 1;default b = 80;"
+    + "release 6.0;rename b to port"
+  tab = open_with_history(heron + more.replace(";", "\n"))
+  go_to_guide(tab, "3.0", "6.0", "port = 1")
+  expect tab.count(css(".detour")) == 1
+  expect tab.attribute(css(".detour"), "d") == "M 340 74 q 4 13 22 13 H 758 q 18 0 22 -13"
+}
+
+test "no two labels overlap or are cut off, though they're long and a release has several" {
+  set_time_limit(120s)
+  var text = "product Egret\nfile e\nrelease 0\nsetting a0W = 0\nsetting b0W = 0\nsetting c = 0\n"
+  for at in 1..=each(2, 14) {
+    text.add("release {at}.WWWWWW\nrename a{at - 1}W to xW\nrename xW to a{at}W\n")
+    text.add(
+      "split b{at - 1}W into b{at}W, p{at}W\ndefault b{at}W = {at}W\ndefault c = {at}日本語\n"
+    )
+    text.add("setting n{at}W = 0\n{if at > 1 { "default n{at - 1}W = 1\n" } else { "" }}")
+  }
+
+  tab = open_with_history(text.replace("WWWWWW", "mmmmmm").replace("W", "w".repeat(28)))
+  tab.click("Your setup")
+  tab.type("a0{"w".repeat(28)}", "1")
+  tab.click("Your guide")
+  sheet = tab.bounding_box(css(".sheet"))
+  labels = tab.bounding_boxes(css(".sheet text")).filter(it => it.width > 0.0)
+  expect labels.size > 20
+  for i, label in labels {
+    expect labels[..i].all(other => not other.overlaps(label))
+    expect sheet.x <= label.x and label.x + label.width <= sheet.x + sheet.width
+    expect label.height >= 9.0
+  }
 }

@@ -34,7 +34,7 @@ fn all_that_she_sees(file: [Line], chosen: [Text], have: Size, want: Size) -> Te
 
   for track in tracks.lay(legs, releases, chosen) {
     marks = track.marks.map(it => "{it.at} {it.verdict.name}")
-    detours = track.detours().map(it => "{it.0}-{it.1}")
+    detours = track.detours(legs).map(it => "{it.0}-{it.1}")
     text.add(
       "{track.first_name} {track.start} {marks.join(" ")} {detours.join(" ")} {track.name}\n"
     )

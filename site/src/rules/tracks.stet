@@ -6,7 +6,7 @@ import ./verdicts { Judged, Verdict, judge }
 
 pub type Happening = named(Text) | defaults_to(Text) | removed
 
-pub data Mark { key at: Size, happening: Happening, verdict: Verdict }
+pub data Mark { at: Size, happening: Happening, verdict: Verdict }
 
 // A split starts a track for each further name, whose `parent` is the track that it leaves.
 pub data Track {
@@ -44,10 +44,13 @@ pub fn lay(legs: [Leg], releases: [Release], chosen: [Text]) -> List<Track> {
   tracks.filter(track => eventful.any(it => it.root == track.root))
 }
 
-// The releases at which a change was made and then undone.
-pub fn Track.detours(self) -> List<(Size, Size)> {
-  undone = @marks.filter(mark => mark.verdict == :undone)
-  List.filled_by(undone.size / 2, i => (undone[2 * i].at, undone[2 * i + 1].at))
+// The releases at which its name, or its default, first changed on a leg and was at last put back.
+pub fn Track.detours(self, legs: [Leg]) -> List<(Size, Size)> {
+  @marks
+    .filter(mark => mark.verdict == :undone)
+    .group_by(mark => (legs.count(leg => leg.to < mark.at), mark.happening is :defaults_to(_)))
+    .map((_, marks) => (marks[0].at, marks[marks.size - 1].at))
+    .filter(it => it.0 < it.1)
 }
 
 // Gives a track to each name that's in her file as a leg begins.

@@ -1,6 +1,7 @@
 .map { margin: 0 0 2rem; padding: 0; break-inside: avoid }
 .scroller { padding: 1rem .5rem .5rem; overflow-x: auto }
-svg { display: block; width: 100%; margin-inline: auto; font: 13px var(--font-code) }
+.sheet { margin-inline: auto }
+svg { display: block; width: 100%; font: 13px var(--font-code) }
 text { fill: currentColor }
 
 .column { color: var(--muted-foreground); font-family: var(--font-sans); text-anchor: middle }
@@ -39,6 +40,11 @@ figcaption {
   font-size: .9rem;
 }
 
+@media screen {
+  .boxed { max-height: 80vh; padding-top: 0; border-radius: inherit }
+  .boxed .versions { position: sticky; top: 0; padding-top: 1rem; background: var(--card) }
+}
+
 @media print {
-  svg { min-width: 0 !important }
+  .sheet { min-width: 0 !important }
 }
