@@ -28,7 +28,7 @@ pub live want = @saved.value.span.want
 pub live ahead = @releases[@have + 1..@want + 1]
 
 pub live text = @saved.value.text
-pub live file = @saved.value.file()
+pub live file = lines.parse(@text)
 pub live installed = Catalog.after(@releases[..@have + 1])
 pub live file_problems = problems.find(@file, @releases, @have)
 
@@ -36,7 +36,8 @@ pub live chosen = @saved.value.chosen
 pub live follow_ups = questions.to_ask(@file, @ahead, @chosen)
 pub live is_all_answered = @follow_ups.all(it => it.is_answered(@chosen))
 
-live route = stations_of(@releases, @chosen, @saved.value.kept)
+live kept = @saved.value.kept
+live route = stations_of(@releases, @chosen, @kept)
 live is_finished = @file_problems.is_empty() and @is_all_answered
 
 // There are no legs until the interview is finished.

@@ -13,6 +13,16 @@ pub fn Catalog.after(releases: [Release]) -> Catalog {
   catalog
 }
 
+pub fn Catalog.of_each(releases: [Release]) -> List<Catalog> {
+  var catalog = Catalog {}, catalogs = List<Catalog>()
+  for release in releases {
+    for note in release.notes { catalog.apply(note.change) }
+    catalogs.push(catalog)
+  }
+
+  catalogs
+}
+
 pub fn Catalog.has_feature(self, name: Str) -> Bool { @features.any(it => it.name == name) }
 
 pub fn Catalog.setting(self, name: Str) -> Setting? { @settings.first_where(it => it.name == name) }

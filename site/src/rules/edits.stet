@@ -43,7 +43,11 @@ pub fn follow(edits: [Edit], name: Text) -> List<Text> {
   claim result == heirs_in_turn(edits, name)
 
   var names: List<Text> = [name]
-  for next in edits { names = names.flat_map(heir => next.follow(heir)) }
+  for next in edits {
+    if next.moves.any(move => names.has(move.from)) {
+      names = names.flat_map(heir => next.follow(heir))
+    }
+  }
 
   names
 }
@@ -53,6 +57,7 @@ pub fn apply(file: [Line], edits: [Edit]) -> List<Line> {
 
   var current: List<Line> = file
   for next in edits {
+    if not next.moves.any(move => lines.mentions(current, move.from)) { continue }
     current = current.flat_map(line => next.follow(line.name).map(name => Line { ..line, name }))
   }
 

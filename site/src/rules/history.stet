@@ -158,8 +158,13 @@ pub fn every_branch(releases: [Release]) -> List<Text> {
 pub fn Change.touches(self, name: Str) -> Bool {
   claim result == is_about(self, name)
 
-  if self is :new_default(changed, _) { return changed == name }
-  @as_edit([]).moves.any(move => move.from == name)
+  match self {
+    :rename(from, _) | :split(from, _) | :new_default(from, _) => from == name
+    :fork(fork) =>
+      fork.branches.any(it => name == fork.feature or it.takes.any(pair => pair.0 == name))
+    :remove(names) => names.any(it => it == name)
+    :new_feature(_) | :new_setting(_) => false
+  }
 }
 
 // A name ends up in the same place whether it's followed through the notes or through their edits.

@@ -25,9 +25,10 @@ pub fn stations_of(releases: [Release], chosen: [Text], kept: [(Size, Text)]) ->
     every name: Text { station.kept.has(name) == kept.has((at, name)) }
   }
 
+  catalogs = Catalog.of_each(releases)
   List.filled_by(releases.size, at => Station {
     edits: releases[at].notes.map(note => note.change.as_edit(chosen)),
-    settings: Catalog.after(releases[..at + 1]).settings,
+    settings: catalogs[at].settings,
     stopover: releases[at].stopover,
     kept: kept.filter(it => it.0 == at).map(it => it.1),
   })

@@ -75,14 +75,15 @@ fn board(edit tracks: List<Track>, name: Text, start: Size) -> Size {
 // Takes one track past one note.
 fn pass(edit tracks: List<Track>, row: Size, judged: Judged, chosen: [Text]) {
   (at, change) = (judged.dated.at, judged.dated.note.change)
-  track = copy tracks[row]
-  if track.removed_at is not none or not change.touches(track.name) { return }
+  if tracks[row].removed_at is not none or not change.touches(tracks[row].name) { return }
 
   if change is :new_default(_, value) {
     mark = Mark { at, happening: :defaults_to(value), verdict: judged.verdict }
     if mark.verdict != :overridden { tracks[row].add(mark) }
     return
   }
+
+  track = copy tracks[row]
 
   // A note can move several names, and is a step only for those that are in her file.
   verdict = if track.written_from is none { Verdict.unused } else { judged.verdict }

@@ -48,16 +48,18 @@ pub fn trail_of(name: Text, notes: [Dated], chosen: [Text]) -> List<Dated> {
 }
 
 // What a setting has become, and the last note that gave it another default, if any did.
-pub data Heir { name: Text, default: Text, cause: Dated? = none }
+pub data Heir { name: Text, first_default: Text, default: Text, cause: Dated? = none }
 
 // Follows a setting from the release at `since`. Once it has split, each part goes its own way.
 pub fn heirs_of(setting: Setting, since: Size, notes: [Dated], chosen: [Text]) -> List<Heir> {
-  var found: List<Heir> = [Heir { name: setting.name, default: setting.default }]
+  var found: List<Heir> = [
+    Heir { name: setting.name, first_default: setting.default, default: setting.default },
+  ]
   for place in places_of(setting.name, since, notes, chosen) {
     dated = notes[place]
     if dated.note.change is :new_default(name, default) {
       for edit it in found {
-        if it.name == name and it.default != default { it = Heir { name, default, cause: dated } }
+        if it.name == name and it.default != default { it = Heir { ..it, default, cause: dated } }
       }
     } else {
       moves = dated.note.change.as_edit(chosen)
@@ -84,10 +86,13 @@ pub fn places_of(name: Text, since: Size, notes: [Dated], chosen: [Text]) -> Lis
 
     if dated.at <= since { continue }
     change = dated.note.change
-    if names.any(it => change.touches(it)) { places.push(place) }
-    moves = change.as_edit(chosen)
     prove notes_after(notes[..place + 1], since)
       == notes_after(notes[..place], since) + [dated.note]
+    if not names.any(it => change.touches(it)) { continue }
+    places.push(place)
+    if change is :new_default(_, _) { continue }
+
+    moves = change.as_edit(chosen)
     proof flat_map_same(
       names,
       it => heirs(moves.moves, it),

@@ -6,7 +6,7 @@ import ./history { Product, Release }
 import ./lines { Line }
 import ./phrases { as_code, as_sentence, code_list, in_turn, in_words }
 import ./stations { Station, is_required }
-import ./trail { Dated, heirs_of, notes_between, trail_of }
+import ./trail { Dated, Heir, heirs_of, notes_between, trail_of }
 import ./warnings
 
 pub const temporary_mark = "Only for the stopover. You'll undo it later."
@@ -146,8 +146,9 @@ fn write_chapter(
   (version, is_stopover) = (releases[leg.to].version, leg.to < want)
   title = if is_stopover { "Stop over at {version}" } else { "Arrive at {version}" }
   notes = notes_between(releases, leg.from, leg.to)
+  heirs = leg.relied.flat_map(it => heirs_of(it.setting, it.since, notes, chosen))
   changes = file_changes(leg, stations[leg.to], want, releases, chosen)
-  work = changes + leg.raised.map(it => review(it, leg, notes, releases, chosen))
+  work = changes + leg.raised.map(it => review(it, leg, heirs, releases))
   reminder = if leg.from == legs[0].from {
     reminder_of_command(leg, stations[leg.from], releases[leg.from].version)
   } else {
@@ -156,7 +157,7 @@ fn write_chapter(
 
   first = install(leg, product, reminder, has_work: not work.is_empty())
   instructions = [first] + work + commands(leg, stations[leg.to])
-  remarks = undone_defaults(leg, notes, chosen)
+  remarks = undone_defaults(heirs)
   file_warnings = if is_stopover { [] } else { warnings.for_file(legs, stations) }
 
   Chapter { title, leg, is_stopover, instructions, remarks, file_warnings }
@@ -242,17 +243,11 @@ fn step_reason(trail: [Dated], chosen: [Text]) -> Text {
   "`{fork.feature}` forked, and you chose {as_code(taken)}."
 }
 
-fn review(
-  default: ChangedDefault,
-  leg: Leg,
-  notes: [Dated],
-  releases: [Release],
-  chosen: [Text],
-) -> Instruction {
+fn review(default: ChangedDefault, leg: Leg, heirs: [Heir], releases: [Release]) -> Instruction {
   claim words_default(result, default, leg.kept)
 
   (was, now) = (default.was, default.now)
-  cause = heirs_of(was, default.since, notes, chosen).first_where(it => it.name == now.name)?.cause
+  cause = heirs.first_where(it => it.name == now.name)?.cause
     else panic("a changed default comes from a note")
   knew_another_name = default.since == leg.from and was.name != now.name
   old_name = if knew_another_name { "You knew this as `{was.name}`." } else { "" }
@@ -273,10 +268,8 @@ fn commands(leg: Leg, station: Station) -> List<Instruction> {
 }
 
 // A default that changed and changed back needs no step, but she's still told if she relies on it.
-fn undone_defaults(leg: Leg, notes: [Dated], chosen: [Text]) -> List<Text> {
-  leg.relied.flat_map(relied => {
-    heirs_of(relied.setting, relied.since, notes, chosen)
-      .filter(it => it.cause is not none and it.default == relied.setting.default)
-      .map(it => "The default of `{it.name}` changed on the way, but is `{it.default}` again.")
-  })
+fn undone_defaults(heirs: [Heir]) -> List<Text> {
+  heirs
+    .filter(it => it.cause is not none and it.default == it.first_default)
+    .map(it => "The default of `{it.name}` changed on the way, but is `{it.default}` again.")
 }

@@ -1,0 +1,154 @@
+#!/usr/bin/env python3
+"""Times the built site on long histories, in Chromium, and checks that its map's labels are apart.
+
+A page test has a simulated clock, so it can't do this."""
+import functools, http.server, json, os, random, shutil, subprocess, sys, tempfile, threading
+
+
+def long_history(releases, settings, notes, stop_every):
+    """Names have 30 characters, and a setting often changes twice in one release."""
+    rng, made = random.Random(1), iter(range(10**6))
+    fresh = lambda: f"setting_{next(made)}_".ljust(30, "w")
+    names = [fresh() for _ in range(settings)]
+    rows = ["product Egret", "file egret.conf", "release 1.0"]
+    rows += [f"setting {name} = 0 | What it does" for name in names]
+    file = "".join(f"{name} = mine\n" for name in names[::2])
+    changes, at = notes - settings, 0
+    for release in range(1, releases):
+        rows.append(f"release {release + 1}.0 | A headline | A date")
+        if release % stop_every == 0:
+            rows.append(f"stopover egret migrate {release} | It has to be run.")
+        for _ in range(changes * release // (releases - 1) - changes * (release - 1) // (releases - 1)):
+            if rng.random() < 0.8:
+                at = rng.randrange(settings)
+            if rng.random() < 0.5:
+                rows.append(f"default {names[at]} = {rng.randrange(3)} | It's better.")
+            else:
+                old, names[at] = names[at], fresh()
+                rows.append(f"rename {old} to {names[at]} | It's clearer.")
+    return "\n".join(rows), file
+
+
+class Browser:
+    def __init__(self, program, profile):
+        self.last_id, self.unread, self.session = 0, b"", None
+        flags = "--headless --no-sandbox --remote-debugging-pipe --window-size=1280,800"
+        self.process = subprocess.Popen(
+            ["sh", "-c", f'exec "$0" {flags} --user-data-dir="$1" 3<&0 4>&1 >/dev/null 2>&1', program, profile],
+            stdin=subprocess.PIPE, stdout=subprocess.PIPE)
+
+    def call(self, method, **params):
+        self.last_id += 1
+        message = {"id": self.last_id, "method": method, "params": params}
+        if self.session:
+            message["sessionId"] = self.session
+        self.process.stdin.write(json.dumps(message).encode() + b"\0")
+        self.process.stdin.flush()
+        reply = self.wait_for(lambda it: it.get("id") == self.last_id)
+        return reply["result"]
+
+    def wait_for(self, is_wanted):
+        while True:
+            while b"\0" not in self.unread:
+                self.unread += self.process.stdout.read1() or sys.exit("Chromium has gone.")
+            text, self.unread = self.unread.split(b"\0", 1)
+            if is_wanted(message := json.loads(text)):
+                return message
+
+    def open(self, address):
+        self.session = None
+        context = self.call("Target.createBrowserContext")
+        target = self.call("Target.createTarget", url="about:blank", **context)
+        self.session = self.call("Target.attachToTarget", flatten=True, **target)["sessionId"]
+        self.call("Page.enable")
+        self.call("Page.navigate", url=address)
+        self.wait_for(lambda it: it.get("method") == "Page.loadEventFired")
+
+    def run(self, code):
+        reply = self.call("Runtime.evaluate", expression=code, awaitPromise=True, returnByValue=True)
+        if "exceptionDetails" in reply:
+            sys.exit(reply["exceptionDetails"]["exception"]["description"])
+        return reply["result"].get("value")
+
+
+# Gives the milliseconds from each thing that she does until its result has been painted.
+INTERVIEW = """async (history, file) => {
+  const find = selector => document.querySelector(selector), times = {}
+  const painted = () => new Promise(done => requestAnimationFrame(() => setTimeout(done)))
+  const click = label => [...document.querySelectorAll("button")]
+    .find(it => (it.ariaLabel ?? it.textContent) == label).click()
+  const fill = (selector, text) => {
+    find(selector).value = text
+    find(selector).dispatchEvent(new InputEvent("input", { bubbles: true }))
+  }
+  const time = async (name, act, result) => {
+    const start = performance.now()
+    act()
+    do {
+      await painted()
+      if (performance.now() > start + 30000) throw new Error(`No ${name}: ${find("[role=alert]")?.textContent}`)
+    } while (!find(result))
+    times[name] = Math.round(performance.now() - start)
+  }
+
+  await time("start", () => {}, ".example")
+  await time("editor", () => click("Paste or edit a history"), "#history")
+  await time("paste", () => fill("#history", history), "#history")
+  await time("load", () => click("Load this history"), ".examples:not(:has(.example))")
+  await time("setup", () => click("Your setup"), "textarea")
+  await time("file", () => fill("textarea", file), "textarea")
+  const keys = []
+  for (const key of "abcde") {
+    await time("key", () => fill("textarea", file.replace("mine", key)), "textarea")
+    keys.push(times.key)
+  }
+  times.key = keys.sort((a, b) => a - b)[2]
+  await time("guide", () => click("Your guide"), ".chapter")
+  await time("tick", () => click("Step 1 is done"), "li.done")
+  await time("keep", () => find("[role=switch]").click(), ".review ins")
+
+  const labels = [...document.querySelectorAll(".sheet text")]
+    .map(it => it.getBoundingClientRect()).filter(it => it.width > 0)
+  const overlap = (a, b) => a.left < b.right && b.left < a.right && a.top < b.bottom && b.top < a.bottom
+  if (labels.length < 100 || labels.some((a, i) => labels.some((b, j) => j < i && overlap(a, b))))
+    throw new Error("The map's labels are missing, or overlap.")
+  return times
+}"""
+
+# Each history's size, and the milliseconds allowed for a typical keystroke and for anything else.
+CASES = [
+    (dict(releases=60, settings=300, notes=1000, stop_every=1000), 150, 2000),
+    (dict(releases=60, settings=300, notes=1000, stop_every=1), 150, 2000),
+]
+
+
+class Quiet(http.server.SimpleHTTPRequestHandler):
+    def log_message(self, *_):
+        pass
+
+
+def main():
+    program = os.environ.get("CHROME_PATH") or os.environ.get("CHROME") or shutil.which("chromium")
+    if not program:
+        with open(os.environ["SKIP_FILE"], "w") as reason:
+            return reason.write("There's no Chromium.")
+
+    server = http.server.ThreadingHTTPServer(
+        ("127.0.0.1", 0), functools.partial(Quiet, directory=os.environ["SITE"]))
+    threading.Thread(target=server.serve_forever, daemon=True).start()
+    with tempfile.TemporaryDirectory(ignore_cleanup_errors=True) as profile:
+        browser = Browser(program, profile)
+        try:
+            for size, key_limit, limit in CASES:
+                browser.open(f"http://127.0.0.1:{server.server_port}/")
+                times = browser.run(f"({INTERVIEW})(...{json.dumps(long_history(**size))})")
+                print(size, times)
+                if times["key"] > key_limit or max(times.values()) > limit:
+                    sys.exit("That's too slow.")
+        finally:
+            browser.process.terminate()
+            browser.process.wait()
+
+
+if __name__ == "__main__":
+    main()
