@@ -119,6 +119,8 @@ INTERVIEW = """async (history, file) => {
 CASES = [
     (dict(releases=60, settings=300, notes=1000, stop_every=1000), 150, 2000),
     (dict(releases=60, settings=300, notes=1000, stop_every=1), 150, 2000),
+    # The largest that's accepted, which only has to stay usable.
+    (dict(releases=200, settings=1000, notes=5000, stop_every=1), 1000, 20000),
 ]
 
 

@@ -26,6 +26,9 @@ test "a history is opened from disk, and her edits give way to it only if she ag
   tab.add_file("photo.png", "image/png", [0x89, 0xff])
   tab.type(css("input[type=file]"), "photo.png")
   expect tab.is_visible("That file couldn't be read as UTF-8 text.")
+  tab.add_file("huge.txt", "text/plain", "#".repeat(750_001).bytes)
+  tab.type(css("input[type=file]"), "huge.txt")
+  expect tab.is_visible("A history can have at most 750,000 bytes.")
 
   tab.click("Paste or edit a history")
   tab.type("History", "product Mine")

@@ -23,6 +23,10 @@ pub table Keyword | form: Str {
 pub const feature_setting_form = "setting NAME of FEATURE = DEFAULT | about"
 pub const feature_stopover_form = "stopover for FEATURE: COMMAND | why"
 
+// In characters. The guide may repeat a name or a text for each part of a split.
+const max_name_size = 200
+const max_text_size = 5_000
+
 // A release has no notes yet, and a fork no branches.
 pub type Entry =
   | product(name: Text)
@@ -46,6 +50,7 @@ pub fn read(line: Str) -> Entry fails Fault {
   (head, texts) = (fields[0], fields[1..])
   if head.is_empty() { fail misread(keyword) }
 
+  for text in texts { need_short(text, "text", max_text_size) }
   entry = entry_of(keyword, head, texts)
   room = if entry is :note(note) and note.change is :split(_, parts) {
     1 + parts.size
@@ -179,7 +184,14 @@ fn default_of(written: Str) -> Text fails Fault {
 // The guide puts these in sentences of its own, where a backtick would begin or end some code.
 fn plain(text: Str, what: Str) -> Text fails Fault {
   if text.has('`') { fail refuse("A {what} can't have a backtick in it.") }
+  need_short(text, what, max_text_size)
   text
+}
+
+fn need_short(text: Str, what: Str, most: Int) fails Fault {
+  if text.char_count() > most {
+    fail refuse("A {what} can have at most {most.with_commas()} characters.")
+  }
 }
 
 // As in "OLD to NEW".
@@ -199,6 +211,7 @@ fn name_of(text: Str, keyword: Keyword) -> Text fails Fault {
     fail refuse("A name can only have the letters a to z and A to Z, digits, `_`, `-` and `.`.")
   }
 
+  need_short(name, "name", max_name_size)
   if name == "use" {
     fail refuse("`use` can't be a name, since it turns a feature on.")
   }

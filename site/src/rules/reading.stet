@@ -12,14 +12,29 @@ pub data Mistake { line: Size, message: Text }
 data Row { number: Size, text: Text, keyword: Keyword? }
 
 // What the lines so far have made.
-type Reader { catalog: Catalog = Catalog {}, branch_names: Set<Text> = Set() }
+type Reader {
+  catalog: Catalog = Catalog {},
+  branch_names: Set<Text> = Set(),
+  change_count: Int = 0,
+}
 
+// A history of this size still fits in the browser's storage, and gives its guide in a few seconds.
+pub const max_bytes = 750_000
+const max_releases = 200
+const max_names_at_once = 1_000
+const max_changes = 5_000
+
+pub const size_rule = "A history can have at most {max_bytes.with_commas()} bytes."
 const header_rule = "A history begins with `product NAME` and `file NAME`, once each."
 const separators = ascii_set(" \t,|")
 
 pub fn read(text: Str) -> Product fails Mistake {
   claim if succeeds {
     result.releases.size >= 2 and result.releases.all_distinct(it => it.version)
+  }
+
+  if text.size > max_bytes {
+    fail Mistake { line: text.first_bytes(max_bytes).count("\n") + 1, message: size_rule }
   }
 
   rows = rows_of(text)
@@ -30,6 +45,10 @@ pub fn read(text: Str) -> Product fails Mistake {
     :release(release) = row.entry() else fail row.misplaced("Put this below a `release` line.")
     if releases.any(it => it.version == release.version) {
       fail row.mistake("There's already a release {release.version}.")
+    }
+
+    if releases.size == max_releases {
+      fail row.mistake("A history can have at most {max_releases} releases.")
     }
 
     below = rows[start + 1..]
@@ -104,8 +123,7 @@ fn Reader.fill(edit self, empty: Release, rows: [Row]) -> Release fails Mistake 
           change = :fork(whole)
         }
 
-        check(change, @catalog) catch fault { fail row.mistake(fault.message) }
-        @catalog.apply(change)
+        @admit(change) catch fault { fail row.mistake(fault.message) }
         release.notes.push(Note { ..note, change })
       }
       else =>
@@ -159,6 +177,30 @@ fn Reader.check_branch(edit self, branch: Branch, feature: Text, edit taken: Set
     }
 
     if not taken.add(to) { fail already_taken(to) }
+  }
+}
+
+fn Reader.admit(edit self, change: Change) fails Fault {
+  @change_count += match change {
+    :split(_, parts) => parts.size
+    :remove(names) => names.size
+    :fork(fork) => fork.branches.sum(it => 1 + it.takes.size)
+    else => 1
+  }
+
+  if @change_count > max_changes {
+    fail refuse(
+      "A history can have at most {max_changes.with_commas()} notes. "
+        + "One that makes or removes several names counts once for each."
+    )
+  }
+
+  check(change, @catalog)
+  @catalog.apply(change)
+  if @catalog.features.size + @catalog.settings.size > max_names_at_once {
+    fail refuse(
+      "There can be at most {max_names_at_once.with_commas()} features and settings at once."
+    )
   }
 }
 

@@ -121,3 +121,27 @@ test "a part with no description of its own has that of the whole" {
   expect Catalog.after(read(text).releases).settings[1..3].map(it => it.about)
     == ["How long to wait", "How long to idle"]
 }
+
+fn numbered(count: Int, line: Str) -> Text {
+  List.filled_by(count, i => "{line.replace("N", "{i}")}\n").join("")
+}
+
+test "a history is accepted at each of its limits, and refused at the line that passes one" {
+  set_time_limit(120s)
+  start = "product a\nfile b\nrelease x\nrelease y\nsetting s = 1\n"
+  (full, more, refusal) = each(
+    (numbered(198, "release N"), "release z", "204: A history can have at most 200 releases."),
+    (numbered(999, "feature fN"), "split s into s, t", "1005: There can be at most 1,000 features"),
+    (
+      numbered(4997, "default s = N") + "split s into s, t\n",
+      "remove t",
+      "5004: A history can have at most 5,000 notes.",
+    ),
+    ("#".repeat(750_000 - start.size), "#", "6: A history can have at most 750,000 bytes."),
+    ("feature {"f".repeat(200)}", "f", "6: A name can have at most 200 characters."),
+    ("feature f | {"é".repeat(5000)}", "é", "6: A text can have at most 5,000 characters."),
+    ("default s = {"é".repeat(5000)}", "é", "6: A default can have at most 5,000 characters."),
+  )
+  expect verdict(start + full) == "accepted"
+  expect verdict(start + full + more).starts_with(refusal)
+}

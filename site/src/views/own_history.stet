@@ -122,7 +122,9 @@ action replace_draft(text: Text) {
 action open_file(file: File) {
   skip if running
 
-  if await Files.read_text(file) is some(text) {
+  if Files.size(file) > reading.max_bytes {
+    toasts.show(reading.size_rule, kind: :error)
+  } else if await Files.read_text(file) is some(text) {
     // The field would change any other line ending by itself.
     replace_draft(text.replace("\r\n", "\n").replace("\r", "\n"))
   } else {
