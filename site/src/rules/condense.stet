@@ -112,8 +112,25 @@ fn next_names(waiting: [Move]) -> Set<Text> {
   held = Set.of(waiting.map(move => move.from))
   free = waiting.find_where(move => move.to.all(name => name == move.from or not held.has(name)))
   var names = Set.of([waiting[free else 0].from])
-  loop {
-    needed = waiting.filter(move => names.has(move.from)).flat_map(move => move.to)
-    names.add(needed.first_where(name => held.has(name) and not names.has(name)) else return names)
+  while awaited_by(names, waiting, held) is some(name) { names.add(name) }
+
+  names
+}
+
+// A name that one of the `names` is to take, and that's `held` by a line that isn't among them.
+fn awaited_by(names: Set<Text>, waiting: [Move], held: Set<Text>) -> Text? {
+  claim if result is none {
+    every move in waiting {
+      every name in move.to {
+        if names.has(move.from) and held.has(name) { names.has(name) }
+      }
+    }
   }
+
+  for move in waiting {
+    if not names.has(move.from) { continue }
+    if move.to.first_where(it => held.has(it) and not names.has(it)) is some(name) { return name }
+  }
+
+  none
 }

@@ -43,9 +43,13 @@ pub fn follow(edits: [Edit], name: Text) -> List<Text> {
   claim result == heirs_in_turn(edits, name)
 
   var names: List<Text> = [name]
-  for next in edits {
+  for i, next in edits {
+    invariant names == heirs_in_turn(edits[..i], name)
+
     if next.moves.any(move => names.has(move.from)) {
       names = names.flat_map(heir => next.follow(heir))
+    } else {
+      proof unmoved_names_stay(names, next.moves)
     }
   }
 
@@ -62,4 +66,12 @@ pub fn apply(file: [Line], edits: [Edit]) -> List<Line> {
   }
 
   current
+}
+
+proof fn unmoved_names_stay(names: [Text], moves: [Move]) {
+  require every name in names { heirs(moves, name) == [name] }
+
+  claim names.flat_map(name => heirs(moves, name)) == names
+
+  if names.size > 0 { unmoved_names_stay(names[..names.size - 1], moves) }
 }

@@ -13,6 +13,17 @@ spec fn has_no_answers(interview: Interview) -> Bool {
   interview.chosen.is_empty() and interview.kept.is_empty() and interview.done.is_empty()
 }
 
+spec fn has_same_versions(
+  span: Span,
+  current: Product,
+  have: Int,
+  want: Int,
+  next: Product,
+) -> Bool {
+  current.releases.get(span.have)?.version == next.releases.get(have)?.version
+    and current.releases.get(span.want)?.version == next.releases.get(want)?.version
+}
+
 // The interview after `text` is loaded. That reads as `next`, and her history until now as
 // `current`.
 pub fn load(interview: Interview, current: Product, next: Product, text: Str) -> Interview {
@@ -26,6 +37,17 @@ pub fn load(interview: Interview, current: Product, next: Product, text: Str) ->
   claim result.history == if next == godwit.product { none } else { some(Text(text)) }
   claim result.text == if next.name == current.name { interview.text } else { "" }
   claim result.span.want < next.releases.size
+
+  // She keeps her two releases if she can, and otherwise gets the first and the last.
+  spec can_keep_span = next.name == current.name and any want in 0..next.releases.size {
+    any have in 0..want { has_same_versions(interview.span, current, have, want, next) }
+  }
+
+  claim if can_keep_span and next.releases.all_distinct(it => it.version) {
+    has_same_versions(interview.span, current, result.span.have, result.span.want, next)
+  }
+
+  claim can_keep_span or (result.span.have == 0 and result.span.want == next.releases.size - 1)
 
   history: Text? = if next == godwit.product { none } else { text }
   if next == current { return Interview { ..interview, history } }

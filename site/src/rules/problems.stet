@@ -126,13 +126,14 @@ fn name_in(have: Size, name: Text, releases: [Release]) -> Text? {
 }
 
 fn frees(change: Change, name: Text) -> Bool {
-  not change.as_edit(change.branch_names()).follow(name).has(name)
+  change.touches(name) and not change.as_edit(change.branch_names()).follow(name).has(name)
 }
 
 fn brings(change: Change, name: Text) -> Bool {
   match change {
     :new_feature(feature) => feature.name == name
     :new_setting(setting) => setting.name == name
+    :remove(_) | :new_default(_, _) => false
     else =>
       change.as_edit(change.branch_names()).moves.any(it => it.from != name and it.to.has(name))
   }

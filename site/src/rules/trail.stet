@@ -1,6 +1,6 @@
 // Follows one name through the change notes, to say where a step came from.
 import ./edits { heirs }
-import ./history { Note, Release, Setting, becomes, becomes_in_turn, is_about }
+import ./history { Change, Note, Release, Setting, becomes, becomes_in_turn, is_about }
 
 // A note, with the position of its release.
 pub data Dated { at: Size, note: Note }
@@ -88,9 +88,12 @@ pub fn places_of(name: Text, since: Size, notes: [Dated], chosen: [Text]) -> Lis
     change = dated.note.change
     prove notes_after(notes[..place + 1], since)
       == notes_after(notes[..place], since) + [dated.note]
-    if not names.any(it => change.touches(it)) { continue }
-    places.push(place)
-    if change is :new_default(_, _) { continue }
+    is_touched = names.any(it => change.touches(it))
+    if is_touched { places.push(place) }
+    if not is_touched or change is :new_default(_, _) {
+      proof names_stay(names, change, chosen)
+      continue
+    }
 
     moves = change.as_edit(chosen)
     proof flat_map_same(
@@ -103,4 +106,12 @@ pub fn places_of(name: Text, since: Size, notes: [Dated], chosen: [Text]) -> Lis
   }
 
   places
+}
+
+proof fn names_stay(names: [Text], change: Change, chosen: [Text]) {
+  require every name in names { becomes(change, chosen, name) == [name] }
+
+  claim names.flat_map(name => becomes(change, chosen, name)) == names
+
+  if names.size > 0 { names_stay(names[..names.size - 1], change, chosen) }
 }
