@@ -47,6 +47,7 @@ pub fn to_ask(file: [Line], ahead: [Release], chosen: [Text]) -> List<Question> 
 
   var questions = List<Question>(), current: List<Line> = copy file
   for at, release in ahead {
+    // `current` is her file as this release begins.
     invariant has_her_names(current, file, ahead[..at].flat_map(it => it.notes), chosen)
 
     spec earlier = questions

@@ -65,6 +65,7 @@ pub fn judge(leg: Leg, releases: [Release], chosen: [Text]) -> List<Judged> {
 
   var judged = List<Judged>()
   for place, dated in notes {
+    // The notes so far have been judged by the rule.
     invariant judged.size == place and every i, it in judged {
       it.dated == notes[i] and it.verdict == verdict_on(notes, i, leg, chosen)
     }
@@ -81,6 +82,8 @@ pub fn judge(leg: Leg, releases: [Release], chosen: [Text]) -> List<Judged> {
     prove moved.has(place)
       == any move in moves { concerns(notes, place, move.from, leg.from, chosen) }
     proof every_move_is_in_a_step(leg, notes, place, chosen)
+
+    // The rule speaks of her steps, and not of their moves.
     prove moved.has(place) == any step in leg.steps {
       any move in step.moves { concerns(notes, place, move.from, leg.from, chosen) }
     }
@@ -94,7 +97,6 @@ pub fn judge(leg: Leg, releases: [Release], chosen: [Text]) -> List<Judged> {
       else => if moved.has(place) { :step } else { :undone }
     }
 
-    prove verdict == verdict_on(notes, place, leg, chosen)
     judged.push(Judged { dated, verdict })
   }
 

@@ -38,9 +38,6 @@ proof fn stations_follow_notes(
   if since < to {
     stations_follow_notes(stations, releases, chosen, from, since, to - 1)
     prove notes == notes_after(dated_notes(releases, from, to - 1), since) + releases[to].notes
-    prove history_between(stations, since, to)
-      == history_between(stations, since, to - 1) + stations[to].edits
-    prove follows_notes(stations[to].edits, releases[to].notes, chosen)
   }
 }
 
