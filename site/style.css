@@ -18,7 +18,7 @@ h1, h2 { font-family: var(--font-heading); font-weight: 600; letter-spacing: -.0
 h1 { font-size: clamp(1.8rem, 3.4vw, 2.5rem) }
 h1:focus { outline: none }
 h2 { font-size: 1.5rem }
-:is(h3, p, label, td) code { background: color-mix(in srgb, currentColor 8%, transparent) }
+:is(h3, p, label, td) code { background: color-mix(in srgb, currentColor 8%, transparent); white-space: pre-wrap }
 
 /* A history's names and words can be of any length. */
 .page, dialog { overflow-wrap: anywhere }

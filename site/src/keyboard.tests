@@ -33,7 +33,7 @@ test "Tab and Shift+Tab lead through every stage, and a control that holds them 
   tab = open_tab("/")
   tab.click("A photo studio")
   (stage, last) = each(
-    ("Releases", "Download this history"),
+    ("Releases", "Download the history in use"),
     ("Your setup", "Next: follow-ups"),
     ("Follow-ups", "Write my guide"),
     ("Your guide", "Download godwit.conf"),

@@ -73,7 +73,8 @@ test "a detour runs from a change to its undoing, by way of any others" {
 test "no two labels overlap or are cut off, though they're long and a release has several" {
   set_time_limit(120s)
   var text = "product Egret\nfile e\nrelease 0\nsetting a0W = 0\nsetting b0W = 0\nsetting c = 0\n"
-  for at in 1..=each(2, 14) {
+  last = each(2, 14)
+  for at in 1..=last {
     text.add("release {at}.WWWWWW\nrename a{at - 1}W to xW\nrename xW to a{at}W\n")
     text.add(
       "split b{at - 1}W into b{at}W, p{at}W\ndefault b{at}W = {at}W\ndefault c = {at}日本語\n"
@@ -93,4 +94,9 @@ test "no two labels overlap or are cut off, though they're long and a release ha
     expect sheet.x <= label.x and label.x + label.width <= sheet.x + sheet.width
     expect label.height >= 9.0
   }
+
+  // Only the short one can be read on paper.
+  tab.set_printing(true)
+  is_left_out = tab.is_visible("The map is too wide for paper, and is only on the screen.")
+  expect is_left_out == (last == 14) and tab.is_visible(css(".map")) == (last == 2)
 }

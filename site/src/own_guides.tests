@@ -81,7 +81,7 @@ test "Godwit's history under another name gives the same guides and checklists" 
   checklist = tab.texts(css(".group"))
 
   tab.click("Releases")
-  tab.click("Download this history")
+  tab.click("Download the history in use")
   load_history(tab, tab.downloads()[0].text().replace("product Godwit", "product Avocet"))
   span = example.answers.span
   (have, want) = (godwit.releases[span.have].version, godwit.releases[span.want].version)

@@ -14,7 +14,7 @@ test "a pasted history takes Godwit's place, and hides its examples" {
   expect tab.is_visible("Loaded Heron, with 3 releases.")
   tab.reload()
   expect versions(tab) == ["1.0", "2.0", "3.0"] and tab.count(css(".example")) == 0
-  tab.click("Download this history")
+  tab.click("Download the history in use")
   expect tab.downloads().map(it => (it.name, it.text())) == [("Heron history.txt", heron)]
   tab.click("Paste or edit a history")
   expect tab.value("History") == heron and tab.count(css(".form li")) == 14
@@ -65,6 +65,13 @@ test "a mistake is refused at its line, her text stays, and nothing else changes
 
   tab.click("Your guide")
   expect tab.texts(css(".chapter")) == steps
+}
+
+test "a refusal puts her caret at the mistake's line" {
+  text = heron_with([(3, "release 1.0 | Première"), (10, "ename port to listen")])
+  tab = open_with_history(text)
+  tab.press("r")
+  expect tab.value("History") == text.replace("ename port", "rename port")
 }
 
 test "edits that she hasn't loaded outlast a reload and a return to Godwit, until she undoes them" {
@@ -138,6 +145,15 @@ test "a load doesn't discard what another tab did while she was being asked" {
   first.click("Discard")
   expect first.is_visible("Another tab has just changed this interview. Try again.")
   expect second.value("Your settings file") == "port = 1\n"
+}
+
+test "a tab that's showing a guide follows another tab to its history" {
+  first = open_tab("/")
+  first.click("The server in the closet")
+  _ = open_with_history(heron)
+  expect first.texts(css("h1")) == ["Your guide from 1.0 to 3.0"]
+  expect first.texts(css(".version")) == ["1.0", "2.0", "3.0"]
+  expect first.texts(css(".chapter h3"))[0] == "Install Heron 3.0"
 }
 
 test "the history field says how to leave it, and that way leads to Load" {

@@ -2,8 +2,12 @@
 import json
 import test_tabs { BrowserTab, css, open_blank_tab, open_tab }
 import ./helpers { new_file }
+import ./rules/catalog { Catalog }
 import ./rules/heron { heron }
+import ./rules/history { every_branch }
 import ./rules/interview { Interview, Span }
+import ./rules/made_up { made_up_text }
+import ./rules/reading
 
 with test_tabs
 
@@ -62,4 +66,24 @@ test "nor does a question that was open when the history changed" {
   tab.store(:local, "interview", json.encode(under_heron))
   tab.click("Discard")
   expect tab.stored(:local, "interview") == json.encode(under_heron)
+}
+
+test "a made-up history's stages can all be drawn" {
+  set_time_limit(120s)
+  tab = open_blank_tab()
+  for _ in 0..6 {
+    text = made_up_text()
+    product = reading.read(text)
+    file = Catalog.after(product.releases[..1]).features.map(it => "use {it.name}\n").join("")
+    reader = Interview {
+      ..Interview.blank(text, product),
+      text: file,
+      chosen: every_branch(product.releases),
+    }
+
+    tab.store(:local, "interview", json.encode(reader))
+    tab.visit("/")
+    for stage in ["Your setup", "Follow-ups", "Your guide"] { tab.click(stage) }
+    expect tab.texts(css(".chapter h2")).last() == "Arrive at {product.releases.size - 1}"
+  }
 }

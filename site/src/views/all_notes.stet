@@ -5,8 +5,17 @@ import ../rules/verdicts { Verdict, describe }
 import ../session
 import ./parts { Prose }
 
-// A release can have the same note twice, and sorts by its position `at`, whatever it's called.
-pub data NoteRow { number: Size, at: Size, change: Text, why: Text, verdict: Verdict }
+// A release can have the same note twice, and sorts by its `position`, whatever it's called. That's
+// text, since the table would set a number to the right.
+pub data NoteRow {
+  number: Size,
+  position: Text,
+  version: Text,
+  change: Text,
+  why: Text,
+  verdict: Verdict,
+}
+
 pub NoteRow is fields.Fields
 
 pub view AllNotes() {
@@ -16,7 +25,8 @@ pub view AllNotes() {
     (dated, verdict) = (session.judged[number].dated, session.judged[number].verdict)
     NoteRow {
       number,
-      at: dated.at,
+      position: dated.at.zero_pad(4),
+      version: session.version_at(dated.at),
       change: describe(dated.note.change),
       why: dated.note.why,
       verdict,
@@ -25,7 +35,7 @@ pub view AllNotes() {
 
   live rows = @all_rows.filter(row => @only is none or @only == row.verdict)
   live columns = [
-    data_table.column("at", "Release", width: 100, cell_class: "card-top"),
+    data_table.column("position", "Release", width: 100, cell_class: "card-top wrap"),
     data_table.column("change", "Change", sortable: false, cell_class: "wrap"),
     data_table.column("why", "Note", sortable: false, cell_class: "wrap"),
     data_table.column("verdict", "For you", width: 190, cell_class: "card-top"),
@@ -56,7 +66,7 @@ pub view AllNotes() {
           "change" => <span class="change"><Prose text={row.change}/></span>
           "why" => <span class="muted"><Prose text={row.why}/></span>
           "verdict" => <span class="verdict {row.verdict.name}">{row.verdict.label}</span>
-          else => <b>{session.version_at(row.at)}</b>
+          else => <b>{row.version}</b>
         }
       }
     </data_table.Table>

@@ -49,17 +49,21 @@ fn hide_editor() {
   Window.focus("title")
 }
 
+// A field scrolls to its caret as it gets the focus.
+fn go_to_line(number: Int) {
+  field = document.get_element_by_id("history")?.as<HTMLTextAreaElement>() else return
+  at = @draft.lines().first_items(number - 1).sum(line => line.utf16_size() + 1)
+  field.set_selection_range(at, at)
+  field.focus()
+}
+
 action load(text: Text) {
   skip if running
 
   (@mistake, @loaded) = (none, none)
   next = reading.read(text) catch found {
     @mistake = found
-    Window.focus("history")
-    Window.place_caret(
-      "history",
-      text.lines().first_items(found.line - 1).map(it => "{it}\n").join(""),
-    )
+    go_to_line(found.line)
     return
   }
 
@@ -151,7 +155,9 @@ pub view HistoryButtons() {
       <uploads.FileButton multiple={false} on.files={for file in value { open_file(file) }}>
         <Icon name={icons.folder_open}/>"Open a history"
       </uploads.FileButton>
-      <button on.click={download()}><Icon name={icons.download}/>"Download this history"</button>
+      <button on.click={download()}>
+        <Icon name={icons.download}/>"Download the history in use"
+      </button>
       if session.history is not none {
         <button on.click={load(godwit.text)}><Icon name={icons.undo_2}/>"Return to Godwit"</button>
       }

@@ -10,6 +10,9 @@ const heading_height = 46
 const most_shrinking_width = 1400
 const most_unboxed_height = 2000
 
+// Paper doesn't scroll, and nobody could read a wider map once it had shrunk to fit.
+const most_printed_width = 2000
+
 live layout = map_layout.lay_out(
   session.map_tracks,
   session.releases[session.have..session.want + 1].map(it => it.version),
@@ -24,7 +27,10 @@ pub view RouteMap() {
   live (width, height) = (@layout.width, @layout.height)
   live is_wide = @width > most_shrinking_width
 
-  <figure class="card map">
+  if @width > most_printed_width {
+    <p class="print-only muted">"The map is too wide for paper, and is only on the screen."</p>
+  }
+  <figure class="card map" class.no-print={@width > most_printed_width}>
     <div
       class="scroller"
       class.boxed={@is_wide or @height > most_unboxed_height}
