@@ -15,6 +15,7 @@ server, and your answers stay in your browser.
 
     stet run --watch    # serves it at http://127.0.0.1:8080, and needs Node 22.15 or later
     stet test           # runs the tests, many of them in Chromium
+    stet test --scripts # also times a long history, and needs Python
     stet prove          # proves the claims
     stet release        # writes the site to site/dist
 
@@ -56,6 +57,18 @@ stays, and nothing else changes. These are mistakes:
 - Fewer than two parts or branches.
 - A default that a settings file wouldn't read back as written.
 
+**These limits are refusals too:**
+
+- More than 750,000 bytes, 200 releases, or 1,000 features and settings at once.
+- More than 5,000 notes, where one that makes or removes several names counts once for each.
+- More than 200 characters in the name of a feature or a setting, or 5,000 in any other text or value.
+- The name `use`, which a settings file reads as turning a feature on.
+- A backtick in a product's name, a file's name, a version, a default or a command.
+- More `|` than the line's form has. One doesn't count if it's between backticks, or between double
+  quotes in a default or a command. A whole command may be put in backticks, and has to be if it
+  begins with the word `for`.
+- A file on disk that isn't UTF-8.
+
 **Loading.** The history is saved with the interview, and "Start over" keeps it.
 
 - A changed history with the same product name keeps your settings file, and your two releases, by
@@ -64,6 +77,10 @@ stays, and nothing else changes. These are mistakes:
 - An answer, tick or kept default given under one history never acts under another.
 - You're asked before any of your work is discarded, and before your history gives way to another
   product's.
+
+**Open question: should the Markdown escape your words?** It has them just as you wrote them, so a
+program that renders it may take `<b>` or `*` for markup, unless they're in backticks. The page and
+the printout always show those very characters.
 
 ## The rules, and what's proved
 
@@ -90,7 +107,7 @@ cover each call that returns. These are proved of the planner, `plan` in
 8. **No default is listed, raised or kept twice in a leg, if the history is consistent.** That means
    that no release has two settings of one name, merges two, or loses one without a note.
 
-These are proved of the code on either side of the planner. The last two are for Godwit's releases.
+These are proved of the code on either side of the planner, also for every history.
 
 9. **Each release's edits do what its notes say,** on the branches that you chose
    ([history.stet](site/src/rules/history.stet)). And a file in which no mistake is found has no name
@@ -111,29 +128,45 @@ These are proved of the code on either side of the planner. The last two are for
     Their titles, the lines that they show and the state of "Keep it" match the plan, and every
     stopover ends with its command ([wording.stet](site/src/rules/wording.stet)). The Markdown has
     all those titles, in order.
+13. **Loading a changed history leaves no answer, tick or kept default.** It keeps your file if the
+    product's name is the same, and your two releases if both remain in order. Loading an unchanged
+    one keeps everything. If no question is called for, none of your own file, answers, ticks or kept
+    defaults is lost, and your history doesn't give way to another product's
+    ([loading.stet](site/src/rules/loading.stet)). Telling your work from an example's is only tested.
+14. **A history that's accepted has at least two releases, and no version twice.** Finding its other
+    mistakes is only tested.
 
 ## Where the proofs stop, and what's only tested
 
 - **What feeds the planner:** reading and printing your file, finding its other mistakes, and working
   out each release's settings and defaults from the notes. A model that installs every release, and
-  reads the notes for itself, is compared with the guides of generated readers.
+  reads the notes for itself, is compared with the guides of generated readers. That's on Godwit's
+  history, and on made-up ones that have whichever random lines were accepted.
+- **Reading a history:** each kind of line, each mistake and each limit is tried on examples.
 - That the checklist keeps your comments, and that no fix removes a line that your release accepts,
   unless it's a repeat.
 - That "Keep it" follows a default to whichever stop raises it, and switches on no other.
 - **The warnings.** For generated readers, the model says which steps and which settings need one,
   and the Markdown must have just those. The page and the printout are tried on examples.
 - That a step changes several names together only when they trade places.
-- That Godwit's history is consistent, as rule 8 needs. That's tried for every set of answers.
+- That an accepted history is consistent, as rule 8 needs. That's tried on Godwit's for every set of
+  answers, and on made-up ones.
+- That Godwit's guides are as they were before there were other histories.
 - That each leg leaves a file that its release accepts, so that neither the long way nor a kept line
   repeats a name. And that a kept line reads back as its value.
 - **The rest of the words:** the headings, the reasons, the releases that a step cites, the mark on a
   temporary step, the remarks, the reminder of your own release's command, and all of the Markdown
   but its instructions' titles.
 - That each step reads the same in the Markdown as on the page, and that the printout has each file.
-- **The map,** and that each raised default has a mark on it and a row in the table.
+- **The map,** and that each raised default has a mark on it and a row in the table. That its labels
+  are apart is measured in Chromium.
+- **Speed.** [A script](test/long_history.py) times the built site. With 60 releases, 300 settings and
+  1,000 notes, loading took about 0.1 s, the guide 0.4 s and a keystroke 0.02 s. At the limits, the
+  guide took about 4 s.
 - **The page:** that it hands these functions your answers, waits for all of them, draws what they
   return, saves your interview, and asks before it discards any of it. And that a keyboard can get
   through every stage.
+- That a tab which hasn't yet heard of another tab's history does nothing to that one's interview.
 
 That each step and raised default comes from a note is checked whenever a guide is worded.
 
@@ -143,17 +176,18 @@ That each step and raised default comes from a note is checked whenever a guide 
   run a release that has the other value. That remark is only tested.
 - A new setting is "New and optional", and has no step unless its default has changed since. If it's
   on the map, its track starts at the release that brought it. Its note stays "New and optional"
-  though its default is raised later.
+  though its default is raised later. Its first default is the one that its release ends with, so a
+  note that changes it within that release "Misses you".
 - A default that only comes or goes, like `jitter`'s, isn't a changed default. Nor is one whose
   setting is gone by the end of the leg.
-- A history that merges two settings is ruled out.
+- A note that gives a setting the default that it already has is accepted, and gets no remark.
 - A raised default leaves your file alone, unless you switch on "Keep it". That stays on if your
-  stops move.
+  stops move. If they move to before a split, keeping one part keeps the whole.
 - A setting that splits gives its value to each part, with no question. At a fork you choose one
-  branch or both, and a setting that no chosen branch takes is removed.
+  branch or more, and a setting that no chosen branch takes is removed.
 - Each branch gets your one value, so a step that gives it to more than one warns you to check them.
-  Your new file has that warning too, once for each setting that ends in several branches. Both
-  warnings are on the page, in the Markdown and on paper.
+  Your new file has that warning too, once for each setting that ends in several branches, even one
+  that you only kept. Both warnings are on the page, in the Markdown and on paper.
 - The Markdown marks a step that's only for a stopover, as the page does. The printout has each
   stopover's whole file, whether or not you opened it.
 - If you already have a stopover release, its command isn't a step, but your first step reminds you
@@ -174,17 +208,34 @@ That each step and raised default comes from a note is checked whenever a guide 
 - Changing the release that you have clears your ticks and the defaults that you kept, once you agree.
 - Once you change an example's file, its answers to the follow-ups are dropped, unless you had changed
   them.
+- `product` and `file` may come in either order. Their names, like a version, may have spaces.
+- A part of a split with no description has that of the whole. A branch or a feature with none goes by
+  its name, and a fork with no question asks what you need in its place. A reason gets a period if a
+  sentence of ours follows it, and so does a description in the table of notes.
+- Too few branches, or a setting that none takes, is a mistake at the fork's line, and too few releases
+  at the last entry's. A line that can't be read is blamed in place of a fork or a stopover that it
+  might have mended.
+- A history is unchanged if only its comments or spacing differ. Your new text is then saved, unless
+  the history is Godwit's.
+- Opening a file puts it in the history field, for you to load. Edits that you haven't loaded last
+  until you close the tab.
+- "Return to Godwit" loads Godwit's history, so it keeps your file if yours was called Godwit too.
+- A long map scrolls in a box, under its versions. One that's too wide to read on paper is left off
+  the printout, which says so.
 
 ## The code
 
 site/src/rules has the rules, with no vars or views. Read `lines`, `edits`, `condense` and `guide` in
-that order. The `_proofs` files have their lemmas, and Godwit's history is `godwit`.
-site/src/session.stet has the state, and site/src/views draws it. A saved interview is checked
-against the list of releases, so run `stet accept` after editing Godwit's history, and add new
-releases only at its end.
+that order. The `_proofs` files have their lemmas. `entries` and `reading` read a history, and
+Godwit's is [godwit.txt](site/src/rules/godwit.txt). site/src/session.stet has the state, and
+site/src/views draws it.
 
-The page uses Stet's look, icons, code_view, diff_view, data_table, tabs, dialog and toasts. It leaves
-out MultiSelect, since there are few enough features to show them all with their settings, and
-zoomable, since the map is drawn at a size that can be read, and only has to scroll on a phone. A
+A saved interview has its history's text, unless that's Godwit's. So run `stet accept` after editing
+Godwit's history or the code that reads one. Add to Godwit's releases only at the end, and don't
+refuse a history that was once accepted, or an interview that has it will be set aside.
+
+The page uses Stet's look, icons, code_view, diff_view, data_table, tabs, dialog, toasts and uploads'
+file button. It leaves out MultiSelect, since each feature is shown with its settings, and zoomable,
+since that starts by showing the whole picture, and a long map is drawn at a size that can be read. A
 stopover's file is printed as plain text, without code_view, since it's always in the page, unseen,
 and code_view would add two elements for each of its lines.
