@@ -38,6 +38,7 @@ download the one in use, and return to Godwit. A history has one entry a line:
     branch NAME takes OLD as NEW, OLD as NEW | about
     stopover COMMAND | why
     stopover for FEATURE: COMMAND | why
+    withdrawn | why
 
 `product` and `file` come first, once each. Releases go oldest first, and their notes apply in order.
 Branches follow their fork, and `takes` is optional. So are the texts after `|`, which appear as
@@ -51,6 +52,8 @@ stays, and nothing else changes. These are mistakes:
 
 - A line that's unreadable or out of place.
 - Fewer than two releases, a repeated version, or two stopovers in one release.
+- A second `withdrawn` in one release, or withdrawing every release after the first. That's blamed on
+  the last `withdrawn` line.
 - A name that doesn't exist at that point, is of the wrong kind, or is new but already taken.
 - A setting left behind: its feature is removed, or forks and no branch takes it.
 - A branch that takes another feature's setting or a general one, or has an earlier branch's name.
@@ -72,15 +75,41 @@ stays, and nothing else changes. These are mistakes:
 **Loading.** The history is saved with the interview, and "Start over" keeps it.
 
 - A changed history with the same product name keeps your settings file, and your two releases, by
-  version, if both remain in order. Otherwise you get its first and last.
+  version, if both remain in order. Otherwise you get its first, and its latest that isn't withdrawn.
+- If it withdraws the release that you wanted, you want that latest one. You keep the release that you
+  have if it's earlier, and otherwise get the first.
 - Another product starts a blank interview, and an unchanged history changes nothing.
 - An answer, tick or kept default given under one history never acts under another.
 - You're asked before any of your work is discarded, and before your history gives way to another
   product's.
 
-**Open question: should the Markdown escape your words?** It has them just as you wrote them, so a
-program that renders it may take `<b>` or `*` for markup, unless they're in backticks. The page and
-the printout always show those very characters.
+**The Markdown keeps your words unescaped,** so a program that renders it may take `<b>` or `*` for
+markup. Backticks protect them. The page and the printout always show those very characters.
+
+## Withdrawing a release
+
+Put `withdrawn` anywhere under a release that you've taken down. Its notes still apply, since later
+releases have its changes.
+
+- The first stage marks it "Withdrawn", with its reason. You can have it, but you can't want it, and
+  you can only have a release if there's a later one that you can want.
+- Wherever the page picks the latest release for you, it picks the latest that isn't withdrawn.
+- An install that passes over it leaves it out of "You can skip", and warns "Don't install 1.1, which
+  was withdrawn." If you have it, your first install warns "You have 1.1, which was withdrawn." The
+  reason follows either sentence, on the page, in the Markdown and on paper.
+
+These always hold:
+
+- No guide tells anyone to install a withdrawn release.
+- The release that you want is in the history in use, later than the one that you have, and not
+  withdrawn.
+- A history with no `withdrawn` line works as it did before there was one, and interviews that were
+  saved then still open.
+
+**Open question: what should a reader do if her stopover is withdrawn?** She can't skip it (rule 4),
+she mustn't install it, and the history doesn't say that another release can run its command. So she
+gets no guide, and is told why. Anyone who needn't stop there, or who already has it, gets a guide as
+usual. If another release can run the command, move the `stopover` line to that one.
 
 ## The rules, and what's proved
 
