@@ -17,7 +17,8 @@ test "a pasted history takes Godwit's place, and hides its examples" {
   tab.click("Download the history in use")
   expect tab.downloads().map(it => (it.name, it.text())) == [("Heron history.txt", heron)]
   tab.click("Paste or edit a history")
-  expect tab.value("History") == heron and tab.count(css(".form li")) == 14
+  expect tab.value("History") == heron and tab.count(css(".form li")) == 15
+  expect tab.texts(css(".form li")).last() == "withdrawn | why"
 }
 
 test "a history is opened from disk, and her edits give way to it only if she agrees" {

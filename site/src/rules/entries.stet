@@ -18,6 +18,7 @@ pub table Keyword | form: Str {
   fork            | "fork FEATURE | question | why"
   branch          | "branch NAME takes OLD as NEW, OLD as NEW | about"
   stopover        | "stopover COMMAND | why"
+  withdrawn       | "withdrawn | why"
 }
 
 pub const feature_setting_form = "setting NAME of FEATURE = DEFAULT | about"
@@ -35,20 +36,25 @@ pub type Entry =
   | note(Note)
   | branch(Branch)
   | stopover(Stopover)
+  | withdrawn(why: Text)
 
 // What's wrong with a line. `Backticks` mark code.
 pub data Fault { message: Text }
 
 pub fn refuse(message: Str) -> Fault { Fault { message } }
 
-pub fn keyword_of(line: Str) -> Keyword? { Keyword.from_name(try line.words_n(2).first()) }
+pub fn keyword_of(line: Str) -> Keyword? {
+  // A | needs no space before it, and this is the only keyword that one comes right after.
+  if line.starts_with("withdrawn|") { return :withdrawn }
+  Keyword.from_name(try line.words_n(2).first())
+}
 
 pub fn read(line: Str) -> Entry fails Fault {
   keyword = keyword_of(line)
     else fail refuse("A line begins with one of {phrases.as_code(Keyword.all.map(it => it.name))}.")
   fields = fields_of(line[keyword.name.size..])
   (head, texts) = (fields[0], fields[1..])
-  if head.is_empty() { fail misread(keyword) }
+  if head.is_empty() != (keyword == :withdrawn) { fail misread(keyword) }
 
   for text in texts { need_short(text, "text", max_text_size) }
   entry = entry_of(keyword, head, texts)
@@ -130,6 +136,7 @@ fn entry_of(keyword: Keyword, head: Str, texts: [Text]) -> Entry fails Fault {
     }
     :branch => :branch(branch_of(head, first))
     :stopover => :stopover(stopover_of(head, first))
+    :withdrawn => :withdrawn(first)
   }
 }
 

@@ -49,6 +49,14 @@ test "each kind of line is read, with its texts" {
     == :stopover(Stopover { command: "run a:b", why: "", feature: "cache" })
 }
 
+test "a withdrawal has a reason or nothing after its keyword" {
+  expect read(each("withdrawn | Why", "withdrawn|Why")) == :withdrawn("Why")
+  expect read(each("withdrawn", "withdrawn |")) == :withdrawn("")
+  expect fault_in(each("withdrawn 1.1", "withdrawn 1.1 | Why"))
+    == "Write this as `withdrawn | why`."
+  expect fault_in("withdrawn | a | b").starts_with("This line has too many `|`.")
+}
+
 test "a branch needn't take anything, and a fork needn't have a question" {
   expect read("branch b") == :branch(Branch { name: "b", about: "", takes: [] })
   expect change_in("fork cache") == :fork(Fork {

@@ -21,9 +21,11 @@ pub const heron = """
 
   """
 
-// Heron with some of its lines, counted from 1, replaced.
-pub fn heron_with(edits: [(Int, Str)]) -> Text {
-  var rows = heron.lines().map(it => Text(it))
+pub fn heron_with(edits: [(Int, Str)]) -> Text { with_lines(heron, edits) }
+
+// A history with some of its lines, counted from 1, replaced.
+pub fn with_lines(history: Str, edits: [(Int, Str)]) -> Text {
+  var rows = history.lines().map(it => Text(it))
   for (number, text) in edits { rows[number - 1] = text }
   rows.join("\n")
 }

@@ -30,13 +30,18 @@ pub data Note { change: Change, why: Text }
 // that goes only for those who use it.
 pub data Stopover { command: Text, why: Text, feature: Text? = none }
 
+// A release that was taken down is `withdrawn`, with a reason that may be empty. Its notes still
+// apply, since later releases have its changes.
 pub data Release {
   key version: Text,
   date: Text,
   headline: Text,
   stopover: Stopover? = none,
+  withdrawn: Text? = none,
   notes: List<Note>,
 }
+
+pub fn Release.is_withdrawn(self) -> Bool { @withdrawn is not none }
 
 // Its releases go oldest first.
 pub data Product { name: Text, file_name: Text, releases: List<Release> }

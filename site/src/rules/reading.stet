@@ -53,7 +53,9 @@ pub fn read(text: Str) -> Product fails Mistake {
 
     below = rows[start + 1..]
     size = below.find_where(it => it.keyword == :release) else below.size
-    releases.push(reader.fill(release, below[..size]))
+    is_only_choice =
+      size == below.size and releases.size >= 1 and releases[1..].all(it => it.is_withdrawn())
+    releases.push(reader.fill(release, below[..size], is_only_choice))
     start += 1 + size
   }
 
@@ -96,8 +98,10 @@ fn Row.entry(self) -> Entry fails Mistake {
   entries.read(@text) catch fault { fail @mistake(fault.message) }
 }
 
-// Gives a release the notes and the stopover that are in its `rows`.
-fn Reader.fill(edit self, empty: Release, rows: [Row]) -> Release fails Mistake {
+// Gives a release the notes, the stopover and the withdrawal that are in its `rows`. It's the only
+// choice if there's no other release that anyone could want.
+fn Reader.fill(edit self, empty: Release, rows: [Row], is_only_choice: Bool) -> Release
+    fails Mistake {
   claim if succeeds { result.version == empty.version }
 
   var release = copy empty, at = 0
@@ -114,6 +118,17 @@ fn Reader.fill(edit self, empty: Release, rows: [Row]) -> Release fails Mistake 
           last = rows.find_last_where(it => it.text.split_in(separators).has(name)) else at
           awaited = (name, at, last)
         }
+      }
+      :withdrawn(why) => {
+        if release.is_withdrawn() { fail row.mistake("This release is already withdrawn.") }
+
+        // A later `withdrawn` takes the blame, and so does a line that may have been meant as a
+        // release.
+        if is_only_choice and not rows[at + 1..].any(it => it.keyword is none | some(:withdrawn)) {
+          fail row.mistake("At least one release after the first must not be withdrawn.")
+        }
+
+        release.withdrawn = why
       }
       :note(note) => {
         var change = copy note.change

@@ -1,4 +1,5 @@
 import ./heron { heron, heron_with }
+import ./stint { stint, stint_with }
 
 fn verdict(text: Str) -> Text {
   _ = read(text) catch mistake { return "{mistake.line}: {mistake.message}" }
@@ -114,6 +115,40 @@ test "a stopover's mistake comes before a later one, unless that line could have
     .starts_with("9: ")
   expect verdict(heron_with([(9, "stopover for store: go"), (10, "rename cach to store")]))
     .starts_with("10: ")
+}
+
+test "a release is withdrawn by a line anywhere under it, and keeps its notes" {
+  expect read(stint).releases.map(it => "{it.version} {it.notes.size} {it.withdrawn else "-"}")
+    == ["1.0 2 -", "1.1 2 It can lose data.", "1.2 0 -", "2.0 1 -", "2.1 1 "]
+  expect read(stint_with([(14, ""), (15, "default retries = 9\nwithdrawn")])) == read(stint)
+  expect read(stint_with([(5, "withdrawn\nsetting retries = 3")])).releases[0].is_withdrawn()
+}
+
+test "a withdrawal is refused above the first release, or twice in one" {
+  expect verdict(stint_with([(3, "withdrawn\nrelease 1.0")]))
+    == "3: Put this below a `release` line."
+  expect verdict(stint_with([(7, "withdrawn | It can lose data.\nwithdrawn")]))
+    == "8: This release is already withdrawn."
+  expect verdict(stint_with([(15, "withdrawn")])) == "15: This release is already withdrawn."
+}
+
+const none_to_want = "At least one release after the first must not be withdrawn."
+
+test "withdrawing every release after the first is blamed on the last withdrawal" {
+  expect verdict(stint.lines()[..9].join("\n")) == "7: {none_to_want}"
+  expect verdict(stint_with([(10, "release 1.2\nwithdrawn"), (12, "withdrawn")]))
+    == "15: {none_to_want}"
+  expect verdict(stint_with([(12, "withdrawn")])) == "accepted"
+  expect verdict("product a\nfile b\nrelease 1\nwithdrawn\nrelease 2") == "accepted"
+  expect verdict("product a\nfile b\nrelease 1\nwithdrawn\nfeature c")
+    == "5: A history needs at least two releases."
+}
+
+test "that comes before a later mistake, unless that's a withdrawal or may have been a release" {
+  start = stint.lines()[..9].join("\n")
+  expect verdict("{start}\nremove nothing") == "7: {none_to_want}"
+  expect verdict("{start}\nwithdrawn") == "10: This release is already withdrawn."
+  expect verdict("{start}\nrelese 1.2").starts_with("10: A line begins with")
 }
 
 test "a part with no description of its own has that of the whole" {

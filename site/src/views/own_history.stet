@@ -214,6 +214,8 @@ const form_rules: List<Text> = [
   "A name has letters, digits, `_`, `-` and `.`, and features and settings share one set of names. "
     + "A freed name may be used again, and a split or fork may keep an old one.",
   "A stopover is a release that can't be skipped. It names its feature as its release leaves it.",
+  "`withdrawn` goes under a release that you've taken down. Nobody is told to install it, but its "
+    + "notes still apply.",
 ]
 
 view TheForm() {
