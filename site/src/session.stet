@@ -62,11 +62,14 @@ fn change<R: Owned>(make: pure fn(edit Interview) -> R) -> ignorable R? {
 }
 
 pub fn set_have(at: Size) {
-  latest = @releases.size - 1
-  change(it => it.set_have(at, latest))
+  known = @product
+  change(it => it.set_have(at, known))
 }
 
-pub fn set_want(at: Size) { change(it => it.set_want(at)) }
+pub fn set_want(at: Size) {
+  known = @product
+  change(it => it.set_want(at, known))
+}
 
 pub fn set_text(typed: Str) { change(it => it.set_text(typed)) }
 

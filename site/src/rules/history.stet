@@ -46,6 +46,26 @@ pub fn Release.is_withdrawn(self) -> Bool { @withdrawn is not none }
 // Its releases go oldest first.
 pub data Product { name: Text, file_name: Text, releases: List<Release> }
 
+pub fn Product.can_want(self, at: Size) -> Bool {
+  at < @releases.size and not @releases[at].is_withdrawn()
+}
+
+pub fn Product.can_have(self, at: Size) -> Bool {
+  claim result == any later in at + 1..@releases.size { @can_want(later) }
+
+  at < @releases.size and @releases[at + 1..].any(it => not it.is_withdrawn())
+}
+
+// The position of the latest release that isn't withdrawn.
+pub fn Product.latest(self) -> Size {
+  require @can_have(0)
+
+  claim result > 0 and @can_want(result)
+  claim every later in result + 1..@releases.size { @releases[later].is_withdrawn() }
+
+  @releases.find_last_where(it => not it.is_withdrawn()) else panic("there's one to want")
+}
+
 // These say what the notes mean, without using the edits that are made from them. `chosen` names
 // the branches that the reader needs.
 

@@ -12,7 +12,7 @@ import ./stations { stations_of }
 pub data Span { have: Size, want: Size } where have < want
 
 pub data Interview {
-  span: Span = Span { have: 0, want: godwit.releases.size - 1 },
+  span: Span = Span { have: 0, want: godwit.product.latest() },
   // Her settings file. The checklist reads and edits this too, so the two can't disagree.
   text: Text = "",
   // The branches that she needs, where features forked.
@@ -29,9 +29,11 @@ pub data Interview {
 pub Interview is Json
 
 pub fn Interview.blank(history: Text?, product: Product) -> Interview {
-  require product.releases.size >= 2
+  require product.can_have(0)
 
-  Interview { history, span: Span { have: 0, want: product.releases.size - 1 } }
+  claim product.can_want(result.span.want)
+
+  Interview { history, span: Span { have: 0, want: product.latest() } }
 }
 
 pub fn product_of(history: Text?) -> Product? {
@@ -41,17 +43,26 @@ pub fn product_of(history: Text?) -> Product? {
 
 // What's saved may have been written by hand, or by another version of the page.
 pub fn read_saved(text: Str) -> Interview? {
+  claim if result is some(it) {
+    product_of(it.history) is some(its_product) and its_product.can_want(it.span.want)
+  }
+
   saved = try json.try_decode<Interview>(text)
   product = try product_of(saved.history)
-  if saved.span.want < product.releases.size { saved } else { none }
+  if product.can_want(saved.span.want) { saved } else { none }
 }
 
 // A line that the checklist took out of her file, and where it was.
 pub data RemovedLine { at: Size, line: Line }
 
 // If she picks the release that she wanted, or a later one, she's taken to want the latest.
-pub fn Interview.set_have(edit self, have: Size, latest: Size) {
-  @span = Span { have, want: if have < @span.want { @span.want } else { latest } }
+pub fn Interview.set_have(edit self, have: Size, product: Product) {
+  require product.can_have(have) and product.can_want(@span.want)
+
+  claim @span.have == have and product.can_want(@span.want)
+  claim @span.want == if have < old @span.want { old @span.want } else { product.latest() }
+
+  @span = Span { have, want: if have < @span.want { @span.want } else { product.latest() } }
   @kept.clear()
   @done.clear()
 }
@@ -64,7 +75,13 @@ pub fn Interview.has_own_work(self) -> Bool {
   starts.all(start => Interview { ..start, span: @span } != self)
 }
 
-pub fn Interview.set_want(edit self, want: Size) { @span = Span { have: @span.have, want } }
+pub fn Interview.set_want(edit self, want: Size, product: Product) {
+  require product.can_want(want)
+
+  claim @span.want == want and product.can_want(@span.want)
+
+  @span = Span { have: @span.have, want }
+}
 
 pub fn Interview.file(self) -> List<Line> { lines.parse(@text) }
 

@@ -27,7 +27,7 @@ spec fn has_same_versions(
 // The interview after `text` is loaded. That reads as `next`, and her history until now as
 // `current`.
 pub fn load(interview: Interview, current: Product, next: Product, text: Str) -> Interview {
-  require interview.span.want < current.releases.size and next.releases.size >= 2
+  require current.can_want(interview.span.want) and next.can_have(0)
 
   // No answer, tick or kept default outlasts the history that it was given under.
   claim next == current or has_no_answers(result)
@@ -36,18 +36,33 @@ pub fn load(interview: Interview, current: Product, next: Product, text: Str) ->
   claim if next == current { result == Interview { ..interview, history: result.history } }
   claim result.history == if next == godwit.product { none } else { some(Text(text)) }
   claim result.text == if next.name == current.name { interview.text } else { "" }
-  claim result.span.want < next.releases.size
 
-  // She keeps her two releases if she can, and otherwise gets the first and the last.
+  // She never wants a release that's gone or withdrawn.
+  claim result.span.want < next.releases.size and next.releases[result.span.want].withdrawn is none
+
+  // She keeps her two releases if she can.
   spec can_keep_span = next.name == current.name and any want in 0..next.releases.size {
-    any have in 0..want { has_same_versions(interview.span, current, have, want, next) }
+    next.can_want(want)
+      and any have in 0..want { has_same_versions(interview.span, current, have, want, next) }
   }
 
   claim if can_keep_span and next.releases.all_distinct(it => it.version) {
     has_same_versions(interview.span, current, result.span.have, result.span.want, next)
   }
 
-  claim can_keep_span or (result.span.have == 0 and result.span.want == next.releases.size - 1)
+  // Otherwise she wants the latest, and has the first. But if the one that she wanted was
+  // withdrawn, she keeps the one that she has if it's earlier.
+  spec had = current.releases[interview.span.have].version
+  spec wanted = current.releases[interview.span.want].version
+  spec can_keep_have = next.name == current.name
+    and next.releases.any(it => it.version == wanted and it.is_withdrawn())
+    and any have in 0..next.latest() { next.releases[have].version == had }
+
+  claim can_keep_span or result.span.want == next.latest()
+  claim can_keep_span or can_keep_have or result.span.have == 0
+  claim if can_keep_have and next.releases.all_distinct(it => it.version) {
+    next.releases[result.span.have].version == had
+  }
 
   history: Text? = if next == godwit.product { none } else { text }
   if next == current { return Interview { ..interview, history } }
@@ -60,12 +75,14 @@ pub fn load(interview: Interview, current: Product, next: Product, text: Str) ->
   }
 }
 
-// Her two releases, by version, if both remain in order.
+// Her two releases, by version, if both remain in order. The latest takes the place of one that she
+// wanted and that's now withdrawn.
 fn same_span(span: Span, current: Product, next: Product) -> Span? {
   require span.want < current.releases.size
 
   have = try next.releases.find_where(it => it.version == current.releases[span.have].version)
-  want = try next.releases.find_where(it => it.version == current.releases[span.want].version)
+  wanted = try next.releases.find_where(it => it.version == current.releases[span.want].version)
+  want = if next.can_want(wanted) { wanted } else { next.latest() }
   if have < want { Span { have, want } } else { none }
 }
 
@@ -86,7 +103,7 @@ pub proof fn nothing_is_lost_unasked(
   next: Product,
   text: Text,
 ) {
-  require interview.span.want < current.releases.size and next.releases.size >= 2
+  require current.can_want(interview.span.want) and next.can_have(0)
   require not losses(interview, current, next).are_any()
 
   spec after = load(interview, current, next, text)

@@ -2,6 +2,7 @@ import json
 import ./examples { examples }
 import ./heron { heron, heron_with }
 import ./reading
+import ./stint { stint, stint_with }
 
 const at_work = Interview {
   history: heron,
@@ -37,6 +38,32 @@ test "she gets the first and the last release if hers have gone, or have changed
   expect after_loading(at_work, "{text}\nrelease 4.0").0.span == Span { have: 0, want: 3 }
 }
 
+// The versions that she has and wants once `text` is loaded over Stint with nothing withdrawn.
+fn versions_after(have: Size, want: Size, text: Str) -> Text fails reading.Mistake {
+  before = Interview { history: stint_with([(7, ""), (14, "")]), span: Span { have, want } }
+  (span, releases) = (after_loading(before, text).0.span, reading.read(text).releases)
+  "{releases[span.have].version} to {releases[span.want].version}"
+}
+
+test "if the release that she wanted is withdrawn she wants the latest, and keeps hers if it's earlier" {
+  expect versions_after(2, 4, stint) == "1.2 to 2.0"
+  expect versions_after(1, 4, stint) == "1.1 to 2.0"
+  expect versions_after(3, 4, stint) == "1.0 to 2.0"
+  expect versions_after(0, 1, stint) == "1.0 to 2.0"
+  expect versions_after(3, 4, "{stint}release 2.2") == "2.0 to 2.2"
+  expect versions_after(2, 4, stint_with([(10, "release 1.3")])) == "1.0 to 2.0"
+  expect versions_after(3, 4, stint_with([(12, "withdrawn")])) == "1.0 to 1.2"
+
+  // The two have changed places.
+  expect versions_after(1, 2, stint_with([(6, "release 1.2"), (10, "release 1.1")])) == "1.1 to 2.0"
+}
+
+test "any other withdrawal leaves her releases alone, and none is picked for her" {
+  expect versions_after(1, 2, stint) == "1.1 to 1.2"
+  expect versions_after(2, 4, stint_with([(13, "release 2.2")])) == "1.0 to 2.0"
+  expect versions_after(1, 2, stint_with([(1, "product Egret")])) == "1.0 to 2.0"
+}
+
 test "an unchanged history changes nothing, though her new comments are saved" {
   expect after_loading(at_work, heron) == (at_work, "")
   text = "# Mine\n{heron}"
@@ -63,6 +90,7 @@ test "a saved interview is read only if its history is, and has its releases" {
   damaged = each(
     Interview { ..at_work, span: Span { have: 1, want: 3 } },
     Interview { ..at_work, history: "product Heron" },
+    Interview { history: stint, span: Span { have: 0, want: 1 } },
   )
   expect interview.read_saved(json.encode(damaged)) is none
 }

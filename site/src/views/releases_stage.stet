@@ -73,7 +73,7 @@ view ReleaseRow(at: Size, release: Release) {
         name="have"
         aria-label="I have {release.version}"
         checked={at == session.have}
-        disabled={at == session.releases.size - 1}
+        disabled={not session.product.can_have(at)}
         on.change={pick_have(at)}
       />
     </label>
@@ -83,7 +83,7 @@ view ReleaseRow(at: Size, release: Release) {
         name="want"
         aria-label="I want {release.version}"
         checked={at == session.want}
-        disabled={at <= session.have}
+        disabled={at <= session.have or not session.product.can_want(at)}
         on.change={session.set_want(at)}
       />
     </label>
@@ -95,6 +95,13 @@ view ReleaseRow(at: Size, release: Release) {
         <span class="badge warning">
           <Icon name={icons.map_pin}/>
           if stopover.feature is some(name) { "Stopover with {name}" } else { "Stopover for all" }
+        </span>
+      }
+      if release.withdrawn is some(why) {
+        <span class="withdrawal">
+          <span class="badge danger"><Icon name={icons.ban}/>"Withdrawn"</span>
+          " "
+          <Prose text={why}/>
         </span>
       }
     </span>

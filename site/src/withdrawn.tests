@@ -1,0 +1,79 @@
+// A history in which some releases were taken down.
+import json
+import test_tabs { BrowserTab, css }
+import ./helpers { go_to_guide, load_history, open_with_history }
+import ./rules/interview { Interview, Span }
+import ./rules/stint { stint, stint_with }
+
+with test_tabs
+
+const versions: List<Text> = ["1.0", "1.1", "1.2", "2.0", "2.1"]
+
+// `verb` is "have" or "want".
+fn offered(tab: BrowserTab, verb: Str) -> List<Text> {
+  versions.filter(it => not tab.is_disabled("I {verb} {it}"))
+}
+
+fn goes(tab: BrowserTab, have: Str, want: Str) -> Bool {
+  tab.is_checked("I have {have}") and tab.is_checked("I want {want}")
+}
+
+test "a withdrawn release is marked, and she can have it but is never taken to want it" {
+  tab = open_with_history(stint)
+  expect goes(tab, "1.0", "2.0")
+  expect tab.texts(css(".release:has(.withdrawal) b")) == ["1.1", "2.1"]
+  expect tab.texts(css(".withdrawal")) == ["Withdrawn It can lose data.", "Withdrawn"]
+  expect offered(tab, "want") == ["1.2", "2.0"]
+  expect offered(tab, "have") == ["1.0", "1.1", "1.2"]
+
+  tab.click("I want 1.2")
+  tab.click("I have 1.2")
+  tab.reload()
+  expect goes(tab, "1.2", "2.0")
+  tab.click("Start over")
+  expect goes(tab, "1.0", "2.0")
+}
+
+test "a history that withdraws the release that she wanted asks first, and keeps her file" {
+  set_time_limit(120s)
+  (had, file, has) = each(("1.2", "listen = 8080", "1.2"), ("2.0", "address = 8080", "1.0"))
+  tab = open_with_history(stint_with([(14, "")]))
+  go_to_guide(tab, had, "2.1", file)
+  tab.click("Step 1 is done")
+  tab.click("Releases")
+  load_history(tab, stint)
+  expect tab.is_visible("Load the changed history?")
+  tab.click("Discard")
+  expect goes(tab, has, "2.0")
+  tab.click("Your setup")
+  expect tab.value("Your settings file") == file
+  if has == had {
+    tab.click("Your guide")
+    expect tab.texts(css(".progress")) == ["0 of 2 done"]
+  }
+}
+
+test "a tab that hasn't heard of a withdrawal can't want that release" {
+  tab = open_with_history(stint_with([(14, "")]))
+  tab.click("I want 1.2")
+  saved = json.encode(Interview { history: stint, span: Span { have: 0, want: 2 } })
+  tab.store(:local, "interview", saved, is_heard: false)
+  tab.click(each("I want 2.1", "I have 2.0"))
+  expect tab.stored(:local, "interview") == saved and goes(tab, "1.0", "1.2")
+}
+
+test "a withdrawal that's a mistake is refused at its line, and nothing else changes" {
+  set_time_limit(120s)
+  tab = open_with_history(stint)
+  tab.click("I have 1.1")
+  saved = tab.stored(:local, "interview")
+  for (text, number) in [
+    (stint_with([(3, "withdrawn\nrelease 1.0")]), 3),
+    (stint_with([(8, "withdrawn\nrename port to listen")]), 8),
+    (stint.lines()[..9].join("\n"), 7),
+  ] {
+    load_history(tab, text)
+    expect tab.texts(css(".editor [role=alert] b")) == ["Line {number}:"]
+    expect tab.value("History") == text and tab.stored(:local, "interview") == saved
+  }
+}
