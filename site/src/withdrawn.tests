@@ -1,7 +1,7 @@
 // A history in which some releases were taken down.
 import json
 import test_tabs { BrowserTab, css }
-import ./helpers { go_to_guide, load_history, open_with_history }
+import ./helpers { go_to_guide, load_history, new_file, open_with_history }
 import ./rules/interview { Interview, Span }
 import ./rules/stint { stint, stint_with }
 
@@ -76,4 +76,51 @@ test "a withdrawal that's a mistake is refused at its line, and nothing else cha
     expect tab.texts(css(".editor [role=alert] b")) == ["Line {number}:"]
     expect tab.value("History") == text and tab.stored(:local, "interview") == saved
   }
+}
+
+// Checks what the first install says, on the page and on paper, and gives the Markdown.
+fn expect_install(tab: BrowserTab, reason: Str, warnings: [Text]) -> Text {
+  tab.click("Copy as Markdown")
+  for is_printing in [true, false] {
+    tab.set_printing(is_printing)
+    expect tab.texts(css(".chapter li:first-child .reason")).join("") == reason
+    expect tab.texts(css(".chapter li:first-child .alert")) == warnings
+  }
+
+  tab.copied() else panic("nothing was copied")
+}
+
+const not_yet = "Don't start it until your settings are ready."
+const dont_install = "Don't install 1.1, which was withdrawn. It can lose data."
+
+test "an install that passes over a withdrawn release warns of it, and its notes still apply" {
+  tab = open_with_history(stint)
+  go_to_guide(tab, "1.0", "2.0", "port = 8080\n")
+  expect tab.is_visible("For you, 3 change notes come down to 3 steps, with no stopover.")
+  expect tab.texts(css(".chapter h3"))
+    == ["Install Stint 2.0", "Rename port to address", "retries now defaults to 5, not 3"]
+  text = expect_install(tab, "You can skip 1.2. {not_yet}", [dont_install])
+  expect text.contains("Install Stint 2.0. You can skip 1.2. {not_yet}\n  > **{dont_install}**\n")
+  expect not text.contains("2.1") and not tab.screen().contains("2.1")
+  expect new_file(tab, name: "stint.conf") == "address = 8080\n"
+}
+
+test "her first install says that she has a withdrawn release" {
+  tab = open_with_history(stint)
+  go_to_guide(tab, "1.1", "1.2", "listen = 8080\n")
+  expect tab.texts(css(".chapter h3")) == ["Install Stint 1.2"]
+  warning = "You have 1.1, which was withdrawn. It can lose data."
+  expect expect_install(tab, "", [warning]).contains("Install Stint 1.2.\n  > **{warning}**\n")
+  expect new_file(tab, name: "stint.conf") == "listen = 8080\n"
+}
+
+test "several withdrawn releases are warned of in order, with or without a reason" {
+  tab = open_with_history("{stint}release 2.2")
+  go_to_guide(tab, "1.0", "2.2", "port = 8080\n")
+  (reason, second) =
+    ("You can skip 1.2 and 2.0. {not_yet}", "Don't install 2.1, which was withdrawn.")
+  expect expect_install(tab, reason, [dont_install, second])
+    .contains("{reason}\n  > **{dont_install}**\n  > **{second}**\n")
+  expect tab.texts(css(".chapter h3")).last() == "retries now defaults to 9, not 3"
+  expect new_file(tab, name: "stint.conf") == "address = 8080\n"
 }

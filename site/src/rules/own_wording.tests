@@ -76,3 +76,10 @@ test "a default that she keeps, and that then goes to two branches, is warned of
   (chapters, _) = guide_for(rest, "use f", chosen: ["g", "h"], kept: [(1, "s")])
   expect chapters[1].file_warnings == ["Check `t` and `u`: each has the value of your `s`."]
 }
+
+test "a withdrawal's reason is as she wrote it, and there may be nothing left to skip" {
+  (chapters, text) = guide_for("withdrawn | <b>Loses</b> `*.db`\nrelease 3", "")
+  warning = "Don't install 2, which was withdrawn. <b>Loses</b> `*.db`"
+  expect chapters[0].instructions.map(it => (it.reason, it.warnings)) == [("", [warning])]
+  expect text.contains(warning)
+}

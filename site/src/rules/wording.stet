@@ -51,9 +51,32 @@ pub spec fn words_its_leg(chapter: Chapter, stations: [Station], product: Produc
   said.size == command_at + (if has_command { 1 } else { 0 })
     and said[0].task == :install
     and said[0].title == "Install {product.name} {release.version}"
+    and warns_of_withdrawals(said[0].warnings, leg, product.releases)
     and (every i, step in leg.steps { words_step(said[1 + i], step, leg.before) })
     and (every i, it in leg.raised { words_default(said[first_review + i], it, leg.kept) })
     and (if has_command { words_command(said[command_at], station) })
+}
+
+// An install warns of each withdrawn release that she leaves or passes over, oldest first, with its
+// reason, and of nothing else.
+spec fn warns_of_withdrawals(said: [Text], leg: Leg, releases: [Release]) -> Bool {
+  if not (leg.from < leg.to < releases.size) { return false }
+  had = releases[leg.from]
+  passed = releases[leg.from + 1..leg.to].filter(it => it.withdrawn is not none)
+  first = if had.withdrawn is none { 0 } else { 1 }
+
+  said.size == first + passed.size
+    and (if first == 1 { words_withdrawal(said[0], "You have", had) })
+    and every i, it in passed { words_withdrawal(said[first + i], "Don't install", it) }
+}
+
+spec fn words_withdrawal(said: Text, opening: Str, release: Release) -> Bool {
+  why = release.withdrawn else return false
+  if why.is_empty() {
+    return said == "{opening} {release.version}, which was withdrawn."
+  }
+
+  said == "{opening} {release.version}, which was withdrawn. {why}"
 }
 
 // It names the step, and shows the lines that the step touches and what they become.
@@ -178,7 +201,8 @@ fn reminder_of_command(leg: Leg, station: Station, version: Str) -> Text? {
 }
 
 fn install(leg: Leg, product: Product, reminder: Text?, has_work: Bool) -> Instruction {
-  skipped = product.releases[leg.from + 1..leg.to].map(it => it.version)
+  (had, passed) = (product.releases[leg.from], product.releases[leg.from + 1..leg.to])
+  skipped = passed.filter(it => not it.is_withdrawn()).map(it => it.version)
   var advice = List<Text>()
   if reminder is some(text) { advice.push(text) }
   if not skipped.is_empty() { advice.push("You can skip {in_words(skipped)}.") }
@@ -187,7 +211,16 @@ fn install(leg: Leg, product: Product, reminder: Text?, has_work: Bool) -> Instr
     title: "Install {product.name} {product.releases[leg.to].version}",
     task: :install,
     reason: advice.join(" "),
+    warnings: withdrawals("You have", [had]) + withdrawals("Don't install", passed),
   }
+}
+
+// A sentence for each of the `releases` that was withdrawn, followed by its reason.
+fn withdrawals(opening: Str, releases: [Release]) -> List<Text> {
+  releases.filter(it => it.is_withdrawn()).map(it => {
+    sentence = "{opening} {it.version}, which was withdrawn."
+    if it.withdrawn is some(why) and not why.is_empty() { "{sentence} {why}" } else { sentence }
+  })
 }
 
 fn file_changes(
