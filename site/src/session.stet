@@ -2,7 +2,7 @@
 import storage
 import ./rules/catalog { Catalog }
 import ./rules/godwit
-import ./rules/guide { Leg }
+import ./rules/guide { Leg, Outcome }
 import ./rules/history { Product }
 import ./rules/interview { Interview, RemovedLine }
 import ./rules/lines
@@ -40,8 +40,14 @@ live kept = @saved.value.kept
 live route = stations_of(@releases, @chosen, @kept)
 live is_finished = @file_problems.is_empty() and @is_all_answered
 
-// There are no legs until the interview is finished.
-pub live legs: List<Leg> = if @is_finished { guide.plan(@file, @route, @have, @want) } else { [] }
+// There are no legs until the interview is finished, or if a withdrawn stopover blocks her way.
+pub live outcome: Outcome = if @is_finished {
+  guide.offer(@file, @route, @product, @have, @want)
+} else {
+  :legs([])
+}
+
+pub live legs: List<Leg> = if @outcome is :legs(offered) { offered } else { [] }
 pub live chapters = wording.write_chapters(@legs, @route, @product, @chosen)
 pub live judged = @legs.flat_map(leg => verdicts.judge(leg, @releases, @chosen))
 pub live map_tracks = tracks.lay(@legs, @releases, @chosen)

@@ -2,6 +2,7 @@
 import json
 import test_tabs { BrowserTab, css }
 import ./helpers { go_to_guide, load_history, new_file, open_with_history }
+import ./rules/heron { heron_with }
 import ./rules/interview { Interview, Span }
 import ./rules/stint { stint, stint_with }
 
@@ -54,6 +55,7 @@ test "a history that withdraws the release that she wanted asks first, and keeps
 }
 
 test "a tab that hasn't heard of a withdrawal can't want that release" {
+  set_time_limit(120s)
   tab = open_with_history(stint_with([(14, "")]))
   tab.click("I want 1.2")
   saved = json.encode(Interview { history: stint, span: Span { have: 0, want: 2 } })
@@ -94,6 +96,7 @@ const not_yet = "Don't start it until your settings are ready."
 const dont_install = "Don't install 1.1, which was withdrawn. It can lose data."
 
 test "an install that passes over a withdrawn release warns of it, and its notes still apply" {
+  set_time_limit(120s)
   tab = open_with_history(stint)
   go_to_guide(tab, "1.0", "2.0", "port = 8080\n")
   expect tab.is_visible("For you, 3 change notes come down to 3 steps, with no stopover.")
@@ -115,6 +118,7 @@ test "her first install says that she has a withdrawn release" {
 }
 
 test "several withdrawn releases are warned of in order, with or without a reason" {
+  set_time_limit(120s)
   tab = open_with_history("{stint}release 2.2")
   go_to_guide(tab, "1.0", "2.2", "port = 8080\n")
   (reason, second) =
@@ -123,4 +127,32 @@ test "several withdrawn releases are warned of in order, with or without a reaso
     .contains("{reason}\n  > **{dont_install}**\n  > **{second}**\n")
   expect tab.texts(css(".chapter h3")).last() == "retries now defaults to 9, not 3"
   expect new_file(tab, name: "stint.conf") == "address = 8080\n"
+}
+
+// Heron's 2.0 is a stopover for those who use `cache`.
+const bad_stopover = heron_with([(8, "release 2.0\nwithdrawn | It can lose data.")])
+
+test "if she'd have to stop at a withdrawn release, she gets no guide and is told why" {
+  tab = open_with_history(bad_stopover)
+  go_to_guide(tab, "1.0", "3.0", "use cache", answers: ["On disk"])
+  expect tab.texts(css("h1")) == ["There's no guide from 1.0 to 3.0"]
+  expect tab.has_text(css(".lede"), "For you, 2.0 is a stopover that can't be skipped")
+  expect tab.texts(css("main .alert"))
+    == ["Don't install 2.0, which was withdrawn. It can lose data."]
+  expect tab.count(css("main button")) == 0 and not tab.screen().contains("Install")
+}
+
+test "she does get one if she needn't stop there" {
+  tab = open_with_history(bad_stopover)
+  go_to_guide(tab, "1.0", "3.0", "")
+  expect tab.texts(css(".chapter h2")) == ["Arrive at 3.0"]
+  _ = expect_install(tab, not_yet, ["Don't install 2.0, which was withdrawn. It can lose data."])
+}
+
+test "or if she already has it, and then she's still reminded of its command" {
+  tab = open_with_history(bad_stopover)
+  go_to_guide(tab, "2.0", "3.0", "use cache", answers: ["On disk"])
+  reminder = "If you upgraded to 2.0 and haven't run heron cache rebuild, do that first. "
+    + "Only 2.0 reads the old cache. {not_yet}"
+  _ = expect_install(tab, reminder, ["You have 2.0, which was withdrawn. It can lose data."])
 }

@@ -3,6 +3,7 @@
 import ./condense { condense, is_moved, is_needed, lines_are_independent, never_clashes }
 import ./defaults { ChangedDefault, Reliance, must_raise, raised_once, starts_relying }
 import ./edits { Edit, edited_in_turn, heirs_in_turn }
+import ./history { Product }
 import ./lines { Line, sets }
 import ./stations {
   Station, edits_between, history_between, is_consistent, is_required, replayed, replays_join,
@@ -23,6 +24,9 @@ pub data Leg {
   kept: List<Line>,
   after: List<Line>,
 }
+
+// She can neither skip a stopover nor install a withdrawn release, so one that's both blocks her.
+pub type Outcome = legs(List<Leg>) | blocked(at: Size)
 
 // The page's three rules, for one leg.
 pub spec fn keeps_the_rules(leg: Leg, stations: [Station]) -> Bool {
@@ -89,6 +93,38 @@ pub spec fn stops_rightly(leg: Leg, stations: [Station], want: Int) -> Bool {
   skips_none
     and (leg.to == want
       or is_required(stations[leg.to], replayed(leg.before, stations, leg.from, leg.to)))
+}
+
+// The plan, if it's safe to give her.
+pub fn offer(
+  file: [Line],
+  stations: [Station],
+  product: Product,
+  have: Size,
+  want: Size,
+) -> Outcome {
+  require have < want < stations.size == product.releases.size and product.can_want(want)
+
+  // No leg takes her to a withdrawn release.
+  claim if result is :legs(legs) {
+    legs == plan(file, stations, have, want)
+      and every leg in legs { product.releases[leg.to].withdrawn is none }
+  }
+
+  // She only goes without a guide if there's a withdrawn release on the way that she has to stop
+  // at.
+  claim if result is :blocked(at) {
+    have < at < want
+      and product.releases[at].withdrawn is not none
+      and any leg in plan(file, stations, have, want) {
+        leg.to == at and is_required(stations[at], replayed(leg.before, stations, leg.from, at))
+      }
+  }
+
+  planned = plan(file, stations, have, want)
+  stop = planned.first_where(leg => product.releases[leg.to].is_withdrawn())?.to
+    else return :legs(planned)
+  :blocked(stop)
 }
 
 pub fn plan(file: [Line], stations: [Station], have: Size, want: Size) -> List<Leg> {

@@ -9,11 +9,12 @@ import ./guide
 import ./history { Change, Fork, Note, Product, Release }
 import ./interview { Interview }
 import ./lines { Line }
-import ./made_up { made_up_product }
+import ./made_up { made_up_product, made_up_text }
 import ./markdown
-import ./phrases { as_code }
+import ./phrases { as_code, in_words }
 import ./problems
 import ./questions
+import ./reading
 import ./stations { Station, is_consistent, stations_of }
 import ./tracks
 import ./verdicts { Verdict }
@@ -394,6 +395,61 @@ test "she never leaves or skips a release that has a command for her without bei
     }
 
     machine.install(releases[at + 1], chosen)
+  }
+}
+
+test "no guide installs a withdrawn release or skips a stopover, and each withdrawal is told once" (
+  start: u8,
+  distance: u8,
+) {
+  // The model goes by the history as it was, whose versions are its releases' positions.
+  var text = made_up_text()
+  releases = reading.read(text).releases
+  (have, want) = span_for(releases, start, distance)
+  is_withdrawn = List.filled_by(releases.size, at => at != want and Sim.below(2) == 0)
+  for at in 0..releases.size {
+    if is_withdrawn[at] {
+      text = text.replace("release {at}\n", "release {at}\nwithdrawn | Fault {at}.\n")
+    }
+  }
+
+  (product, chosen) = (reading.read(text), random_answers(releases))
+  var machine = random_machine(releases, have)
+  route = stations_of(product.releases, chosen, [])
+  outcome = guide.offer(machine.file(), route, product, have, want)
+
+  // Each install's title and what she can skip, with its warnings after it.
+  var expected = List<Text>(), skipped = List<Text>(), warnings = List<Text>()
+  if is_withdrawn[have] {
+    warnings.push("You have {have}, which was withdrawn. Fault {have}.")
+  }
+
+  for at in have + 1..=want {
+    machine.install(releases[at], chosen)
+    is_stopover = releases[at].stopover is some(stopover)
+      and (stopover.feature.map(name => machine.held.has(name)) else true)
+    if is_withdrawn[at] and is_stopover {
+      expect outcome == :blocked(at)
+      return
+    } else if is_withdrawn[at] {
+      warnings.push("Don't install {at}, which was withdrawn. Fault {at}.")
+    } else if is_stopover or at == want {
+      expected.push("Install Egret {at}.")
+      if not skipped.is_empty() { expected.push("You can skip {in_words(skipped)}.") }
+      expected.extend(warnings)
+      (skipped, warnings) = ([], [])
+    } else {
+      skipped.push("{at}")
+    }
+  }
+
+  :legs(legs) = outcome else panic("nothing blocks her way")
+  expect legs[legs.size - 1].after.sorted_by(line => line.name[..]) == machine.file()
+  guide_said = markdown.write(wording.write_chapters(legs, route, product, chosen), product, [])
+  expect ["Install ", "You can skip ", "withdrawn"].sum(it => guide_said.count(it)) == expected.size
+  var rest: Str = guide_said
+  for sentence in expected {
+    rest = rest.cut_text(sentence).1 else panic("this is missing or out of order: {sentence}")
   }
 }
 

@@ -216,7 +216,7 @@ fn install(leg: Leg, product: Product, reminder: Text?, has_work: Bool) -> Instr
 }
 
 // A sentence for each of the `releases` that was withdrawn, followed by its reason.
-fn withdrawals(opening: Str, releases: [Release]) -> List<Text> {
+pub fn withdrawals(opening: Str, releases: [Release]) -> List<Text> {
   releases.filter(it => it.is_withdrawn()).map(it => {
     sentence = "{opening} {it.version}, which was withdrawn."
     if it.withdrawn is some(why) and not why.is_empty() { "{sentence} {why}" } else { sentence }

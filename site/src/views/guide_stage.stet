@@ -3,19 +3,31 @@ import icons { Icon }
 import widgets/toasts
 import ../rules/markdown
 import ../rules/phrases { in_words }
+import ../rules/wording { withdrawals }
 import ../session
 import ./all_notes { AllNotes }
 import ./new_file { NewFile }
-import ./parts { Intro }
+import ./parts { Intro, Warnings }
 import ./route_map { RouteMap }
 import ./steps { Steps }
 
-pub view GuideStage() {
-  live title =
-    "Your guide from {session.version_at(session.have)} to {session.version_at(session.want)}"
+live journey = "from {session.version_at(session.have)} to {session.version_at(session.want)}"
 
+pub view GuideStage() {
+  if session.outcome is :blocked(at) { <NoGuide at={at}/> } else { <Guide/> }
+}
+
+view NoGuide(at: Size) {
+  <Intro title="There's no guide {@journey}">
+    "For you, {session.version_at(at)} is a stopover that can't be skipped, but it has been taken "
+    "down. Ask the makers of {session.product.name} for another way."
+  </Intro>
+  <Warnings sentences={withdrawals("Don't install", [session.releases[at]])}/>
+}
+
+view Guide() {
   <div class="guide-heading">
-    <Intro title={@title}>{@summary}</Intro>
+    <Intro title="Your guide {@journey}">{@summary}</Intro>
     <div class="row no-print">
       <button on.click={Window.scroll_to("steps")}>
         <Icon name={icons.arrow_down}/>"Go to the steps"
