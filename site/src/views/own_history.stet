@@ -215,7 +215,7 @@ const form_rules: List<Text> = [
     + "A freed name may be used again, and a split or fork may keep an old one.",
   "A stopover is a release that can't be skipped. It names its feature as its release leaves it.",
   "`withdrawn` goes under a release that you've taken down. Nobody is told to install it, but its "
-    + "notes still apply.",
+    + "notes still apply. Anyone who would have to stop over at it gets no guide.",
 ]
 
 view TheForm() {

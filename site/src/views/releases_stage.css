@@ -38,6 +38,7 @@ h1 em { display: block; color: var(--primary-text) }
 .heading { font-size: .8rem; font-weight: 600 }
 .heading span:nth-child(-n + 2) { text-align: center }
 .about { display: flex; flex-wrap: wrap; gap: 0 .6rem; align-items: center; padding-block: .3rem }
+.withdrawal { padding-block: .15rem }
 
 /* The line through the releases, which is colored from the one she has to the one she wants. */
 .rail { position: relative; display: grid; place-items: center; height: 100%; color: var(--border) }
