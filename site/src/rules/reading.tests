@@ -144,7 +144,18 @@ test "withdrawing every release after the first is blamed on the last withdrawal
     == "5: A history needs at least two releases."
 }
 
-test "that comes before a later mistake, unless that's a withdrawal or may have been a release" {
+test "whichever releases are withdrawn, a history is accepted exactly if one is left to want" {
+  marks = List.filled_by(2 + each(0..3), _ => each(false, true))
+  var text = "product a\nfile b\n"
+  for at, is_withdrawn in marks {
+    text.add("release {at}\n{if is_withdrawn { "withdrawn" } else { "" }}\n")
+  }
+
+  expect verdict(text)
+    == if marks[1..].has(false) { "accepted" } else { "{2 + 2 * marks.size}: {none_to_want}" }
+}
+
+test "leaving none to want comes before a later mistake, unless that's a withdrawal or may have been a release" {
   start = stint.lines()[..9].join("\n")
   expect verdict("{start}\nremove nothing") == "7: {none_to_want}"
   expect verdict("{start}\nwithdrawn") == "10: This release is already withdrawn."
