@@ -5,8 +5,10 @@ A page test has a simulated clock, so it can't do this."""
 import functools, http.server, json, os, random, shutil, subprocess, sys, tempfile, threading
 
 
-def long_history(releases, settings, notes, stop_every):
-    """Names have 30 characters, and a setting often changes twice in one release."""
+def long_history(releases, settings, notes, stop_every, reason_size=0):
+    """Names have 30 characters, and a setting often changes twice in one release.
+
+    With a reason_size, every release but the first and the last is withdrawn."""
     rng, made = random.Random(1), iter(range(10**6))
     fresh = lambda: f"setting_{next(made)}_".ljust(30, "w")
     names = [fresh() for _ in range(settings)]
@@ -16,6 +18,8 @@ def long_history(releases, settings, notes, stop_every):
     changes, at = notes - settings, 0
     for release in range(1, releases):
         rows.append(f"release {release + 1}.0 | A headline | A date")
+        if reason_size and release < releases - 1:
+            rows.append("withdrawn | " + ("It can lose data. " * reason_size)[:reason_size])
         if release % stop_every == 0:
             rows.append(f"stopover egret migrate {release} | It has to be run.")
         for _ in range(changes * release // (releases - 1) - changes * (release - 1) // (releases - 1)):
@@ -121,6 +125,7 @@ CASES = [
     (dict(releases=60, settings=300, notes=1000, stop_every=1), 150, 2000),
     # The largest that's accepted, which only has to stay usable.
     (dict(releases=200, settings=1000, notes=5000, stop_every=1), 1000, 20000),
+    (dict(releases=200, settings=1000, notes=5000, stop_every=1000, reason_size=1800), 1000, 20000),
 ]
 
 
