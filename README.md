@@ -158,12 +158,21 @@ These are proved of the code on either side of the planner, also for every histo
     stopover ends with its command ([wording.stet](site/src/rules/wording.stet)). The Markdown has
     all those titles, in order.
 13. **Loading a changed history leaves no answer, tick or kept default.** It keeps your file if the
-    product's name is the same, and your two releases if both remain in order. Loading an unchanged
-    one keeps everything. If no question is called for, none of your own file, answers, ticks or kept
-    defaults is lost, and your history doesn't give way to another product's
+    product's name is the same, and your two releases if both remain in order and the one that you
+    want isn't withdrawn. Otherwise you get the releases that "Loading" gives, above. Loading an
+    unchanged one keeps everything. If no question is called for, none of your own file, answers,
+    ticks or kept defaults is lost, and your history doesn't give way to another product's
     ([loading.stet](site/src/rules/loading.stet)). Telling your work from an example's is only tested.
 14. **A history that's accepted has at least two releases, and no version twice.** Finding its other
     mistakes is only tested.
+15. **No guide has you install a withdrawn release.** `offer` gives you the whole plan, in which no
+    leg ends at one, or else names a withdrawn release on your way that you have to stop at. Each
+    install warns of the withdrawn releases that it leaves or passes over, in order and with their
+    reasons, and of nothing else. Leaving them out of "You can skip" is only tested.
+16. **The release that you want is in your history, later than the one that you have, and not
+    withdrawn.** That's proved of a blank interview, a saved one that opens, a load and a change of
+    the release that you have. It's checked whenever you pick the release that you want. "The latest"
+    is proved to be the last that isn't withdrawn.
 
 ## Where the proofs stop, and what's only tested
 
@@ -177,6 +186,9 @@ These are proved of the code on either side of the planner, also for every histo
 - That "Keep it" follows a default to whichever stop raises it, and switches on no other.
 - **The warnings.** For generated readers, the model says which steps and which settings need one,
   and the Markdown must have just those. The page and the printout are tried on examples.
+- **Withdrawals.** On made-up histories with random releases withdrawn, the model says who is blocked,
+  and which installs, skips and warnings the Markdown must have. The first stage's marks and choices,
+  the page and the printout are tried on examples.
 - That a step changes several names together only when they trade places.
 - That an accepted history is consistent, as rule 8 needs. That's tried on Godwit's for every set of
   answers, and on made-up ones.
@@ -244,6 +256,10 @@ That each step and raised default comes from a note is checked whenever a guide 
 - Too few branches, or a setting that none takes, is a mistake at the fork's line, and too few releases
   at the last entry's. A line that can't be read is blamed in place of a fork or a stopover that it
   might have mended.
+- The first release can be withdrawn, and is still the one that the page picks for you to have.
+- A withdrawal's warnings stand apart, below the install's other words, and end as their reason does.
+- If every release after the first is withdrawn, a later line that begins with no known word is blamed
+  instead, since it may have been meant as a release.
 - A history is unchanged if only its comments or spacing differ. Your new text is then saved, unless
   the history is Godwit's.
 - Opening a file puts it in the history field, for you to load. Edits that you haven't loaded last
@@ -261,7 +277,8 @@ site/src/views draws it.
 
 A saved interview has its history's text, unless that's Godwit's. So run `stet accept` after editing
 Godwit's history or the code that reads one. Add to Godwit's releases only at the end, and don't
-refuse a history that was once accepted, or an interview that has it will be set aside.
+refuse a history that was once accepted, or an interview that has it will be set aside. So would one
+that wants a release which was then withdrawn in godwit.txt itself.
 
 The page uses Stet's look, icons, code_view, diff_view, data_table, tabs, dialog, toasts and uploads'
 file button. It leaves out MultiSelect, since each feature is shown with its settings, and zoomable,
