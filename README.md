@@ -203,7 +203,8 @@ These are proved of the code on either side of the planner, also for every histo
   are apart is measured in Chromium.
 - **Speed.** [A script](test/long_history.py) times the built site. With 60 releases, 300 settings and
   1,000 notes, loading took about 0.1 s, the guide 0.4 s and a keystroke 0.02 s. At the limits, the
-  guide took about 4 s.
+  guide took about 4 s. A slower machine took about twice as long for each. There, the guide took
+  about 6 s at the limits with 198 releases withdrawn, and no stopover.
 - **The page:** that it hands these functions your answers, waits for all of them, draws what they
   return, saves your interview, and asks before it discards any of it. And that a keyboard can get
   through every stage.
