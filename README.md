@@ -113,9 +113,15 @@ usual. If another release can run the command, move the `stopover` line to that 
 
 ## The rules, and what's proved
 
-Stopovers cut an upgrade into *legs*, each from one release that you run to the next. The proofs
-cover each call that returns. These are proved of the planner, `plan` in
-[guide.stet](site/src/rules/guide.stet), for every file and every history, and not just Godwit's.
+Stopovers cut an upgrade into *legs*, each from one release that you run to the next. The *long way*
+is to apply every release in turn. A default is *raised* when the guide tells you that it has changed.
+
+**The proofs start from your history and your file as the page read them.** That it reads them as you
+meant is only tested, and a misread line can give a wrong guide. [REVIEWS.md](REVIEWS.md) has some
+that do. Nor do the proofs rule out the page being slow, or stopping with an error.
+
+These are proved of the planning ([guide.stet](site/src/rules/guide.stet)), for every file and every
+history, and not just Godwit's.
 
 1. **The short way ends where the long way does.** A leg's steps, made one after another, give
    exactly the file that its releases give when they're applied in turn. So does the whole guide.
@@ -126,22 +132,24 @@ cover each call that returns. These are proved of the planner, `plan` in
 3. **A changed default is raised if you rely on it.** You rely on one if it's a general setting or
    you use its feature, and you give it no value. It's followed through renames, splits and forks,
    and raised exactly when it differs between the two ends of a leg. A setting that arrives in a
-   release that you skip is relied on from there, with its first default, and is raised exactly when
-   its default at the end of the leg differs from that one.
+   release that you skip starts from its first default. One that's gone by the end isn't raised.
+   Working out each release's defaults from the notes is only tested.
 4. **After the release that you have, you stop wherever you must, and nowhere else.**
-5. **"Keep it" does just that.** A leg adds a line for each raised default that you asked to keep at
-   that release, and no other. It gives the setting's new name the value that you relied on.
+5. **"Keep it" does just that.** A leg adds a line for each raised default whose switch is on, and no
+   other. The line gives the setting's new name the value that you relied on in that leg. Which
+   switches are on after your stops move isn't proved, and can be wrong if the default changes twice
+   (REVIEWS.md, bug 1).
 6. **No step gives two lines one name,** unless the leg began that way or the long way ends that way.
-7. **A leg lists exactly the defaults that you rely on,** for the table and the map to read.
+7. **A leg lists exactly the defaults that you rely on.** The map and the table of notes use that list.
 8. **No default is listed, raised or kept twice in a leg, if the history is consistent.** That means
    that no release has two settings of one name, merges two, or loses one without a note.
 
-These are proved of the code on either side of the planner, also for every history.
+These are proved of the interview and the wording, also for every history.
 
-9. **Each release's edits do what its notes say,** on the branches that you chose
-   ([history.stet](site/src/rules/history.stet)). And a file in which no mistake is found has no name
-   twice. Each of its lines is read as a feature, as nothing, or as a value that doesn't begin with
-   a bare #. Finding where a line's comment begins is only tested.
+9. **Each release changes your file as its notes say,** on the branches that you chose
+   ([history.stet](site/src/rules/history.stet)). **A file that's accepted has no name twice,** no
+   unreadable line, and no value that begins with a # outside quotes. Finding where a comment begins
+   is only tested.
 10. **You're asked about each fork that you run into, once and in order, and about no other.** You
     run into one if your file has its feature by then, through any renames and earlier answers. A
     fork that you've answered never leaves you without the feature
@@ -157,33 +165,34 @@ These are proved of the code on either side of the planner, also for every histo
     Their titles, the lines that they show and the state of "Keep it" match the plan, and every
     stopover ends with its command ([wording.stet](site/src/rules/wording.stet)). The Markdown has
     all those titles, in order.
-13. **Loading a changed history leaves no answer, tick or kept default.** It keeps your file if the
-    product's name is the same, and your two releases if both remain in order and the one that you
-    want isn't withdrawn. Otherwise you get the releases that "Loading" gives, above. Loading an
-    unchanged one keeps everything. If no question is called for, none of your own file, answers,
-    ticks or kept defaults is lost, and your history doesn't give way to another product's
-    ([loading.stet](site/src/rules/loading.stet)). Telling your work from an example's is only tested.
+13. **Loading a changed history leaves no answer, tick or kept default.** You keep your file if the
+    product's name is the same, and get the releases that "Loading" gives, above. Loading an unchanged
+    one keeps everything. You're asked before you lose your own file, answers, ticks or kept defaults,
+    and before another product's history replaces yours ([loading.stet](site/src/rules/loading.stet)).
+    A history with the same name can replace yours unasked. Telling your work from an example's is
+    only tested.
 14. **A history that's accepted has at least two releases, and no version twice.** Finding its other
-    mistakes is only tested.
-15. **No guide has you install a withdrawn release.** `offer` gives you the whole plan, in which no
-    leg ends at one, or else names a withdrawn release on your way that you have to stop at. Each
-    install warns of the withdrawn releases that it leaves or passes over, in order and with their
-    reasons, and of nothing else. Leaving them out of "You can skip" is only tested.
+    mistakes is only tested, and so is that a good history or a good file is accepted.
+15. **No guide has you install a withdrawn release.** A finished interview only gets no guide if you'd
+    have to stop at one. Each install warns of the withdrawn releases that it leaves or passes over, in
+    order and with their reasons, and of nothing else. Leaving them out of "You can skip" is only
+    tested.
 16. **The release that you want is in your history, later than the one that you have, and not
-    withdrawn.** That's proved of a blank interview, a saved one that opens, a load and a change of
-    the release that you have. It's checked whenever you pick the release that you want. "The latest"
-    is proved to be the last that isn't withdrawn.
+    withdrawn.** That's proved when you start over, open a saved interview or load a history. When you
+    pick either release, it's checked each time. "The latest" is proved to be the last that isn't
+    withdrawn.
 
 ## Where the proofs stop, and what's only tested
 
-- **What feeds the planner:** reading and printing your file, finding its other mistakes, and working
-  out each release's settings and defaults from the notes. A model that installs every release, and
-  reads the notes for itself, is compared with the guides of generated readers. That's on Godwit's
+- **What the planning starts from:** reading and printing your file, finding its other mistakes, and
+  working out each release's settings and defaults from the notes. A model that installs every release,
+  and reads the notes for itself, is compared with the guides of generated readers. That's on Godwit's
   history, and on made-up ones that have whichever random lines were accepted.
 - **Reading a history:** each kind of line, each mistake and each limit is tried on examples.
 - That the checklist keeps your comments, and that no fix removes a line that your release accepts,
   unless it's a repeat.
-- That "Keep it" follows a default to whichever stop raises it, and switches on no other.
+- That "Keep it" follows a default to whichever stop raises it, and switches on no other. Moving the
+  stops is only tried at random on Godwit's history. See rule 5 for where it fails.
 - **The warnings.** For generated readers, the model says which steps and which settings need one,
   and the Markdown must have just those. The page and the printout are tried on examples.
 - **Withdrawals.** On made-up histories with random releases withdrawn, the model says who is blocked,
