@@ -98,3 +98,107 @@ Each was seen, and could hurt a reader, though it may be meant.
   each "Keep it" 20 s. With a stopover in each release for a feature that she doesn't use, they took
   40 s and 53 s. With no new settings and half of 999 in her file, the guide took 5 to 7 s here. A
   history of 60 releases and 1,000 notes took 0.6 s.
+
+## 2027-01-08, of 4bf2d2c
+
+A second look at the same code, where the review above didn't go. Its bugs aren't repeated here.
+
+**Tried,** on the built site in Chromium. All of it held, but for what's listed below.
+
+- 305 random histories, with defaults kept at random. Making the Markdown's changes one by one gave
+  each of its files, with no name twice. The marks on temporary steps, the map's last names and the
+  table's count of notes were right. Some reasons weren't (bug 2).
+- 1,220 of those histories with lines cut, moved or garbled. Each was loaded or refused, with no panic.
+- Interviews saved by two older builds, one of them from just before withdrawals. Their files, answers,
+  ticks and kept defaults came through.
+- Real keystrokes with a second tab open, undo, an input method, Back during a dialog, blocked
+  storage, and opening the same file twice.
+- Byte order marks, CRLF and odd spaces, the downloads as they land on disk, sorting the table, and
+  printing from dark mode.
+
+Each history below begins with `product Tern` and `file tern.conf`.
+
+### Bugs, worst first
+
+**1. "Keep it" goes off for one part of a split, if she has switched off another and her stops move.**
+Unlike bug 1 above, this needs only one change of default.
+
+    release 1.0
+    setting keep_days = 90
+    feature vault
+    release 2.0
+    stopover for vault: tern rekey
+    default keep_days = 30
+    release 3.0
+    split keep_days into keep_files, keep_logs
+
+Go from 1.0 to 3.0 with an empty file. Switch on "Keep it" for both parts, and then switch it off for
+`keep_logs`. The new file is `keep_files = 90`. Go back, and tick `vault`.
+
+- *Right:* "Keep it" is on for `keep_days` at 2.0, and the new file still has `keep_files = 90`.
+  README.md says of her stops, "If they move to before a split, keeping one part keeps the whole."
+- *Seen:* the switch is off, and the new file is only `use vault`, so she gets 30. Nothing says that
+  her choice was dropped.
+
+Wanting 2.0 loses it too. It does stay on if she never touches the switch of `keep_logs`.
+
+**2. A step that keeps her setting is explained by the removal of another.**
+
+    release 1.0
+    setting timeout = 60
+    release 2.0
+    split timeout into open_wait, read_wait | Opening takes longer.
+    release 3.0
+    remove read_wait | Nothing reads this any more, so delete it.
+
+Go from 1.0 to 3.0 with `timeout = 30`.
+
+- *Right:* the step gives the split's reason, or says that the other one is about `read_wait`.
+  `open_wait` is still read, and holds her value.
+- *Seen,* on the page and in the Markdown: "Rename `timeout` to `open_wait`. Nothing reads this any
+  more, so delete it." No step names `read_wait`, so she's told to delete the line that she needs. The
+  new file is right.
+
+The same happens if she chooses two branches of a fork, and one is later removed.
+
+**3. A setting's description can become part of its default, and be written to her file.**
+
+    release 1.0
+    setting quote = "\"" | Wraps a field, as in "a,b"
+    release 2.0
+    default quote = none
+
+Go from 1.0 to 2.0 with an empty file, and switch on "Keep it".
+
+- *Right:* the new file is `quote = "\""`, or else the history is refused. The page does take `"\""`
+  for the default if the description is just `Wraps a field`.
+- *Seen:* the history is accepted, and the new file is `quote = "\"" | Wraps a field, as in "a,b"`.
+
+This is the reverse of bug 2 above: a `|` that should count doesn't.
+
+**4. The checklist loses a comment.** On Godwit 1.0, paste `use schedule` and
+`interval = 6h  # ask Priya`. Clear the field of `interval`, untick `schedule`, tick it again, and type
+`12h` in that field.
+
+- *Right:* `interval = 12h  # ask Priya`. README.md says that lines and their comments "come back if
+  you fill it in or tick it again before you leave that stage".
+- *Seen:* `interval = 12h`.
+
+### For the owner to decide
+
+Each was seen, and could hurt a reader, though it may be meant.
+
+- **A step gives only its last note's reason.** Take `rename timeout to timeout_ms | It is in
+  milliseconds now, so multiply yours by 1000.` and a later `rename timeout_ms to wait | Shorter.` The
+  step is "Rename `timeout` to `wait`. Shorter." The warning is left to the table of notes, which
+  isn't in the Markdown or on paper.
+- **A setting that's removed and brought back hides its new default.** With `setting keep_days = 90`,
+  and then `remove keep_days` and `setting keep_days = 7` in one release, the only step is the install.
+  The table says "Misses you" and "New and optional".
+- **"Remove it" can't be undone,** even by Ctrl+Z in the file field. With several problems showing, a
+  double click removes two lines. It's also the only fix for a name that has forked, such as
+  `bucket_url` when she says that she has Godwit 3.2.
+- **A # at the end of a history's line isn't a comment,** as it is in her file. `release 2.0 # big one`
+  is accepted, and gives "Install Tern 2.0 # big one".
+- **A file whose name begins with a dot is downloaded without it.** "Download .ternrc" saves `ternrc`,
+  which her tool wouldn't read. The browser does that, and the page doesn't mention it.
