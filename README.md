@@ -111,6 +111,22 @@ she mustn't install it, and the history doesn't say that another release can run
 gets no guide, and is told why. Anyone who needn't stop there, or who already has it, gets a guide as
 usual. If another release can run the command, move the `stopover` line to that one.
 
+## "Keep it"
+
+A raised default leaves your file alone, unless you switch on "Keep it". That's a choice of a setting
+and a value. It only ever writes a value that you chose to keep, and outlasts any move of your stops.
+
+- When your stops move, the switch that keeps that setting at that value is on, whatever it's called
+  there. None comes on for another value. If they move back, your switches are as you left them.
+- Before a split or a fork, the whole is kept if any part is. Switching off the whole switches off
+  its parts, and switching off one part leaves the others.
+- A part doesn't keep the whole if it's in a branch that you didn't choose. Nor does one that you only
+  kept along with the whole, if it's removed before you'd run a release that has it.
+- If a default comes back, one guide can offer the same value twice. You get the switch that you
+  pick, and the first that's offered once your stops move.
+- An interview that was saved before choices had values opens with the switches that were on. A choice
+  that wasn't in its guide is kept too, unless it could have been of either of two values.
+
 ## The rules, and what's proved
 
 Stopovers cut an upgrade into *legs*, each from one release that you run to the next. The *long way*
@@ -136,9 +152,10 @@ history, and not just Godwit's.
    Working out each release's defaults from the notes is only tested.
 4. **After the release that you have, you stop wherever you must, and nowhere else.**
 5. **"Keep it" does just that.** A leg adds a line for each raised default whose switch is on, and no
-   other. The line gives the setting's new name the value that you relied on in that leg. Which
-   switches are on after your stops move isn't proved, and can be wrong if the default changes twice
-   (REVIEWS.md, bug 1).
+   other. The line gives the setting's new name the value that you relied on in that leg. A switch is
+   only on for a value that you chose to keep, and one that you switched on is on whenever your stops
+   are as they were then ([keeping.stet](site/src/rules/keeping.stet)). Following its setting to other
+   stops is only tested, and so is reading the choices of an older save.
 6. **No step gives two lines one name,** unless the leg began that way or the long way ends that way.
 7. **A leg lists exactly the defaults that you rely on.** The map and the table of notes use that list.
 8. **No default is listed, raised or kept twice in a leg, if the history is consistent.** That means
@@ -191,8 +208,9 @@ These are proved of the interview and the wording, also for every history.
 - **Reading a history:** each kind of line, each mistake and each limit is tried on examples.
 - That the checklist keeps your comments, and that no fix removes a line that your release accepts,
   unless it's a repeat.
-- That "Keep it" follows a default to whichever stop raises it, and switches on no other. Moving the
-  stops is only tried at random on Godwit's history. See rule 5 for where it fails.
+- That "Keep it" follows a setting to whichever stop offers its value, and switches on no other. On
+  made-up histories, generated readers flip switches and change their stops and answers, and a model
+  says which switches must be on and which off. Generated older saves must open with the same guide.
 - **The warnings.** For generated readers, the model says which steps and which settings need one,
   and the Markdown must have just those. The page and the printout are tried on examples.
 - **Withdrawals.** On made-up histories with random releases withdrawn, the model says who is blocked,
@@ -232,8 +250,6 @@ That each step and raised default comes from a note is checked whenever a guide 
 - A default that only comes or goes, like `jitter`'s, isn't a changed default. Nor is one whose
   setting is gone by the end of the leg.
 - A note that gives a setting the default that it already has is accepted, and gets no remark.
-- A raised default leaves your file alone, unless you switch on "Keep it". That stays on if your
-  stops move. If they move to before a split, keeping one part keeps the whole.
 - A setting that splits gives its value to each part, with no question. At a fork you choose one
   branch or more, and a setting that no chosen branch takes is removed.
 - Each branch gets your one value, so a step that gives it to more than one warns you to check them.

@@ -8,7 +8,7 @@ import ./rules/interview { Interview, RemovedLine }
 import ./rules/lines
 import ./rules/problems { Fix, Problem }
 import ./rules/questions
-import ./rules/stations { stations_of }
+import ./rules/stations { Switch, stations_of }
 import ./rules/tracks
 import ./rules/verdicts
 import ./rules/wording
@@ -36,7 +36,7 @@ pub live chosen = @saved.value.chosen
 pub live follow_ups = questions.to_ask(@file, @ahead, @chosen)
 pub live is_all_answered = @follow_ups.all(it => it.is_answered(@chosen))
 
-live kept = @saved.value.kept
+live kept = @saved.value.switched_on(@releases)
 live route = stations_of(@releases, @chosen, @kept)
 live is_finished = @file_problems.is_empty() and @is_all_answered
 
@@ -97,9 +97,9 @@ pub fn mend(problem: Problem, fix: Fix) {
 
 pub fn choose(branch: Text, is_chosen: Bool) { change(it => it.choose(branch, is_chosen)) }
 
-pub fn keep(at: Size, name: Text, is_kept: Bool) {
+pub fn keep(switch: Switch, is_kept: Bool) {
   known = @releases
-  change(it => it.keep(known, at, name, is_kept))
+  change(it => it.keep(known, switch, is_kept))
 }
 
 pub fn mark_done(id: Text, is_done: Bool) { change(it => it.mark_done(id, is_done)) }

@@ -3,7 +3,8 @@ import ./edits { Edit, heirs_in_turn }
 import ./history { Setting }
 import ./lines { Line }
 import ./stations {
-  Station, carries_on, edits_between, has_setting, history_between, is_consistent, is_new, replayed,
+  Station, Switch, carries_on, edits_between, has_setting, history_between, is_consistent, is_new,
+  replayed,
 }
 
 part defaults_proofs
@@ -135,31 +136,7 @@ pub fn changed(relied: [Reliance], stations: [Station], to: Size) -> List<Change
 // The line that makes the new release behave as the old one did.
 pub fn ChangedDefault.keeping_line(self) -> Line { Line.setting(@now.name, @was.default) }
 
-// The default that `name` has at `at` lasts for a run of releases, and her stops decide at which of
-// them it's raised. This lists that run, with what each release calls the setting.
-pub fn with_same_default(stations: [Station], at: Size, name: Text) -> List<(Size, Text)> {
-  require at < stations.size
-
-  claim result.has((at, name))
-
-  setting = stations[at].settings.first_where(it => it.name == name)
-    else panic("a default is kept by a name that its release has")
-  var places: List<(Size, Text)> = [(at, name)]
-  for later in at + 1..stations.size {
-    names = places.filter(it => it.0 == later - 1).map(it => it.1)
-    heirs = names.flat_map(it => edits.follow(stations[later].edits, it))
-    for it in stations[later].settings {
-      if it.default == setting.default and heirs.has(it.name) { places.push((later, it.name)) }
-    }
-  }
-
-  for earlier in reverse 0..at {
-    names = places.filter(it => it.0 == earlier + 1).map(it => it.1)
-    for it in stations[earlier].settings {
-      is_forebear = edits.follow(stations[earlier + 1].edits, it.name).any(heir => names.has(heir))
-      if it.default == setting.default and is_forebear { places.push((earlier, it.name)) }
-    }
-  }
-
-  places
+// The switch that adds that line, in a leg that ends at `at`.
+pub fn ChangedDefault.switch_at(self, at: Size) -> Switch {
+  Switch { at, name: @now.name, value: @was.default }
 }

@@ -65,14 +65,16 @@ pub spec fn has_no_repeats(leg: Leg) -> Bool {
 }
 
 // A leg adds one line for each raised default that she asked to keep, and no others. The line gives
-// the setting's new name the value that she relied on.
+// the setting's new name the value that she relied on, which is the one that she asked for.
 pub spec fn keeps_as_asked(leg: Leg, stations: [Station]) -> Bool {
   if leg.to >= stations.size { return false }
-  asked = leg.raised.filter(it => stations[leg.to].kept.has(it.now.name))
+  asked = leg.raised.filter(it => stations[leg.to].kept.has((it.now.name, it.was.default)))
 
   leg.kept.size == asked.size
     and (every i, line in leg.kept { sets(line, asked[i].now.name, asked[i].was.default) })
-    and every line in leg.kept { stations[leg.to].kept.has(line.name) }
+    and every line in leg.kept {
+      any it in stations[leg.to].kept { sets(line, it.0, it.1) }
+    }
 }
 
 // The lines that she keeps on these legs, each taken the long way from its own release to `to`.
@@ -195,7 +197,9 @@ fn next_leg(before: [Line], stations: [Station], from: Size, want: Size) -> Leg 
   relied = defaults.relied_on(before, stations, from, to)
   raised = defaults.changed(relied, stations, to)
   proof raised_once(raised, before, stations, from, to)
-  kept = raised.filter(it => stations[to].kept.has(it.now.name)).map(it => it.keeping_line())
+  kept = raised
+    .filter(it => stations[to].kept.has((it.now.name, it.was.default)))
+    .map(it => it.keeping_line())
   Leg { from, to, before, steps, relied, raised, kept, after: edits.apply(before, steps) + kept }
 }
 

@@ -1,13 +1,13 @@
 import ./godwit { position_of, releases }
 import ./lines
-import ./stations { stations_of }
+import ./stations { Switch, stations_of }
 
 fn legs_for(
   text: Str,
   have: Str,
   want: Str,
   chosen: [Text] = [],
-  kept: [(Size, Text)] = [],
+  kept: [Switch] = [],
 ) -> List<Leg> {
   plan(lines.parse(text), stations_of(releases, chosen, kept), position_of(have), position_of(want))
 }
@@ -61,7 +61,8 @@ test "a default is raised under its new name" {
 
 test "a default that she keeps at a stopover is carried on like any other line" {
   legs = legs_for("", "2.3", "4.1", kept: [
-    (position_of("3.0"), "keep_days"), (position_of("3.0"), "source"),
+    Switch { at: position_of("3.0"), name: "keep_days", value: "90" },
+    Switch { at: position_of("3.0"), name: "source", value: "~" },
   ])
   expect legs.map(leg => lines.print(leg.after))
     == ["keep_days = 90\n", "keep_files = 90\nkeep_logs = 90\n"]

@@ -1,12 +1,13 @@
 // All that the reader has told us. The rest of the page is worked out from this.
 import json { Json }
-import ./defaults { with_same_default }
 import ./examples { examples }
 import ./godwit
-import ./history { Product, Release, every_branch }
+import ./history { Product, Release }
+import ./keeping { Choice }
 import ./lines { Line }
+import ./old_saves { OldSave }
 import ./reading
-import ./stations { stations_of }
+import ./stations { Switch }
 
 // The positions of the release that she has and the one that she wants.
 pub data Span { have: Size, want: Size } where have < want
@@ -17,8 +18,8 @@ pub data Interview {
   text: Text = "",
   // The branches that she needs, where features forked.
   chosen: List<Text> = [],
-  // The old defaults that she's keeping, by each release that could raise one and its name there.
-  kept: List<(Size, Text)> = [],
+  // The old defaults that she's keeping.
+  kept: List<Choice> = [],
   // The instructions that she has ticked off.
   done: List<Text> = [],
   // The text of the history that all of this was said under, unless that's Godwit's. They're saved
@@ -26,7 +27,11 @@ pub data Interview {
   history: Text? = none,
 }
 
-pub Interview is Json
+// What was once saved as "kept" isn't lost, since `read_saved` reads it as an OldSave.
+pub Interview is Json {
+  kept as "choices"
+  removed = ["kept"]
+}
 
 pub fn Interview.blank(history: Text?, product: Product) -> Interview {
   require product.can_have(0)
@@ -49,7 +54,10 @@ pub fn read_saved(text: Str) -> Interview? {
 
   saved = try json.try_decode<Interview>(text)
   product = try product_of(saved.history)
-  if product.can_want(saved.span.want) { saved } else { none }
+  if not product.can_want(saved.span.want) { return none }
+  if saved.kept.any(it => it.switch.at >= product.releases.size) { return none }
+  older = try json.try_decode<OldSave>(text)
+  Interview { ..saved, kept: saved.kept + older.choices(saved, product.releases) }
 }
 
 // A line that the checklist took out of her file, and where it was.
@@ -137,20 +145,43 @@ pub fn Interview.choose(edit self, branch: Text, is_chosen: Bool) {
   tick(edit @chosen, [branch], is_chosen)
 }
 
-// Her choice holds wherever the same change is raised, since her stops may yet move. That could be
-// past a fork that she hasn't been asked about yet.
-pub fn Interview.keep(edit self, releases: [Release], at: Size, name: Text, is_kept: Bool) {
-  claim @kept.has((at, name)) == is_kept
-  claim are_ticked_as(
-    @kept,
-    old @kept,
-    with_same_default(stations_of(releases, every_branch(releases), []), at, name),
-    is_kept,
-  )
+pub fn Interview.stops(self, releases: [Release]) -> List<Size> {
+  keeping.stops_of(@file(), releases, @chosen, @span.have, @span.want)
+}
+
+pub fn Interview.switched_on(self, releases: [Release]) -> List<Switch> {
+  claim every switch in result { @kept.any(it => it.is_about(switch, releases)) }
+  claim every choice in @kept {
+    choice.stops != @stops(releases) or result.has(choice.switch)
+  }
+
+  if @kept.is_empty() { return [] }
+  declined = keeping.declined_in(releases[@span.have + 1..], @chosen)
+  keeping.switched_on(@kept, releases, declined, @stops(releases))
+}
+
+pub fn Interview.keep(edit self, releases: [Release], switch: Switch, is_kept: Bool) {
+  // So by the claims of `switched_on`, the switch is now as she asked.
+  claim if is_kept {
+    @kept.any(it => it.switch == switch and it.stops == @stops(releases))
+  } else {
+    not @kept.any(it => it.is_about(switch, releases))
+  }
+
   claim identical(self, Interview { ..old self, kept: @kept })
 
-  places = with_same_default(stations_of(releases, every_branch(releases), []), at, name)
-  tick(edit @kept, places, is_kept)
+  // Her other choices stand, and no other value comes to be kept.
+  claim every choice in old @kept { choice.is_about(switch, releases) or @kept.has(choice) }
+  claim every choice in @kept {
+    (is_kept and choice.switch == switch)
+      or (old @kept).any(it => it.switch.value == choice.switch.value)
+  }
+
+  if is_kept {
+    @kept.push(Choice { switch, stops: @stops(releases) })
+  } else {
+    @kept = keeping.without(@kept, switch, releases)
+  }
 }
 
 pub fn Interview.mark_done(edit self, id: Text, is_done: Bool) { tick(edit @done, [id], is_done) }

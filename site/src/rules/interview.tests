@@ -26,7 +26,9 @@ test "whatever she types for a setting, it's set, and its comment and the other 
 
 test "a default stays kept past a fork that she has yet to answer" {
   product = reading.read(heron_with([(11, "default cache_size = 1MB"), (18, "")]))
-  var reader = Interview {}
-  reader.keep(product.releases, 1, "cache_size", true)
-  expect reader.kept == [(1, "cache_size"), (2, "memory_size"), (2, "disk_size")]
+  var reader = Interview { span: Span { have: 0, want: 1 }, text: "use cache" }
+  reader.keep(product.releases, Switch { at: 1, name: "cache_size", value: "64MB" }, true)
+  reader.set_want(2, product)
+  expect reader.switched_on(product.releases).map(it => (it.at, it.name))
+    == [(1, "cache_size"), (2, "memory_size"), (2, "disk_size")]
 }

@@ -1,7 +1,9 @@
 import json
 import ./examples { examples }
 import ./heron { heron, heron_with }
+import ./keeping { Choice }
 import ./reading
+import ./stations { Switch }
 import ./stint { stint, stint_with }
 
 const at_work = Interview {
@@ -9,7 +11,7 @@ const at_work = Interview {
   span: Span { have: 1, want: 2 },
   text: "use cache\n",
   chosen: ["disk"],
-  kept: [(2, "disk_size")],
+  kept: [Choice { switch: Switch { at: 2, name: "disk_size", value: "64MB" }, stops: [2] }],
   done: ["2 Install Heron 3.0 "],
 }
 
@@ -90,6 +92,11 @@ test "a saved interview is read only if its history is, and has its releases" {
   damaged = each(
     Interview { ..at_work, span: Span { have: 1, want: 3 } },
     Interview { ..at_work, history: "product Heron" },
+    Interview {
+      ..at_work,
+      span: Span { have: 0, want: 1 },
+      history: heron.cut_text("release 3").0,
+    },
     Interview { history: stint, span: Span { have: 0, want: 1 } },
   )
   expect interview.read_saved(json.encode(damaged)) is none

@@ -1,9 +1,10 @@
 import ./godwit { position_of, product, releases }
 import ./guide
-import ./stations { stations_of }
+import ./stations { Switch, stations_of }
 
 test "each chapter has its own steps, command and file" {
-  route = stations_of(releases, [], [(position_of("2.1"), "cipher")])
+  kept = Switch { at: position_of("2.1"), name: "cipher", value: "aes-128" }
+  route = stations_of(releases, [], [kept])
   file = lines.parse("use encryption\ntimeout = 5s")
   legs = guide.plan(file, route, position_of("2.0"), position_of("2.2"))
   expect write(wording.write_chapters(legs, route, product, []), product, []) == """

@@ -7,7 +7,7 @@ import ./edits
 import ./godwit
 import ./guide
 import ./history { Change, Fork, Note, Product, Release }
-import ./interview { Interview }
+import ./interview { Interview, Span }
 import ./lines { Line }
 import ./made_up { made_up_product, made_up_text }
 import ./markdown
@@ -138,11 +138,17 @@ fn random_answers(releases: [Release]) -> List<Text> {
   chosen
 }
 
+// Each default that any setting has in any release.
+fn all_defaults(route: [Station]) -> List<Text> {
+  Set.of(route.flat_map(station => station.settings.map(it => it.default))).keys()
+}
+
 fn keeping_at_random(releases: [Release], chosen: [Text]) -> List<Station> {
   var route = stations_of(releases, chosen, [])
+  values = all_defaults(route)
   for edit station in route {
     for setting in station.settings {
-      if Sim.below(2) == 0 { station.kept.push(setting.name) }
+      if Sim.below(2) == 0 { station.kept.append(values.map(it => (setting.name, it))) }
     }
   }
 
@@ -225,13 +231,14 @@ test "if she keeps every default that's raised, none changes under her" (start: 
   releases = product.releases
   (have, want) = span_for(releases, start, distance)
   chosen = random_answers(releases)
-  var kept = List<(Size, Text)>()
-  for at, station in stations_of(releases, chosen, []) {
-    for setting in station.settings { kept.push((at, setting.name)) }
+  var route = stations_of(releases, chosen, [])
+  values = all_defaults(route)
+  for edit station in route {
+    station.kept = station.settings.flat_map(setting => values.map(it => (setting.name, it)))
   }
 
   var machine = random_machine(releases, have)
-  for leg in guide.plan(machine.file(), stations_of(releases, chosen, kept), have, want) {
+  for leg in guide.plan(machine.file(), route, have, want) {
     for release in releases[leg.from + 1..leg.to + 1] { machine.install(release, chosen) }
 
     machine.keep_old_defaults()
@@ -327,7 +334,9 @@ fn switches(
   have: Size,
   want: Size,
 ) -> List<(Size, ChangedDefault, Bool)> {
-  legs = guide.plan(file, stations_of(releases, reader.chosen, reader.kept), have, want)
+  moved = Interview { ..reader, span: Span { have, want }, text: lines.print(file) }
+  route = stations_of(releases, reader.chosen, moved.switched_on(releases))
+  legs = guide.plan(file, route, have, want)
   legs.flat_map(leg => leg.raised.map(it => (leg.to, it, lines.mentions(leg.kept, it.now.name))))
 }
 
@@ -344,12 +353,13 @@ test "what she keeps stays kept on any route, and nothing else is, until she swi
 ) {
   releases = godwit.releases
   (have, want) = span_for(releases, start, distance)
-  var reader = Interview { chosen: random_answers(releases) }
+  var reader = Interview { span: Span { have, want }, chosen: random_answers(releases) }
   file = random_machine(releases, have).file()
+  reader.set_file(file)
   offered = switches(releases, reader, file, have, want)
   if offered.is_empty() { return }
   (at, kept, _) = sim.one_of(offered)
-  reader.keep(releases, at, kept.now.name, true)
+  reader.keep(releases, kept.switch_at(at), true)
 
   reader.chosen = random_answers(releases)
   other_file = random_machine(releases, have).file()
@@ -359,7 +369,7 @@ test "what she keeps stays kept on any route, and nothing else is, until she swi
       if not is_on { continue }
 
       var second_thoughts = copy reader
-      second_thoughts.keep(releases, other_at, it.now.name, false)
+      second_thoughts.keep(releases, it.switch_at(other_at), false)
       expect switches(releases, second_thoughts, file, have, want).all(switch => not switch.2)
     }
   }
@@ -368,12 +378,13 @@ test "what she keeps stays kept on any route, and nothing else is, until she swi
 test "keeping one default switches on no other" (start: u8, distance: u8) {
   releases = made_up_product().releases
   (have, want) = span_for(releases, start, distance)
-  var reader = Interview { chosen: random_answers(releases) }
+  var reader = Interview { span: Span { have, want }, chosen: random_answers(releases) }
   file = random_machine(releases, have).file()
+  reader.set_file(file)
   offered = switches(releases, reader, file, have, want)
   if offered.is_empty() { return }
   (at, kept, _) = sim.one_of(offered)
-  reader.keep(releases, at, kept.now.name, true)
+  reader.keep(releases, kept.switch_at(at), true)
   expect switches(releases, reader, file, have, want).filter(it => it.2) == [(at, kept, true)]
 }
 

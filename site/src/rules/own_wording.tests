@@ -3,7 +3,7 @@ import ./guide
 import ./lines
 import ./markdown
 import ./reading
-import ./stations { stations_of }
+import ./stations { Switch, stations_of }
 import ./wording { Chapter }
 
 const opening = """
@@ -22,7 +22,7 @@ fn guide_for(
   rest: Str,
   file: Str,
   chosen: [Text] = [],
-  kept: [(Size, Text)] = [],
+  kept: [Switch] = [],
 ) -> (List<Chapter>, Text) {
   product = reading.read(opening + rest) catch mistake { panic("{mistake.message}") }
   route = stations_of(product.releases, chosen, kept)
@@ -73,7 +73,8 @@ test "the guide's own sentences read well after a reason that's missing or unfin
 test "a default that she keeps, and that then goes to two branches, is warned of at her new file" {
   rest =
     "stopover go\ndefault s = 2\nrelease 3\nfork f\nbranch g takes s as t\nbranch h takes s as u"
-  (chapters, _) = guide_for(rest, "use f", chosen: ["g", "h"], kept: [(1, "s")])
+  kept = Switch { at: 1, name: "s", value: "1" }
+  (chapters, _) = guide_for(rest, "use f", chosen: ["g", "h"], kept: [kept])
   expect chapters[1].file_warnings == ["Check `t` and `u`: each has the value of your `s`."]
 }
 

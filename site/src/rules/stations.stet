@@ -1,15 +1,21 @@
 // The releases as one reader meets them, and what it means to apply each of them in turn.
+import json { Json }
 import ./catalog { Catalog }
 import ./edits { Edit, edited_in_turn, heirs_in_turn }
 import ./history { Release, Setting, Stopover, follows_notes }
 import ./lines { Line }
 
-// `kept` names the settings whose old default she wants to keep, should the guide raise them here.
+// A "Keep it" switch, which keeps the setting that the release at `at` calls `name` at `value`.
+pub data Switch { at: Size, name: Text, value: Text }
+
+pub Switch is Json
+
+// `kept` has each setting and value that she wants to keep, should the guide offer that here.
 pub data Station {
   edits: List<Edit>,
   settings: List<Setting>,
   stopover: Stopover?,
-  kept: List<Text>,
+  kept: List<(Text, Text)>,
 }
 
 pub spec fn follows_releases(stations: [Station], releases: [Release], chosen: [Text]) -> Bool {
@@ -17,12 +23,16 @@ pub spec fn follows_releases(stations: [Station], releases: [Release], chosen: [
     and every at, station in stations { follows_notes(station.edits, releases[at].notes, chosen) }
 }
 
-// `chosen` names the branches that she needs, and `kept` has a release's position with each name.
-pub fn stations_of(releases: [Release], chosen: [Text], kept: [(Size, Text)]) -> List<Station> {
+// `chosen` names the branches that she needs, and `kept` has the switches that are on.
+pub fn stations_of(releases: [Release], chosen: [Text], kept: [Switch]) -> List<Station> {
   claim follows_releases(result, releases, chosen)
   claim every at, station in result { station.stopover == releases[at].stopover }
   claim every at, station in result {
-    every name: Text { station.kept.has(name) == kept.has((at, name)) }
+    every name: Text {
+      every value: Text {
+        station.kept.has((name, value)) == kept.has(Switch { at, name, value })
+      }
+    }
   }
 
   catalogs = Catalog.of_each(releases)
@@ -30,7 +40,7 @@ pub fn stations_of(releases: [Release], chosen: [Text], kept: [(Size, Text)]) ->
     edits: releases[at].notes.map(note => note.change.as_edit(chosen)),
     settings: catalogs[at].settings,
     stopover: releases[at].stopover,
-    kept: kept.filter(it => it.0 == at).map(it => it.1),
+    kept: kept.filter(it => it.at == at).map(it => (it.name, it.value)),
   })
 }
 

@@ -99,7 +99,7 @@ view Step(chapter: Chapter, instruction: Instruction, number: Int) {
             role="switch"
             aria-label="Keep {default.now.name} at {default.was.default}"
             checked={is_kept}
-            on.change={session.keep(chapter.leg.to, default.now.name, checked)}
+            on.change={session.keep(default.switch_at(chapter.leg.to), checked)}
           />
           <span>
             "Keep it at " <code>{default.was.default}</code> if is_kept { ", by adding this line" }

@@ -1,0 +1,68 @@
+// An older save has no value for a kept default. It has a mark for each release of the run that
+// shares the new default, with what that release calls the setting.
+import json { Json }
+import ./guide
+import ./history { Release, every_branch }
+import ./interview { Interview }
+import ./keeping { Choice, lineage_of, names_after }
+import ./stations { Station, Switch, stations_of }
+
+pub data OldSave { kept: List<(Size, Text)> = [] }
+
+pub OldSave is Json
+
+// Choices that turn on just the switches that were on. A mark that isn't in her guide now is a
+// choice too, if there's only one value that she can have kept.
+pub fn OldSave.choices(self, reader: Interview, releases: [Release]) -> List<Choice> {
+  if @kept.is_empty() { return [] }
+  (marks, every_way) = (Set.of(@kept), every_branch(releases))
+  route = stations_of(releases, reader.chosen, [])
+  var switches = List<Switch>(), written = List<Text>()
+  for leg in guide.plan(reader.file(), route, reader.span.have, reader.span.want) {
+    for release in releases[leg.from + 1..leg.to + 1] {
+      written = names_after(release, every_way, written)
+    }
+
+    for it in leg.raised {
+      if not marks.has((leg.to, it.now.name)) or written.has(it.now.name) { continue }
+      switches.push(it.switch_at(leg.to))
+      written.push(it.now.name)
+    }
+  }
+
+  for (at, name) in @kept.filter(it => it.0 < releases.size) {
+    // Only the end of a run says which parts of a split she kept.
+    is_run_on = releases.get(at + 1) is some(next)
+      and names_after(next, every_way, [name]).any(it => marks.has((at + 1, it)))
+    if is_run_on { continue }
+    [value] = values_offered(at, name, reader.span.have, releases, route) else continue
+    switches.push(Switch { at, name, value })
+  }
+
+  stops = reader.stops(releases)
+  switches.map(switch => Choice { switch, stops })
+}
+
+// The values that "Keep it" can have offered in place of the default that `name` has at `at`. Each
+// is the default where a leg can begin, or where the setting arrived.
+fn values_offered(
+  at: Size,
+  name: Text,
+  have: Size,
+  releases: [Release],
+  route: [Station],
+) -> List<Text> {
+  names = lineage_of(releases, at, name).names
+  now = route[at].settings.first_where(it => it.name == name)?.default else return []
+  var values = Set<Text>(), has_changed = false
+  for earlier in reverse have..at {
+    was = route[earlier].settings.first_where(it => names[earlier].has(it.name))?.default else break
+    has_changed = has_changed or was != now
+    stopover = route[earlier].stopover
+    is_first = earlier == have or names[earlier - 1].is_empty()
+    if was != now and (is_first or stopover is not none) { values.add(was) }
+    if has_changed and stopover is some(it) and it.feature is none { break }
+  }
+
+  values.keys()
+}
