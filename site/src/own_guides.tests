@@ -4,6 +4,7 @@ import ./helpers { go_to_guide, load_history, new_file, open_with_history }
 import ./rules/examples { examples }
 import ./rules/godwit
 import ./rules/heron { heron }
+import ./rules/tern { tern_header }
 
 with test_tabs
 
@@ -145,4 +146,40 @@ test "every stage fits a phone, however long her names and words are" {
     tab.click(stage)
     expect not tab.overflows_horizontally(css("html"))
   }
+}
+
+test "a | in quotes cuts neither a default nor a command short" {
+  (why, sentence) = each((" | The index is new.", " The index is new."), ("", ""))
+  tab = open_with_history(
+    tern_header + """
+      release 1.0
+      setting skip = r"tmp|bak"
+      release 2.0
+      default skip = r"tmp|log"
+      stopover awk -F"|" -f convert.awk old.db{why}
+      release 3.0
+      """
+  )
+  go_to_guide(tab, "1.0", "3.0", "")
+  expect markdown(tab).lines().filter(it => it.starts_with("- ") and not it.contains("Install"))
+    == [
+      "- [ ] `skip` now defaults to `r\"tmp|log\"`, not `r\"tmp|bak\"`.",
+      "- [ ] Run `awk -F\"|\" -f convert.awk old.db`.{sentence}",
+    ]
+}
+
+test "a description stays out of its default, and a headline goes on past a | in backticks" {
+  tab = open_with_history(
+    tern_header + """
+      release 1.0
+      setting quote = "\\"" | Wraps a field, as in "a,b"
+      release 2.0 | Fields are joined by ` | ` now
+      default quote = none
+      """
+  )
+  expect tab.texts(css(".release.last .about")) == ["2.0 Fields are joined by | now"]
+  expect tab.texts(css(".release.last small")).join("") == ""
+  go_to_guide(tab, "1.0", "2.0", "")
+  tab.click(css("[role=switch]"))
+  expect new_file(tab, name: "tern.conf") == `quote = "\""` + "\n"
 }
