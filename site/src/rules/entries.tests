@@ -1,3 +1,4 @@
+import sim
 import ./history { Change }
 import ./lines { Pieces, spelled }
 
@@ -132,4 +133,62 @@ test "a default is accepted exactly if a settings file reads it back" (pieces: P
 
 test "no line panics" (keyword: Keyword, text: Text) {
   expect fault_in("{keyword.name}{each(" ", " a = ", " a | ")}{text}").count("`") % 2 == 0
+}
+
+fn drawn_from(pieces: [Text]) -> Text {
+  List.filled_by(Sim.below(4), _ => sim.one_of(pieces)).join("")
+}
+
+// Text with pairs of the `mark`, which may hold a |. No pair begins as an inch mark or an
+// apostrophe does, since README.md says that those aren't pairs.
+fn with_pairs(mark: Text, outside: List<Text>, inside: List<Text>) -> Text {
+  var text = "x"
+  for _ in 0..Sim.below(3) {
+    (before, within) = (text + drawn_from(outside), drawn_from(inside + outside + ["|", " | "]))
+    is_inch_mark = mark == `"` and before.ends_with("5") and within.starts_with(" ")
+    is_apostrophe = mark == "`" and before.ends_with("x") and within.starts_with("x")
+    if is_inch_mark or is_apostrophe { continue }
+    text = "{before}{mark}{within}{mark}{drawn_from(outside)}"
+  }
+
+  text.trim()
+}
+
+const plain_pieces: List<Text> = ["x", "5", " ", "=", "-", "'", "é"]
+
+fn drawn_value() -> Text { with_pairs(`"`, plain_pieces, [`\"`, `\\`]) }
+
+fn drawn_text() -> Text { with_pairs("`", plain_pieces + [`"`, `\`], []) }
+
+test "a default, a command and each text are read as written, whatever their pairs hold" (_: u8) {
+  (value, first, second) = (drawn_value(), drawn_text(), drawn_text())
+  bar = each(" | ", "|")
+  expect read("default a = {value}{bar}{first}")
+    == :note(Note { change: :new_default("a", value), why: first })
+  expect change_in("setting a = {value}{bar}{first}")
+    == :new_setting(Setting { name: "a", about: first, default: value })
+  expect read("stopover {value}") == :stopover(Stopover { command: value, why: "" })
+  expect read("stopover for f: {value}{bar}{first}")
+    == :stopover(Stopover { command: value, why: first, feature: "f" })
+  expect read("release 1{bar}{first}{bar}{second}")
+    == :release(Release { version: "1", headline: first, date: second, notes: [] })
+}
+
+test "one stray mark never joins a text to what's before it, and a line that's refused can be mended" (
+  _: u8,
+) {
+  value = sim.one_of([`"`, `'"'`, `5"`, `5" x`, `x"x`, `"C:\"`, `\"`])
+  text = with_pairs(`"`, ["x", "5", " ", ","], []).replace("|", "")
+  expected = Entry.note(Note { change: :new_default("a", value), why: text })
+  if fault_in("default a = {value} | {text}").is_empty() {
+    expect read("default a = {value} | {text}") == expected
+  } else {
+    expect fault_in("default a = {value} | {text}").contains("in backticks")
+    expect change_in("default a = {value} | `{text}`") == :new_default("a", value)
+  }
+
+  (headline, date) = (sim.one_of(["A ` b", "A `b", "It`s", "b`"]), drawn_text().replace("|", ""))
+  release = Release { version: "1", headline, date, notes: [] }
+  line = "release 1 | {headline} | {date}"
+  expect fault_in(line).contains("stray backtick") or read(line) == :release(release)
 }
