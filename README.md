@@ -67,10 +67,24 @@ stays, and nothing else changes. These are mistakes:
 - More than 200 characters in the name of a feature or a setting, or 5,000 in any other text or value.
 - The name `use`, which a settings file reads as turning a feature on.
 - A backtick in a product's name, a file's name, a version, a default or a command.
-- More `|` than the line's form has. One doesn't count if it's between backticks, or between double
-  quotes in a default or a command. A whole command may be put in backticks, and has to be if it
-  begins with the word `for`.
+- More `|` than the line's form has, of those that count.
 - A file on disk that isn't UTF-8.
+
+**Which `|` count.** Marks pair up from the left, and a `|` inside a pair doesn't count. The marks are
+backticks, and double quotes before the first `|` that counts, as in a default or a command. Single
+quotes aren't quotes, and a bare `|` ends a command. A whole command may be put in backticks, and has
+to be if it begins with the word `for`.
+
+- A pair of quotes passes over any that are in backticks, and over `\"` if a plain quote follows.
+- No pair begins at an inch mark (a quote between a digit and a space, as in `5" disk`), or at an
+  apostrophe (a backtick between two letters, as in ``it`s``).
+- A default, a command or a text that has a `|` in a pair, and also a mark left over, could be read two
+  ways. So it's refused, and you're told how to write it.
+- **The limit:** two other stray marks look like a pair, so ``A ` b | C ` d`` is one text, and
+  `x" | A " mark` is one default. Leave a backtick out, or put the text's quote in backticks. And a
+  default can't have both a `|` and a stray quote.
+- A saved history that this rule would refuse is still read as it was when it was saved. You're told
+  what to mend if you load it again.
 
 **Loading.** The history is saved with the interview, and "Start over" keeps it.
 
@@ -205,7 +219,8 @@ These are proved of the interview and the wording, also for every history.
   working out each release's settings and defaults from the notes. A model that installs every release,
   and reads the notes for itself, is compared with the guides of generated readers. That's on Godwit's
   history, and on made-up ones that have whichever random lines were accepted.
-- **Reading a history:** each kind of line, each mistake and each limit is tried on examples.
+- **Reading a history:** each kind of line, each mistake and each limit is tried on examples. Which
+  `|` count is also tried on generated defaults, commands and texts, with and without a stray mark.
 - That the checklist keeps your comments, and that no fix removes a line that your release accepts,
   unless it's a repeat.
 - That "Keep it" follows a setting to whichever stop offers its value, and switches on no other. On
@@ -297,14 +312,14 @@ That each step and raised default comes from a note is checked whenever a guide 
 ## The code
 
 site/src/rules has the rules, with no vars or views. Read `lines`, `edits`, `condense` and `guide` in
-that order. The `_proofs` files have their lemmas. `entries` and `reading` read a history, and
+that order. The `_proofs` files have their lemmas. `fields`, `entries` and `reading` read a history, and
 Godwit's is [godwit.txt](site/src/rules/godwit.txt). site/src/session.stet has the state, and
 site/src/views draws it.
 
 A saved interview has its history's text, unless that's Godwit's. So run `stet accept` after editing
-Godwit's history or the code that reads one. Add to Godwit's releases only at the end, and don't
-refuse a history that was once accepted, or an interview that has it will be set aside. So would one
-that wants a release which was then withdrawn in godwit.txt itself.
+Godwit's history or the code that reads one. Add to Godwit's releases only at the end. If you come
+to refuse a history that was once accepted, go on reading it in `product_of`, or an interview that has
+it will be set aside. So would one that wants a release which was then withdrawn in godwit.txt itself.
 
 The page uses Stet's look, icons, code_view, diff_view, data_table, tabs, dialog, toasts and uploads'
 file button. It leaves out MultiSelect, since each feature is shown with its settings, and zoomable,

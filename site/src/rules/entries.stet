@@ -1,5 +1,6 @@
 // Reads one line of a history by itself. Whether it fits the lines above is for `reading` to say.
 import unicode
+import ./fields { Rule }
 import ./history { Branch, Feature, Fork, Note, Part, Release, Setting, Stopover }
 import ./lines { Line }
 import ./phrases { as_sentence }
@@ -49,11 +50,11 @@ pub fn keyword_of(line: Str) -> Keyword? {
   Keyword.from_name(try line.words_n(2).first())
 }
 
-pub fn read(line: Str) -> Entry fails Fault {
+pub fn read(line: Str, rule: Rule = :current) -> Entry fails Fault {
   keyword = keyword_of(line)
     else fail refuse("A line begins with one of {phrases.as_code(Keyword.all.map(it => it.name))}.")
-  fields = fields_of(line[keyword.name.size..])
-  (head, texts) = (fields[0], fields[1..])
+  written = fields.of(line[keyword.name.size..], rule)
+  (head, texts) = (written[0], written[1..])
   if head.is_empty() != (keyword == :withdrawn) { fail misread(keyword) }
 
   for text in texts { need_short(text, "text", max_text_size) }
@@ -69,32 +70,6 @@ pub fn read(line: Str) -> Entry fails Fault {
   }
 
   entry
-}
-
-// A | is just a character between backticks, and in a quoted part of a default or a command.
-fn fields_of(line: Str) -> List<Text> {
-  var fields = List<Text>(), start = 0, at = 0
-  while at < line.size {
-    byte = line[at]
-    is_mark = byte == '`' or (byte == '"' and fields.is_empty())
-    if is_mark and can_open(line, at) and line.bytes[at + 1..].find(byte) is some(length) {
-      at += length + 1
-    } else if byte == '|' {
-      fields.push(unicode.trim(line[start..at]))
-      start = at + 1
-    }
-
-    at += 1
-  }
-
-  fields.push(unicode.trim(line[start..]))
-  fields
-}
-
-// A stray mark, as in 5" or it`s, mustn't pair up with one in the next text.
-fn can_open(line: Str, at: Size) -> Bool {
-  follows_word = at > 0 and line[at - 1] is 'a'..='z' | 'A'..='Z' | '0'..='9'
-  not follows_word and not (line.get(at + 1) == ' ' and line[at] == '`')
 }
 
 fn entry_of(keyword: Keyword, head: Str, texts: [Text]) -> Entry fails Fault {

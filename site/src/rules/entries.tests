@@ -114,10 +114,23 @@ test "a | is kept in backticks and in a quoted value, and no spare one cuts a va
   expect fault_in(line).starts_with("This line has too many `|`.")
 }
 
-test "a stray backtick in each of two texts doesn't join them" {
-  (headline, date) = each(("It`s new", "It`s old"), ("A ` b", "C ` d"))
-  expect read("release 1 | {headline} | {date}")
-    == :release(Release { version: "1", headline, date, notes: [] })
+test "a stray backtick in each of two texts joins them, unless the first is an apostrophe" {
+  expect read("release 1 | It`s new | It`s old")
+    == :release(Release { version: "1", headline: "It`s new", date: "It`s old", notes: [] })
+  expect read("release 1 | A ` b | C ` d")
+    == :release(Release { version: "1", headline: "A ` b | C ` d", date: "", notes: [] })
+}
+
+test "single quotes aren't quotes, a bare | ends a command, and a value may end in a backslash" {
+  expect read("stopover dump | load") == :stopover(Stopover { command: "dump", why: "load" })
+  expect change_in("default a = 'x|y'") == :new_default("a", "'x")
+  expect change_in(`default a = "x|C:\" | Why`) == :new_default("a", `"x|C:\"`)
+}
+
+test "a line that a stray mark leaves in doubt is refused" {
+  expect fault_in(each(`default a = '"' | As in "a,b"`, `stopover cd "C:\" | The "root"`))
+    .starts_with("A stray `\"` makes it unclear where the default or the command ends.")
+  expect fault_in("release 1 | A ` b | See `c`").starts_with("A stray backtick")
 }
 
 test "a backtick is refused where it would garble the guide's own sentences" {

@@ -41,9 +41,12 @@ pub fn Interview.blank(history: Text?, product: Product) -> Interview {
   Interview { history, span: Span { have: 0, want: product.latest() } }
 }
 
+// A history that was saved before a stray mark could be refused is read as it was then.
 pub fn product_of(history: Text?) -> Product? {
   text = history else return godwit.product
-  reading.read(text) catch _ { none }
+  reading.read(text) catch _ {
+    reading.read(text, rule: :older) catch _ { none }
+  }
 }
 
 // What's saved may have been written by hand, or by another version of the page.

@@ -1,6 +1,7 @@
 import json
 import ./examples { examples }
 import ./heron { heron, heron_with }
+import ./history
 import ./keeping { Choice }
 import ./reading
 import ./stations { Switch }
@@ -107,4 +108,17 @@ test "under her own history, an example's answers are her own work" {
   expect reader.has_own_work()
   reader.set_text("use bucket")
   expect reader.chosen == ["cloud", "chat"]
+}
+
+test "a saved history that would now be refused for its | still opens, and reads as it did" {
+  (line, default, about) = each(
+    (`"C:\" | The "root"`, `"C:\"`, `The "root"`),
+    ("x\" | `Code` and \"", "x\"", "`Code` and \""),
+  )
+  text = heron_with([(4, "setting port = {line}")])
+  saved = Interview { ..at_work, history: text }
+  expect interview.read_saved(json.encode(saved)) == saved
+  expect reading.read(text) fails reading.Mistake { line: 4, .. }
+  expect interview.product_of(text)?.releases.first()?.notes.first()?.change
+    == :new_setting(history.Setting { name: "port", default, about })
 }

@@ -3,13 +3,14 @@
 import unicode
 import ./catalog { Catalog }
 import ./entries { Entry, Fault, Keyword, keyword_of, refuse }
+import ./fields { Rule }
 import ./history { Branch, Change, Fork, Note, Product, Release }
 
 // `line` counts from 1. In the message, `backticks` mark code.
 pub data Mistake { line: Size, message: Text }
 
 // A line that means something.
-data Row { number: Size, text: Text, keyword: Keyword? }
+data Row { number: Size, text: Text, keyword: Keyword?, rule: Rule }
 
 // What the lines so far have made.
 type Reader {
@@ -28,7 +29,7 @@ pub const size_rule = "A history can have at most {max_bytes.with_commas()} byte
 const header_rule = "A history begins with `product NAME` and `file NAME`, once each."
 const separators = ascii_set(" \t,|")
 
-pub fn read(text: Str) -> Product fails Mistake {
+pub fn read(text: Str, rule: Rule = :current) -> Product fails Mistake {
   claim if succeeds {
     result.releases.size >= 2 and result.releases.all_distinct(it => it.version)
   }
@@ -37,7 +38,7 @@ pub fn read(text: Str) -> Product fails Mistake {
     fail Mistake { line: text.first_bytes(max_bytes).count("\n") + 1, message: size_rule }
   }
 
-  rows = rows_of(text)
+  rows = rows_of(text, rule)
   (name, file_name) = header_of(rows)
   var reader = Reader {}, releases = List<Release>(), start = 2
   while start < rows.size {
@@ -66,12 +67,12 @@ pub fn read(text: Str) -> Product fails Mistake {
   Product { name, file_name, releases }
 }
 
-fn rows_of(text: Str) -> List<Row> {
+fn rows_of(text: Str, rule: Rule) -> List<Row> {
   var rows = List<Row>()
   for at, line in text.trim_prefix("\u{feff}").replace("\r\n", "\n").replace("\r", "\n").lines() {
     trimmed = unicode.trim(line)
     if trimmed.is_empty() or trimmed.starts_with("#") { continue }
-    rows.push(Row { number: at + 1, text: trimmed, keyword: keyword_of(trimmed) })
+    rows.push(Row { number: at + 1, text: trimmed, keyword: keyword_of(trimmed), rule })
   }
 
   rows
@@ -95,7 +96,7 @@ fn Row.misplaced(self, advice: Str) -> Mistake {
 }
 
 fn Row.entry(self) -> Entry fails Mistake {
-  entries.read(@text) catch fault { fail @mistake(fault.message) }
+  entries.read(@text, rule: @rule) catch fault { fail @mistake(fault.message) }
 }
 
 // Gives a release the notes, the stopover and the withdrawal that are in its `rows`. It's the only

@@ -209,8 +209,9 @@ pub view HistoryEditor() {
 const form_rules: List<Text> = [
   "`product` and `file` come first, once each. Releases go oldest first, and their notes apply in "
     + "order. Branches follow their fork, and `takes` is optional.",
-  "The texts after `|` are optional too. Backticks mark code, and a `|` between them is just a "
-    + "character. Indentation, blank lines and lines that begin with `#` mean nothing.",
+  "The texts after `|` are optional too. Backticks mark code. A `|` is just a character between "
+    + "them, or between double quotes in a default or a command. Indentation, blank lines and lines "
+    + "that begin with `#` mean nothing.",
   "A name has letters, digits, `_`, `-` and `.`, and features and settings share one set of names. "
     + "A freed name may be used again, and a split or fork may keep an old one.",
   "A stopover is a release that can't be skipped. It names its feature as its release leaves it.",
