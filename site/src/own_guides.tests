@@ -183,3 +183,37 @@ test "a description stays out of its default, and a headline goes on past a | in
   tab.click(css("[role=switch]"))
   expect new_file(tab, name: "tern.conf") == `quote = "\""` + "\n"
 }
+
+test "a step that leaves her a line gives that line's reason, and says which parts were removed" {
+  tab = open_with_history(
+    tern_header + """
+      release 1.0
+      setting timeout = 60
+      feature remote
+      setting url of remote = ask
+      release 2.0
+      split timeout into open_wait, read_wait | Opening takes longer.
+      fork remote
+      branch s3 takes url as s3_url
+      branch ftp takes url as ftp_url
+      release 3.0
+      remove read_wait | Nothing reads this any more, so delete it.
+      remove ftp, ftp_url | It was never safe.
+      """
+  )
+  go_to_guide(tab, "1.0", "3.0", "timeout = 30\nuse remote\nurl = x", answers: ["s3", "ftp"])
+  forked = "`remote` forked, and you chose `s3` and `ftp`."
+  steps = [
+    (
+      "Rename `timeout` to `open_wait`",
+      "Opening takes longer. `read_wait` was removed. Nothing reads this any more, so delete it.",
+    ),
+    ("Rename `remote` to `s3`", "{forked} `ftp` was removed. It was never safe."),
+    ("Rename `url` to `s3_url`", "{forked} `ftp_url` was removed. It was never safe."),
+  ]
+  expect markdown(tab).lines().filter(it => it.starts_with("- "))[1..].join("\n")
+    == steps.map(it => "- [ ] {it.0}. {it.1}").join("\n")
+  expect tab.texts(css("li:has(del) :is(h3, .reason)"))
+    == steps.flat_map(it => [Text(it.0), "{it.1} From 2.0 and 3.0"]).map(it => it.replace("`", ""))
+  expect new_file(tab, name: "tern.conf") == "open_wait = 30\nuse s3\ns3_url = x\n"
+}
