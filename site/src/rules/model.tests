@@ -530,6 +530,63 @@ test "she's warned of each value that goes to several branches, at its step and 
   for i, row in rows { expect row.contains(expected[i]) }
 }
 
+// What's said of a line that passes these notes. Each copy of it holds the place in `reasons` of
+// the last note that it came through.
+fn reason_for(name: Text, notes: [Note], chosen: [Text]) -> Text {
+  var machine = Machine {}, reasons = List<Text>(), removals = List<Text>()
+  machine.held[name] = :set("")
+  for note in notes {
+    before = copy machine.held
+    var why = copy note.why, made = List<Text>()
+    match note.change {
+      :rename(from, to) => if before.has(from) { made = [to] }
+      :split(from, parts) => if before.has(from) { made = parts.map(it => it.name) }
+      :remove(names) => for it in names.filter(it => before.has(it)) {
+        removals.extend(["`{it}` was removed.", why])
+      }
+      :fork(fork) => {
+        taken = fork.branches.filter(it => chosen.has(it.name))
+        pairs = taken.flat_map(it => it.takes + [(fork.feature, it.name)])
+        made = pairs.filter(it => before.has(it.0)).map(it => it.1)
+        why = "`{fork.feature}` forked, and you chose {as_code(taken.map(it => it.name))}."
+      }
+      else => continue
+    }
+
+    machine.follow(note, chosen)
+    if machine.held.is_empty() { return why }
+    for it in made { machine.held[it] = :set("{reasons.size}") }
+    reasons.push(why)
+  }
+
+  last = List
+      .filled_by(reasons.size, it => it)
+      .last_where(it => machine.held.values().has(:set("{it}")))
+    else panic("no note moved it")
+  ([reasons[last]] + removals).filter(it => it != "").join(" ")
+}
+
+test "a step's reason is about a line that she's left with, and a removal's follows its name" (
+  start: u8,
+  distance: u8,
+) {
+  product = each_product()
+  releases = product.releases
+  (have, want) = span_for(releases, start, distance)
+  chosen = random_answers(releases)
+  route = stations_of(releases, chosen, [])
+  legs = guide.plan(random_machine(releases, have).file(), route, have, want)
+  for chapter in wording.write_chapters(legs, route, product, chosen) {
+    notes = releases[chapter.leg.from + 1..chapter.leg.to + 1].flat_map(it => it.notes)
+    rows = markdown.write([chapter], product, []).lines().filter(it => it.starts_with("- ["))
+    for i, step in chapter.leg.steps {
+      [move] = step.moves else continue
+      said = "- [ ] {chapter.instructions[1 + i].title}. {reason_for(move.from, notes, chosen)}"
+      expect rows[1 + i].replace(wording.temporary_mark, "").trim() == said.trim()
+    }
+  }
+}
+
 test "a history that's accepted is consistent, whichever branches she chooses" (_: u8) {
   releases = made_up_product().releases
   chosen = random_answers(releases).filter(_ => Sim.below(4) > 0)
