@@ -237,7 +237,9 @@ These are proved of the interview and the wording, also for every history.
 - That Godwit's guides are as they were before there were other histories.
 - That each leg leaves a file that its release accepts, so that neither the long way nor a kept line
   repeats a name. And that a kept line reads back as its value.
-- **The rest of the words:** the headings, the reasons, the releases that a step cites, the mark on a
+- **A step's reason,** and the removed parts that it names. For generated readers, the model says what
+  the Markdown must have. The page and swaps are tried on examples.
+- **The rest of the words:** the headings, the other reasons, the releases that a step cites, the mark on a
   temporary step, the remarks, the reminder of your own release's command, and all of the Markdown
   but its instructions' titles.
 - That each step reads the same in the Markdown as on the page, and that the printout has each file.
@@ -267,6 +269,11 @@ That each step and raised default comes from a note is checked whenever a guide 
 - A note that gives a setting the default that it already has is accepted, and gets no remark.
 - A setting that splits gives its value to each part, with no question. At a fork you choose one
   branch or more, and a setting that no chosen branch takes is removed.
+- A step that leaves you a line takes its reason from the last note that led to a name that you're
+  left with. Then, for each part or branch that a `remove` took in that leg, in the notes' order, it
+  says "`read_wait` was removed." and that note's reason. So a step never gives the reason for one
+  setting as if it were about another. A swap has a reason of ours, and then names such parts too. A
+  step that leaves no line gives its last note's reason.
 - Each branch gets your one value, so a step that gives it to more than one warns you to check them.
   Your new file has that warning too, once for each setting that ends in several branches, even one
   that you only kept. Both warnings are on the page, in the Markdown and on paper.

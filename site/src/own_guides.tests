@@ -217,3 +217,10 @@ test "a step that leaves her a line gives that line's reason, and says which par
     == steps.flat_map(it => [Text(it.0), "{it.1} From 2.0 and 3.0"]).map(it => it.replace("`", ""))
   expect new_file(tab, name: "tern.conf") == "open_wait = 30\nuse s3\ns3_url = x\n"
 }
+
+test "a stray backtick in a reason doesn't garble the name of a part that was removed" {
+  notes = "split a into b, c | It`s new\nremove c"
+  tab = open_with_history("{tern_header}release 1\nsetting a = 1\nrelease 2\n{notes}")
+  go_to_guide(tab, "1", "2", "a = 5")
+  expect tab.texts(css("li:has(del) .reason")) == ["It`s new. c was removed. From 2"]
+}

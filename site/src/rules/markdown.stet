@@ -58,7 +58,8 @@ fn item(instruction: Instruction, is_done: Bool) -> Text {
 
   box = if is_done { "[x]" } else { "[ ]" }
   mark = if instruction.task is :change(true) { temporary_mark } else { "" }
-  reason = " {in_turn(instruction.reason, mark)}"
+  said = ([instruction.reason] + instruction.lost_parts).filter(it => not it.is_empty()).join(" ")
+  reason = " {in_turn(said, mark)}"
   warnings = instruction.warnings.map(it => "  {callout(it)}").join("")
   diff = instruction.removed.map(line => "-{line}") + instruction.added.map(line => "+{line}")
   fenced = if diff.is_empty() { "" } else { "  ```diff\n  {diff.join("\n  ")}\n  ```\n" }

@@ -70,6 +70,25 @@ test "the guide's own sentences read well after a reason that's missing or unfin
   ]
 }
 
+fn first_change(rest: Str, file: Str) -> Text {
+  guide_for(rest, file).1.lines().filter(it => it.starts_with("- "))[1].trim_prefix("- [ ] ")
+}
+
+test "removed parts follow the reason in order, whatever the reasons are like" {
+  split = "split a into b, c, d, e"
+  expect first_change("{split} | It`s new\nremove e, c | Slow\nremove d | Old", "a = 5")
+    == "Rename `a` to `b`. It`s new. `e` was removed. Slow. `c` was removed. Slow. `d` was removed. Old"
+  expect first_change("{split}\nremove c\nrename e to g | Gone too.\nremove g", "a = 5")
+    == "Split `a` into `b` and `d`. `c` was removed. `g` was removed."
+}
+
+test "a swap says which parts were removed too, and a step that leaves no line doesn't" {
+  split = "split a into b, c | Split.\nremove c | First."
+  expect first_change("{split}\nrename s to a\nrename b to s", "a = 5\nuse f\ns = 6")
+    == "Swap `a` and `s`. They've traded names, so change them together. `c` was removed. First."
+  expect first_change("{split}\nremove b | Last.", "a = 5") == "Remove `a`. Last."
+}
+
 test "a default that she keeps, and that then goes to two branches, is warned of at her new file" {
   rest =
     "stopover go\ndefault s = 2\nrelease 3\nfork f\nbranch g takes s as t\nbranch h takes s as u"

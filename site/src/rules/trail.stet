@@ -42,9 +42,34 @@ pub fn notes_between(releases: [Release], from: Size, to: Size) -> List<Dated> {
   notes
 }
 
-// The notes that move `name` or change its default, whatever it's called by then.
-pub fn trail_of(name: Text, notes: [Dated], chosen: [Text]) -> List<Dated> {
-  places_of(name, 0, notes, chosen).map(place => notes[place])
+// The notes that move any of the `names` or change its default, whatever it's called by then.
+pub fn trail_of(names: [Text], notes: [Dated], chosen: [Text]) -> List<Dated> {
+  places = Set.of(names.flat_map(name => places_of(name, 0, notes, chosen)))
+  places.keys().sorted().map(place => notes[place])
+}
+
+// `cause` is the last note that led to a name that's left, if any is. `removed` has each name that
+// a `remove` took on the way, with its reason.
+pub data Fate { cause: Note?, removed: List<(Text, Text)> }
+
+// What a trail does to the lines with these `names`.
+pub fn fate_of(names: [Text], trail: [Dated], chosen: [Text]) -> Fate {
+  // Each name, with the place of the last note that led to it.
+  var left: List<(Text, Size?)> = names.map(name => (name, none)), removed = List<(Text, Text)>()
+  for place, dated in trail {
+    change = dated.note.change
+    if change is :remove(gone) {
+      hers = gone.filter(name => left.any(it => it.0 == name))
+      removed.append(hers.map(name => (name, dated.note.why)))
+    }
+
+    moves = change.as_edit(chosen)
+    left = left.flat_map(((name, last)) => {
+      moves.follow(name).map(heir => (heir, if change.touches(name) { some(place) } else { last }))
+    })
+  }
+
+  Fate { cause: left.filter_map(it => it.1).max().map(place => trail[place].note), removed }
 }
 
 // What a setting has become, and the last note that gave it another default, if any did.

@@ -2,11 +2,11 @@
 import ./defaults { ChangedDefault }
 import ./edits { Edit, edited }
 import ./guide { Leg, keeps_the_rules, stops_rightly }
-import ./history { Product, Release }
+import ./history { Note, Product, Release }
 import ./lines { Line }
 import ./phrases { as_code, as_sentence, code_list, in_turn, in_words }
 import ./stations { Station, is_required }
-import ./trail { Dated, Heir, heirs_of, notes_between, trail_of }
+import ./trail { Dated, Heir, fate_of, heirs_of, notes_between, trail_of }
 import ./warnings
 
 pub const temporary_mark = "Only for the stopover. You'll undo it later."
@@ -17,11 +17,14 @@ pub type Task =
   | review(default: ChangedDefault, is_kept: Bool)
   | run
 
-// `sources` is the releases whose notes it stands for. `removed` and `added` are lines of her file.
+// `lost_parts` follow the reason, apart from it so that no stray backtick pairs up with one of
+// theirs. `sources` is the releases whose notes it stands for. `removed` and `added` are lines of
+// her file.
 pub data Instruction {
   key title: Text,
   task: Task,
   reason: Text,
+  lost_parts: List<Text> = [],
   warnings: List<Text> = [],
   sources: List<Text> = [],
   removed: List<Text> = [],
@@ -238,16 +241,14 @@ fn file_changes(
   whole_way = notes_between(releases, leg.from, want).map(it => it.note.change.as_edit(chosen))
   leg.steps.map(step => {
     names = step.moves.map(move => move.from)
-    trail = names.flat_map(name => trail_of(name, notes, chosen)).sorted_by(it => it.at)
+    trail = trail_of(names, notes, chosen)
+    said = explain(names, trail, chosen)
     touched = leg.before.filter(line => step.moves.any(move => move.from == line.name))
     Instruction {
       title: step_title(step),
       task: :change(names.all(name => edits.follow(whole_way, name) == [name])),
-      reason: if names.size > 1 {
-        "They've traded names, so change them together."
-      } else {
-        step_reason(trail, chosen)
-      },
+      reason: said[0],
+      lost_parts: said[1..],
       warnings: warnings.for_moves(step.moves, station),
       sources: Set.of(trail.map(it => releases[it.at].version)).keys(),
       removed: touched.map(line => line.text()),
@@ -269,9 +270,24 @@ fn step_title(step: Edit) -> Text {
   }
 }
 
-fn step_reason(trail: [Dated], chosen: [Text]) -> Text {
+// A step's reason, and then what's said of each part that was removed, if she's left with any
+// other.
+fn explain(names: [Text], trail: [Dated], chosen: [Text]) -> List<Text> {
   last = trail.last() else panic("a step comes from at least one note")
-  :fork(fork) = last.note.change else return last.note.why
+  fate = fate_of(names, trail, chosen)
+  cause = fate.cause else return [reason_of(last.note, chosen)]
+  reason = if names.size > 1 {
+    "They've traded names, so change them together."
+  } else {
+    reason_of(cause, chosen)
+  }
+
+  said = [reason] + fate.removed.map(((name, why)) => in_turn("`{name}` was removed.", why))
+  said[..said.size - 1].map(it => as_sentence(it)) + [said[said.size - 1]]
+}
+
+fn reason_of(note: Note, chosen: [Text]) -> Text {
+  :fork(fork) = note.change else return note.why
   taken = fork.branches.map(it => it.name).filter(name => chosen.has(name))
   "`{fork.feature}` forked, and you chose {as_code(taken)}."
 }

@@ -86,6 +86,7 @@ view Step(chapter: Chapter, instruction: Instruction, number: Int) {
       <h3><Prose text={instruction.title}/></h3>
       <p class="reason">
         <Prose text={instruction.reason}/>
+        for i, said in instruction.lost_parts key i { " " <Prose text={said}/> }
         if not instruction.sources.is_empty() {
           " " <small>"From {in_words(instruction.sources)}"</small>
         }
