@@ -88,3 +88,18 @@ test "the printout says so if a stopover's file is empty" {
   tab.set_printing(true)
   expect tab.texts(css(".chapter footer")) == ["Your whole file at 3.0 is empty."]
 }
+
+test "with What changed selected, the printout has her whole new file, once" {
+  comments = List.filled_by(12, it => "# Note {it}.\n").join("")
+  tab = open_guide("1.0", "2.0", "threads = 8\n{comments}target = /mnt")
+  tab.click("What changed")
+  on_screen = tab.texts(css(".new-file"))
+  expect on_screen[0].contains("threads = 8") and not on_screen[0].contains("Note 11.")
+
+  tab.set_printing(true)
+  printed = tab.texts(css(".new-file"))[0]
+  expect printed.ends_with(plain("workers = 8\n{comments}target = /mnt"))
+  expect printed.count("workers") == 1 and not printed.contains("threads")
+  tab.set_printing(false)
+  expect tab.texts(css(".new-file")) == on_screen
+}
