@@ -103,3 +103,21 @@ test "with What changed selected, the printout has her whole new file, once" {
   tab.set_printing(false)
   expect tab.texts(css(".new-file")) == on_screen
 }
+
+test "nothing that she selects or opens on the screen changes the printout" {
+  set_time_limit(120s)
+  tab = open_guide("1.0", "2.2", file)
+  tab.set_printing(true)
+  printed = tab.screen()
+  tab.set_printing(false)
+
+  controls = "main :is([role=tab], [aria-expanded], [aria-pressed]:not(.tick), summary)"
+  labels = tab.texts(css(controls))
+  expect labels.has("What changed") and labels.has("Your whole file at 2.1")
+  for label in labels {
+    tab.click(css(controls, text: label))
+    tab.set_printing(true)
+    expect tab.screen() == printed
+    tab.set_printing(false)
+  }
+}
