@@ -242,7 +242,8 @@ These are proved of the interview and the wording, also for every history.
 - **The rest of the words:** the headings, the other reasons, the releases that a step cites, the mark on a
   temporary step, the remarks, the reminder of your own release's command, and all of the Markdown
   but its instructions' titles.
-- That each step reads the same in the Markdown as on the page, and that the printout has each file.
+- That each step reads the same in the Markdown as on the page, and that the printout has each file,
+  whatever is selected or opened on the screen.
 - **The map,** and that each raised default has a mark on it and a row in the table. That its labels
   are apart is measured in Chromium.
 - **Speed.** [A script](test/long_history.py) times the built site. With 60 releases, 300 settings and
@@ -278,7 +279,8 @@ That each step and raised default comes from a note is checked whenever a guide 
   Your new file has that warning too, once for each setting that ends in several branches, even one
   that you only kept. Both warnings are on the page, in the Markdown and on paper.
 - The Markdown marks a step that's only for a stopover, as the page does. The printout has each
-  stopover's whole file, whether or not you opened it.
+  stopover's whole file, whether or not you opened it, and your whole new file, whichever tab is
+  selected.
 - If you already have a stopover release, its command isn't a step, but your first step reminds you
   of it.
 - There's no guide while your file has a line that your release wouldn't accept. Each comes with a

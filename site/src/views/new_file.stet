@@ -39,18 +39,18 @@ pub view NewFile() {
       </tabs.Tabs>
       <tabs.Panel id="file">
         match @showing {
-          :whole => <code_view.Code
-            text={session.new_text}
-            title={session.product.file_name}
-            language="ini"
-            wrap={true}
-          />
-          :changes => <diff_view.Diff
-            path={session.product.file_name}
-            before={lines.print(session.file)}
-            after={session.new_text}
-            layout={:inline}
-          />
+          :whole => <WholeFile/>
+          :changes => {
+            <div class="no-print">
+              <diff_view.Diff
+                path={session.product.file_name}
+                before={lines.print(session.file)}
+                after={session.new_text}
+                layout={:inline}
+              />
+            </div>
+            <div class="print-only"><WholeFile/></div>
+          }
         }
       </tabs.Panel>
       <button
@@ -61,4 +61,9 @@ pub view NewFile() {
       </button>
     }
   </aside>
+}
+
+// It's on paper whichever tab is selected.
+view WholeFile() {
+  <code_view.Code text={session.new_text} title={session.product.file_name} language="ini" wrap={true}/>
 }
