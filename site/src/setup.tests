@@ -91,6 +91,16 @@ test "a line keeps its comment and its place when she clears its field and types
   expect tab.value(file) == "# The disk is slow.\nthreads = 9  # ask Priya\nlog = debug\n"
 }
 
+test "a cleared line keeps its comment though its feature is unticked and ticked again" {
+  tab = open_tab("/#setup")
+  tab.paste(file, "use schedule\ninterval = 6h  # ask Priya")
+  tab.type("interval", "")
+  for _ in 0..2 { tab.click("Use schedule") }
+  expect tab.value(file) == "use schedule\n"
+  tab.type("interval", "12h")
+  expect tab.value(file) == "use schedule\ninterval = 12h  # ask Priya\n"
+}
+
 test "a comment with quotes in it outlasts the typing of a quoted value" {
   tab = open_tab("/#setup")
   tab.type(file, `source = a  # the "big" disk`)
