@@ -144,6 +144,40 @@ test "any control that she changes and changes back leaves her file as it was" {
   }
 }
 
+// The lines of a file. A step clears or fills in its setting, or unticks or ticks its feature.
+table Step   | line: Str                    | needs_schedule: Bool {
+  interval   | "interval = 6h  # ask Priya" | true
+  schedule   | "use schedule  # since May"  | false
+  threads    | "threads = 8  # slow disk"   | false
+  on_battery | "on_battery = no  # laptop"  | true
+}
+
+type Steps = List<Step> where it.size <= 8
+
+test "in whatever order she clears, fills in, unticks and ticks, her lines come back as they were" (
+  steps: Steps,
+) {
+  set_time_limit(120s)
+  tab = open_tab("/#setup")
+  tab.paste(file, Step.all.map(it => "{it.line}\n").join(""))
+  var is_in = List.filled(Step.all.size, true)
+
+  // She then goes round three times more, so that even a short list has steps inside one another.
+  for step in steps + Step.all + Step.all + Step.all {
+    if step.needs_schedule and not is_in[Int(Step.schedule)] { continue }
+    is_in[Int(step)] = not is_in[Int(step)]
+    if step == :schedule {
+      tab.click("Use schedule")
+    } else {
+      tab.type(step.name, if is_in[Int(step)] { step.line.words().list()[2] } else { "" })
+    }
+
+    shown =
+      Step.all.filter(it => is_in[Int(it)] and (not it.needs_schedule or is_in[Int(Step.schedule)]))
+    expect tab.value(file) == shown.map(it => "{it.line}\n").join("")
+  }
+}
+
 test "a # that could begin a value or a comment is a problem, and hides no default" {
   tab = open_tab("/")
   tab.click("I have 2.3")
