@@ -221,7 +221,7 @@ These are proved of the interview and the wording, also for every history.
   history, and on made-up ones that have whichever random lines were accepted.
 - **Reading a history:** each kind of line, each mistake and each limit is tried on examples. Which
   `|` count is also tried on generated defaults, commands and texts, with and without a stray mark.
-- That the checklist keeps your comments, and that no fix removes a line that your release accepts,
+- That the checklist keeps your comments, in any order of clearing and unticking, and that no fix removes a line that your release accepts,
   unless it's a repeat.
 - That "Keep it" follows a setting to whichever stop offers its value, and switches on no other. On
   made-up histories, generated readers flip switches and change their stops and answers, and a model
@@ -294,8 +294,8 @@ That each step and raised default comes from a note is checked whenever a guide 
   Whenever the page puts a value in quotes, any double quotes in it become single ones.
 - In the file field, Tab indents. A hint under it, which a screen reader also gives, says to press
   Escape and then Tab to leave.
-- Clearing a setting or unticking a feature takes its lines out, with their comments. They come back
-  if you fill it in or tick it again before you leave that stage.
+- Clearing a setting or unticking a feature takes its lines out, with their comments. They come back,
+  each in its place, if you fill it in or tick it again before you leave that stage, in any order.
 - Changing the release that you have clears your ticks and the defaults that you kept, once you agree.
 - Once you change an example's file, its answers to the follow-ups are dropped, unless you had changed
   them.

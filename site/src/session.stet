@@ -83,11 +83,9 @@ pub fn set_value(name: Str, typed: Str) { change(it => it.set_value(name, typed)
 
 pub fn use_feature(name: Str) { change(it => it.use_feature(name)) }
 
-pub fn remove_lines(names: [Text]) -> List<RemovedLine> {
-  change(it => it.remove_lines(names)) else []
+pub fn set_aside(removed: [RemovedLine], names: [Text], is_out: Bool) -> List<RemovedLine> {
+  change(it => it.set_aside(removed, names, is_out)) else removed
 }
-
-pub fn put_back(removed: [RemovedLine]) { change(it => it.put_back(removed)) }
 
 pub fn mend(problem: Problem, fix: Fix) {
   var mended = copy @file

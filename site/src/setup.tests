@@ -1,3 +1,4 @@
+import sim
 import test_tabs { css, open_blank_tab, open_tab }
 import ./helpers { new_file }
 
@@ -101,6 +102,15 @@ test "a cleared line keeps its comment though its feature is unticked and ticked
   expect tab.value(file) == "use schedule\ninterval = 12h  # ask Priya\n"
 }
 
+test "a line that went with its feature comes back when she fills it in, however that was turned on" {
+  tab = open_tab("/#setup")
+  tab.paste(file, "use schedule\ninterval = 6h  # ask Priya")
+  tab.click("Use schedule")
+  tab.type(file, "use schedule")
+  tab.type("interval", "12h")
+  expect tab.value(file) == "use schedule\ninterval = 12h  # ask Priya\n"
+}
+
 test "a comment with quotes in it outlasts the typing of a quoted value" {
   tab = open_tab("/#setup")
   tab.type(file, `source = a  # the "big" disk`)
@@ -152,18 +162,13 @@ table Step   | line: Str                    | needs_schedule: Bool {
   on_battery | "on_battery = no  # laptop"  | true
 }
 
-type Steps = List<Step> where it.size <= 8
-
-test "in whatever order she clears, fills in, unticks and ticks, her lines come back as they were" (
-  steps: Steps,
-) {
+test "in whatever order she clears, fills in, unticks and ticks, her lines come back as they were" {
   set_time_limit(120s)
   tab = open_tab("/#setup")
   tab.paste(file, Step.all.map(it => "{it.line}\n").join(""))
   var is_in = List.filled(Step.all.size, true)
-
-  // She then goes round three times more, so that even a short list has steps inside one another.
-  for step in steps + Step.all + Step.all + Step.all {
+  for _ in 0..120 {
+    step = sim.one_of(Step.all)
     if step.needs_schedule and not is_in[Int(Step.schedule)] { continue }
     is_in[Int(step)] = not is_in[Int(step)]
     if step == :schedule {

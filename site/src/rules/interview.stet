@@ -63,7 +63,7 @@ pub fn read_saved(text: Str) -> Interview? {
   Interview { ..saved, kept: saved.kept + older.choices(saved, product.releases) }
 }
 
-// A line that the checklist took out of her file, and where it was.
+// A line that the checklist took out of her file, and where it would be if they were all put back.
 pub data RemovedLine { at: Size, line: Line }
 
 // If she picks the release that she wanted, or a later one, she's taken to want the latest.
@@ -124,21 +124,25 @@ pub fn Interview.use_feature(edit self, name: Str) {
   if not lines.mentions(file, name) { @set_file(file + [Line.feature(name)]) }
 }
 
-pub fn Interview.remove_lines(edit self, names: [Text]) -> List<RemovedLine> {
+// Takes the lines with these `names` out of her file, or puts them back. `removed` has the lines that
+// were out until now, and the result those that are out afterward.
+pub fn Interview.set_aside(edit self, removed: [RemovedLine], names: [Text], is_out: Bool) -> List<RemovedLine> {
   file = @file()
-  @set_file(file.filter(line => not names.has(line.name)))
-  List
-    .filled_by(file.size, at => RemovedLine { at, line: file[at] })
-    .filter(it => names.has(it.line.name))
-}
+  var all = file.map(line => (line, false))
 
-// She may have edited the file since, so it may be shorter, or have some of those names again.
-pub fn Interview.put_back(edit self, removed: [RemovedLine]) {
-  var file = @file()
-  missing = removed.filter(it => not lines.mentions(file, it.line.name))
-  for it in missing { file.insert(min(it.at, file.size), it.line) }
+  // She may have edited the file since, so it may be shorter, or have some of those names again.
+  for it in removed {
+    if not lines.mentions(file, it.line.name) { all.insert(min(it.at, all.size), (it.line, true)) }
+  }
 
-  @set_file(file)
+  var left = List<Line>(), out = List<RemovedLine>()
+  for at, (line, was_out) in all {
+    goes = if names.has(line.name) { is_out } else { was_out }
+    if goes { out.push(RemovedLine { at, line }) } else { left.push(line) }
+  }
+
+  @set_file(left)
+  out
 }
 
 pub fn Interview.choose(edit self, branch: Text, is_chosen: Bool) {

@@ -10,6 +10,10 @@ import ./parts { Described, Intro, NextButton, Prose }
 const max_problems_shown = 3
 
 pub view SetupStage() {
+  // The lines that the checklist has taken out. They're kept here, since a field goes with its
+  // feature.
+  var removed: List<RemovedLine> = []
+
   live general = session.installed.settings_of(none)
 
   <Intro title="What do you use in {session.version_at(session.have)}?">
@@ -19,13 +23,13 @@ pub view SetupStage() {
   <div class="with-file">
     <div class="stack">
       if not session.installed.features.is_empty() { <h2>"Features"</h2> }
-      for feature in session.installed.features { <FeatureCard feature={feature}/> }
+      for feature in session.installed.features { <FeatureCard feature={feature} removed={edit @removed}/> }
       <h2>"General settings"</h2>
       if @general.is_empty() {
         <p class="muted">"This release has none."</p>
       } else {
         <div class="card group">
-          for setting in @general { <SettingField setting={setting}/> }
+          for setting in @general { <SettingField setting={setting} removed={edit @removed}/> }
         </div>
       }
     </div>
@@ -38,21 +42,23 @@ pub view SetupStage() {
   </div>
 }
 
-view FeatureCard(feature: Feature) {
+view FeatureCard(feature: Feature, edit removed: List<RemovedLine>) {
   // Unticking a feature takes its lines out of the file, and ticking it again brings them back.
-  var set_aside: List<RemovedLine> = []
+  var unticked: List<Text> = []
 
   live settings = session.installed.settings_of(feature.name)
   live is_used = lines.mentions(session.file, feature.name)
 
   fn turn_on() {
-    session.put_back(@set_aside)
-    @set_aside = []
+    @removed = session.set_aside(@removed, @unticked, is_out: false)
+    @unticked = []
     session.use_feature(feature.name)
   }
 
   fn turn_off() {
-    @set_aside = session.remove_lines(@settings.map(it => it.name) + [feature.name])
+    names = @settings.map(it => it.name) + [feature.name]
+    @unticked = names.filter(name => lines.mentions(session.file, name))
+    @removed = session.set_aside(@removed, @unticked, is_out: true)
   }
 
   <div class="card group" class.used={@is_used}>
@@ -66,30 +72,23 @@ view FeatureCard(feature: Feature) {
       <Described name={feature.name} about={feature.about}/>
     </label>
     if @is_used {
-      for setting in @settings { <SettingField setting={setting}/> }
+      for setting in @settings { <SettingField setting={setting} removed={edit @removed}/> }
     }
   </div>
 }
 
-view SettingField(setting: Setting) {
+view SettingField(setting: Setting, edit removed: List<RemovedLine>) {
   // The file holds a trimmed value, so the field keeps its own text while she's typing.
   var typed: Text? = none
-
-  // A blank field takes its line out of the file. It comes back, with its comment, if she types on.
-  var set_aside: List<RemovedLine> = []
 
   live meaning = session.file.first_where(line => line.name == setting.name)?.meaning()
   live written = if @meaning is some(:setting(text) | :value_or_comment(text)) { text } else { "" }
 
+  // A blank field takes its line out of the file. It comes back, with its comment, if she types on.
   fn write(text: Str) {
     @typed = text
-    session.put_back(@set_aside)
-    @set_aside = []
-    if text.is_blank() {
-      @set_aside = session.remove_lines([setting.name])
-    } else {
-      session.set_value(setting.name, text)
-    }
+    @removed = session.set_aside(@removed, [setting.name], is_out: text.is_blank())
+    if not text.is_blank() { session.set_value(setting.name, text) }
   }
 
   <label class="setting">
