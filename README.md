@@ -332,6 +332,6 @@ it will be set aside. So would one that wants a release which was then withdrawn
 
 The page uses Stet's look, icons, code_view, diff_view, data_table, tabs, dialog, toasts and uploads'
 file button. It leaves out MultiSelect, since each feature is shown with its settings, and zoomable,
-since that starts by showing the whole picture, and a long map is drawn at a size that can be read. A
-stopover's file is printed as plain text, without code_view, since it's always in the page, unseen,
-and code_view would add two elements for each of its lines.
+since that starts by showing the whole picture, and a long map is drawn at a size that can be read. Each
+file is printed as plain text, without code_view, since it's always in the page, unseen, and code_view
+would then leave most of a long one blank.

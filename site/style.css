@@ -74,4 +74,5 @@ h2 { font-size: 1.5rem }
 @media print {
   html, body { background: none }
   .no-print { display: none }
+  .print-only pre { margin: .5rem 0 0; white-space: pre-wrap; overflow-wrap: anywhere }
 }

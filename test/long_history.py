@@ -1,8 +1,8 @@
 #!/usr/bin/env python3
 """Times the built site on long histories, in Chromium, and checks that its map's labels are apart.
 
-A page test has a simulated clock, so it can't do this."""
-import functools, http.server, json, os, random, shutil, subprocess, sys, tempfile, threading
+It also prints a long file. A page test has a simulated clock and no paper, so it can't do these."""
+import base64, functools, http.server, json, os, random, re, shutil, subprocess, sys, tempfile, threading, zlib
 
 
 def long_history(releases, settings, notes, stop_every, reason_size=0):
@@ -129,6 +129,29 @@ CASES = [
 ]
 
 
+def check_printout(browser, address):
+    """Counts the pages that aren't blank, with each tab selected. None holds 100 lines."""
+    saved = dict(span=dict(have=0, want=3), text="threads = 8\n" + "# A comment\n" * 3000)
+    browser.open(address + "#guide")
+    browser.run(f"localStorage.setItem('interview', {json.dumps(json.dumps(saved))})")
+    browser.call("Page.reload")
+    browser.wait_for(lambda it: it.get("method") == "Page.loadEventFired")
+    counts = []
+    for tab in range(2):
+        browser.run(f"""(async () => {{
+          const painted = () => new Promise(done => requestAnimationFrame(() => setTimeout(done)))
+          for (let i = 0; i < 1000 && !document.querySelector("[role=tab]"); i++) await painted()
+          document.querySelectorAll("[role=tab]")[{tab}].click()
+          await painted()
+        }})()""")
+        paper = base64.b64decode(browser.call("Page.printToPDF")["data"])
+        streams = re.findall(rb"/FlateDecode[^>]*>> stream\n(.*?)\nendstream", paper, re.S)
+        counts.append(sum(b"> Tj" in zlib.decompress(it) for it in streams))
+    print("pages", counts)
+    if counts[0] != counts[1] or counts[0] < 30:
+        sys.exit("The printout lacks some of her new file.")
+
+
 class Quiet(http.server.SimpleHTTPRequestHandler):
     def log_message(self, *_):
         pass
@@ -146,6 +169,7 @@ def main():
     with tempfile.TemporaryDirectory(ignore_cleanup_errors=True) as profile:
         browser = Browser(program, profile)
         try:
+            check_printout(browser, f"http://127.0.0.1:{server.server_port}/")
             for size, key_limit, limit in CASES:
                 browser.open(f"http://127.0.0.1:{server.server_port}/")
                 times = browser.run(f"({INTERVIEW})(...{json.dumps(long_history(**size))})")

@@ -78,6 +78,7 @@ test "the printout has all that a chapter shows, and each file once, whichever s
   for i, text in printed { expect text.split_text(files[i]).list().size == 2 }
 
   // Paper doesn't scroll.
+  expect not tab.overflows_horizontally(css(".new-file .print-only pre"))
   for i in 1..files.size {
     expect not tab.overflows_horizontally(css(".chapter:nth-of-type({i}) footer pre"))
   }

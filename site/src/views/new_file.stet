@@ -37,22 +37,24 @@ pub view NewFile() {
       >
         view label(tab) { {tab.label} }
       </tabs.Tabs>
-      <tabs.Panel id="file">
+      <tabs.Panel id="file" class="no-print">
         match @showing {
-          :whole => <WholeFile/>
-          :changes => {
-            <div class="no-print">
-              <diff_view.Diff
-                path={session.product.file_name}
-                before={lines.print(session.file)}
-                after={session.new_text}
-                layout={:inline}
-              />
-            </div>
-            <div class="print-only"><WholeFile/></div>
-          }
+          :whole => <code_view.Code
+            text={session.new_text}
+            title={session.product.file_name}
+            language="ini"
+            wrap={true}
+          />
+          :changes => <diff_view.Diff
+            path={session.product.file_name}
+            before={lines.print(session.file)}
+            after={session.new_text}
+            layout={:inline}
+          />
         }
       </tabs.Panel>
+      // A code_view that's unseen on the screen would leave most of a long file blank.
+      <div class="print-only"><b>{session.product.file_name}</b><pre>{session.new_text}</pre></div>
       <button
         class="primary no-print"
         on.click={Files.download(File([session.new_text], session.product.file_name))}
@@ -61,9 +63,4 @@ pub view NewFile() {
       </button>
     }
   </aside>
-}
-
-// It's on paper whichever tab is selected.
-view WholeFile() {
-  <code_view.Code text={session.new_text} title={session.product.file_name} language="ini" wrap={true}/>
 }

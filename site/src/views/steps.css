@@ -7,7 +7,6 @@ ol { margin: 0; padding: 0; list-style: none }
 li, .remark, footer { margin: 0; padding: .8rem 1.25rem; border-top: 1px solid var(--border) }
 footer { display: block }
 footer button { align-self: start; justify-self: start }
-footer pre { margin: .5rem 0 0; white-space: pre-wrap; overflow-wrap: anywhere }
 
 li { display: grid; grid-template-columns: auto minmax(0, 1fr); gap: .9rem; break-inside: avoid }
 li.review { background: color-mix(in srgb, var(--default) 5%, var(--card)) }
