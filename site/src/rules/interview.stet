@@ -124,9 +124,14 @@ pub fn Interview.use_feature(edit self, name: Str) {
   if not lines.mentions(file, name) { @set_file(file + [Line.feature(name)]) }
 }
 
-// Takes the lines with these `names` out of her file, or puts them back. `removed` has the lines that
-// were out until now, and the result those that are out afterward.
-pub fn Interview.set_aside(edit self, removed: [RemovedLine], names: [Text], is_out: Bool) -> List<RemovedLine> {
+// Takes the lines with these `names` out of her file, or puts them back. `removed` has the lines
+// that were out until now, and the result those that are out afterward.
+pub fn Interview.set_aside(
+  edit self,
+  removed: [RemovedLine],
+  names: [Text],
+  is_out: Bool,
+) -> List<RemovedLine> {
   file = @file()
   var all = file.map(line => (line, false))
 

@@ -23,13 +23,17 @@ pub view SetupStage() {
   <div class="with-file">
     <div class="stack">
       if not session.installed.features.is_empty() { <h2>"Features"</h2> }
-      for feature in session.installed.features { <FeatureCard feature={feature} removed={edit @removed}/> }
+      for feature in session.installed.features {
+        <FeatureCard feature={feature} removed={edit @removed}/>
+      }
       <h2>"General settings"</h2>
       if @general.is_empty() {
         <p class="muted">"This release has none."</p>
       } else {
         <div class="card group">
-          for setting in @general { <SettingField setting={setting} removed={edit @removed}/> }
+          for setting in @general {
+            <SettingField setting={setting} removed={edit @removed}/>
+          }
         </div>
       }
     </div>
@@ -72,7 +76,9 @@ view FeatureCard(feature: Feature, edit removed: List<RemovedLine>) {
       <Described name={feature.name} about={feature.about}/>
     </label>
     if @is_used {
-      for setting in @settings { <SettingField setting={setting} removed={edit @removed}/> }
+      for setting in @settings {
+        <SettingField setting={setting} removed={edit @removed}/>
+      }
     }
   </div>
 }
