@@ -272,9 +272,10 @@ That each step and raised default comes from a note is checked whenever a guide 
   branch or more, and a setting that no chosen branch takes is removed.
 - A step that leaves you a line takes its reason from the last note that led to a name that you're
   left with. Then, for each part or branch that a `remove` took in that leg, in the notes' order, it
-  says "`read_wait` was removed." and that note's reason. So a step never gives the reason for one
-  setting as if it were about another. A swap has a reason of ours, and then names such parts too. A
-  step that leaves no line gives its last note's reason.
+  says "`read_wait` was removed." and that note's reason. A step never gives the reason for one
+  setting as if it were about another, so if one of your lines has that name by the end of the leg, it
+  says "An earlier `read_wait` was removed." A swap has a reason of ours, and then names such parts
+  too. A step that leaves no line gives its last note's reason.
 - Each branch gets your one value, so a step that gives it to more than one warns you to check them.
   Your new file has that warning too, once for each setting that ends in several branches, even one
   that you only kept. Both warnings are on the page, in the Markdown and on paper.

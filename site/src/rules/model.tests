@@ -532,7 +532,7 @@ test "she's warned of each value that goes to several branches, at its step and 
 
 // What's said of a line that passes these notes. Each copy of it holds the place in `reasons` of
 // the last note that it came through.
-fn reason_for(name: Text, notes: [Note], chosen: [Text]) -> Text {
+fn reason_for(name: Text, notes: [Note], chosen: [Text], end: [Line]) -> Text {
   var machine = Machine {}, reasons = List<Text>(), removals = List<Text>()
   machine.held[name] = :set("")
   for note in notes {
@@ -542,6 +542,7 @@ fn reason_for(name: Text, notes: [Note], chosen: [Text]) -> Text {
       :rename(from, to) => if before.has(from) { made = [to] }
       :split(from, parts) => if before.has(from) { made = parts.map(it => it.name) }
       :remove(names) => for it in names.filter(it => before.has(it)) {
+        if end.any(line => line.name == it) { removals.push("An earlier") }
         removals.extend(["`{it}` was removed.", why])
       }
       :fork(fork) => {
@@ -581,7 +582,8 @@ test "a step's reason is about a line that she's left with, and a removal's foll
     rows = markdown.write([chapter], product, []).lines().filter(it => it.starts_with("- ["))
     for i, step in chapter.leg.steps {
       [move] = step.moves else continue
-      said = "- [ ] {chapter.instructions[1 + i].title}. {reason_for(move.from, notes, chosen)}"
+      reason = reason_for(move.from, notes, chosen, chapter.leg.after)
+      said = "- [ ] {chapter.instructions[1 + i].title}. {reason}"
       expect rows[1 + i].replace(wording.temporary_mark, "").trim() == said.trim()
     }
   }

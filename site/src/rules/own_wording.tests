@@ -82,6 +82,11 @@ test "removed parts follow the reason in order, whatever the reasons are like" {
     == "Split `a` into `b` and `d`. `c` was removed. `g` was removed."
 }
 
+test "a removed part isn't taken for the line that has its name now" {
+  expect first_change("split a into b, c\nremove b | Delete it.\nrename c to b | Shorter.", "a = 5")
+    == "Rename `a` to `b`. Shorter. An earlier `b` was removed. Delete it."
+}
+
 test "a swap says which parts were removed too, and a step that leaves no line doesn't" {
   split = "split a into b, c | Split.\nremove c | First."
   expect first_change("{split}\nrename s to a\nrename b to s", "a = 5\nuse f\ns = 6")

@@ -242,7 +242,7 @@ fn file_changes(
   leg.steps.map(step => {
     names = step.moves.map(move => move.from)
     trail = trail_of(names, notes, chosen)
-    said = explain(names, trail, chosen)
+    said = explain(names, trail, chosen, leg.after)
     touched = leg.before.filter(line => step.moves.any(move => move.from == line.name))
     Instruction {
       title: step_title(step),
@@ -272,7 +272,7 @@ fn step_title(step: Edit) -> Text {
 
 // A step's reason, and then what's said of each part that was removed, if she's left with any
 // other.
-fn explain(names: [Text], trail: [Dated], chosen: [Text]) -> List<Text> {
+fn explain(names: [Text], trail: [Dated], chosen: [Text], after: [Line]) -> List<Text> {
   last = trail.last() else panic("a step comes from at least one note")
   fate = fate_of(names, trail, chosen)
   cause = fate.cause else return [reason_of(last.note, chosen)]
@@ -282,7 +282,12 @@ fn explain(names: [Text], trail: [Dated], chosen: [Text]) -> List<Text> {
     reason_of(cause, chosen)
   }
 
-  said = [reason] + fate.removed.map(((name, why)) => in_turn("`{name}` was removed.", why))
+  // A freed name may have gone to a line that she needs.
+  said = [reason] + fate.removed.map(((name, why)) => {
+    which = if lines.mentions(after, name) { "An earlier " } else { "" }
+    in_turn("{which}`{name}` was removed.", why)
+  })
+
   said[..said.size - 1].map(it => as_sentence(it)) + [said[said.size - 1]]
 }
 
