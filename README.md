@@ -15,7 +15,7 @@ server, and your answers stay in your browser.
 
     stet run --watch    # serves it at http://127.0.0.1:8080, and needs Node 22.15 or later
     stet test           # runs the tests, many of them in Chromium
-    stet test --scripts # also times a long history, and needs Python
+    stet test --scripts # also times a long history and prints a long file, and needs Python
     stet prove          # proves the claims
     stet release        # writes the site to site/dist
 
@@ -120,9 +120,9 @@ These always hold:
 - A history with no `withdrawn` line works as it did before there was one, and interviews that were
   saved then still open.
 
-**Open question: what should a reader do if her stopover is withdrawn?** She can't skip it (rule 4),
-she mustn't install it, and the history doesn't say that another release can run its command. So she
-gets no guide, and is told why. Anyone who needn't stop there, or who already has it, gets a guide as
+**A reader whose stopover is withdrawn gets no guide, and is told why.** She can't skip it (rule 4),
+she mustn't install it, and the history doesn't say that another release can run its command.
+Anyone who needn't stop there, or who already has it, gets a guide as
 usual. If another release can run the command, move the `stopover` line to that one.
 
 ## "Keep it"
@@ -132,6 +132,7 @@ and a value. It only ever writes a value that you chose to keep, and outlasts an
 
 - When your stops move, the switch that keeps that setting at that value is on, whatever it's called
   there. None comes on for another value. If they move back, your switches are as you left them.
+  Changing the release that you have clears them.
 - Before a split or a fork, the whole is kept if any part is. Switching off the whole switches off
   its parts, and switching off one part leaves the others.
 - A part doesn't keep the whole if it's in a branch that you didn't choose. Nor does one that you only
@@ -147,8 +148,8 @@ Stopovers cut an upgrade into *legs*, each from one release that you run to the 
 is to apply every release in turn. A default is *raised* when the guide tells you that it has changed.
 
 **The proofs start from your history and your file as the page read them.** That it reads them as you
-meant is only tested, and a misread line can give a wrong guide. [REVIEWS.md](REVIEWS.md) has some
-that do. Nor do the proofs rule out the page being slow, or stopping with an error.
+meant is only tested, and a misread line can give a wrong guide. Nor do the proofs rule out the
+page being slow, or stopping with an error.
 
 These are proved of the planning ([guide.stet](site/src/rules/guide.stet)), for every file and every
 history, and not just Godwit's.
@@ -167,9 +168,10 @@ history, and not just Godwit's.
 4. **After the release that you have, you stop wherever you must, and nowhere else.**
 5. **"Keep it" does just that.** A leg adds a line for each raised default whose switch is on, and no
    other. The line gives the setting's new name the value that you relied on in that leg. A switch is
-   only on for a value that you chose to keep, and one that you switched on is on whenever your stops
-   are as they were then ([keeping.stet](site/src/rules/keeping.stet)). Following its setting to other
-   stops is only tested, and so is reading the choices of an older save.
+   only on for a value that you chose to keep. Until you switch off that setting, a part of it or its
+   whole, one that you switched on is on whenever your stops are as they were then
+   ([keeping.stet](site/src/rules/keeping.stet)). Working out those stops, following a setting to other
+   ones, and reading the choices of an older save are only tested.
 6. **No step gives two lines one name,** unless the leg began that way or the long way ends that way.
 7. **A leg lists exactly the defaults that you rely on.** The map and the table of notes use that list.
 8. **No default is listed, raised or kept twice in a leg, if the history is consistent.** That means
@@ -322,9 +324,9 @@ That each step and raised default comes from a note is checked whenever a guide 
 ## The code
 
 site/src/rules has the rules, with no vars or views. Read `lines`, `edits`, `condense` and `guide` in
-that order. The `_proofs` files have their lemmas. `fields`, `entries` and `reading` read a history, and
-Godwit's is [godwit.txt](site/src/rules/godwit.txt). site/src/session.stet has the state, and
-site/src/views draws it.
+that order. The `_proofs` files have their lemmas. `fields`, `entries` and `reading` read a history,
+and Godwit's is [godwit.txt](site/src/rules/godwit.txt). `keeping` says which switches are on, and
+`old_saves` reads an older save's. site/src/session.stet has the state, and site/src/views draws it.
 
 A saved interview has its history's text, unless that's Godwit's. So run `stet accept` after editing
 Godwit's history or the code that reads one. Add to Godwit's releases only at the end. If you come

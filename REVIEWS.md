@@ -1,5 +1,8 @@
 # Reviews
 
+The seven bugs below have since been fixed, and so has the printout with "What changed" selected. The
+owner has settled that a withdrawn stopover leaves her with no guide.
+
 ## 2027-01-08, of 083c50f
 
 **Tried,** on the built site in Chromium:
