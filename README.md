@@ -140,7 +140,8 @@ and a value. It only ever writes a value that you chose to keep, and outlasts an
 - If a default comes back, one guide can offer the same value twice. You get the switch that you
   pick, and the first that's offered once your stops move.
 - An interview that was saved before choices had values opens with the switches that were on. A choice
-  that wasn't in its guide is kept too, unless it could have been of either of two values.
+  that wasn't in its guide is kept too, unless it could have been of either of two values. If it was
+  saved with the whole on before a split, that counts as keeping each part.
 
 ## The rules, and what's proved
 
@@ -223,8 +224,8 @@ These are proved of the interview and the wording, also for every history.
   history, and on made-up ones that have whichever random lines were accepted.
 - **Reading a history:** each kind of line, each mistake and each limit is tried on examples. Which
   `|` count is also tried on generated defaults, commands and texts, with and without a stray mark.
-- That the checklist keeps your comments, in any order of clearing and unticking, and that no fix removes a line that your release accepts,
-  unless it's a repeat.
+- That the checklist keeps your comments, in any order of clearing and unticking, and that no fix
+  removes a line that your release accepts, unless it's a repeat.
 - That "Keep it" follows a setting to whichever stop offers its value, and switches on no other. On
   made-up histories, generated readers flip switches and change their stops and answers, and a model
   says which switches must be on and which off. Generated older saves must open with the same guide.
@@ -241,8 +242,8 @@ These are proved of the interview and the wording, also for every history.
   repeats a name. And that a kept line reads back as its value.
 - **A step's reason,** and the removed parts that it names. For generated readers, the model says what
   the Markdown must have. The page and swaps are tried on examples.
-- **The rest of the words:** the headings, the other reasons, the releases that a step cites, the mark on a
-  temporary step, the remarks, the reminder of your own release's command, and all of the Markdown
+- **The rest of the words:** the headings, the other reasons, the releases that a step cites, the mark
+  on a temporary step, the remarks, the reminder of your own release's command, and all of the Markdown
   but its instructions' titles.
 - That each step reads the same in the Markdown as on the page, and that the printout has each file,
   whatever is selected or opened on the screen.
