@@ -322,6 +322,21 @@ That each step and raised default comes from a note is checked whenever a guide 
 - A long map scrolls in a box, under its versions. One that's too wide to read on paper is left off
   the printout, which says so.
 
+## Known limits
+
+- A guide can be slow. With 200 releases, about 5,000 notes, 800 settings in your file and a new
+  setting in each release, the guide and "Keep it" each took 20 s. With an unused stopover in each
+  release as well, they took 33 s.
+- A step gives one note's reason, so an earlier note's "multiply yours by 1000" is only in the table
+  of notes.
+- A setting that's removed and brought back is a new one, so its default isn't raised.
+- "Remove it" can't be undone, and a double click can remove two lines. Of a repeated setting, it
+  removes the later line.
+- A # at the end of a history's line isn't a comment.
+- Single quotes aren't quotes, in a history or in a settings file.
+- A file whose name begins with a dot loses it, so `.ternrc` is downloaded as `ternrc`.
+- A save that can't be read is set aside without a word.
+
 ## The code
 
 site/src/rules has the rules, with no vars or views. Read `lines`, `edits`, `condense` and `guide` in
