@@ -1,7 +1,7 @@
 // What becomes of "Keep it" when her stops move.
 import test_tabs { BrowserTab, css }
 import ./helpers { go_to_guide, new_file, open_with_history }
-import ./rules/tern { tern, tern_with_split }
+import ./rules/tern { tern, tern_header, tern_with_split }
 
 with test_tabs
 
@@ -56,4 +56,56 @@ test "before a split the whole is kept if any part is, and afterward only that p
   expect tern_file(tab) == "use vault\nkeep_files = 90\nkeep_logs = 90\n"
   toggle_vault(tab)
   expect tern_file(tab) == "keep_files = 90\n"
+}
+
+test "a branch that she no longer chooses doesn't keep the whole" {
+  set_time_limit(120s)
+  tab = open_with_history(
+    tern_header + """
+      release 1.0
+      feature mail
+      setting tries of mail = 3
+      release 2.0
+      default tries = 5
+      release 3.0
+      fork mail
+      branch pop takes tries as pop_tries
+      branch imap takes tries as imap_tries
+      """
+  )
+  go_to_guide(tab, "1.0", "3.0", "use mail", answers: ["imap"])
+  tab.click("Keep imap_tries at 3")
+  change(tab, "Releases", "I want 2.0")
+  expect tab.is_checked("Keep tries at 3")
+  expect tern_file(tab) == "use mail\ntries = 3\n"
+
+  for label in ["Releases", "I want 3.0", "Follow-ups", "pop", "imap", "Your guide"] {
+    tab.click(label)
+  }
+
+  expect not tab.is_checked("Keep pop_tries at 3")
+  expect tern_file(tab) == "use pop\n"
+  change(tab, "Releases", "I want 2.0")
+  expect not tab.is_checked("Keep tries at 3")
+  expect tern_file(tab) == "use mail\n"
+}
+
+test "her choice outlasts a spell with no guide" {
+  history = tern_header + """
+    release 1.0
+    setting keep_days = 90
+    feature vault
+    release 2.0
+    withdrawn
+    stopover for vault: tern rekey
+    default keep_days = 30
+    release 3.0
+    """
+  tab = open_tern(history, "3.0", "")
+  tab.click("Keep keep_days at 90")
+  toggle_vault(tab)
+  expect tab.texts(css("h1")) == ["There's no guide from 1.0 to 3.0"]
+  toggle_vault(tab)
+  expect tab.is_checked("Keep keep_days at 90")
+  expect tern_file(tab) == "keep_days = 90\n"
 }

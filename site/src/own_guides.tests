@@ -224,3 +224,26 @@ test "a stray backtick in a reason doesn't garble the name of a part that was re
   go_to_guide(tab, "1", "2", "a = 5")
   expect tab.texts(css("li:has(del) .reason")) == ["It`s new. c was removed. From 2"]
 }
+
+test "a step gives one note's reason, a setting that's brought back is new, and a # is no comment" {
+  tab = open_with_history(
+    tern_header + """
+      release 1.0
+      setting timeout = 60
+      setting keep_days = 90
+      release 2.0
+      rename timeout to timeout_ms | Multiply yours by 1000.
+      remove keep_days
+      setting keep_days = 7
+      release 3.0 # big one
+      rename timeout_ms to wait | Shorter.
+      """
+  )
+  go_to_guide(tab, "1.0", "3.0 # big one", "timeout = 30")
+  expect tab.texts(css(".chapter h3")) == ["Install Tern 3.0 # big one", "Rename timeout to wait"]
+  expect tab.texts(css("li:has(del) .reason")) == ["Shorter. From 2.0 and 3.0 # big one"]
+  expect new_file(tab, name: "tern.conf") == "wait = 30\n"
+  expect tab.texts(css(".notes .verdict"))
+    == ["In your steps", "Misses you", "New and optional", "In your steps"]
+  expect tab.texts(css(".notes .muted")).first() == "Multiply yours by 1000."
+}

@@ -1,13 +1,14 @@
 // The history is saved with the interview.
 import json
 import test_tabs { BrowserTab, css, open_blank_tab, open_tab }
-import ./helpers { new_file }
+import ./helpers { new_file, open_guide }
 import ./rules/catalog { Catalog }
 import ./rules/heron { heron }
 import ./rules/history { every_branch }
 import ./rules/interview { Interview, Span }
 import ./rules/made_up { made_up_text }
 import ./rules/reading
+import ./rules/tern { tern_header }
 
 with test_tabs
 
@@ -86,4 +87,45 @@ test "a made-up history's stages can all be drawn" {
     for stage in ["Your setup", "Follow-ups", "Your guide"] { tab.click(stage) }
     expect tab.texts(css(".chapter h2")).last() == "Arrive at {product.releases.size - 1}"
   }
+}
+
+const with_a_choice = `{"span":{"have":6,"want":8},"text":"","chosen":[],`
+  + `"choices":[{"switch":{"at":7,"name":"keep_days","value":"90"},"stops":[7,8]}],`
+  + `"done":["7 Install Godwit 3.0 "]}`
+
+test "a choice and a tick are saved in the form that people already have" {
+  tab = open_guide("2.3", "3.1", "")
+  tab.click("Keep keep_days at 90")
+  tab.click("Step 1 is done")
+  expect tab.stored(:local, "interview") == with_a_choice
+}
+
+test "a save in that form opens with its choice and its tick" {
+  tab = open_blank_tab()
+  tab.store(:local, "interview", with_a_choice)
+  tab.visit("/#guide")
+  expect tab.is_checked("Keep keep_days at 90")
+  expect tab.texts(css(".progress")) == ["1 of 6 done"]
+  expect new_file(tab) == "keep_days = 90\n"
+}
+
+test "an older save's history still gives her guide, though it's refused if she loads it again" {
+  text = tern_header + """
+    release 1.0
+    setting root = "C:\\" | The "root"
+    release 2.0
+    default root = x
+    """
+  saved = `{"span":{"have":0,"want":1},"kept":[[1,"root"]],"history":` + json.quote(text) + "}"
+  tab = open_blank_tab()
+  tab.store(:local, "interview", saved)
+  tab.visit("/#guide")
+  steps = tab.texts(css(".chapter"))
+  expect new_file(tab, name: "tern.conf") == `root = "C:\"` + "\n"
+
+  for label in ["Releases", "Paste or edit a history", "Load this history"] { tab.click(label) }
+  expect tab.has_text(css(".editor [role=alert]"), `Line 4: A stray " makes it unclear`)
+  tab.click("Your guide")
+  expect tab.texts(css(".chapter")) == steps
+  expect new_file(tab, name: "tern.conf") == `root = "C:\"` + "\n"
 }

@@ -64,6 +64,15 @@ test "each problem has a button that mends it" {
   expect tab.count(css(".problem")) == 0
 }
 
+test "the one fix for a repeated setting removes the later line" {
+  tab = open_tab("/#setup")
+  tab.paste(file, "keep_days = 30\nkeep_days = 365")
+  expect tab.texts(css(".problem p")) == ["Line 2: keep_days is already in the file."]
+  expect tab.texts(css(".problem button")) == ["Remove it"]
+  tab.click("Remove it")
+  expect tab.value(file) == "keep_days = 30\n"
+}
+
 test "two tabs edit the same file" {
   (first, second) = (open_tab("/#setup"), open_tab("/#setup"))
   first.type(file, "log = debug")
@@ -90,6 +99,16 @@ test "a line keeps its comment and its place when she clears its field and types
   expect tab.value(file) == "# The disk is slow.\nlog = debug\n"
   tab.type("threads", "9")
   expect tab.value(file) == "# The disk is slow.\nthreads = 9  # ask Priya\nlog = debug\n"
+}
+
+test "a cleared line's comment is gone once she leaves the stage" {
+  tab = open_tab("/#setup")
+  tab.paste(file, "threads = 8  # slow disk")
+  tab.type("threads", "")
+  tab.click("Releases")
+  tab.click("Your setup")
+  tab.type("threads", "9")
+  expect tab.value(file) == "threads = 9\n"
 }
 
 test "a cleared line keeps its comment though its feature is unticked and ticked again" {
