@@ -1,6 +1,6 @@
 // What she takes to the machine: the Markdown and the printout.
 import test_tabs { BrowserTab, css }
-import ./helpers { open_guide }
+import ./helpers { markdown_of, open_guide }
 
 with test_tabs
 
@@ -8,9 +8,8 @@ const file = "exclude = *.iso\nuse encryption"
 
 test "the Markdown marks the step that's only for the stopover, and no other" {
   tab = open_guide("1.0", "2.2", file)
-  tab.click("Copy as Markdown")
   mark = "Only for the stopover. You'll undo it later."
-  expect (tab.copied() else "").lines().filter(row => row.contains(mark))
+  expect markdown_of(tab).lines().filter(row => row.contains(mark))
     == ["- [ ] Rename `exclude` to `ignore`. It matches the word that Git uses. {mark}"]
 }
 
@@ -47,11 +46,9 @@ fn plain(markdown: Str) -> Text {
 test "each step says the same in the Markdown as on the page" {
   set_time_limit(120s)
   tab = open_each_guide()
-  tab.click("Copy as Markdown")
-  items = (tab.copied() else "").split_text("- [ ] ").list()[1..].map(it => it.cut_text("\n\n").0)
+  items = markdown_of(tab).split_text("- [ ] ").list()[1..].map(it => it.cut_text("\n\n").0)
 
   // The Markdown cites no releases and has no switches, and its titles end with a period.
-  // ".".
   var steps = tab.texts(css(".chapter .body"))
   for aside in tab.texts(css(".body :is(small, label)")).sorted_by(it => -Int(it.size)) {
     steps = steps.map(it => it.replace(" {aside}", ""))
@@ -63,8 +60,8 @@ test "each step says the same in the Markdown as on the page" {
 test "the printout has all that a chapter shows, and each file once, whichever she has opened" {
   set_time_limit(120s)
   tab = open_each_guide()
-  tab.click("Copy as Markdown")
-  files = (tab.copied() else "").split_text(" is now:")
+  files = markdown_of(tab)
+    .split_text(" is now:")
     .list()[1..]
     .map(it => plain(it.split_text("```").list()[1]))
   said = css(".chapter :is(h2, .body, .remark), .alert")

@@ -47,3 +47,8 @@ pub fn new_file(tab: BrowserTab, name: Str = "godwit.conf") -> Text {
   expect download.name == name
   download.text()
 }
+
+pub fn markdown_of(tab: BrowserTab) -> Text {
+  tab.click("Copy as Markdown")
+  tab.copied() else panic("nothing was copied")
+}

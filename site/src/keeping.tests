@@ -1,7 +1,7 @@
 // What becomes of "Keep it" when her stops move.
 import test_tabs { BrowserTab, css }
 import ./helpers { go_to_guide, new_file, open_with_history }
-import ./rules/tern { tern, tern_header, tern_with_split }
+import ./rules/samples { tern, tern_header, tern_with_split }
 
 with test_tabs
 

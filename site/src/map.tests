@@ -1,6 +1,6 @@
 import test_tabs { BrowserTab, css }
 import ./helpers { go_to_guide, open_guide, open_with_history }
-import ./rules/heron { heron }
+import ./rules/samples { heron }
 
 with test_tabs
 

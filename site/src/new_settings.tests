@@ -1,6 +1,6 @@
 // Settings that arrive in a release that the reader skips, as `verify` does in 1.2.
 import test_tabs { BrowserTab, css }
-import ./helpers { new_file, notes_under, open_guide }
+import ./helpers { markdown_of, new_file, notes_under, open_guide }
 
 with test_tabs
 
@@ -22,9 +22,8 @@ test "a new setting's changed default is raised against its first, and can be ke
   ]
   expect notes_under(tab, "A default you rely on: 4").has("verify defaults to weekly")
   expect tab.is_visible("Your file will be empty, so Godwit will use its defaults.")
-  tab.click("Copy as Markdown")
-  markdown = tab.copied() else panic("nothing was copied")
-  expect markdown.contains("- [ ] `verify` now defaults to `weekly`, not `never`. Damage is")
+  expect markdown_of(tab)
+    .contains("- [ ] `verify` now defaults to `weekly`, not `never`. Damage is")
 
   tab.click("Keep verify at never")
   expect new_file(tab) == "verify = never\n"

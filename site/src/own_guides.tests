@@ -1,17 +1,11 @@
 // The guides of other products.
 import test_tabs { BrowserTab, css, open_tab, role }
-import ./helpers { go_to_guide, load_history, new_file, open_with_history }
+import ./helpers { go_to_guide, load_history, markdown_of, new_file, open_with_history }
 import ./rules/examples { examples }
 import ./rules/godwit
-import ./rules/heron { heron }
-import ./rules/tern { tern_header }
+import ./rules/samples { heron, tern_header }
 
 with test_tabs
-
-fn markdown(tab: BrowserTab) -> Text {
-  tab.click("Copy as Markdown")
-  tab.copied() else panic("nothing was copied")
-}
 
 test "a guide has her product's name, file name and words, and never Godwit's" {
   tab = open_with_history(heron)
@@ -27,7 +21,7 @@ test "a guide has her product's name, file name and words, and never Godwit's" {
     "Slow clients are dropped <b>sooner</b>. You knew this as timeout. From 2.0",
   ]
   expect new_file(tab, name: "heron.conf") == "port = 8080\n"
-  text = markdown(tab)
+  text = markdown_of(tab)
   expect text.starts_with("# Upgrading Heron from 1.0 to 3.0\n")
   for is_printing in [false, true] {
     tab.set_printing(is_printing)
@@ -73,7 +67,7 @@ test "Godwit's history under another name gives the same guides and checklists" 
   example = examples[each(0..examples.size)]
   tab = open_tab("/")
   tab.click(example.title)
-  expected = markdown(tab)
+  expected = markdown_of(tab)
     .replace("Upgrading Godwit", "Upgrading Avocet")
     .replace("Install Godwit", "Install Avocet")
   tab.click("Follow-ups")
@@ -87,7 +81,7 @@ test "Godwit's history under another name gives the same guides and checklists" 
   span = example.answers.span
   (have, want) = (godwit.releases[span.have].version, godwit.releases[span.want].version)
   go_to_guide(tab, have, want, example.answers.text, answers: answers.map(it => it[..]))
-  expect markdown(tab) == expected
+  expect markdown_of(tab) == expected
   tab.click("Your setup")
   expect tab.texts(css(".group")) == checklist
 }
@@ -129,7 +123,7 @@ test "her words appear as written in every place, with backticks marking code" {
     expect tab.texts(css("main code")).count(it => it == "b") == count
   }
 
-  expect markdown(tab).contains("- [ ] `s` now defaults to `2`, not `<1>`. {words}\n")
+  expect markdown_of(tab).contains("- [ ] `s` now defaults to `2`, not `<1>`. {words}\n")
 }
 
 test "every stage fits a phone, however long her names and words are" {
@@ -161,7 +155,7 @@ test "a | in quotes cuts neither a default nor a command short" {
       """
   )
   go_to_guide(tab, "1.0", "3.0", "")
-  expect markdown(tab).lines().filter(it => it.starts_with("- ") and not it.contains("Install"))
+  expect markdown_of(tab).lines().filter(it => it.starts_with("- ") and not it.contains("Install"))
     == [
       "- [ ] `skip` now defaults to `r\"tmp|log\"`, not `r\"tmp|bak\"`.",
       "- [ ] Run `awk -F\"|\" -f convert.awk old.db`.{sentence}",
@@ -211,7 +205,7 @@ test "a step that leaves her a line gives that line's reason, and says which par
     ("Rename `remote` to `s3`", "{forked} `ftp` was removed. It was never safe."),
     ("Rename `url` to `s3_url`", "{forked} `ftp_url` was removed. It was never safe."),
   ]
-  expect markdown(tab).lines().filter(it => it.starts_with("- "))[1..].join("\n")
+  expect markdown_of(tab).lines().filter(it => it.starts_with("- "))[1..].join("\n")
     == steps.map(it => "- [ ] {it.0}. {it.1}").join("\n")
   expect tab.texts(css("li:has(del) :is(h3, .reason)"))
     == steps.flat_map(it => [Text(it.0), "{it.1} From 2.0 and 3.0"]).map(it => it.replace("`", ""))

@@ -1,7 +1,7 @@
 // Loading, editing and downloading a history.
 import test_tabs { BrowserTab, css, open_tab, role }
 import ./helpers { go_to_guide, load_history, open_with_history }
-import ./rules/heron { heron, heron_with }
+import ./rules/samples { heron, heron_with }
 
 with test_tabs
 

@@ -3,12 +3,11 @@ import json
 import test_tabs { BrowserTab, css, open_blank_tab, open_tab }
 import ./helpers { new_file, open_guide }
 import ./rules/catalog { Catalog }
-import ./rules/heron { heron }
 import ./rules/history { every_branch }
 import ./rules/interview { Interview, Span }
 import ./rules/made_up { made_up_text }
 import ./rules/reading
-import ./rules/tern { tern_header }
+import ./rules/samples { heron, tern_header }
 
 with test_tabs
 

@@ -1,5 +1,5 @@
 import test_tabs { css }
-import ./helpers { new_file, open_guide }
+import ./helpers { markdown_of, new_file, open_guide }
 
 with test_tabs
 
@@ -85,9 +85,9 @@ test "she's told of a default that changed back, unless she sets it herself" {
 test "the guide is copied as a checklist" {
   tab = open_guide("1.1", "2.0", "threads = 8")
   tab.click("Step 1 is done")
-  tab.click("Copy as Markdown")
+  markdown = markdown_of(tab)
   expect tab.is_visible("Your guide is on the clipboard.")
-  expect tab.copied() == """
+  expect markdown == """
     # Upgrading Godwit from 1.1 to 2.0
 
     ## Arrive at 2.0

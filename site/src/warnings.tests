@@ -1,5 +1,5 @@
 import test_tabs { BrowserTab, css }
-import ./helpers { new_file, open_guide }
+import ./helpers { markdown_of, new_file, open_guide }
 
 with test_tabs
 
@@ -21,9 +21,8 @@ test "she's warned when her value goes to both branches, on the page, in Markdow
     == "use bucket\nuse ssh\nbucket_url = s3://vault\nssh_host = s3://vault\npart_size = 16MB\n"
   expect warned_steps(tab) == ["Split remote_url into bucket_url and ssh_host"]
 
-  tab.click("Copy as Markdown")
   warning = "Check `bucket_url` and `ssh_host`: each has the value of your `remote_url`."
-  expect (tab.copied() else "").contains(warning)
+  expect markdown_of(tab).contains(warning)
 
   for is_printing in [false, true] {
     tab.set_printing(is_printing)

@@ -1,10 +1,9 @@
 // A history in which some releases were taken down.
 import json
 import test_tabs { BrowserTab, css }
-import ./helpers { go_to_guide, load_history, new_file, open_with_history }
-import ./rules/heron { heron_with }
+import ./helpers { go_to_guide, load_history, markdown_of, new_file, open_with_history }
 import ./rules/interview { Interview, Span }
-import ./rules/stint { stint, stint_with }
+import ./rules/samples { heron_with, stint, stint_with }
 
 with test_tabs
 
@@ -82,14 +81,14 @@ test "a withdrawal that's a mistake is refused at its line, and nothing else cha
 
 // Checks what the first install says, on the page and on paper, and gives the Markdown.
 fn expect_install(tab: BrowserTab, reason: Str, warnings: [Text]) -> Text {
-  tab.click("Copy as Markdown")
+  markdown = markdown_of(tab)
   for is_printing in [true, false] {
     tab.set_printing(is_printing)
     expect tab.texts(css(".chapter li:first-child .reason")).join("") == reason
     expect tab.texts(css(".chapter li:first-child .alert")) == warnings
   }
 
-  tab.copied() else panic("nothing was copied")
+  markdown
 }
 
 const not_yet = "Don't start it until your settings are ready."

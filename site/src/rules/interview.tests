@@ -1,6 +1,6 @@
-import ./heron { heron_with }
 import ./lines { Pieces, spelled }
 import ./reading
+import ./samples { heron_with }
 
 test "whatever she types for a setting, it's set, and its comment and the other lines stay" (
   first: Pieces,

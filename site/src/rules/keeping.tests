@@ -8,8 +8,8 @@ import ./guide
 import ./interview { Interview, Span }
 import ./made_up { made_up_text }
 import ./reading
+import ./samples { tern, tern_with_split }
 import ./stations { stations_of }
-import ./tern { tern, tern_with_split }
 
 // A made-up history in which defaults often change, and a feature adds a stop at any release.
 fn restless_history() -> Text fails reading.Mistake {

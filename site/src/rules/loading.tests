@@ -1,11 +1,10 @@
 import json
 import ./examples { examples }
-import ./heron { heron, heron_with }
 import ./history
 import ./keeping { Choice }
 import ./reading
+import ./samples { heron, heron_with, stint, stint_with }
 import ./stations { Switch }
-import ./stint { stint, stint_with }
 
 const at_work = Interview {
   history: heron,

@@ -1,5 +1,4 @@
-import ./heron { heron, heron_with }
-import ./stint { stint, stint_with }
+import ./samples { heron, heron_with, stint, stint_with }
 
 fn verdict(text: Str) -> Text {
   _ = read(text) catch mistake { return "{mistake.line}: {mistake.message}" }
