@@ -4,14 +4,11 @@ import codec
 import sha256
 import ./catalog { Catalog }
 import ./godwit { product, releases }
-import ./guide
+import ./helpers { whole_guide }
 import ./lines { Line }
-import ./markdown
 import ./problems
-import ./stations { stations_of }
 import ./tracks
 import ./verdicts
-import ./wording
 
 fn digest(text: Str) -> Text {
   var hash = sha256.Sha256()
@@ -21,20 +18,18 @@ fn digest(text: Str) -> Text {
 
 // The Markdown, and what only the page has: each step's sources, the table and the map.
 fn all_that_she_sees(file: [Line], chosen: [Text], have: Size, want: Size) -> Text {
-  route = stations_of(releases, chosen, [])
-  legs = guide.plan(file, route, have, want)
-  chapters = wording.write_chapters(legs, route, product, chosen)
-  var text = markdown.write(chapters, product, [])
-  for chapter in chapters {
+  whole = whole_guide(product, file, have, want, chosen: chosen)
+  var text = copy whole.markdown
+  for chapter in whole.chapters {
     for step in chapter.instructions { text.add("{step.sources.join(" ")}\n") }
     for it in verdicts.judge(chapter.leg, releases, chosen) {
       text.add("{verdicts.describe(it.dated.note.change)} {it.dated.note.why} {it.verdict.name}\n")
     }
   }
 
-  for track in tracks.lay(legs, releases, chosen) {
+  for track in tracks.lay(whole.legs, releases, chosen) {
     marks = track.marks.map(it => "{it.at} {it.verdict.name}")
-    detours = track.detours(legs).map(it => "{it.0}-{it.1}")
+    detours = track.detours(whole.legs).map(it => "{it.0}-{it.1}")
     text.add(
       "{track.first_name} {track.start} {marks.join(" ")} {detours.join(" ")} {track.name}\n"
     )

@@ -1,13 +1,12 @@
-import ./godwit { position_of, product, releases }
-import ./guide
-import ./stations { Switch, stations_of }
+import ./godwit { position_of, product }
+import ./helpers { whole_guide }
+import ./stations { Switch }
 
 test "each chapter has its own steps, command and file" {
   kept = Switch { at: position_of("2.1"), name: "cipher", value: "aes-128" }
-  route = stations_of(releases, [], [kept])
   file = lines.parse("use encryption\ntimeout = 5s")
-  legs = guide.plan(file, route, position_of("2.0"), position_of("2.2"))
-  expect write(wording.write_chapters(legs, route, product, []), product, []) == """
+  (have, want) = (position_of("2.0"), position_of("2.2"))
+  expect whole_guide(product, file, have, want, switched_on: [kept]).markdown == """
     # Upgrading Godwit from 2.0 to 2.2
 
     ## Stop over at 2.1
@@ -50,11 +49,9 @@ test "each chapter has its own steps, command and file" {
 }
 
 test "a warning stands out under its step, and above her new file" {
-  chosen: List<Text> = ["cloud", "archive"]
-  route = stations_of(releases, chosen, [])
   file = lines.parse("use bucket\npart_size = 16MB")
-  legs = guide.plan(file, route, position_of("3.1"), position_of("3.2"))
-  text = write(wording.write_chapters(legs, route, product, chosen), product, [])
+  (have, want) = (position_of("3.1"), position_of("3.2"))
+  text = whole_guide(product, file, have, want, chosen: ["cloud", "archive"]).markdown
   warning = "> **Check `part_size` and `pack_size`: each has the value of your `part_size`.**"
   expect text.contains("`archive`.\n  {warning}\n  ```diff\n  -part_size = 16MB\n")
   expect text.contains("is now:\n\n{warning}\n\n```\nuse cloud\n")
@@ -62,9 +59,7 @@ test "a warning stands out under its step, and above her new file" {
 
 test "the guide has its product's name and file name" {
   avocet = Product { ..product, name: "Avocet", file_name: "avocet.ini" }
-  route = stations_of(releases, [], [])
-  legs = guide.plan(lines.parse("threads = 1"), route, 0, 1)
-  text = write(wording.write_chapters(legs, route, avocet, []), avocet, [])
+  text = whole_guide(avocet, lines.parse("threads = 1"), 0, 1).markdown
   expect text.starts_with("# Upgrading Avocet from 1.0 to 1.1\n")
   expect text.contains("- [ ] Install Avocet 1.1.") and text.contains("Your avocet.ini is now:")
 }

@@ -2,10 +2,12 @@
 // for itself, so it also checks the unproved code that turns them into edits and catalogs. It's
 // tried on Godwit's history and on made-up ones.
 import sim
+import ./catalog { Catalog }
 import ./defaults { ChangedDefault }
 import ./edits
 import ./godwit
 import ./guide
+import ./helpers { whole_guide }
 import ./history { Change, Fork, Note, Product, Release }
 import ./interview { Interview, Span }
 import ./lines { Line }
@@ -15,7 +17,7 @@ import ./phrases { as_code, in_words }
 import ./problems
 import ./questions
 import ./reading
-import ./stations { Station, is_consistent, stations_of }
+import ./stations { Switch, is_consistent, stations_of }
 import ./tracks
 import ./verdicts { Verdict }
 import ./wording
@@ -138,21 +140,26 @@ fn random_answers(releases: [Release]) -> List<Text> {
   chosen
 }
 
-// Each default that any setting has in any release.
-fn all_defaults(route: [Station]) -> List<Text> {
-  Set.of(route.flat_map(station => station.settings.map(it => it.default))).keys()
-}
-
-fn keeping_at_random(releases: [Release], chosen: [Text]) -> List<Station> {
-  var route = stations_of(releases, chosen, [])
-  values = all_defaults(route)
-  for edit station in route {
-    for setting in station.settings {
-      if Sim.below(2) == 0 { station.kept.append(values.map(it => (setting.name, it))) }
+// For each setting of each release, the switches that keep it at any value that's ever a default.
+fn switches_of_each_setting(releases: [Release]) -> List<List<Switch>> {
+  catalogs = Catalog.of_each(releases)
+  values = Set.of(catalogs.flat_map(catalog => catalog.settings.map(it => it.default))).keys()
+  var switches = List<List<Switch>>()
+  for at, catalog in catalogs {
+    for it in catalog.settings {
+      switches.push(values.map(value => Switch { at, name: it.name, value }))
     }
   }
 
-  route
+  switches
+}
+
+fn every_switch(releases: [Release]) -> List<Switch> {
+  switches_of_each_setting(releases).flat_map(it => it)
+}
+
+fn random_switches(releases: [Release]) -> List<Switch> {
+  switches_of_each_setting(releases).filter(_ => Sim.below(2) == 0).flat_map(it => it)
 }
 
 fn each_product() -> Product {
@@ -213,17 +220,8 @@ test "she's asked about the forks that she runs into, and no other answer change
 
   // An answer stays saved after its question has gone.
   needed = chosen.filter(name => forks.any(fork => fork.branches.any(it => it.name == name)))
-  expect guide_text(product, file, needed, have, want)
-    == guide_text(product, file, chosen, have, want)
-}
-
-fn guide_text(product: Product, file: [Line], chosen: [Text], have: Size, want: Size) -> Text {
-  route = stations_of(product.releases, chosen, [])
-  markdown.write(
-    wording.write_chapters(guide.plan(file, route, have, want), route, product, chosen),
-    product,
-    [],
-  )
+  expect whole_guide(product, file, have, want, chosen: needed).markdown
+    == whole_guide(product, file, have, want, chosen: chosen).markdown
 }
 
 test "if she keeps every default that's raised, none changes under her" (start: u8, distance: u8) {
@@ -231,12 +229,7 @@ test "if she keeps every default that's raised, none changes under her" (start: 
   releases = product.releases
   (have, want) = span_for(releases, start, distance)
   chosen = random_answers(releases)
-  var route = stations_of(releases, chosen, [])
-  values = all_defaults(route)
-  for edit station in route {
-    station.kept = station.settings.flat_map(setting => values.map(it => (setting.name, it)))
-  }
-
+  route = stations_of(releases, chosen, every_switch(releases))
   var machine = random_machine(releases, have)
   for leg in guide.plan(machine.file(), route, have, want) {
     for release in releases[leg.from + 1..leg.to + 1] { machine.install(release, chosen) }
@@ -254,12 +247,11 @@ test "each changed default that's in force at a stop is in the table, the map an
   releases = product.releases
   (have, want) = span_for(releases, start, distance)
   chosen = random_answers(releases)
-  route = stations_of(releases, chosen, [])
   var machine = random_machine(releases, have)
-  legs = guide.plan(machine.file(), route, have, want)
-  marks = tracks.lay(legs, releases, chosen).flat_map(track => track.marks)
+  whole = whole_guide(product, machine.file(), have, want, chosen: chosen)
+  marks = tracks.lay(whole.legs, releases, chosen).flat_map(track => track.marks)
 
-  for chapter in wording.write_chapters(legs, route, product, chosen) {
+  for chapter in whole.chapters {
     for release in releases[chapter.leg.from + 1..chapter.leg.to + 1] {
       machine.install(release, chosen)
     }
@@ -301,10 +293,11 @@ test "whatever she keeps, each file suits its release, and the words and the map
   releases = product.releases
   (have, want) = span_for(releases, start, distance)
   chosen = random_answers(releases)
-  route = keeping_at_random(releases, chosen)
-  legs = guide.plan(random_machine(releases, have).file(), route, have, want)
+  file = random_machine(releases, have).file()
+  whole = whole_guide(product, file, have, want, chosen, random_switches(releases))
+  legs = whole.legs
   var by_hand = legs[0].before.map(line => line.text()), ids = Set<Text>()
-  for chapter in wording.write_chapters(legs, route, product, chosen) {
+  for chapter in whole.chapters {
     for step in chapter.instructions {
       expect not ids.has(chapter.id_of(step))  // Or else one tick would mark two steps as done.
       ids.add(chapter.id_of(step))
@@ -397,7 +390,7 @@ test "she never leaves or skips a release that has a command for her without bei
   (have, want) = span_for(releases, start, distance)
   chosen = random_answers(releases)
   var machine = random_machine(releases, have)
-  text = guide_text(product, machine.file(), chosen, have, want)
+  text = whole_guide(product, machine.file(), have, want, chosen: chosen).markdown
 
   for at in have..want {
     if releases[at].stopover is some(stopover) {
@@ -426,8 +419,8 @@ test "no guide installs a withdrawn release or skips a stopover, and each withdr
 
   (product, chosen) = (reading.read(text), random_answers(releases))
   var machine = random_machine(releases, have)
-  route = stations_of(product.releases, chosen, [])
-  outcome = guide.offer(machine.file(), route, product, have, want)
+  file = machine.file()
+  outcome = guide.offer(file, stations_of(product.releases, chosen, []), product, have, want)
 
   // Each install's title and what she can skip, with its warnings after it.
   var expected = List<Text>(), skipped = List<Text>(), warnings = List<Text>()
@@ -454,11 +447,12 @@ test "no guide installs a withdrawn release or skips a stopover, and each withdr
     }
   }
 
-  :legs(legs) = outcome else panic("nothing blocks her way")
-  expect legs[legs.size - 1].after.sorted_by(line => line.name[..]) == machine.file()
-  guide_said = markdown.write(wording.write_chapters(legs, route, product, chosen), product, [])
-  expect ["Install ", "You can skip ", "withdrawn"].sum(it => guide_said.count(it)) == expected.size
-  var rest: Str = guide_said
+  whole = whole_guide(product, file, have, want, chosen: chosen)
+  expect outcome == :legs(whole.legs)
+  expect whole.legs[whole.legs.size - 1].after.sorted_by(line => line.name[..]) == machine.file()
+  expect ["Install ", "You can skip ", "withdrawn"].sum(it => whole.markdown.count(it))
+    == expected.size
+  var rest: Str = whole.markdown
   for sentence in expected {
     rest = rest.cut_text(sentence).1 else panic("this is missing or out of order: {sentence}")
   }
@@ -501,8 +495,9 @@ test "she's warned of each value that goes to several branches, at its step and 
   releases = product.releases
   (have, want) = span_for(releases, start, distance)
   chosen = random_answers(releases)
-  (route, file) = (keeping_at_random(releases, chosen), random_machine(releases, have).file())
-  chapters = wording.write_chapters(guide.plan(file, route, have, want), route, product, chosen)
+  file = random_machine(releases, have).file()
+  whole = whole_guide(product, file, have, want, chosen, random_switches(releases))
+  chapters = whole.chapters
 
   // Each instruction's title, with its warnings after it.
   var expected = List<Text>()
@@ -523,8 +518,7 @@ test "she's warned of each value that goes to several branches, at its step and 
     expected.append(leg.kept.filter_map(it => warning_for(releases, it, leg.to, want, end, chosen)))
   }
 
-  rows = markdown.write(chapters, product, [])
-    .lines()
+  rows = whole.markdown.lines()
     .filter(row => row.starts_with("- [") or row.contains("each has the value"))
   expect rows.size == expected.size
   for i, row in rows { expect row.contains(expected[i]) }
@@ -575,9 +569,8 @@ test "a step's reason is about a line that she's left with, and a removal's foll
   releases = product.releases
   (have, want) = span_for(releases, start, distance)
   chosen = random_answers(releases)
-  route = stations_of(releases, chosen, [])
-  legs = guide.plan(random_machine(releases, have).file(), route, have, want)
-  for chapter in wording.write_chapters(legs, route, product, chosen) {
+  file = random_machine(releases, have).file()
+  for chapter in whole_guide(product, file, have, want, chosen: chosen).chapters {
     notes = releases[chapter.leg.from + 1..chapter.leg.to + 1].flat_map(it => it.notes)
     rows = markdown.write([chapter], product, []).lines().filter(it => it.starts_with("- ["))
     for i, step in chapter.leg.steps {

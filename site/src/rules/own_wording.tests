@@ -1,10 +1,8 @@
 // The wording of what another product's history can have, and Godwit's doesn't.
-import ./guide
+import ./helpers { WholeGuide, whole_guide }
 import ./lines
-import ./markdown
 import ./reading
-import ./stations { Switch, stations_of }
-import ./wording { Chapter }
+import ./stations { Switch }
 
 const opening = """
   product Egret
@@ -17,27 +15,19 @@ const opening = """
 
   """
 
-// The guide from release 1 to the last, and its Markdown.
-fn guide_for(
-  rest: Str,
-  file: Str,
-  chosen: [Text] = [],
-  kept: [Switch] = [],
-) -> (List<Chapter>, Text) {
+// The guide from release 1 to the last.
+fn guide_for(rest: Str, file: Str, chosen: [Text] = [], switched_on: [Switch] = []) -> WholeGuide {
   product = reading.read(opening + rest) catch mistake { panic("{mistake.message}") }
-  route = stations_of(product.releases, chosen, kept)
-  legs = guide.plan(lines.parse(file), route, 0, product.releases.size - 1)
-  chapters = wording.write_chapters(legs, route, product, chosen)
-  text = markdown.write(chapters, product, [])
-  (chapters, text)
+  want = product.releases.size - 1
+  whole_guide(product, lines.parse(file), 0, want, chosen: chosen, switched_on: switched_on)
 }
 
 fn reasons(rest: Str, file: Str = "") -> List<Text> {
-  steps = guide_for(rest, file).0[0].instructions[1..].list()
+  steps = guide_for(rest, file).chapters[0].instructions[1..].list()
   steps.map(it => "{it.reason} ({it.sources.join(" ")})")
 }
 
-fn remarks(rest: Str) -> List<Text> { guide_for(rest, "").0[0].remarks }
+fn remarks(rest: Str) -> List<Text> { guide_for(rest, "").chapters[0].remarks }
 
 test "each part of a split is raised with its own note, and not with one that changed nothing" {
   rest = "split a into a, b\ndefault a = 2 | Mine.\nrelease 3\ndefault b = 2 | Other.\ndefault a = 2 | Same."
@@ -62,16 +52,17 @@ test "the guide's own sentences read well after a reason that's missing or unfin
   expect reasons("rename a to b\ndefault b = 2 | It`s new")
     == ["You knew this as `a`. It`s new (2)"]
 
-  (_, text) = guide_for("stopover go\nrename a to b | Shorter\nrelease 3\nrename b to a", "a = 5")
-  expect text.lines().filter(it => it.starts_with("- ") and not it.contains("Install")) == [
-    "- [ ] Rename `a` to `b`. Shorter. Only for the stopover. You'll undo it later.",
-    "- [ ] Run `go`.",
-    "- [ ] Rename `b` to `a`.",
-  ]
+  whole = guide_for("stopover go\nrename a to b | Shorter\nrelease 3\nrename b to a", "a = 5")
+  expect whole.markdown.lines().filter(it => it.starts_with("- ") and not it.contains("Install"))
+    == [
+      "- [ ] Rename `a` to `b`. Shorter. Only for the stopover. You'll undo it later.",
+      "- [ ] Run `go`.",
+      "- [ ] Rename `b` to `a`.",
+    ]
 }
 
 fn first_change(rest: Str, file: Str) -> Text {
-  guide_for(rest, file).1.lines().filter(it => it.starts_with("- "))[1].trim_prefix("- [ ] ")
+  guide_for(rest, file).markdown.lines().filter(it => it.starts_with("- "))[1].trim_prefix("- [ ] ")
 }
 
 test "removed parts follow the reason in order, whatever the reasons are like" {
@@ -98,13 +89,13 @@ test "a default that she keeps, and that then goes to two branches, is warned of
   rest =
     "stopover go\ndefault s = 2\nrelease 3\nfork f\nbranch g takes s as t\nbranch h takes s as u"
   kept = Switch { at: 1, name: "s", value: "1" }
-  (chapters, _) = guide_for(rest, "use f", chosen: ["g", "h"], kept: [kept])
+  chapters = guide_for(rest, "use f", chosen: ["g", "h"], switched_on: [kept]).chapters
   expect chapters[1].file_warnings == ["Check `t` and `u`: each has the value of your `s`."]
 }
 
 test "a withdrawal's reason is as she wrote it, and there may be nothing left to skip" {
-  (chapters, text) = guide_for("withdrawn | <b>Loses</b> `*.db`\nrelease 3", "")
+  whole = guide_for("withdrawn | <b>Loses</b> `*.db`\nrelease 3", "")
   warning = "Don't install 2, which was withdrawn. <b>Loses</b> `*.db`"
-  expect chapters[0].instructions.map(it => (it.reason, it.warnings)) == [("", [warning])]
-  expect text.contains(warning)
+  expect whole.chapters[0].instructions.map(it => (it.reason, it.warnings)) == [("", [warning])]
+  expect whole.markdown.contains(warning)
 }

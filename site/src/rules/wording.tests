@@ -1,15 +1,13 @@
-import ./godwit { position_of, product, releases }
-import ./guide
+import ./godwit { position_of, product }
+import ./helpers { whole_guide }
 import ./lines
-import ./stations { stations_of }
 
 const v2_1 = position_of("2.1")
 const v2_3 = position_of("2.3")
 
 fn from_the_first(text: Str, want: Size, chosen: [Text] = []) -> List<Instruction> {
-  route = stations_of(releases, chosen, [])
-  legs = guide.plan(lines.parse(text), route, 0, want)
-  write_chapters(legs, route, product, chosen).flat_map(it => it.instructions)
+  chapters = whole_guide(product, lines.parse(text), 0, want, chosen: chosen).chapters
+  chapters.flat_map(it => it.instructions)
 }
 
 fn changes(text: Str, chosen: [Text] = []) -> List<Instruction> {
