@@ -1,8 +1,10 @@
 #!/usr/bin/env python3
 """Times the built site on long histories, in Chromium, and checks that its map's labels are apart.
 
-It also prints a long file. A page test has a simulated clock and no paper, so it can't do these."""
-import base64, functools, http.server, json, os, random, re, shutil, subprocess, sys, tempfile, threading, zlib
+A page test has a simulated clock, so it can't do this."""
+import json, random, sys
+
+import chromium
 
 
 def long_history(releases, settings, notes, stop_every, reason_size=0):
@@ -31,48 +33,6 @@ def long_history(releases, settings, notes, stop_every, reason_size=0):
                 old, names[at] = names[at], fresh()
                 rows.append(f"rename {old} to {names[at]} | It's clearer.")
     return "\n".join(rows), file
-
-
-class Browser:
-    def __init__(self, program, profile):
-        self.last_id, self.unread, self.session = 0, b"", None
-        flags = "--headless --no-sandbox --remote-debugging-pipe --window-size=1280,800"
-        self.process = subprocess.Popen(
-            ["sh", "-c", f'exec "$0" {flags} --user-data-dir="$1" 3<&0 4>&1 >/dev/null 2>&1', program, profile],
-            stdin=subprocess.PIPE, stdout=subprocess.PIPE)
-
-    def call(self, method, **params):
-        self.last_id += 1
-        message = {"id": self.last_id, "method": method, "params": params}
-        if self.session:
-            message["sessionId"] = self.session
-        self.process.stdin.write(json.dumps(message).encode() + b"\0")
-        self.process.stdin.flush()
-        reply = self.wait_for(lambda it: it.get("id") == self.last_id)
-        return reply["result"]
-
-    def wait_for(self, is_wanted):
-        while True:
-            while b"\0" not in self.unread:
-                self.unread += self.process.stdout.read1() or sys.exit("Chromium has gone.")
-            text, self.unread = self.unread.split(b"\0", 1)
-            if is_wanted(message := json.loads(text)):
-                return message
-
-    def open(self, address):
-        self.session = None
-        context = self.call("Target.createBrowserContext")
-        target = self.call("Target.createTarget", url="about:blank", **context)
-        self.session = self.call("Target.attachToTarget", flatten=True, **target)["sessionId"]
-        self.call("Page.enable")
-        self.call("Page.navigate", url=address)
-        self.wait_for(lambda it: it.get("method") == "Page.loadEventFired")
-
-    def run(self, code):
-        reply = self.call("Runtime.evaluate", expression=code, awaitPromise=True, returnByValue=True)
-        if "exceptionDetails" in reply:
-            sys.exit(reply["exceptionDetails"]["exception"]["description"])
-        return reply["result"].get("value")
 
 
 # Gives the milliseconds from each thing that she does until its result has been painted.
@@ -129,57 +89,14 @@ CASES = [
 ]
 
 
-def check_printout(browser, address):
-    """Counts the pages that aren't blank, with each tab selected. None holds 100 lines."""
-    saved = dict(span=dict(have=0, want=3), text="threads = 8\n" + "# A comment\n" * 3000)
-    browser.open(address + "#guide")
-    browser.run(f"localStorage.setItem('interview', {json.dumps(json.dumps(saved))})")
-    browser.call("Page.reload")
-    browser.wait_for(lambda it: it.get("method") == "Page.loadEventFired")
-    counts = []
-    for tab in range(2):
-        browser.run(f"""(async () => {{
-          const painted = () => new Promise(done => requestAnimationFrame(() => setTimeout(done)))
-          for (let i = 0; i < 1000 && !document.querySelector("[role=tab]"); i++) await painted()
-          document.querySelectorAll("[role=tab]")[{tab}].click()
-          await painted()
-        }})()""")
-        paper = base64.b64decode(browser.call("Page.printToPDF")["data"])
-        streams = re.findall(rb"/FlateDecode[^>]*>> stream\n(.*?)\nendstream", paper, re.S)
-        counts.append(sum(b"> Tj" in zlib.decompress(it) for it in streams))
-    print("pages", counts)
-    if counts[0] != counts[1] or counts[0] < 30:
-        sys.exit("The printout lacks some of her new file.")
-
-
-class Quiet(http.server.SimpleHTTPRequestHandler):
-    def log_message(self, *_):
-        pass
-
-
-def main():
-    program = os.environ.get("CHROME_PATH") or os.environ.get("CHROME") or shutil.which("chromium")
-    if not program:
-        with open(os.environ["SKIP_FILE"], "w") as reason:
-            return reason.write("There's no Chromium.")
-
-    server = http.server.ThreadingHTTPServer(
-        ("127.0.0.1", 0), functools.partial(Quiet, directory=os.environ["SITE"]))
-    threading.Thread(target=server.serve_forever, daemon=True).start()
-    with tempfile.TemporaryDirectory(ignore_cleanup_errors=True) as profile:
-        browser = Browser(program, profile)
-        try:
-            check_printout(browser, f"http://127.0.0.1:{server.server_port}/")
-            for size, key_limit, limit in CASES:
-                browser.open(f"http://127.0.0.1:{server.server_port}/")
-                times = browser.run(f"({INTERVIEW})(...{json.dumps(long_history(**size))})")
-                print(size, times)
-                if times["key"] > key_limit or max(times.values()) > limit:
-                    sys.exit("That's too slow.")
-        finally:
-            browser.process.terminate()
-            browser.process.wait()
+def check_speed(browser, address):
+    for size, key_limit, limit in CASES:
+        browser.open(address)
+        times = browser.run(f"({INTERVIEW})(...{json.dumps(long_history(**size))})")
+        print(size, times)
+        if times["key"] > key_limit or max(times.values()) > limit:
+            sys.exit("That's too slow.")
 
 
 if __name__ == "__main__":
-    main()
+    chromium.visit_site(check_speed)

@@ -6,10 +6,11 @@ import ./catalog { Catalog }
 import ./godwit
 import ./guide
 import ./interview { Interview, Span }
-import ./made_up { made_up_text }
+import ./made_up { made_up_product, made_up_text }
 import ./reading
 import ./samples { tern, tern_with_split }
 import ./stations { stations_of }
+import ./trips { Draw, Trip, random_answers, random_machine, random_trip }
 
 // A made-up history in which defaults often change, and a feature adds a stop at any release.
 fn restless_history() -> Text fails reading.Mistake {
@@ -68,29 +69,31 @@ fn is_part_of(path: [Text], whole: [Text]) -> Bool {
 
 fn are_related(a: [Text], b: [Text]) -> Bool { is_part_of(a, b) or is_part_of(b, a) }
 
-// A switch as she sees it, in a guide with these `stops`.
-data Seen { at: Size, name: Text, value: Text, is_on: Bool, path: List<Text>, stops: List<Size> }
+// A switch as she sees it, in a guide with these `stops`. Its setting is described by `about`, and
+// now has the `default`.
+data Seen { switch: Switch, is_on: Bool, about: Text, default: Text, stops: List<Size> }
 
 fn seen_by(reader: Interview, releases: [Release]) -> List<Seen> {
   route = stations_of(releases, reader.chosen, reader.switched_on(releases))
   legs = guide.plan(reader.file(), route, reader.span.have, reader.span.want)
-  expect reader.stops(releases) == legs.map(it => it.to)
-  paths = paths_in(releases)
-  legs.flat_map(leg => leg.raised.map(it => Seen {
-    at: leg.to,
-    name: it.now.name,
-    value: it.was.default,
-    is_on: leg.kept.has(Line.setting(it.now.name, it.was.default)),
-    path: paths[leg.to][it.now.name],
-    stops: legs.map(other => other.to),
+  stops = legs.map(it => it.to)
+  expect reader.stops(releases) == stops
+  legs.flat_map(leg => leg.raised.map(it => {
+    is_on = leg.kept.has(Line.setting(it.now.name, it.was.default))
+    expect is_on == lines.mentions(leg.kept, it.now.name)
+    switch = Switch { at: leg.to, name: it.now.name, value: it.was.default }
+    Seen { switch, is_on, about: it.now.about, default: it.now.default, stops }
   }))
 }
 
+// A switch as she left it, with its setting's path.
+data Flip { seen: Seen, path: List<Text> }
+
 // The flips that kept the setting at `path` at `value`, and that she hasn't gone back on.
-fn keeping(flips: [Seen], path: [Text], value: Text) -> List<Seen> {
-  var standing = List<Seen>()
-  for flip in flips.filter(it => it.value == value and are_related(it.path, path)) {
-    if flip.is_on {
+fn keeping(flips: [Flip], path: [Text], value: Text) -> List<Flip> {
+  var standing = List<Flip>()
+  for flip in flips.filter(it => it.seen.switch.value == value and are_related(it.path, path)) {
+    if flip.seen.is_on {
       standing.push(flip)
     } else {
       standing.retain(it => not are_related(it.path, flip.path))
@@ -121,41 +124,85 @@ test "wherever her stops move, a switch is on if she kept its setting at its val
   releases = reading.read(restless_history()).releases
   paths = paths_in(releases)
   var reader = Interview { span: Span { have: Sim.below(releases.size) / 3, want: releases.size } }
-  var flips = List<Seen>()
+  var flips = List<Flip>()
   for _ in 0..20 {
     move_stops(edit reader, releases)
     unchosen =
       every_branch(releases[reader.span.have + 1..]).filter(it => not reader.chosen.has(it))
-    for switch in seen_by(reader, releases) {
+    for seen in seen_by(reader, releases) {
+      own_path = paths[seen.switch.at][seen.switch.name]
       reasons = paths
         .flat_map(it => it.values())
-        .filter(path => is_part_of(path, switch.path) and not path.any(it => unchosen.has(it)))
-        .flat_map(path => keeping(flips, path, switch.value).map(flip => (path, flip)))
+        .filter(path => is_part_of(path, own_path) and not path.any(it => unchosen.has(it)))
+        .flat_map(path => keeping(flips, path, seen.switch.value).map(flip => (path, flip)))
         .filter(((_, flip)) => not flip.path.any(it => unchosen.has(it)))
-      expect not switch.is_on or not reasons.is_empty()
+      expect not seen.is_on or not reasons.is_empty()
 
       // It's on if she kept this setting, or a part that she ends up with. But while her stops are
       // as they were, that only goes for the switch that she flipped.
       is_owed = reasons.any(((path, flip)) => {
-        (path == switch.path or paths[reader.span.want].values().has(path))
-          and (flip.stops != switch.stops or (flip.at, flip.name) == (switch.at, switch.name))
+        (path == own_path or paths[reader.span.want].values().has(path))
+          and (flip.seen.stops != seen.stops or flip.seen.switch == seen.switch)
       })
 
-      expect switch.is_on or not is_owed
+      expect seen.is_on or not is_owed
     }
 
     for _ in 0..Sim.below(3) {
       before = seen_by(reader, releases)
       if before.is_empty() { break }
       picked = sim.one_of(before)
-      flip = Seen { ..picked, is_on: not picked.is_on }
-      reader.keep(releases, Switch { at: flip.at, name: flip.name, value: flip.value }, flip.is_on)
-      flips.push(flip)
+      flipped = Seen { ..picked, is_on: not picked.is_on }
+      reader.keep(releases, picked.switch, flipped.is_on)
+      flips.push(Flip { seen: flipped, path: paths[picked.switch.at][picked.switch.name] })
 
       // That switch flips, and no other.
       after = seen_by(reader, releases)
-      expect after.has(flip)
-      expect after.all(it => it == flip or not before.has(Seen { ..it, is_on: not it.is_on }))
+      expect after.has(flipped)
+      expect after.all(it => it == flipped or not before.has(Seen { ..it, is_on: not it.is_on }))
+    }
+  }
+}
+
+// Her interview once she has turned on one switch, and that switch as it was, if there's any.
+fn keeping_one(trip: Trip) -> (Interview, Seen)? {
+  var reader = Interview { span: Span { have: trip.have, want: trip.want }, chosen: trip.chosen }
+  reader.set_file(trip.file)
+  offered = seen_by(reader, trip.product.releases)
+  if offered.is_empty() { return none }
+  picked = sim.one_of(offered)
+  reader.keep(trip.product.releases, picked.switch, true)
+  (reader, picked)
+}
+
+test "keeping one default switches on no other" (draw: Draw) {
+  trip = random_trip(made_up_product(), draw)
+  (reader, picked) = keeping_one(trip) else return
+  expect seen_by(reader, trip.product.releases).filter(it => it.is_on)
+    == [Seen { ..picked, is_on: true }]
+}
+
+// A setting's description stays the same when it's renamed.
+fn is_same_change(a: Seen, b: Seen) -> Bool {
+  a.about == b.about and a.switch.value == b.switch.value and a.default == b.default
+}
+
+test "what she keeps stays kept on any route, and nothing else is, until she switches it off" (
+  draw: Draw,
+) {
+  (trip, releases) = (random_trip(godwit.product, draw), godwit.releases)
+  (reader, picked) = keeping_one(trip) else return
+  text = lines.print(random_machine(releases, trip.have).file())
+  var moved = Interview { ..reader, text, chosen: random_answers(releases) }
+  for want in trip.have + 1..releases.size {
+    moved.span = Span { have: trip.have, want }
+    for seen in seen_by(moved, releases) {
+      expect seen.is_on == is_same_change(seen, picked)
+      if not seen.is_on { continue }
+
+      var second_thoughts = Interview { ..reader, chosen: moved.chosen }
+      second_thoughts.keep(releases, seen.switch, false)
+      expect seen_by(second_thoughts, releases).all(it => not it.is_on)
     }
   }
 }
@@ -167,7 +214,8 @@ fn tern_reader(history: Str, file: Str) -> (Interview, List<Release>) fails read
 }
 
 fn states(reader: Interview, releases: [Release]) -> List<Text> {
-  seen_by(reader, releases).map(it => "{it.name} {it.value} {if it.is_on { "on" } else { "off" }}")
+  seen_by(reader, releases)
+    .map(it => "{it.switch.name} {it.switch.value} {if it.is_on { "on" } else { "off" }}")
 }
 
 test "a part that she'll never have doesn't keep the whole, though it's still kept itself" {
