@@ -36,8 +36,8 @@ pub live chosen = @saved.value.chosen
 pub live follow_ups = questions.to_ask(@file, @ahead, @chosen)
 pub live is_all_answered = @follow_ups.all(it => it.is_answered(@chosen))
 
-live kept = @saved.value.switched_on(@releases)
-live route = stations_of(@releases, @chosen, @kept)
+live switched_on = @saved.value.switched_on(@releases)
+live route = stations_of(@releases, @chosen, @switched_on)
 live is_finished = @file_problems.is_empty() and @is_all_answered
 
 // There are no legs until the interview is finished, or if a withdrawn stopover blocks her way.

@@ -6,7 +6,7 @@ fn setting(name: Str, default: Str) -> Setting {
 }
 
 fn station(history: [Edit], settings: [Setting]) -> Station {
-  Station { edits: history, settings, stopover: none, kept: [] }
+  Station { edits: history, settings, stopover: none, switched_on: [] }
 }
 
 // The lines that would keep the defaults that are raised on a jump over the whole of `route`.

@@ -6,13 +6,14 @@ import ./edits { Edit, edited_in_turn, heirs_in_turn }
 import ./history { Product }
 import ./lines { Line, sets }
 import ./stations {
-  Station, edits_between, history_between, is_consistent, is_required, replayed, replays_join,
+  Station, Switch, edits_between, history_between, is_consistent, is_required, replayed,
+  replays_join,
 }
 
 part guide_proofs
 
 // One jump, from a release that the reader runs to the next. `from` and `to` are their positions.
-// `before` is her file at the start. She makes the `steps` and then adds the `kept` lines.
+// `before` is her file at the start. She makes the `steps` and then adds the `kept_lines`.
 // `relied` has each default that she relies on along the way, and `raised` those that change.
 pub data Leg {
   key from: Size,
@@ -21,7 +22,7 @@ pub data Leg {
   steps: List<Edit>,
   relied: List<Reliance>,
   raised: List<ChangedDefault>,
-  kept: List<Line>,
+  kept_lines: List<Line>,
   after: List<Line>,
 }
 
@@ -35,7 +36,7 @@ pub spec fn keeps_the_rules(leg: Leg, stations: [Station]) -> Bool {
   stepped = edited_in_turn(leg.before, leg.steps)
 
   stepped == replayed(leg.before, stations, leg.from, leg.to)
-    and leg.after == stepped + leg.kept
+    and leg.after == stepped + leg.kept_lines
     and never_clashes(leg.before, leg.steps, stepped)
     and (every step in leg.steps {
       every move in step.moves { is_needed(move, leg.before, history) }
@@ -61,19 +62,24 @@ pub spec fn lists_what_she_relies_on(leg: Leg, stations: [Station]) -> Bool {
 pub spec fn has_no_repeats(leg: Leg) -> Bool {
   leg.relied.all_distinct(it => it)
     and leg.raised.all_distinct(it => it.now.name)
-    and leg.kept.all_distinct(line => line.name)
+    and leg.kept_lines.all_distinct(line => line.name)
 }
 
 // A leg adds one line for each raised default that she asked to keep, and no others. The line gives
 // the setting's new name the value that she relied on, which is the one that she asked for.
 pub spec fn keeps_as_asked(leg: Leg, stations: [Station]) -> Bool {
   if leg.to >= stations.size { return false }
-  asked = leg.raised.filter(it => stations[leg.to].kept.has((it.now.name, it.was.default)))
+  switched_on = stations[leg.to].switched_on
+  asked = leg.raised.filter(it => switched_on.has(Switch {
+    at: leg.to,
+    name: it.now.name,
+    value: it.was.default,
+  }))
 
-  leg.kept.size == asked.size
-    and (every i, line in leg.kept { sets(line, asked[i].now.name, asked[i].was.default) })
-    and every line in leg.kept {
-      any it in stations[leg.to].kept { sets(line, it.0, it.1) }
+  leg.kept_lines.size == asked.size
+    and (every i, line in leg.kept_lines { sets(line, asked[i].now.name, asked[i].was.default) })
+    and every line in leg.kept_lines {
+      any switch in switched_on { sets(line, switch.name, switch.value) }
     }
 }
 
@@ -82,7 +88,7 @@ pub spec fn kept_until(legs: [Leg], stations: [Station], to: Int) -> [Line] {
   require to < stations.size and every leg in legs { leg.to <= to }
 
   last = legs.last() else return []
-  kept_until(legs[..legs.size - 1], stations, to) + replayed(last.kept, stations, last.to, to)
+  kept_until(legs[..legs.size - 1], stations, to) + replayed(last.kept_lines, stations, last.to, to)
 }
 
 // A leg skips no release that the reader has to stop at, and ends early for no other.
@@ -151,7 +157,7 @@ pub fn plan(file: [Line], stations: [Station], have: Size, want: Size) -> List<L
   claim result.last() is some(last) and last.to == want
 
   // Unless she adds lines to keep old defaults, the whole guide ends where the long way does.
-  claim if result.all(leg => leg.kept.is_empty()) {
+  claim if result.all(leg => leg.kept_lines.is_empty()) {
     result.last() is some(last) and last.after == replayed(file, stations, have, want)
   }
 
@@ -161,7 +167,7 @@ pub fn plan(file: [Line], stations: [Station], have: Size, want: Size) -> List<L
 
   var legs = List<Leg>(), at = have, current: List<Line> = copy file
   while at < want {
-    invariant if legs.all(leg => leg.kept.is_empty()) {
+    invariant if legs.all(leg => leg.kept_lines.is_empty()) {
       current == replayed(file, stations, have, at)
     }
 
@@ -197,10 +203,10 @@ fn next_leg(before: [Line], stations: [Station], from: Size, want: Size) -> Leg 
   relied = defaults.relied_on(before, stations, from, to)
   raised = defaults.changed(relied, stations, to)
   proof raised_once(raised, before, stations, from, to)
-  kept = raised
-    .filter(it => stations[to].kept.has((it.now.name, it.was.default)))
-    .map(it => it.keeping_line())
-  Leg { from, to, before, steps, relied, raised, kept, after: edits.apply(before, steps) + kept }
+  kept_lines =
+    raised.filter(it => stations[to].switched_on.has(it.switch_at(to))).map(it => it.keeping_line())
+  after = edits.apply(before, steps) + kept_lines
+  Leg { from, to, before, steps, relied, raised, kept_lines, after }
 }
 
 fn next_stop(file: [Line], stations: [Station], from: Size, want: Size) -> Size {

@@ -7,9 +7,14 @@ fn legs_for(
   have: Str,
   want: Str,
   chosen: [Text] = [],
-  kept: [Switch] = [],
+  switched_on: [Switch] = [],
 ) -> List<Leg> {
-  plan(lines.parse(text), stations_of(releases, chosen, kept), position_of(have), position_of(want))
+  plan(
+    lines.parse(text),
+    stations_of(releases, chosen, switched_on),
+    position_of(have),
+    position_of(want),
+  )
 }
 
 // Each leg's release, followed by its moves.
@@ -60,7 +65,7 @@ test "a default is raised under its new name" {
 }
 
 test "a default that she keeps at a stopover is carried on like any other line" {
-  legs = legs_for("", "2.3", "4.1", kept: [
+  legs = legs_for("", "2.3", "4.1", switched_on: [
     Switch { at: position_of("3.0"), name: "keep_days", value: "90" },
     Switch { at: position_of("3.0"), name: "source", value: "~" },
   ])

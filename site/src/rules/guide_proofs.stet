@@ -12,7 +12,7 @@ proof fn leg_goes_the_long_way(
   require every earlier in legs { earlier.to <= leg.from }
   require leg.before
     == replayed(file, stations, have, leg.from) + kept_until(legs, stations, leg.from)
-  require leg.after == replayed(leg.before, stations, leg.from, leg.to) + leg.kept
+  require leg.after == replayed(leg.before, stations, leg.from, leg.to) + leg.kept_lines
 
   claim leg.after
     == replayed(file, stations, have, leg.to) + kept_until(legs + [leg], stations, leg.to)
@@ -36,10 +36,10 @@ proof fn kept_lines_carry_on(legs: [Leg], stations: [Station], from: Int, to: In
   if legs.last() is some(last) {
     earlier = legs[..legs.size - 1]
     kept_lines_carry_on(earlier, stations, from, to)
-    replays_join(last.kept, stations, last.to, from, to)
+    replays_join(last.kept_lines, stations, last.to, from, to)
     lines_are_independent(
       kept_until(earlier, stations, from),
-      replayed(last.kept, stations, last.to, from),
+      replayed(last.kept_lines, stations, last.to, from),
       history,
     )
   } else {

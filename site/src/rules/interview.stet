@@ -18,8 +18,8 @@ pub data Interview {
   text: Text = "",
   // The branches that she needs, where features forked.
   chosen: List<Text> = [],
-  // The old defaults that she's keeping.
-  kept: List<Choice> = [],
+  // What she has said with "Keep it". Her stops decide which switches these turn on.
+  choices: List<Choice> = [],
   // The instructions that she has ticked off.
   done: List<Text> = [],
   // The text of the history that all of this was said under, unless that's Godwit's. They're saved
@@ -28,10 +28,7 @@ pub data Interview {
 }
 
 // What was once saved as "kept" isn't lost, since `read_saved` reads it as an OldSave.
-pub Interview is Json {
-  kept as "choices"
-  removed = ["kept"]
-}
+pub Interview is Json { removed = ["kept"] }
 
 pub fn Interview.blank(history: Text?, product: Product) -> Interview {
   require product.can_have(0)
@@ -58,9 +55,9 @@ pub fn read_saved(text: Str) -> Interview? {
   saved = try json.try_decode<Interview>(text)
   product = try product_of(saved.history)
   if not product.can_want(saved.span.want) { return none }
-  if saved.kept.any(it => it.switch.at >= product.releases.size) { return none }
+  if saved.choices.any(it => it.switch.at >= product.releases.size) { return none }
   older = try json.try_decode<OldSave>(text)
-  Interview { ..saved, kept: saved.kept + older.choices(saved, product.releases) }
+  Interview { ..saved, choices: saved.choices + older.choices(saved, product.releases) }
 }
 
 // A line that the checklist took out of her file, and where it would be if they were all put back.
@@ -74,11 +71,11 @@ pub fn Interview.set_have(edit self, have: Size, product: Product) {
   claim @span.want == if have < old @span.want { old @span.want } else { product.latest() }
 
   @span = Span { have, want: if have < @span.want { @span.want } else { product.latest() } }
-  @kept.clear()
+  @choices.clear()
   @done.clear()
 }
 
-pub fn Interview.has_progress(self) -> Bool { not (@kept.is_empty() and @done.is_empty()) }
+pub fn Interview.has_progress(self) -> Bool { not (@choices.is_empty() and @done.is_empty()) }
 
 // Whether anything but the two releases differs from a blank interview and from every example.
 pub fn Interview.has_own_work(self) -> Bool {
@@ -162,37 +159,37 @@ pub fn Interview.stops(self, releases: [Release]) -> List<Size> {
 }
 
 pub fn Interview.switched_on(self, releases: [Release]) -> List<Switch> {
-  claim every switch in result { @kept.any(it => it.is_about(switch, releases)) }
-  claim every choice in @kept {
+  claim every switch in result { @choices.any(it => it.is_about(switch, releases)) }
+  claim every choice in @choices {
     choice.stops != @stops(releases) or result.has(choice.switch)
   }
 
-  if @kept.is_empty() { return [] }
+  if @choices.is_empty() { return [] }
   declined = keeping.declined_in(releases[@span.have + 1..], @chosen)
-  keeping.switched_on(@kept, releases, declined, @stops(releases))
+  keeping.switched_on(@choices, releases, declined, @stops(releases))
 }
 
 pub fn Interview.keep(edit self, releases: [Release], switch: Switch, is_kept: Bool) {
   // So by the claims of `switched_on`, the switch is now as she asked.
   claim if is_kept {
-    @kept.any(it => it.switch == switch and it.stops == @stops(releases))
+    @choices.any(it => it.switch == switch and it.stops == @stops(releases))
   } else {
-    not @kept.any(it => it.is_about(switch, releases))
+    not @choices.any(it => it.is_about(switch, releases))
   }
 
-  claim identical(self, Interview { ..old self, kept: @kept })
+  claim identical(self, Interview { ..old self, choices: @choices })
 
   // Her other choices stand, and no other value comes to be kept.
-  claim every choice in old @kept { choice.is_about(switch, releases) or @kept.has(choice) }
-  claim every choice in @kept {
+  claim every choice in old @choices { choice.is_about(switch, releases) or @choices.has(choice) }
+  claim every choice in @choices {
     (is_kept and choice.switch == switch)
-      or (old @kept).any(it => it.switch.value == choice.switch.value)
+      or (old @choices).any(it => it.switch.value == choice.switch.value)
   }
 
   if is_kept {
-    @kept.push(Choice { switch, stops: @stops(releases) })
+    @choices.push(Choice { switch, stops: @stops(releases) })
   } else {
-    @kept = keeping.without(@kept, switch, releases)
+    @choices = keeping.without(@choices, switch, releases)
   }
 }
 

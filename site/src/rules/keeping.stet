@@ -5,11 +5,17 @@ import ./history { Change, Release, every_branch }
 import ./lines { Line }
 import ./stations { Switch }
 
-// A switch that she turned on, when her legs ended at `stops`. There are none if it's a part that
-// was left on when she switched off another, and then the switch is where that part began.
+// A switch that she turned on, when her legs ended at `stops`, or else a part that was left on.
 pub data Choice { switch: Switch, stops: List<Size> }
 
 pub Choice is Json
+
+// A part that stays kept when she has kept the whole, and switches off another part. Its `switch`
+// is where the part began. She never flipped that in any guide, so it's saved with no stops, while
+// a guide always has at least one.
+fn Choice.part_left_on(switch: Switch) -> Choice { Choice { switch, stops: [] } }
+
+fn Choice.is_part_left_on(self) -> Bool { @stops.is_empty() }
 
 // What each release calls one setting: the whole that it came from, and then its parts in every
 // branch. `branches` are those that it went down to get its name.
@@ -70,7 +76,9 @@ fn name_before(change: Change, name: Text, edit branches: List<Text>) -> Text? {
   }
 }
 
-// Where her legs end.
+// Where her legs end. The planner finds the same stops, but it has to be told which switches are
+// on, and that depends on the stops. They can be found first, since only her features decide them,
+// and "Keep it" adds none. `seen_by`, in the tests, checks that the two agree.
 pub fn stops_of(
   file: [Line],
   releases: [Release],
@@ -130,7 +138,7 @@ fn Choice.switches(self, releases: [Release], declined: [Text], stops: [Size]) -
 
   // A part that she'll never have mustn't keep the whole, or she couldn't switch that off.
   next_stop = stops.first_where(it => it >= @switch.at)
-  is_gone = @stops.is_empty() and next_stop is some(at) and lineage.names[at].is_empty()
+  is_gone = @is_part_left_on() and next_stop is some(at) and lineage.names[at].is_empty()
   if is_gone or lineage.branches.any(it => declined.has(it)) { return [] }
   stops.flat_map(at => lineage.names[at].map(name => Switch { at, name, value: @switch.value }))
 }
@@ -148,7 +156,7 @@ pub fn without(choices: [Choice], switch: Switch, releases: [Release]) -> List<C
   for at in since + 1..switch.at + 1 {
     for name in names_after(releases[at], every_way, names[at - 1]) {
       if names[at].has(name) { continue }
-      parts.push(Choice { switch: Switch { at, name, value: switch.value }, stops: [] })
+      parts.push(Choice.part_left_on(Switch { at, name, value: switch.value }))
     }
   }
 

@@ -79,8 +79,8 @@ fn seen_by(reader: Interview, releases: [Release]) -> List<Seen> {
   stops = legs.map(it => it.to)
   expect reader.stops(releases) == stops
   legs.flat_map(leg => leg.raised.map(it => {
-    is_on = leg.kept.has(Line.setting(it.now.name, it.was.default))
-    expect is_on == lines.mentions(leg.kept, it.now.name)
+    is_on = leg.kept_lines.has(Line.setting(it.now.name, it.was.default))
+    expect is_on == lines.mentions(leg.kept_lines, it.now.name)
     switch = Switch { at: leg.to, name: it.now.name, value: it.was.default }
     Seen { switch, is_on, about: it.now.about, default: it.now.default, stops }
   }))
@@ -257,12 +257,14 @@ test "an older save opens with just the switches that were on" (_: u8) {
   for at, edit station in route {
     for it in station.settings.filter(_ => Sim.below(3) == 0) {
       marks.push((at, it.name))
-      for value in 0..3 { station.kept.push((it.name, "{value}")) }
+      for value in 0..3 {
+        station.switched_on.push(Switch { at, name: it.name, value: "{value}" })
+      }
     }
   }
 
   opened = opened_from_marks(reader, marks)
-  expect Interview { ..opened, kept: [] } == reader
+  expect Interview { ..opened, choices: [] } == reader
   expect interview.read_saved(json.encode(opened)) == opened
   now = stations_of(releases, reader.chosen, opened.switched_on(releases))
   expect guide.plan(reader.file(), now, 0, reader.span.want)

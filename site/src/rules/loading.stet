@@ -10,7 +10,7 @@ pub data Losses { answers: Bool, interview: Bool, history: Bool }
 pub fn Losses.are_any(self) -> Bool { @answers or @interview or @history }
 
 spec fn has_no_answers(interview: Interview) -> Bool {
-  interview.chosen.is_empty() and interview.kept.is_empty() and interview.done.is_empty()
+  interview.chosen.is_empty() and interview.choices.is_empty() and interview.done.is_empty()
 }
 
 spec fn has_same_versions(

@@ -11,7 +11,7 @@ const at_work = Interview {
   span: Span { have: 1, want: 2 },
   text: "use cache\n",
   chosen: ["disk"],
-  kept: [Choice { switch: Switch { at: 2, name: "disk_size", value: "64MB" }, stops: [2] }],
+  choices: [Choice { switch: Switch { at: 2, name: "disk_size", value: "64MB" }, stops: [2] }],
   done: ["2 Install Heron 3.0 "],
 }
 
@@ -26,9 +26,9 @@ fn after_loading(before: Interview, text: Str) -> (Interview, Text) {
 
 test "a changed history keeps her file and her two releases, and nothing else" {
   text = heron_with([(8, "release 1.5\nrelease 2.0")])
-  kept = Interview { history: text, span: Span { have: 2, want: 3 }, text: "use cache\n" }
-  expect after_loading(at_work, text) == (kept, "answers")
-  expect after_loading(kept, heron).1 == ""
+  loaded = Interview { history: text, span: Span { have: 2, want: 3 }, text: "use cache\n" }
+  expect after_loading(at_work, text) == (loaded, "answers")
+  expect after_loading(loaded, heron).1 == ""
 }
 
 test "she gets the first and the last release if hers have gone, or have changed places" {

@@ -3,10 +3,10 @@ import ./helpers { whole_guide }
 import ./stations { Switch }
 
 test "each chapter has its own steps, command and file" {
-  kept = Switch { at: position_of("2.1"), name: "cipher", value: "aes-128" }
+  switch = Switch { at: position_of("2.1"), name: "cipher", value: "aes-128" }
   file = lines.parse("use encryption\ntimeout = 5s")
   (have, want) = (position_of("2.0"), position_of("2.2"))
-  expect whole_guide(product, file, have, want, switched_on: [kept]).markdown == """
+  expect whole_guide(product, file, have, want, switched_on: [switch]).markdown == """
     # Upgrading Godwit from 2.0 to 2.2
 
     ## Stop over at 2.1

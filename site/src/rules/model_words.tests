@@ -215,7 +215,9 @@ test "she's warned of each value that goes to several branches, at its step and 
     trip.file.filter_map(it => warning_for(releases, it, trip.have, want, end, chosen))
   )
   for leg in chapters.map(it => it.leg) {
-    expected.append(leg.kept.filter_map(it => warning_for(releases, it, leg.to, want, end, chosen)))
+    expected.append(
+      leg.kept_lines.filter_map(it => warning_for(releases, it, leg.to, want, end, chosen))
+    )
   }
 
   rows = whole.markdown.lines()

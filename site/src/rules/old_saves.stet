@@ -7,15 +7,15 @@ import ./interview { Interview }
 import ./keeping { Choice, lineage_of, names_after }
 import ./stations { Station, Switch, stations_of }
 
-pub data OldSave { kept: List<(Size, Text)> = [] }
+pub data OldSave { marks: List<(Size, Text)> = [] }
 
-pub OldSave is Json
+pub OldSave is Json { marks as "kept" }
 
 // Choices that turn on just the switches that were on. A mark that isn't in her guide now is a
 // choice too, if there's only one value that she can have kept.
 pub fn OldSave.choices(self, reader: Interview, releases: [Release]) -> List<Choice> {
-  if @kept.is_empty() { return [] }
-  (marks, every_way) = (Set.of(@kept), every_branch(releases))
+  if @marks.is_empty() { return [] }
+  (marks, every_way) = (Set.of(@marks), every_branch(releases))
   route = stations_of(releases, reader.chosen, [])
   var switches = List<Switch>(), written = List<Text>()
   for leg in guide.plan(reader.file(), route, reader.span.have, reader.span.want) {
@@ -30,7 +30,7 @@ pub fn OldSave.choices(self, reader: Interview, releases: [Release]) -> List<Cho
     }
   }
 
-  for (at, name) in @kept.filter(it => it.0 < releases.size) {
+  for (at, name) in @marks.filter(((at, _)) => at < releases.size) {
     // Only the end of a run says which parts of a split she kept.
     is_run_on = releases.get(at + 1) is some(next)
       and names_after(next, every_way, [name]).any(it => marks.has((at + 1, it)))

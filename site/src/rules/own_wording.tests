@@ -88,8 +88,8 @@ test "a swap says which parts were removed too, and a step that leaves no line d
 test "a default that she keeps, and that then goes to two branches, is warned of at her new file" {
   rest =
     "stopover go\ndefault s = 2\nrelease 3\nfork f\nbranch g takes s as t\nbranch h takes s as u"
-  kept = Switch { at: 1, name: "s", value: "1" }
-  chapters = guide_for(rest, "use f", chosen: ["g", "h"], switched_on: [kept]).chapters
+  switch = Switch { at: 1, name: "s", value: "1" }
+  chapters = guide_for(rest, "use f", chosen: ["g", "h"], switched_on: [switch]).chapters
   expect chapters[1].file_warnings == ["Check `t` and `u`: each has the value of your `s`."]
 }
 

@@ -10,12 +10,12 @@ pub data Switch { at: Size, name: Text, value: Text }
 
 pub Switch is Json
 
-// `kept` has each setting and value that she wants to keep, should the guide offer that here.
+// `switched_on` has the switches that are on here, should the guide offer them.
 pub data Station {
   edits: List<Edit>,
   settings: List<Setting>,
   stopover: Stopover?,
-  kept: List<(Text, Text)>,
+  switched_on: List<Switch>,
 }
 
 pub spec fn follows_releases(stations: [Station], releases: [Release], chosen: [Text]) -> Bool {
@@ -23,15 +23,13 @@ pub spec fn follows_releases(stations: [Station], releases: [Release], chosen: [
     and every at, station in stations { follows_notes(station.edits, releases[at].notes, chosen) }
 }
 
-// `chosen` names the branches that she needs, and `kept` has the switches that are on.
-pub fn stations_of(releases: [Release], chosen: [Text], kept: [Switch]) -> List<Station> {
+// `chosen` names the branches that she needs.
+pub fn stations_of(releases: [Release], chosen: [Text], switched_on: [Switch]) -> List<Station> {
   claim follows_releases(result, releases, chosen)
   claim every at, station in result { station.stopover == releases[at].stopover }
   claim every at, station in result {
-    every name: Text {
-      every value: Text {
-        station.kept.has((name, value)) == kept.has(Switch { at, name, value })
-      }
+    every switch: Switch {
+      station.switched_on.has(switch) == (switch.at == at and switched_on.has(switch))
     }
   }
 
@@ -40,7 +38,7 @@ pub fn stations_of(releases: [Release], chosen: [Text], kept: [Switch]) -> List<
     edits: releases[at].notes.map(note => note.change.as_edit(chosen)),
     settings: catalogs[at].settings,
     stopover: releases[at].stopover,
-    kept: kept.filter(it => it.at == at).map(it => (it.name, it.value)),
+    switched_on: switched_on.filter(it => it.at == at),
   })
 }
 

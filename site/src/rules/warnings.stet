@@ -17,7 +17,7 @@ pub fn for_moves(moves: [Move], station: Station) -> List<Text> {
 pub fn for_file(legs: [Leg], stations: [Station]) -> List<Text> {
   (first, want) = (legs[0], legs[legs.size - 1].to)
   for_lines(first.before, stations, first.from, want)
-    + legs.flat_map(leg => for_lines(leg.kept, stations, leg.to, want))
+    + legs.flat_map(leg => for_lines(leg.kept_lines, stations, leg.to, want))
 }
 
 fn for_lines(file: [Line], stations: [Station], since: Size, want: Size) -> List<Text> {

@@ -56,7 +56,7 @@ pub spec fn words_its_leg(chapter: Chapter, stations: [Station], product: Produc
     and said[0].title == "Install {product.name} {release.version}"
     and warns_of_withdrawals(said[0].warnings, leg, product.releases)
     and (every i, step in leg.steps { words_step(said[1 + i], step, leg.before) })
-    and (every i, it in leg.raised { words_default(said[first_review + i], it, leg.kept) })
+    and (every i, it in leg.raised { words_default(said[first_review + i], it, leg.kept_lines) })
     and (if has_command { words_command(said[command_at], station) })
 }
 
@@ -105,12 +105,12 @@ spec fn is_title_of(title: Str, step: Edit) -> Bool {
 }
 
 // It gives both values. Its switch is on, and it shows a line, exactly if the leg adds that line.
-spec fn words_default(said: Instruction, default: ChangedDefault, kept: [Line]) -> Bool {
+spec fn words_default(said: Instruction, default: ChangedDefault, kept_lines: [Line]) -> Bool {
   (was, now) = (default.was, default.now)
   said.title == "`{now.name}` now defaults to `{now.default}`, not `{was.default}`"
-    and said.task == :review(default, kept.any(line => line.name == now.name))
+    and said.task == :review(default, kept_lines.any(line => line.name == now.name))
     and said.removed.is_empty()
-    and shows(said.added, kept.filter(line => line.name == now.name))
+    and shows(said.added, kept_lines.filter(line => line.name == now.name))
 }
 
 spec fn words_command(said: Instruction, station: Station) -> Bool {
@@ -298,14 +298,14 @@ fn reason_of(note: Note, chosen: [Text]) -> Text {
 }
 
 fn review(default: ChangedDefault, leg: Leg, heirs: [Heir], releases: [Release]) -> Instruction {
-  claim words_default(result, default, leg.kept)
+  claim words_default(result, default, leg.kept_lines)
 
   (was, now) = (default.was, default.now)
   cause = heirs.first_where(it => it.name == now.name)?.cause
     else panic("a changed default comes from a note")
   knew_another_name = default.since == leg.from and was.name != now.name
   old_name = if knew_another_name { "You knew this as `{was.name}`." } else { "" }
-  added = leg.kept.filter(line => line.name == now.name).map(line => line.text())
+  added = leg.kept_lines.filter(line => line.name == now.name).map(line => line.text())
   Instruction {
     title: "`{now.name}` now defaults to `{now.default}`, not `{was.default}`",
     task: :review(default, not added.is_empty()),
