@@ -4,10 +4,11 @@ import ./rules/catalog { Catalog }
 import ./rules/godwit
 import ./rules/guide { Leg, Outcome }
 import ./rules/history { Product }
-import ./rules/interview { Interview, RemovedLine }
+import ./rules/interview { Interview }
 import ./rules/lines
 import ./rules/problems { Fix, Problem }
 import ./rules/questions
+import ./rules/removed_lines { RemovedLine }
 import ./rules/stations { Switch, stations_of }
 import ./rules/tracks
 import ./rules/verdicts
@@ -84,7 +85,7 @@ pub fn set_value(name: Str, typed: Str) { change(it => it.set_value(name, typed)
 pub fn use_feature(name: Str) { change(it => it.use_feature(name)) }
 
 pub fn set_aside(removed: [RemovedLine], names: [Text], is_out: Bool) -> List<RemovedLine> {
-  change(it => it.set_aside(removed, names, is_out)) else removed
+  change(it => removed_lines.set_aside(edit it, removed, names, is_out)) else removed
 }
 
 pub fn mend(problem: Problem, fix: Fix) {

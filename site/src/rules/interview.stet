@@ -60,9 +60,6 @@ pub fn read_saved(text: Str) -> Interview? {
   Interview { ..saved, choices: saved.choices + older.choices(saved, product.releases) }
 }
 
-// A line that the checklist took out of her file, and where it would be if they were all put back.
-pub data RemovedLine { at: Size, line: Line }
-
 // If she picks the release that she wanted, or a later one, she's taken to want the latest.
 pub fn Interview.set_have(edit self, have: Size, product: Product) {
   require product.can_have(have) and product.can_want(@span.want)
@@ -121,37 +118,11 @@ pub fn Interview.use_feature(edit self, name: Str) {
   if not lines.mentions(file, name) { @set_file(file + [Line.feature(name)]) }
 }
 
-// Takes the lines with these `names` out of her file, or puts them back. `removed` has the lines
-// that were out until now, and the result those that are out afterward.
-pub fn Interview.set_aside(
-  edit self,
-  removed: [RemovedLine],
-  names: [Text],
-  is_out: Bool,
-) -> List<RemovedLine> {
-  file = @file()
-  var all = file.map(line => (line, false))
-
-  // She may have edited the file since, so it may be shorter, or have some of those names again.
-  for it in removed {
-    if not lines.mentions(file, it.line.name) { all.insert(min(it.at, all.size), (it.line, true)) }
-  }
-
-  var left = List<Line>(), out = List<RemovedLine>()
-  for at, (line, was_out) in all {
-    goes = if names.has(line.name) { is_out } else { was_out }
-    if goes { out.push(RemovedLine { at, line }) } else { left.push(line) }
-  }
-
-  @set_file(left)
-  out
-}
-
 pub fn Interview.choose(edit self, branch: Text, is_chosen: Bool) {
-  claim are_ticked_as(@chosen, old @chosen, [branch], is_chosen)
+  claim is_ticked_as(@chosen, old @chosen, branch, is_chosen)
   claim identical(self, Interview { ..old self, chosen: @chosen })
 
-  tick(edit @chosen, [branch], is_chosen)
+  tick(edit @chosen, branch, is_chosen)
 }
 
 pub fn Interview.stops(self, releases: [Release]) -> List<Size> {
@@ -193,16 +164,16 @@ pub fn Interview.keep(edit self, releases: [Release], switch: Switch, is_kept: B
   }
 }
 
-pub fn Interview.mark_done(edit self, id: Text, is_done: Bool) { tick(edit @done, [id], is_done) }
+pub fn Interview.mark_done(edit self, id: Text, is_done: Bool) { tick(edit @done, id, is_done) }
 
-// Whether the `items` are now ticked or not as she asked, and every other is as it was.
-spec fn are_ticked_as<T: Equal>(now: [T], was: [T], items: [T], is_ticked: Bool) -> Bool {
-  every it: T {
-    now.has(it) == if items.has(it) { is_ticked } else { was.has(it) }
+// Whether the `item` is now ticked or not as she asked, and every other is as it was.
+spec fn is_ticked_as(now: [Text], was: [Text], item: Text, is_ticked: Bool) -> Bool {
+  every it: Text {
+    now.has(it) == if it == item { is_ticked } else { was.has(it) }
   }
 }
 
-fn tick<T: Equal + Copy + Owned>(edit ticked: List<T>, items: [T], is_ticked: Bool) {
-  ticked.retain(other => not items.has(other))
-  if is_ticked { ticked.extend(items) }
+fn tick(edit ticked: List<Text>, item: Text, is_ticked: Bool) {
+  ticked.retain(other => other != item)
+  if is_ticked { ticked.push(item) }
 }

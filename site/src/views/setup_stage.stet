@@ -1,9 +1,9 @@
 // The second question: which features and settings she uses. She can tick them, or paste her file.
 import extra/code_view { CodeField, Mark }
 import ../rules/history { Feature, Setting }
-import ../rules/interview { RemovedLine }
 import ../rules/lines
 import ../rules/problems { Problem }
+import ../rules/removed_lines { RemovedLine }
 import ../session
 import ./parts { Described, Intro, NextButton, Prose }
 
