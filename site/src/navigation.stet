@@ -1,5 +1,6 @@
 // Which stage of the interview is showing. It's kept in the address, so that Back works.
 import router
+import ./rules/saves
 import ./session
 
 pub table Stage | label: Str {
@@ -30,11 +31,11 @@ task correct_address {
   if @stage != @asked_for { router.replace("#{@stage.name}") }
 }
 
-// A saved file may have a # that was once read as a value. She's taken to it when she comes back,
-// even if the address names no stage.
+// She's taken to what she now has to mend in an older save, even if the address names no stage.
 task reopen_at_setup {
-  is_in_doubt = session.file.any(line => line.meaning() is :value_or_comment(_))
-  if is_in_doubt and router.fragment().is_empty() { router.replace("#setup") }
+  if saves.must_reopen_at_setup(session.file) and router.fragment().is_empty() {
+    router.replace("#setup")
+  }
 }
 
 pub fn go(to: Stage) {

@@ -9,17 +9,18 @@ import ./rules/lines
 import ./rules/problems { Fix, Problem }
 import ./rules/questions
 import ./rules/removed_lines { RemovedLine }
+import ./rules/saves
 import ./rules/stations { Switch, stations_of }
 import ./rules/tracks
 import ./rules/verdicts
 import ./rules/wording
 
-live saved = storage.slot("interview", Interview {}, from_text: interview.read_saved)
+live saved = storage.slot("interview", Interview {}, from_text: saves.read_saved)
 
 pub live answers = @saved.value
 pub live history = @saved.value.history
 pub live history_text: Text = @history else godwit.text
-pub live product: Product = interview.product_of(@history) else panic("it was read as it was saved")
+pub live product: Product = saves.product_of(@history) else panic("it was read as it was saved")
 pub live releases = @product.releases
 
 pub live have = @saved.value.span.have

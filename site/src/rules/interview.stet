@@ -5,8 +5,6 @@ import ./godwit
 import ./history { Product, Release }
 import ./keeping { Choice }
 import ./lines { Line }
-import ./old_saves { OldSave }
-import ./reading
 import ./stations { Switch }
 
 // The positions of the release that she has and the one that she wants.
@@ -27,7 +25,7 @@ pub data Interview {
   history: Text? = none,
 }
 
-// What was once saved as "kept" isn't lost, since `read_saved` reads it as an OldSave.
+// What was once saved as "kept" isn't lost, since saves.stet reads it as an OldSave.
 pub Interview is Json { removed = ["kept"] }
 
 pub fn Interview.blank(history: Text?, product: Product) -> Interview {
@@ -36,28 +34,6 @@ pub fn Interview.blank(history: Text?, product: Product) -> Interview {
   claim product.can_want(result.span.want)
 
   Interview { history, span: Span { have: 0, want: product.latest() } }
-}
-
-// A history that was saved before a stray mark could be refused is read as it was then.
-pub fn product_of(history: Text?) -> Product? {
-  text = history else return godwit.product
-  reading.read(text) catch _ {
-    reading.read(text, rule: :older) catch _ { none }
-  }
-}
-
-// What's saved may have been written by hand, or by another version of the page.
-pub fn read_saved(text: Str) -> Interview? {
-  claim if result is some(it) {
-    product_of(it.history) is some(its_product) and its_product.can_want(it.span.want)
-  }
-
-  saved = try json.try_decode<Interview>(text)
-  product = try product_of(saved.history)
-  if not product.can_want(saved.span.want) { return none }
-  if saved.choices.any(it => it.switch.at >= product.releases.size) { return none }
-  older = try json.try_decode<OldSave>(text)
-  Interview { ..saved, choices: saved.choices + older.choices(saved, product.releases) }
 }
 
 // If she picks the release that she wanted, or a later one, she's taken to want the latest.

@@ -1,6 +1,5 @@
 // A reader flips switches and moves her stops at random. A model that reads the notes for itself
 // says which switches must then be on, and which must be off.
-import json
 import sim
 import ./catalog { Catalog }
 import ./godwit
@@ -13,7 +12,7 @@ import ./stations { stations_of }
 import ./trips { Draw, Trip, random_answers, random_machine, random_trip }
 
 // A made-up history in which defaults often change, and a feature adds a stop at any release.
-fn restless_history() -> Text fails reading.Mistake {
+pub fn restless_history() -> Text fails reading.Mistake {
   plain = made_up_text().lines().filter(it => not it.starts_with("stopover")).join("\n")
   catalogs = Catalog.of_each(reading.read(plain).releases)
   var text = "product Egret\nfile egret.conf\n"
@@ -103,7 +102,7 @@ fn keeping(flips: [Flip], path: [Text], value: Text) -> List<Flip> {
   standing
 }
 
-fn move_stops(edit reader: Interview, releases: [Release]) {
+pub fn move_stops(edit reader: Interview, releases: [Release]) {
   have = reader.span.have
   reader.span = Span { have, want: releases.size - 1 - Sim.below(releases.size - 1 - have) / 2 }
   features = Catalog.after(releases[..have + 1]).features.map(it => it.name)
@@ -208,12 +207,12 @@ test "what she keeps stays kept on any route, and nothing else is, until she swi
 }
 
 // A reader of a history that goes on from Tern's, who wants its last release.
-fn tern_reader(history: Str, file: Str) -> (Interview, List<Release>) fails reading.Mistake {
+pub fn tern_reader(history: Str, file: Str) -> (Interview, List<Release>) fails reading.Mistake {
   product = reading.read(history)
   (Interview { ..Interview.blank(history, product), text: file }, product.releases)
 }
 
-fn states(reader: Interview, releases: [Release]) -> List<Text> {
+pub fn states(reader: Interview, releases: [Release]) -> List<Text> {
   seen_by(reader, releases)
     .map(it => "{it.switch.name} {it.switch.value} {if it.is_on { "on" } else { "off" }}")
 }
@@ -238,51 +237,6 @@ test "of two switches for one value, she gets the one that she picks until her s
   expect states(reader, releases) == ["keep_days 90 off", "keep_days 30 off", "keep_days 90 on"]
   reader.span = Span { have: 0, want: 1 }
   expect states(reader, releases) == ["keep_days 90 on"]
-}
-
-fn opened_from_marks(reader: Interview, marks: List<(Size, Text)>) -> Interview {
-  text = json.encode(reader).replace(`"choices":[]`, `"kept":` + json.encode(marks))
-  interview.read_saved(text) else panic("it was set aside")
-}
-
-test "an older save opens with just the switches that were on" (_: u8) {
-  set_time_limit(120s)
-  history = restless_history()
-  releases = reading.read(history).releases
-  var reader = Interview { history, span: Span { have: 0, want: 1 } }
-  move_stops(edit reader, releases)
-
-  // A mark kept its setting at whichever value was offered.
-  var marks = List<(Size, Text)>(), route = stations_of(releases, reader.chosen, [])
-  for at, edit station in route {
-    for it in station.settings.filter(_ => Sim.below(3) == 0) {
-      marks.push((at, it.name))
-      for value in 0..3 {
-        station.switched_on.push(Switch { at, name: it.name, value: "{value}" })
-      }
-    }
-  }
-
-  opened = opened_from_marks(reader, marks)
-  expect Interview { ..opened, choices: [] } == reader
-  expect interview.read_saved(json.encode(opened)) == opened
-  now = stations_of(releases, reader.chosen, opened.switched_on(releases))
-  expect guide.plan(reader.file(), now, 0, reader.span.want)
-    == guide.plan(reader.file(), route, 0, reader.span.want)
-}
-
-// Her switches, if she had this file when the marks were saved, and now has just `use vault`.
-fn states_with_vault(file: Str, marks: List<(Size, Text)>) -> List<Text> fails reading.Mistake {
-  (reader, releases) = tern_reader(tern, file)
-  states(Interview { ..opened_from_marks(reader, marks), text: "use vault" }, releases)
-}
-
-test "an older save's choice follows her stops, unless it wasn't showing and its value is in doubt" {
-  expect states_with_vault("", [(2, "keep_days")]) == ["keep_days 90 on"]
-  expect states_with_vault(each("", "use vault\nkeep_days = 1"), [(1, "keep_days")])
-    == ["keep_days 90 on"]
-  expect states_with_vault("keep_days = 1", [(2, "keep_days"), (2, "junk"), (9, "keep_days")])
-    == ["keep_days 90 off", "keep_days 30 off"]
 }
 
 const v3_2 = godwit.position_of("3.2")

@@ -1,12 +1,11 @@
-import json
 import ./examples { examples }
-import ./history
 import ./keeping { Choice }
 import ./reading
 import ./samples { heron, heron_with, stint, stint_with }
+import ./saves
 import ./stations { Switch }
 
-const at_work = Interview {
+pub const at_work = Interview {
   history: heron,
   span: Span { have: 1, want: 2 },
   text: "use cache\n",
@@ -17,7 +16,7 @@ const at_work = Interview {
 
 // The interview afterward, and what she's asked about first.
 fn after_loading(before: Interview, text: Str) -> (Interview, Text) {
-  current = interview.product_of(before.history) else panic("her history can't be read")
+  current = saves.product_of(before.history) else panic("her history can't be read")
   next = reading.read(text) catch mistake { panic("{mistake.message}") }
   lost = losses(before, current, next)
   asked = [(lost.answers, "answers"), (lost.interview, "interview"), (lost.history, "history")]
@@ -87,37 +86,9 @@ test "she's asked before Godwit's own history replaces her version of it" {
   expect after_loading(edited, godwit.text) == (Interview { text: "log = 1" }, "history")
 }
 
-test "a saved interview is read only if its history is, and has its releases" {
-  expect interview.read_saved(json.encode(at_work)) == at_work
-  damaged = each(
-    Interview { ..at_work, span: Span { have: 1, want: 3 } },
-    Interview { ..at_work, history: "product Heron" },
-    Interview {
-      ..at_work,
-      span: Span { have: 0, want: 1 },
-      history: heron.cut_text("release 3").0,
-    },
-    Interview { history: stint, span: Span { have: 0, want: 1 } },
-  )
-  expect interview.read_saved(json.encode(damaged)) is none
-}
-
 test "under her own history, an example's answers are her own work" {
   var reader = Interview { ..examples[1].answers, history: godwit.text.replace("Godwit", "Avocet") }
   expect reader.has_own_work()
   reader.set_text("use bucket")
   expect reader.chosen == ["cloud", "chat"]
-}
-
-test "a saved history that would now be refused for its | still opens, and reads as it did" {
-  (line, default, about) = each(
-    (`"C:\" | The "root"`, `"C:\"`, `The "root"`),
-    ("x\" | `Code` and \"", "x\"", "`Code` and \""),
-  )
-  text = heron_with([(4, "setting port = {line}")])
-  saved = Interview { ..at_work, history: text }
-  expect interview.read_saved(json.encode(saved)) == saved
-  expect reading.read(text) fails reading.Mistake { line: 4, .. }
-  expect interview.product_of(text)?.releases.first()?.notes.first()?.change
-    == :new_setting(history.Setting { name: "port", default, about })
 }

@@ -1,19 +1,50 @@
-// An older save has no value for a kept default. It has a mark for each release of the run that
-// shares the new default, with what that release calls the setting.
+// Opens a saved interview. All that's only here for the sake of older saves is in this file too.
 import json { Json }
+import ./godwit
 import ./guide
-import ./history { Release, every_branch }
+import ./history { Product, Release, every_branch }
 import ./interview { Interview }
 import ./keeping { Choice, lineage_of, names_after }
+import ./lines { Line }
+import ./reading
 import ./stations { Station, Switch, stations_of }
 
-pub data OldSave { marks: List<(Size, Text)> = [] }
+// What's saved may have been written by hand, or by another version of the page.
+pub fn read_saved(text: Str) -> Interview? {
+  claim if result is some(it) {
+    product_of(it.history) is some(its_product) and its_product.can_want(it.span.want)
+  }
 
-pub OldSave is Json { marks as "kept" }
+  saved = try json.try_decode<Interview>(text)
+  product = try product_of(saved.history)
+  if not product.can_want(saved.span.want) { return none }
+  if saved.choices.any(it => it.switch.at >= product.releases.size) { return none }
+  older = try json.try_decode<OldSave>(text)
+  Interview { ..saved, choices: saved.choices + older.choices(saved, product.releases) }
+}
+
+// A history that was saved before a stray mark could be refused is read as it was then.
+pub fn product_of(history: Text?) -> Product? {
+  text = history else return godwit.product
+  reading.read(text) catch _ {
+    reading.read(text, rule: :older) catch _ { none }
+  }
+}
+
+// An older save's file may have a # that was read as a value then, and is a problem now.
+pub fn must_reopen_at_setup(file: [Line]) -> Bool {
+  file.any(line => line.meaning() is :value_or_comment(_))
+}
+
+// An older save has no value for a kept default. It has a mark for each release of the run that
+// shares the new default, with what that release calls the setting.
+data OldSave { marks: List<(Size, Text)> = [] }
+
+OldSave is Json { marks as "kept" }
 
 // Choices that turn on just the switches that were on. A mark that isn't in her guide now is a
 // choice too, if there's only one value that she can have kept.
-pub fn OldSave.choices(self, reader: Interview, releases: [Release]) -> List<Choice> {
+fn OldSave.choices(self, reader: Interview, releases: [Release]) -> List<Choice> {
   if @marks.is_empty() { return [] }
   (marks, every_way) = (Set.of(@marks), every_branch(releases))
   route = stations_of(releases, reader.chosen, [])
