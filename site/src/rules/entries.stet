@@ -1,6 +1,7 @@
 // Reads one line of a history by itself. Whether it fits the lines above is for `reading` to say.
 import unicode
-import ./fields { Rule }
+import ./faults { Fault, refuse }
+import ./fields
 import ./history { Branch, Feature, Fork, Note, Part, Release, Setting, Stopover }
 import ./lines { Line }
 import ./phrases { as_sentence }
@@ -39,21 +40,19 @@ pub type Entry =
   | stopover(Stopover)
   | withdrawn(why: Text)
 
-// What's wrong with a line. `Backticks` mark code.
-pub data Fault { message: Text }
-
-pub fn refuse(message: Str) -> Fault { Fault { message } }
-
 pub fn keyword_of(line: Str) -> Keyword? {
   // A | needs no space before it, and this is the only keyword that one comes right after.
   if line.starts_with("withdrawn|") { return :withdrawn }
   Keyword.from_name(try line.words_n(2).first())
 }
 
-pub fn read(line: Str, rule: Rule = :current) -> Entry fails Fault {
+pub fn read(line: Str) -> Entry fails Fault { read_cut_by(line, fields.of) }
+
+// `cut` divides what follows the keyword into its fields.
+pub fn read_cut_by(line: Str, cut: fn(Str) -> List<Text> fails Fault) -> Entry fails Fault {
   keyword = keyword_of(line)
     else fail refuse("A line begins with one of {phrases.as_code(Keyword.all.map(it => it.name))}.")
-  written = fields.of(line[keyword.name.size..], rule)
+  written = cut(line[keyword.name.size..])
   (head, texts) = (written[0], written[1..])
   if head.is_empty() != (keyword == :withdrawn) { fail misread(keyword) }
 

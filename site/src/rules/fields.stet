@@ -1,23 +1,19 @@
 // Cuts a line of a history at each | that counts.
 import unicode
-import ./entries { Fault, refuse }
-
-// `older` is only for a history that it once accepted, and that's now refused.
-pub type Rule = current | older
+import ./faults { Fault, refuse }
 
 // A | is just a character inside a pair of backticks, or of double quotes in the first field.
-pub fn of(line: Str, rule: Rule) -> List<Text> fails Fault {
+pub fn of(line: Str) -> List<Text> fails Fault {
   var fields = List<Text>(), start = 0, at = 0, stray: u8? = none
   while at <= line.size {
     byte = line.get(at) else '|'
     if byte == '`' or (byte == '"' and fields.is_empty()) {
-      end = if rule == :current { end_of_pair(line, at) } else { older_end_of_pair(line, at) }
-      if end is some(it) { at = it } else { stray = byte }
+      if end_of_pair(line, at) is some(it) { at = it } else { stray = byte }
     } else if byte == '|' {
       field = unicode.trim(line[start..at])
 
       // The mark that's left over may be the partner of one that paired up across a |.
-      if rule == :current and field.has('|') and stray is some(mark) { fail in_doubt(mark) }
+      if field.has('|') and stray is some(mark) { fail in_doubt(mark) }
       fields.push(field)
       (start, stray) = (at + 1, none)
     }
@@ -53,11 +49,6 @@ fn closing_quote(line: Str, opening: Size) -> Size? {
   }
 
   first_escaped
-}
-
-fn older_end_of_pair(line: Str, at: Size) -> Size? {
-  follows_word = at > 0 and (is_letter(line[at - 1]) or line[at - 1].is_digit())
-  if follows_word or line[at..].starts_with("` ") { none } else { next_like(line, at) }
 }
 
 fn next_like(line: Str, at: Size) -> Size? { at + 1 + try line.bytes[at + 1..].find(line[at]) }

@@ -2,18 +2,22 @@
 // what's checked here: that a note only names what exists, and that nothing merges or is stranded.
 import unicode
 import ./catalog { Catalog }
-import ./entries { Entry, Fault, Keyword, keyword_of, refuse }
-import ./fields { Rule }
+import ./entries { Entry, Keyword, keyword_of }
+import ./faults { Fault, refuse }
 import ./history { Branch, Change, Fork, Note, Product, Release }
 
 // `line` counts from 1. In the message, `backticks` mark code.
 pub data Mistake { line: Size, message: Text }
 
 // A line that means something.
-data Row { number: Size, text: Text, keyword: Keyword?, rule: Rule }
+data Row { number: Size, text: Text, keyword: Keyword? }
+
+// Reads one line by itself.
+pub type EntryReader = fn(Str) -> Entry fails Fault
 
 // What the lines so far have made.
 type Reader {
+  read_entry: EntryReader,
   catalog: Catalog = Catalog {},
   branch_names: Set<Text> = Set(),
   change_count: Int = 0,
@@ -29,7 +33,7 @@ pub const size_rule = "A history can have at most {max_bytes.with_commas()} byte
 const header_rule = "A history begins with `product NAME` and `file NAME`, once each."
 const separators = ascii_set(" \t,|")
 
-pub fn read(text: Str, rule: Rule = :current) -> Product fails Mistake {
+pub fn read(text: Str, take read_entry: EntryReader = entries.read) -> Product fails Mistake {
   claim if succeeds {
     result.releases.size >= 2 and result.releases.all_distinct(it => it.version)
   }
@@ -38,12 +42,13 @@ pub fn read(text: Str, rule: Rule = :current) -> Product fails Mistake {
     fail Mistake { line: text.first_bytes(max_bytes).count("\n") + 1, message: size_rule }
   }
 
-  rows = rows_of(text, rule)
-  (name, file_name) = header_of(rows)
-  var reader = Reader {}, releases = List<Release>(), start = 2
+  rows = rows_of(text)
+  var reader = Reader { read_entry }, releases = List<Release>(), start = 2
+  (name, file_name) = reader.header_of(rows)
   while start < rows.size {
     row = rows[start]
-    :release(release) = row.entry() else fail row.misplaced("Put this below a `release` line.")
+    :release(release) =
+      reader.entry_in(row) else fail row.misplaced("Put this below a `release` line.")
     if releases.any(it => it.version == release.version) {
       fail row.mistake("There's already a release {release.version}.")
     }
@@ -67,23 +72,23 @@ pub fn read(text: Str, rule: Rule = :current) -> Product fails Mistake {
   Product { name, file_name, releases }
 }
 
-fn rows_of(text: Str, rule: Rule) -> List<Row> {
+fn rows_of(text: Str) -> List<Row> {
   var rows = List<Row>()
   for at, line in text.trim_prefix("\u{feff}").replace("\r\n", "\n").replace("\r", "\n").lines() {
     trimmed = unicode.trim(line)
     if trimmed.is_empty() or trimmed.starts_with("#") { continue }
-    rows.push(Row { number: at + 1, text: trimmed, keyword: keyword_of(trimmed), rule })
+    rows.push(Row { number: at + 1, text: trimmed, keyword: keyword_of(trimmed) })
   }
 
   rows
 }
 
-fn header_of(rows: [Row]) -> (Text, Text) fails Mistake {
+fn Reader.header_of(self, rows: [Row]) -> (Text, Text) fails Mistake {
   first = rows.first() else fail Mistake { line: 1, message: header_rule }
-  opening = first.entry()
+  opening = @entry_in(first)
   if opening is not :product(_) | :file(_) { fail first.mistake(header_rule) }
   second = rows.get(1) else fail first.mistake(header_rule)
-  match (opening, second.entry()) {
+  match (opening, @entry_in(second)) {
     (:product(name), :file(file_name)) | (:file(file_name), :product(name)) => (name, file_name)
     else => fail second.mistake(header_rule)
   }
@@ -95,8 +100,8 @@ fn Row.misplaced(self, advice: Str) -> Mistake {
   @mistake(if @keyword is some(:product | :file) { header_rule } else { advice })
 }
 
-fn Row.entry(self) -> Entry fails Mistake {
-  entries.read(@text, rule: @rule) catch fault { fail @mistake(fault.message) }
+fn Reader.entry_in(self, row: Row) -> Entry fails Mistake {
+  @read_entry(row.text) catch fault { fail row.mistake(fault.message) }
 }
 
 // Gives a release the notes, the stopover and the withdrawal that are in its `rows`. It's the only
@@ -111,7 +116,7 @@ fn Reader.fill(edit self, empty: Release, rows: [Row], is_only_choice: Bool) -> 
   var awaited: (Text, Size, Size)? = none
   while at < rows.size {
     row = rows[at]
-    match row.entry() {
+    match @entry_in(row) {
       :stopover(stopover) => {
         if release.stopover is not none { fail row.mistake("This release already has a stopover.") }
         release.stopover = stopover
@@ -170,7 +175,7 @@ fn Reader.with_branches(edit self, bare: Fork, row: Row, below: [Row]) -> Fork f
   taken.swap_remove(fork.feature)
   for setting in @catalog.settings_of(fork.feature) { taken.swap_remove(setting.name) }
   for next in below[..count] {
-    :branch(branch) = next.entry() else panic("a line that's read has a keyword")
+    :branch(branch) = @entry_in(next) else panic("a line that's read has a keyword")
     @check_branch(branch, fork.feature, edit taken) catch fault { fail next.mistake(fault.message) }
     fork.branches.push(branch)
   }

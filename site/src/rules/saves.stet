@@ -1,5 +1,8 @@
 // Opens a saved interview. All that's only here for the sake of older saves is in this file too.
 import json { Json }
+import unicode
+import ./entries { Entry }
+import ./faults { Fault }
 import ./godwit
 import ./guide
 import ./history { Product, Release, every_branch }
@@ -27,8 +30,36 @@ pub fn read_saved(text: Str) -> Interview? {
 pub fn product_of(history: Text?) -> Product? {
   text = history else return godwit.product
   reading.read(text) catch _ {
-    reading.read(text, rule: :older) catch _ { none }
+    reading.read(text, read_entry: read_older_entry) catch _ { none }
   }
+}
+
+fn read_older_entry(line: Str) -> Entry fails Fault {
+  entries.read_cut_by(line, it => older_fields_of(it))
+}
+
+// Which | counted then. This shares nothing with fields.stet, so that it stays as it was.
+fn older_fields_of(line: Str) -> List<Text> {
+  var fields = List<Text>(), start = 0, at = 0
+  while at <= line.size {
+    byte = line.get(at) else '|'
+    if byte == '`' or (byte == '"' and fields.is_empty()) {
+      at = older_end_of_pair(line, at) else at
+    } else if byte == '|' {
+      fields.push(unicode.trim(line[start..at]))
+      start = at + 1
+    }
+
+    at += 1
+  }
+
+  fields
+}
+
+fn older_end_of_pair(line: Str, at: Size) -> Size? {
+  follows_word = at > 0 and line[at - 1] is 'a'..='z' | 'A'..='Z' | '0'..='9'
+  if follows_word or line[at..].starts_with("` ") { return none }
+  at + 1 + try line.bytes[at + 1..].find(line[at])
 }
 
 // An older save's file may have a # that was read as a value then, and is a problem now.
