@@ -15,13 +15,19 @@ data Row { number: Size, text: Text, keyword: Keyword? }
 // Reads one line by itself.
 pub type EntryReader = fn(Str) -> Entry fails Fault
 
-// What the lines so far have made.
+// The rows, of which it has taken those before `next`, and what they have made.
 type Reader {
+  rows: List<Row>,
   read_entry: EntryReader,
+  next: Size = 0,
   catalog: Catalog = Catalog {},
   branch_names: Set<Text> = Set(),
   change_count: Int = 0,
 }
+
+// A stopover names its feature as its release leaves it, so a later row may still bring that. None
+// can once the reader's `next` has reached `due`.
+data AwaitedFeature { name: Text, stopover_row: Row, due: Size }
 
 // A history of this size still fits in the browser's storage, and gives its guide in a few seconds.
 pub const max_bytes = 750_000
@@ -42,11 +48,9 @@ pub fn read(text: Str, take read_entry: EntryReader = entries.read) -> Product f
     fail Mistake { line: text.first_bytes(max_bytes).count("\n") + 1, message: size_rule }
   }
 
-  rows = rows_of(text)
-  var reader = Reader { read_entry }, releases = List<Release>(), start = 2
-  (name, file_name) = reader.header_of(rows)
-  while start < rows.size {
-    row = rows[start]
+  var reader = Reader { rows: rows_of(text), read_entry }, releases = List<Release>()
+  (name, file_name) = reader.take_header()
+  while reader.take_row() is some(row) {
     :release(release) =
       reader.entry_in(row) else fail row.misplaced("Put this below a `release` line.")
     if releases.any(it => it.version == release.version) {
@@ -57,16 +61,12 @@ pub fn read(text: Str, take read_entry: EntryReader = entries.read) -> Product f
       fail row.mistake("A history can have at most {max_releases} releases.")
     }
 
-    below = rows[start + 1..]
-    size = below.find_where(it => it.keyword == :release) else below.size
-    is_only_choice =
-      size == below.size and releases.size >= 1 and releases[1..].all(it => it.is_withdrawn())
-    releases.push(reader.fill(release, below[..size], is_only_choice))
-    start += 1 + size
+    filled = reader.fill(release, releases)
+    releases.push(filled)
   }
 
   if releases.size < 2 {
-    fail rows[rows.size - 1].mistake("A history needs at least two releases.")
+    fail reader.rows[reader.next - 1].mistake("A history needs at least two releases.")
   }
 
   Product { name, file_name, releases }
@@ -83,11 +83,11 @@ fn rows_of(text: Str) -> List<Row> {
   rows
 }
 
-fn Reader.header_of(self, rows: [Row]) -> (Text, Text) fails Mistake {
-  first = rows.first() else fail Mistake { line: 1, message: header_rule }
+fn Reader.take_header(edit self) -> (Text, Text) fails Mistake {
+  first = @take_row() else fail Mistake { line: 1, message: header_rule }
   opening = @entry_in(first)
   if opening is not :product(_) | :file(_) { fail first.mistake(header_rule) }
-  second = rows.get(1) else fail first.mistake(header_rule)
+  second = @take_row() else fail first.mistake(header_rule)
   match (opening, @entry_in(second)) {
     (:product(name), :file(file_name)) | (:file(file_name), :product(name)) => (name, file_name)
     else => fail second.mistake(header_rule)
@@ -104,69 +104,91 @@ fn Reader.entry_in(self, row: Row) -> Entry fails Mistake {
   @read_entry(row.text) catch fault { fail row.mistake(fault.message) }
 }
 
-// Gives a release the notes, the stopover and the withdrawal that are in its `rows`. It's the only
-// choice if there's no other release that anyone could want.
-fn Reader.fill(edit self, empty: Release, rows: [Row], is_only_choice: Bool) -> Release
-    fails Mistake {
+fn Reader.unread(self) -> [Row] { @rows[@next..] }
+
+fn Reader.take_row(edit self) -> Row? {
+  row = copy try @rows.get(@next)
+  @next += 1
+  row
+}
+
+// Where the rows of the release that's being read end.
+fn Reader.end_of_release(self) -> Size {
+  @next + (@unread().find_where(it => it.keyword == :release) else @unread().size)
+}
+
+// Gives a release the notes, the stopover and the withdrawal that are below it.
+fn Reader.fill(edit self, empty: Release, earlier: [Release]) -> Release fails Mistake {
   claim if succeeds { result.version == empty.version }
 
-  var release = copy empty, at = 0
-
-  // A stopover's feature, the stopover's row, and the last row that could still bring that feature.
-  var awaited: (Text, Size, Size)? = none
-  while at < rows.size {
-    row = rows[at]
+  var release = copy empty, awaited: AwaitedFeature? = none
+  end = @end_of_release()
+  while @next < end and @take_row() is some(row) {
     match @entry_in(row) {
+      :note(note) => release.notes.push(@finish_note(note, row))
       :stopover(stopover) => {
         if release.stopover is not none { fail row.mistake("This release already has a stopover.") }
         release.stopover = stopover
-        if stopover.feature is some(name) {
-          last = rows.find_last_where(it => it.text.split_in(separators).has(name)) else at
-          awaited = (name, at, last)
-        }
+        awaited = stopover.feature.map(name => @awaiting(name, row))
       }
       :withdrawn(why) => {
-        if release.is_withdrawn() { fail row.mistake("This release is already withdrawn.") }
-
-        // A later `withdrawn` takes the blame, and so does a line that may have been meant as a
-        // release.
-        if is_only_choice and not rows[at + 1..].any(it => it.keyword is none | some(:withdrawn)) {
-          fail row.mistake("At least one release after the first must not be withdrawn.")
-        }
-
+        check_withdrawal(release, earlier, row, @unread())
         release.withdrawn = why
-      }
-      :note(note) => {
-        var change = copy note.change
-        if note.change is :fork(fork) {
-          whole = @with_branches(fork, row, rows[at + 1..])
-          at += whole.branches.size
-          change = :fork(whole)
-        }
-
-        @admit(change) catch fault { fail row.mistake(fault.message) }
-        release.notes.push(Note { ..note, change })
       }
       else =>
         fail row.misplaced("Put this right below its `fork`, or below another of its branches.")
     }
 
-    if awaited is some((name, place, last)) and at >= last and not @catalog.has_feature(name) {
-      fail rows[place].mistake("As this release leaves things, there's no feature called `{name}`.")
-    }
-
-    at += 1
+    if awaited is some(feature) { @check_awaited(feature) }
   }
 
   release
 }
 
-fn Reader.with_branches(edit self, bare: Fork, row: Row, below: [Row]) -> Fork fails Mistake {
+// Only a row that has the feature's name can bring it.
+fn Reader.awaiting(self, name: Text, stopover_row: Row) -> AwaitedFeature {
+  rest = @rows[@next..@end_of_release()]
+  last = rest.find_last_where(it => it.text.split_in(separators).has(name))
+  AwaitedFeature { name, stopover_row, due: @next + (last.map(it => it + 1) else 0) }
+}
+
+fn Reader.check_awaited(self, feature: AwaitedFeature) fails Mistake {
+  if @next < feature.due or @catalog.has_feature(feature.name) { return }
+  message = "As this release leaves things, there's no feature called `{feature.name}`."
+  fail feature.stopover_row.mistake(message)
+}
+
+// `below` has all the rest of the history.
+fn check_withdrawal(release: Release, earlier: [Release], row: Row, below: [Row]) fails Mistake {
+  if release.is_withdrawn() { fail row.mistake("This release is already withdrawn.") }
+
+  // There has to be a release to want. A later `withdrawn` takes the blame if there's none, and so
+  // does a line that may have been meant as a release.
+  leaves_none_to_want = not earlier.is_empty()
+    and earlier[1..].all(it => it.is_withdrawn())
+    and not below.any(it => it.keyword is none | some(:release | :withdrawn))
+  if leaves_none_to_want {
+    fail row.mistake("At least one release after the first must not be withdrawn.")
+  }
+}
+
+// Takes the branches too if it's a fork, and makes the note's change to the catalog.
+fn Reader.finish_note(edit self, note: Note, row: Row) -> Note fails Mistake {
+  change = if note.change is :fork(fork) {
+    Change.fork(@with_branches(fork, row))
+  } else {
+    note.change
+  }
+
+  @admit(change) catch fault { fail row.mistake(fault.message) }
+  Note { ..note, change }
+}
+
+fn Reader.with_branches(edit self, bare: Fork, row: Row) -> Fork fails Mistake {
   need_feature(bare.feature, @catalog) catch fault { fail row.mistake(fault.message) }
 
-  // A line that begins with no known word may have been meant as a branch, so it takes the blame.
-  count = below.find_where(it => it.keyword is not none and it.keyword != :branch) else below.size
-  if count < 2 and below[..count].all(it => it.keyword == :branch) {
+  below = @take_branch_rows()
+  if below.size < 2 and below.all(it => it.keyword == :branch) {
     fail row.mistake("A fork needs at least two branches, right below it.")
   }
 
@@ -174,13 +196,21 @@ fn Reader.with_branches(edit self, bare: Fork, row: Row, below: [Row]) -> Fork f
   var fork = copy bare, taken = @catalog.names()
   taken.swap_remove(fork.feature)
   for setting in @catalog.settings_of(fork.feature) { taken.swap_remove(setting.name) }
-  for next in below[..count] {
+  for next in below {
     :branch(branch) = @entry_in(next) else panic("a line that's read has a keyword")
     @check_branch(branch, fork.feature, edit taken) catch fault { fail next.mistake(fault.message) }
     fork.branches.push(branch)
   }
 
   fork
+}
+
+// A line that begins with no known word may have been meant as a branch, so it takes the blame.
+fn Reader.take_branch_rows(edit self) -> List<Row> {
+  start = @next
+  while @rows.get(@next) is some(row) and row.keyword is none | some(:branch) { @next += 1 }
+
+  @rows[start..@next]
 }
 
 fn Reader.check_branch(edit self, branch: Branch, feature: Text, edit taken: Set<Text>)
