@@ -58,8 +58,7 @@ fn item(instruction: Instruction, is_done: Bool) -> Text {
 
   box = if is_done { "[x]" } else { "[ ]" }
   mark = if instruction.task is :change(true) { temporary_mark } else { "" }
-  said = ([instruction.reason] + instruction.lost_parts).filter(it => not it.is_empty()).join(" ")
-  reason = " {in_turn(said, mark)}"
+  reason = " {in_turn(instruction.reason.text(), mark)}"
   warnings = instruction.warnings.map(it => "  {callout(it)}").join("")
   diff = instruction.removed.map(line => "-{line}") + instruction.added.map(line => "+{line}")
   fenced = if diff.is_empty() { "" } else { "  ```diff\n  {diff.join("\n  ")}\n  ```\n" }

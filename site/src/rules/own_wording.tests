@@ -24,7 +24,7 @@ fn guide_for(rest: Str, file: Str, chosen: [Text] = [], switched_on: [Switch] = 
 
 fn reasons(rest: Str, file: Str = "") -> List<Text> {
   steps = guide_for(rest, file).chapters[0].instructions[1..].list()
-  steps.map(it => "{it.reason} ({it.sources.join(" ")})")
+  steps.map(it => "{it.reason.text()} ({it.sources.join(" ")})")
 }
 
 fn remarks(rest: Str) -> List<Text> { guide_for(rest, "").chapters[0].remarks }
@@ -96,6 +96,7 @@ test "a default that she keeps, and that then goes to two branches, is warned of
 test "a withdrawal's reason is as she wrote it, and there may be nothing left to skip" {
   whole = guide_for("withdrawn | <b>Loses</b> `*.db`\nrelease 3", "")
   warning = "Don't install 2, which was withdrawn. <b>Loses</b> `*.db`"
-  expect whole.chapters[0].instructions.map(it => (it.reason, it.warnings)) == [("", [warning])]
+  expect whole.chapters[0].instructions.map(it => (it.reason.text(), it.warnings))
+    == [("", [warning])]
   expect whole.markdown.contains(warning)
 }

@@ -2,11 +2,12 @@
 import ./defaults { ChangedDefault }
 import ./edits { Edit, edited }
 import ./guide { Leg, keeps_the_rules, stops_rightly }
-import ./history { Note, Product, Release }
+import ./history { Product, Release }
 import ./lines { Line }
 import ./phrases { as_code, as_sentence, code_list, in_turn, in_words }
-import ./stations { Station, is_required }
-import ./trail { Dated, Heir, fate_of, heirs_of, notes_between, trail_of }
+import ./reasons { Reason }
+import ./stations { Station, edits_between, is_required }
+import ./trail { Dated, Heir, heirs_of, notes_between, trail_of }
 import ./warnings
 
 pub const temporary_mark = "Only for the stopover. You'll undo it later."
@@ -17,14 +18,11 @@ pub type Task =
   | review(default: ChangedDefault, is_kept: Bool)
   | run
 
-// `lost_parts` follow the reason, apart from it so that no stray backtick pairs up with one of
-// theirs. `sources` is the releases whose notes it stands for. `removed` and `added` are lines of
-// her file.
+// `sources` is the releases whose notes it stands for. `removed` and `added` are lines of her file.
 pub data Instruction {
   key title: Text,
   task: Task,
-  reason: Text,
-  lost_parts: List<Text> = [],
+  reason: Reason,
   warnings: List<Text> = [],
   sources: List<Text> = [],
   removed: List<Text> = [],
@@ -139,8 +137,7 @@ pub fn write_chapters(
     chapter.is_stopover == (chapter.leg.to < legs[legs.size - 1].to)
   }
 
-  want = legs.last()?.to else return []
-  legs.map(leg => write_chapter(leg, legs, want, stations, product, chosen))
+  legs.map(leg => write_chapter(leg, legs, stations, product, chosen))
 }
 
 // Wherever the planner makes her stop short of `want`, the chapter ends with that release's
@@ -160,20 +157,22 @@ pub proof fn no_stopover_lacks_its_command(
 fn write_chapter(
   leg: Leg,
   legs: [Leg],
-  want: Size,
   stations: [Station],
   product: Product,
   chosen: [Text],
 ) -> Chapter {
-  claim result.leg == leg and words_its_leg(result, stations, product)
-  claim result.is_stopover == (leg.to < want)
+  require not legs.is_empty()
 
-  releases = product.releases
+  claim result.leg == leg and words_its_leg(result, stations, product)
+  claim result.is_stopover == (leg.to < legs[legs.size - 1].to)
+
+  (releases, want) = (product.releases, legs[legs.size - 1].to)
   (version, is_stopover) = (releases[leg.to].version, leg.to < want)
   title = if is_stopover { "Stop over at {version}" } else { "Arrive at {version}" }
   notes = notes_between(releases, leg.from, leg.to)
   heirs = leg.relied.flat_map(it => heirs_of(it.setting, it.since, notes, chosen))
-  changes = file_changes(leg, stations[leg.to], want, releases, chosen)
+  whole_way = edits_between(stations, leg.from, want)
+  changes = file_changes(leg, notes, whole_way, stations[leg.to], releases, chosen)
   work = changes + leg.raised.map(it => review(it, leg, heirs, releases))
   reminder = if leg.from == legs[0].from {
     reminder_of_command(leg, stations[leg.from], releases[leg.from].version)
@@ -213,7 +212,7 @@ fn install(leg: Leg, product: Product, reminder: Text?, has_work: Bool) -> Instr
   Instruction {
     title: "Install {product.name} {product.releases[leg.to].version}",
     task: :install,
-    reason: advice.join(" "),
+    reason: Reason(advice.join(" ")),
     warnings: withdrawals("You have", [had]) + withdrawals("Don't install", passed),
   }
 }
@@ -226,29 +225,27 @@ pub fn withdrawals(opening: Str, releases: [Release]) -> List<Text> {
   })
 }
 
+// `notes` are the leg's, and `whole_way` goes from its start to the release that she wants.
 fn file_changes(
   leg: Leg,
+  notes: [Dated],
+  whole_way: [Edit],
   station: Station,
-  want: Size,
   releases: [Release],
   chosen: [Text],
 ) -> List<Instruction> {
   claim result.size == leg.steps.size
   claim every i, step in leg.steps { words_step(result[i], step, leg.before) }
 
-  notes =
-    notes_between(releases, leg.from, leg.to).filter(it => it.note.change is not :new_default(_, _))
-  whole_way = notes_between(releases, leg.from, want).map(it => it.note.change.as_edit(chosen))
+  name_notes = notes.filter(it => it.note.change is not :new_default(_, _))
   leg.steps.map(step => {
     names = step.moves.map(move => move.from)
-    trail = trail_of(names, notes, chosen)
-    said = explain(names, trail, chosen, leg.after)
+    trail = trail_of(names, name_notes, chosen)
     touched = leg.before.filter(line => step.moves.any(move => move.from == line.name))
     Instruction {
       title: step_title(step),
       task: :change(names.all(name => edits.follow(whole_way, name) == [name])),
-      reason: said[0],
-      lost_parts: said[1..],
+      reason: Reason.of_step(names, trail, chosen, leg.after),
       warnings: warnings.for_moves(step.moves, station),
       sources: Set.of(trail.map(it => releases[it.at].version)).keys(),
       removed: touched.map(line => line.text()),
@@ -270,33 +267,6 @@ fn step_title(step: Edit) -> Text {
   }
 }
 
-// A step's reason, and then what's said of each part that was removed, if she's left with any
-// other.
-fn explain(names: [Text], trail: [Dated], chosen: [Text], after: [Line]) -> List<Text> {
-  last = trail.last() else panic("a step comes from at least one note")
-  fate = fate_of(names, trail, chosen)
-  cause = fate.cause else return [reason_of(last.note, chosen)]
-  reason = if names.size > 1 {
-    "They've traded names, so change them together."
-  } else {
-    reason_of(cause, chosen)
-  }
-
-  // A freed name may have gone to a line that she needs.
-  said = [reason] + fate.removed.map(((name, why)) => {
-    which = if lines.mentions(after, name) { "An earlier " } else { "" }
-    in_turn("{which}`{name}` was removed.", why)
-  })
-
-  said[..said.size - 1].map(it => as_sentence(it)) + [said[said.size - 1]]
-}
-
-fn reason_of(note: Note, chosen: [Text]) -> Text {
-  :fork(fork) = note.change else return note.why
-  taken = fork.branches.map(it => it.name).filter(name => chosen.has(name))
-  "`{fork.feature}` forked, and you chose {as_code(taken)}."
-}
-
 fn review(default: ChangedDefault, leg: Leg, heirs: [Heir], releases: [Release]) -> Instruction {
   claim words_default(result, default, leg.kept_lines)
 
@@ -309,7 +279,7 @@ fn review(default: ChangedDefault, leg: Leg, heirs: [Heir], releases: [Release])
   Instruction {
     title: "`{now.name}` now defaults to `{now.default}`, not `{was.default}`",
     task: :review(default, not added.is_empty()),
-    reason: in_turn(cause.note.why, old_name),
+    reason: Reason(in_turn(cause.note.why, old_name)),
     sources: [releases[cause.at].version],
     added,
   }
@@ -318,7 +288,7 @@ fn review(default: ChangedDefault, leg: Leg, heirs: [Heir], releases: [Release])
 fn commands(leg: Leg, station: Station) -> List<Instruction> {
   stopover = station.stopover else return []
   if not station.must_stop(leg.after) { return [] }
-  [Instruction { title: "Run `{stopover.command}`", task: :run, reason: stopover.why }]
+  [Instruction { title: "Run `{stopover.command}`", task: :run, reason: Reason(stopover.why) }]
 }
 
 // A default that changed and changed back needs no step, but she's still told if she relies on it.

@@ -19,7 +19,7 @@ test "a step shows her own line, and the releases that it stands for" {
     Instruction {
       title: "Rename `threads` to `jobs`",
       task: :change(false),
-      reason: "It matches the `--jobs` flag.",
+      reason: Reason("It matches the `--jobs` flag."),
       sources: ["2.0", "2.3"],
       removed: ["threads=8 # fast"],
       added: ["jobs=8 # fast"],

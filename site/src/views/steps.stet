@@ -85,10 +85,9 @@ view Step(chapter: Chapter, instruction: Instruction, number: Int) {
     <div class="body">
       <h3><Prose text={instruction.title}/></h3>
       <p class="reason">
-        <Prose text={instruction.reason}/>
-        for i, said in instruction.lost_parts key i { " " <Prose text={said}/> }
+        for i, passage in instruction.reason.passages key i { <Prose text={passage}/> " " }
         if not instruction.sources.is_empty() {
-          " " <small>"From {in_words(instruction.sources)}"</small>
+          <small>"From {in_words(instruction.sources)}"</small>
         }
       </p>
       <Warnings sentences={instruction.warnings}/>
