@@ -5,7 +5,6 @@ const least_margin = 120
 const usual_tracks_width = 880
 const least_column_width = 80
 const most_usual_column_width = 220
-const heading_height = 74
 const row_height = 38
 
 // The room that a byte of text may need, with some to spare, in the fonts of route_map.css.
@@ -13,6 +12,10 @@ const row_height = 38
 const name_byte_width = 8
 const label_byte_width = 7
 const version_byte_width = 18
+
+// The heading has the versions, and the first track leaves room below it for a label.
+pub const heading_height = 46
+const first_track_y = heading_height + 28
 
 // How far a track's first and last names are from its ends.
 pub const name_gap = 14
@@ -39,7 +42,7 @@ pub fn lay_out(tracks: [Track], versions: [Text], have: Size) -> Layout {
 
   // The width of the widest thing that's centered on each release.
   var widths: List<Int> = versions.map(it => it.size * version_byte_width)
-  var ys = List<Int>(), y = heading_height, left = least_margin, right = least_margin
+  var ys = List<Int>(), y = first_track_y, left = least_margin, right = least_margin
   for track in tracks {
     var tallest = 1
     for marks in track.marks.chunks_by(it => it.at) {

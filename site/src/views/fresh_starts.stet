@@ -1,11 +1,10 @@
-// The two ways to replace the whole interview: with an example, or with a blank one.
+// Starts the interview afresh, from an example or from a blank one.
 import icons { Icon }
-import widgets/dialog
-import widgets/toasts
 import ../navigation { Stage }
 import ../rules/examples { examples }
 import ../rules/interview { Interview }
 import ../session
+import ./discarding { agrees_to_discard, replace_all }
 
 action start_from(answers: Interview, stage: Stage) {
   skip if running
@@ -13,26 +12,10 @@ action start_from(answers: Interview, stage: Stage) {
   seen = session.answers
   if session.has_own_work {
     detail = "Your settings, answers and ticks will be lost."
-    is_sure = await dialog.confirm(
-      "Discard your answers?",
-      detail: detail,
-      accept: "Discard",
-      is_destructive: true,
-    )
-    if not is_sure { return }
+    if not await agrees_to_discard("Discard your answers?", detail) { return }
   }
 
   if replace_all(seen, answers) { navigation.go(stage) }
-}
-
-// Returns whether it was done, and tells her if it wasn't.
-pub fn replace_all(seen: Interview, next: Interview) -> Bool {
-  is_done = session.replace_all(seen, next)
-  if not is_done {
-    toasts.show("Another tab has just changed this interview. Try again.", kind: :error)
-  }
-
-  is_done
 }
 
 pub view Examples() {

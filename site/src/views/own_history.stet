@@ -4,7 +4,6 @@ import icons { Icon }
 import storage
 import uploads
 import extra/code_view { CodeField, Mark }
-import widgets/dialog
 import widgets/toasts
 import ../rules/entries { Keyword, feature_setting_form, feature_stopover_form }
 import ../rules/godwit
@@ -12,8 +11,8 @@ import ../rules/history { Product }
 import ../rules/loading { Losses }
 import ../rules/reading { Mistake }
 import ../session
-import ./fresh_starts { replace_all }
-import ./parts { Prose }
+import ./discarding { agrees_to_discard, replace_all }
+import ./parts { Prose, TabHint }
 
 // Edits that she hasn't loaded are this tab's alone, and outlast a reload.
 live unloaded = storage.slot<Text?>("unloaded history", none, area: :session)
@@ -102,20 +101,15 @@ fn agrees_to(losses: Losses, current: Product, next: Product) -> Bool {
     "Switch to {next.name}?"
   }
 
-  await dialog.confirm(title, detail: detail.join(" "), accept: "Discard", is_destructive: true)
+  await agrees_to_discard(title, detail.join(" "))
 }
 
 action replace_draft(text: Text) {
   skip if running
 
   if @has_edits and text != @draft {
-    is_sure = await dialog.confirm(
-      "Discard your edits?",
-      detail: "The text in the history field hasn't been loaded, and will be lost.",
-      accept: "Discard",
-      is_destructive: true,
-    )
-    if not is_sure { return }
+    detail = "The text in the history field hasn't been loaded, and will be lost."
+    if not await agrees_to_discard("Discard your edits?", detail) { return }
   }
 
   @draft = text
@@ -184,9 +178,7 @@ pub view HistoryEditor() {
           marks={@marks}
           value={edit @draft}
         />
-        <small id="history-hint" class="muted">
-          "Tab indents. To leave this field, press Escape and then Tab."
-        </small>
+        <TabHint id="history-hint"/>
         if @mistake is some(found) {
           <p class="alert danger" role="alert">
             <Icon name={icons.circle_alert}/>

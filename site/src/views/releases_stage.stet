@@ -1,8 +1,8 @@
 // The first question: which release she has, and which she wants.
 import icons { Icon }
-import widgets/dialog
 import ../rules/history { Release }
 import ../session
+import ./discarding { agrees_to_discard }
 import ./fresh_starts { Examples }
 import ./own_history { HistoryButtons, HistoryEditor }
 import ./parts { NextButton, Prose }
@@ -46,11 +46,9 @@ action pick_have(at: Size) {
 
   seen = session.history
   if session.has_progress {
-    is_sure = await dialog.confirm(
+    is_sure = await agrees_to_discard(
       "Start from {session.version_at(at)} instead?",
-      detail: "The steps that you've ticked and the defaults that you've kept will be cleared.",
-      accept: "Discard",
-      is_destructive: true,
+      "The steps that you've ticked and the defaults that you've kept will be cleared.",
     )
 
     // Another tab may have loaded a history while she was deciding.

@@ -1,9 +1,7 @@
 // Draws the reader's settings as railway lines, with the releases as stations.
-import ../rules/map_layout { label_height, label_of, name_gap, sign_width }
+import ../rules/map_layout { heading_height, label_height, label_of, name_gap, sign_width }
 import ../rules/tracks { Mark, Track }
 import ../session
-
-const heading_height = 46
 
 // A map that's wider than this would be too small to read if it shrank, and one that's taller would
 // bury the steps. Either scrolls in a box, under its heading.

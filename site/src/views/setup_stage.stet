@@ -5,7 +5,7 @@ import ../rules/lines
 import ../rules/problems { Problem }
 import ../rules/removed_lines { RemovedLine }
 import ../session
-import ./parts { Described, Intro, NextButton, Prose }
+import ./parts { Described, Intro, NextButton, Prose, TabHint }
 
 const max_problems_shown = 3
 
@@ -148,9 +148,7 @@ view FileField() {
     marks={@marks}
     value={edit @draft}
   />
-  <small id="file-hint" class="muted">
-    "Tab indents. To leave this field, press Escape and then Tab."
-  </small>
+  <TabHint id="file-hint"/>
 }
 
 view Problems() {
