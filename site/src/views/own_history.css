@@ -13,10 +13,6 @@ h2 { font-size: 1.25rem }
   --code-max-height: 55vh;
 }
 
-.form { font-size: .9rem }
-.form ul { margin: 0; padding: 0; list-style: none; font: .8rem / 1.6 var(--font-code) }
-.form li { margin: 0; padding-left: 2ch; text-indent: -2ch }
-
 @media (width < 60rem) {
   .editor { grid-template-columns: minmax(0, 1fr) }
 }
