@@ -29,7 +29,7 @@ type Reader {
 // can once the reader's `next` has reached `due`.
 data AwaitedFeature { name: Text, stopover_row: Row, due: Size }
 
-// A history of this size still fits in the browser's storage, and gives its guide in a few seconds.
+// A history of this size still fits in the browser's storage.
 pub const max_bytes = 750_000
 const max_releases = 200
 const max_names_at_once = 1_000
