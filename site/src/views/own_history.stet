@@ -25,14 +25,19 @@ pub view HistoryButtons() {
     </div>
     <div class="row">
       <button on.click={show_editor()}><Icon name={icons.pencil}/>"Paste or edit a history"</button>
-      <uploads.FileButton multiple={false} on.files={for file in value { history_draft.open_file(file) }}>
+      <uploads.FileButton
+        multiple={false}
+        on.files={for file in value { history_draft.open_file(file) }}
+      >
         <Icon name={icons.folder_open}/>"Open a history"
       </uploads.FileButton>
       <button on.click={download()}>
         <Icon name={icons.download}/>"Download the history in use"
       </button>
       if session.history is not none {
-        <button on.click={history_loading.load(godwit.text)}><Icon name={icons.undo_2}/>"Return to Godwit"</button>
+        <button on.click={history_loading.load(godwit.text)}>
+          <Icon name={icons.undo_2}/>"Return to Godwit"
+        </button>
       }
     </div>
   </section>
@@ -51,8 +56,13 @@ pub view HistoryEditor() {
           </p>
         }
         <div class="row">
-          <button class="primary" on.click={history_loading.load(history_draft.draft)}>"Load this history"</button>
-          <button disabled={not history_draft.has_edits} on.click={history_draft.replace_draft(session.history_text)}>
+          <button class="primary" on.click={history_loading.load(history_draft.draft)}>
+            "Load this history"
+          </button>
+          <button
+            disabled={not history_draft.has_edits}
+            on.click={history_draft.replace_draft(session.history_text)}
+          >
             "Undo my edits"
           </button>
           <button class="ghost" on.click={hide_editor()}>"Close"</button>

@@ -29,7 +29,9 @@ pub view Described(name: Str, about: Str) {
 
 // Goes under a CodeField, which names this `id` in its aria-describedby.
 pub view TabHint(id: Literal) {
-  <small id={id} class="muted">"Tab indents. To leave this field, press Escape and then Tab."</small>
+  <small id={id} class="muted">
+    "Tab indents. To leave this field, press Escape and then Tab."
+  </small>
 }
 
 pub view Warnings(sentences: [Text]) {
